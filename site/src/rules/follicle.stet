@@ -1,0 +1,112 @@
+// The follicle grows one feather. Moves are the only way to influence it, whoever makes them.
+import ./feather { Feather }
+import ./feeding { Feeding, Vigor }
+import ./pattern { Pattern }
+import ./pulse { Pigment, Pulse, Tool }
+import ./ring { Place, Tick, moment_count }
+import ./row { Reach, Row }
+
+// The most pigment that the pulp can hold. It starts full.
+pub const store_capacity = 200_000
+
+// The ring draws on at most a sixteenth of the store at each moment, so colors fade and don't stop.
+const store_shares = 16
+
+pub type Move = feed(Feeding) | paint(Tool, Place)
+
+// A move, and when it's made.
+pub data Cue { moment: Tick, move: Move }
+
+pub type Follicle {
+  pub readonly feather: Feather = Feather(),
+  pub readonly feeding: Feeding = :fed,
+  pub readonly store: Int = store_capacity,
+  pub readonly history: List<Cue> = [],
+  pattern: Pattern = Pattern(),
+  vigor: Vigor = Feeding.fed.vigor,
+}
+  // The pigment in the feather and in the store never comes to more than has been supplied.
+  claim 0 <= @store <= store_capacity
+  claim @feather.pigment_used() + @store <= supplied(@feather)
+
+spec fn supplied(grown: Feather) -> Int {
+  store_capacity + grown.rows.sum(made => made.feeding.ration)
+}
+
+pub fn Follicle.new() -> Follicle { Follicle {} }
+
+// The moment that's forming now, or none once the feather is finished.
+pub fn Follicle.now(self) -> Tick? { Tick.of(@feather.rows.size) }
+
+pub fn Follicle.make(edit self, move: Move) {
+  claim identical(@feather, old @feather)
+
+  moment = @now() else return
+  @history.push(Cue { moment, move })
+  match move {
+    :feed(chosen) => @feeding = chosen
+    :paint(tool, place) => @pattern.add(Pulse { tool, place, start: moment })
+  }
+}
+
+// The pigment that each place is being asked for, whether or not it's making a barb.
+pub fn Follicle.signals(self) -> List<Pigment> {
+  claim result.size == ring.place_count
+
+  moment = @now() else (moment_count - 1)
+  List.filled_by(ring.place_count, place => @pattern.pigment_at(place, moment))
+}
+
+// The row that `grow` will add, unless a move comes first.
+pub fn Follicle.forming_row(self) -> Row? {
+  moment = try @now()
+  reach = max(natural_reach(moment, @vigor), @feather.least_reach())
+  Row(@signals(), reach, @feeding, @store / store_shares)
+}
+
+pub fn Follicle.grow(edit self) {
+  spec before = old @feather.rows
+  claim @feather.rows.size == min(before.size + 1, moment_count)
+  claim every moment in 0..before.size { identical(@feather.rows[moment], before[moment]) }
+  claim if before.size < moment_count { @feather.rows[before.size].feeding == old @feeding }
+
+  formed = @forming_row() else return
+  @store = min(@store - formed.pigment_used() + @feeding.ration, store_capacity)
+  @feather.add(formed)
+  @vigor = (@vigor * 13 + @feeding.vigor) / 14
+  @pattern.forget_before(@feather.rows.size)
+}
+
+// Makes the script's moves for the present moment, and grows that moment's row.
+pub fn Follicle.follow(edit self, script: [Cue]) {
+  for cue in script {
+    if @now() == cue.moment { @make(cue.move) }
+  }
+
+  @grow()
+}
+
+// A new follicle that has followed a script for so many moments.
+pub fn replay(script: [Cue], moments: Int = moment_count) -> Follicle {
+  var follicle = Follicle()
+  for _ in 0..moments { follicle.follow(script) }
+  follicle
+}
+
+// The feather that will result if no more moves are made.
+pub fn Follicle.forecast(take self) -> Feather {
+  for _ in @feather.rows.size..moment_count { @grow() }
+  @feather
+}
+
+// The vane has a rounded tip, and tapers to a bare quill. This is its width in thousandths.
+const outline: List<Vigor> = List.filled_by(moment_count, moment => {
+  from_tip = max(1.0 - (F64(moment) + 0.5) / 78.0, 0.0)
+  to_quill = ((F64(moment) - 190.0) / 88.0).clamp(0.0, 1.0)
+  width = (1.0 - from_tip * from_tip).sqrt() * (1.0 - to_quill.powi(3))
+  (width * 1000.0).to_int_clamped(0, 1000)
+})
+
+fn natural_reach(moment: Tick, vigor: Vigor) -> Reach {
+  (ring.places_per_side * outline[moment] * vigor).ceil_div(1000 * 1000)
+}

@@ -1,0 +1,54 @@
+import ./pulse { Shape }
+
+fn paint(moment: Tick, shape: Shape, pigment: Pigment) -> Cue {
+  Cue { moment, move: :paint(Tool { shape, breadth: :small, pigment }, 48) }
+}
+
+fn feed(moment: Tick, chosen: Feeding) -> Cue { Cue { moment, move: :feed(chosen) } }
+
+test "a feather that's left alone is white, uses no pigment and ends in a bare quill" {
+  grown = replay([]).feather
+  expect grown.is_finished() and grown.pigment_used() == 0
+  expect [0, 150, 300].map(moment => grown.rows[moment].reach) == [5, 38, 0]
+}
+
+test "a bar costs a full dose for each speck that it colors" {
+  expect replay([paint(150, :bar, :black)]).feather.pigment_used() == 5 * 76 * 100
+}
+
+test "feeding sets the width of the vane" {
+  reaches = [Feeding.lean, :fed, :feast].map(it => replay([feed(0, it)]).feather.rows[150].reach)
+  expect reaches == [10, 38, 48]
+}
+
+test "a wash fades once it has drained the store, unless the bird feasts" {
+  fed = replay([paint(0, :wash, :red)]).feather
+  feasted = replay([paint(0, :wash, :red), feed(0, :feast)]).feather
+  expect [20, 200].map(moment => fed.rows[moment].cells[48]?.dose else 0) == [100, 86]
+  expect feasted.rows[200].cells[48]?.dose == 100
+}
+
+test "a bird that's never fed can use only what it began with" {
+  grown = replay([feed(0, :hungry), paint(0, :wash, :black)]).feather
+  expect 199_000 < grown.pigment_used() <= 200_000
+  expect grown.rows[220].cells[48]?.dose == 0
+}
+
+test "a hungry spell marks the whole width of the vane, for just as long as it lasts" {
+  rows = replay([feed(150, :hungry), feed(152, :fed)]).feather.rows
+  expect rows[149..153].map(it => it.cells.count(cell => cell?.is_starved == true))
+    == [0, 76, 74, 0]
+}
+
+test "a feather can be grown again from its history, and always closes to a quill" (
+  script: List<Cue>,
+) {
+  first = replay(script)
+  expect replay(first.history).feather == first.feather
+  expect first.feather.rows[moment_count - 1].reach == 0
+}
+
+test "the forecast is what grows if nothing more is done" {
+  script = [paint(0, :wash, :gold), paint(40, :eye, :blue)]
+  expect replay(script, moments: 45).forecast() == replay(script).feather
+}

@@ -1,0 +1,56 @@
+// What the whole ring makes in one moment.
+import ./feeding { Feeding }
+import ./pulse { Pigment }
+import ./ring { Place, place_count, steps_from_shaft }
+
+pub const full_dose = 100
+
+// How much pigment one speck holds.
+pub type Dose = Int where 0 <= it <= full_dose
+
+// How many places on each side of the shaft are making barbs. New barbs begin at the far end.
+pub type Reach = Int where 0 <= it <= ring.places_per_side
+
+// What one speck is made of. Starved tissue is thin and pale, and shows as a fault bar.
+pub data Tissue { pigment: Pigment, dose: Dose, is_starved: Bool }
+
+pub type Row {
+  pub readonly feeding: Feeding,
+  pub readonly reach: Reach,
+  pub readonly cells: List<Tissue?>,
+} where cells.size == place_count
+  claim every place: Place {
+    (@cells[place] is not none) == (steps_from_shaft(place) < @reach)
+  }
+  // Hunger marks every barb that's forming, and nothing else marks one.
+  claim every place: Place {
+    if @cells[place] is some(tissue) { tissue.is_starved == (@feeding == :hungry) }
+  }
+
+// Each working cell grows the pigment that's `wanted` of it. If the allowance won't stretch to a
+// full dose for them all, they share it equally, and the whole row comes out paler.
+pub fn Row.new(wanted: [Pigment], reach: Reach, feeding: Feeding, allowance: Size) -> Row {
+  require wanted.size == place_count
+  claim result.pigment_used() <= allowance
+  claim result.reach == reach and result.feeding == feeding
+
+  takers = List.filled_by(
+    place_count,
+    place => steps_from_shaft(place) < reach and wanted[place] != :white,
+  )
+  share: Dose = min(full_dose, allowance / max(takers.count(it => it), 1))
+  var cells = List<Tissue?>()
+  for place, takes in takers {
+    invariant cells.sum(dose_in) == share * takers[..place].count(it => it)
+
+    dose: Dose = if takes { share } else { 0 }
+    tissue = Tissue { pigment: wanted[place], dose, is_starved: feeding == :hungry }
+    cells.push(if steps_from_shaft(place) < reach { tissue } else { none })
+  }
+
+  Row { feeding, reach, cells }
+}
+
+pub fn Row.pigment_used(self) -> Int { @cells.sum(dose_in) }
+
+fn dose_in(cell: Tissue?) -> Int { cell?.dose else 0 }
