@@ -1,0 +1,36 @@
+import ./follicle { Cue, replay }
+import ./script { feed, paint, repeat }
+
+const ground = paint(0, :small, :blue, :wash)
+
+fn barred(first: ring.Tick) -> List<Cue> {
+  [ground] + repeat(paint(first, :medium, :black, :bar), 3, 30)
+}
+
+fn score(cues: [Cue]) -> Percent { likeness(replay(cues).feather, replay(barred(100)).feather) }
+
+test "the same moves score 100, and one stray dab scores less" {
+  expect score(barred(100)) == 100
+  expect score(barred(100) + [paint(60, :small, :red, :brush)]) == 99
+}
+
+test "a blank feather scores nothing, and the ground color alone scores half" {
+  expect score([]) == 0
+  expect score([ground]) == 50
+}
+
+test "bars lose more the later they come" {
+  expect 100 > score(barred(101)) > score(barred(104)) > score(barred(110))
+}
+
+test "the wrong feeding loses marks, whether it changes the outline or leaves a fault bar" {
+  expect score(barred(100) + [feed(0, :feast)]) < 85
+  expect score(barred(100) + [feed(0, :lean)]) < 35
+  expect score(barred(100) + [feed(50, :hungry), feed(51, :fed)]) < 100
+}
+
+test "an unfinished feather is judged on what has grown" {
+  wanted = replay(barred(100)).feather
+  expect likeness(replay([ground], moments: 100).feather, wanted) == 100
+  expect likeness(Feather(), wanted) == 100
+}
