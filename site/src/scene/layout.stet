@@ -1,0 +1,60 @@
+// Where things are. They're laid out on a board, which is scaled to fit in the canvas.
+import shading { Camera2d, Vec2, vec2 }
+import ../rules/ring
+import ./pose { Pose }
+
+// `fan_size` is how far the fan reaches from the ring's center, sideways and upward. The tube and
+// the two feathers stand side by side with their tips at `top`, and `scale` is a moment's length.
+pub data Layout {
+  camera: Camera2d,
+  ring_center: Vec2,
+  ring_radius: F32,
+  fan_size: Vec2,
+  top: F32,
+  scale: F32,
+  tube_x: F32,
+  feather_x: F32,
+  target_x: F32,
+}
+
+// `aspect` is the canvas's width over its height.
+pub fn Layout.new(aspect: F32) -> Layout {
+  if aspect > 1.05 { wide(aspect) } else { tall(aspect) }
+}
+
+fn wide(aspect: F32) -> Layout {
+  Layout {
+    camera: fit(vec2(1500, 800), aspect),
+    ring_center: vec2(420, 545),
+    ring_radius: 190,
+    fan_size: vec2(385, 485),
+    top: 76,
+    scale: 2.15,
+    tube_x: 865,
+    feather_x: 1075,
+    target_x: 1345,
+  }
+}
+
+fn tall(aspect: F32) -> Layout {
+  Layout {
+    camera: fit(vec2(780, 1150), aspect),
+    ring_center: vec2(390, 935),
+    ring_radius: 190,
+    fan_size: vec2(385, 375),
+    top: 90,
+    scale: 1.55,
+    tube_x: 105,
+    feather_x: 345,
+    target_x: 620,
+  }
+}
+
+fn fit(board: Vec2, aspect: F32) -> Camera2d {
+  size = vec2(max(board.x, board.y * aspect), max(board.y, board.x / aspect))
+  Camera2d { top_left: (board - size) / 2, size }
+}
+
+pub fn Layout.upright(self, x: F32) -> Pose {
+  Pose { base: vec2(x, @top + F32(ring.moment_count) * @scale), scale: @scale }
+}
