@@ -2,7 +2,7 @@
 import browser
 import gpu
 import graphics
-import ./rules/target { Target }
+import ./play
 import ./scene/layout { Layout }
 import ./scene/scene { Scene }
 
@@ -25,11 +25,17 @@ task find_gpu {
 task animate {
   run while @has_gpu == true and @screen is some(canvas)
 
-  shown = Scene(Target.numbered(0))
+  var shown = Scene(play.game), last_frame = await Window.next_frame()
   loop {
-    _ = await Window.next_frame()
+    now = await Window.next_frame()
+
+    // A hidden tab gets no frames, so the gap is limited.
+    seconds = min((now - last_frame) / 1000.0, 0.25)
+    last_frame = now
+    play.pass_time(seconds)
     graphics.resize_to_display(canvas)
-    shown.draw(canvas, Layout(F32(canvas.width) / F32(max(canvas.height, 1))))
+    shown.follow(play.game, seconds)
+    shown.draw(canvas, play.game, Layout(F32(canvas.width) / F32(max(canvas.height, 1))))
   }
 }
 

@@ -1,5 +1,5 @@
 import test_tabs
-import ./looking { open_plate, seen_at }
+import ./looking { open_plate, run_for, seen_at }
 
 with test_tabs
 
@@ -10,4 +10,13 @@ test "the target is a peacock's feather, with an eye above a narrow stem" {
   expect across_eye == [:pigment(:black), :pigment(:blue), :pigment(:rust)]
   expect seen_at(tab, 1400.0, 325.0) == :pigment(:green)
   expect seen_at(tab, 1280.0, 500.0) == :paper
+}
+
+test "the feather grows down from its tip, in the tube and unrolled beside it" {
+  set_time_limit(2m)
+  tab = open_plate()
+  expect [880.0, 1105.0].all(x => seen_at(tab, x, 120.0) == :pigment(:green))
+  expect [880.0, 1105.0].all(x => seen_at(tab, x, 325.0) is not :pigment(_))
+  run_for(tab, 7s)
+  expect [880.0, 1105.0].all(x => seen_at(tab, x, 325.0) == :pigment(:green))
 }

@@ -9,9 +9,18 @@ pub fn open_plate() -> BrowserTab {
   tab = open_blank_tab()
   tab.add_gpu()
   tab.resize(900, 480)
+  tab.set_frame_rate(10)
   tab.visit("/")
-  wait(50ms)
+  wait(250ms)
   tab
+}
+
+// Lets time pass, and draws only the end of it.
+pub fn run_for(tab: BrowserTab, time: Duration) {
+  tab.set_gpu_drawing(false)
+  wait(time - 200ms)
+  tab.set_gpu_drawing(true)
+  wait(200ms)
 }
 
 pub type Seen = paper | pigment(Pigment) | other(Int, Int, Int)

@@ -8,6 +8,7 @@ pub const ink = srgb(0x4a382b)
 pub const keratin = srgb(0xfffdf6)
 pub const horn = srgb(0xe9d9b4)
 pub const blood = srgb(0xb23a48)
+pub const flesh = srgb(0xeba59b)
 
 table hex(pigment: Pigment) -> u32 {
   :black => 0x1b1a22

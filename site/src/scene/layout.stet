@@ -1,5 +1,5 @@
 // Where things are. They're laid out on a board, which is scaled to fit in the canvas.
-import shading { Camera2d, Vec2, vec2 }
+import shading { Camera2d, Vec2, sin, vec2 }
 import ../rules/ring
 import ./pose { Pose }
 
@@ -57,4 +57,8 @@ fn fit(board: Vec2, aspect: F32) -> Camera2d {
 
 pub fn Layout.upright(self, x: F32) -> Pose {
   Pose { base: vec2(x, @top + F32(ring.moment_count) * @scale), scale: @scale }
+}
+
+pub fn Layout.swaying(self, x: F32, time: F32) -> Pose {
+  Pose { ..@upright(x), bend: sin(time * 0.5) * 3.5 + sin(time * 1.13) * 1.2, time }
 }

@@ -2,20 +2,26 @@
 import browser
 import graphics { Frame }
 import shading
-import ../rules/target { Target }
+import ../rules/game { Game }
+import ./bench { Bench }
 import ./layout { Layout }
 import ./paper
-import ./plume { Plume }
 
-pub type Scene { wanted: Plume }
+pub type Scene { feathers: Bench, time: F64 = 0.0 }
 
-pub fn Scene.new(wanted: Target) -> Scene { Scene { wanted: Plume(wanted.feather) } }
+pub fn Scene.new(game: Game) -> Scene { Scene { feathers: Bench(game) } }
 
-pub fn Scene.draw(self, canvas: HTMLCanvasElement, board: Layout) {
+pub fn Scene.follow(edit self, game: Game, seconds: F64) {
+  @time += seconds
+  @feathers.follow(game)
+}
+
+pub fn Scene.draw(self, canvas: HTMLCanvasElement, game: Game, board: Layout) {
   var frame = Frame.new(canvas)
+  time = F32(@time)
   picture = frame.render_to_texture(frame.width, frame.height, shading.transparent, (edit pass) => {
     pass.camera = board.camera
-    @wanted.draw(edit pass, board.upright(board.target_x))
+    @feathers.draw(edit pass, game, board, time)
   })
 
   paper.show(frame, board.camera, picture)

@@ -1,0 +1,88 @@
+// A sitting at the ring: which feather is growing, how fast, and who's making the moves.
+import ./follicle { Cue, Follicle, Move }
+import ./target { Target }
+
+const moments_per_second = 9.0
+
+// How long it takes a finished feather to unroll and leave.
+pub const farewell_seconds = 5.0
+
+// `progress` is how much of the present moment has passed, and `cues_done` how many of the target's
+// moves have been made. `edition` changes whenever the follicle's forecast may have.
+pub type Game {
+  pub readonly number: Size = 0,
+  pub readonly target: Target = Target.numbered(0),
+  pub readonly follicle: Follicle = Follicle(),
+  pub readonly progress: F64 = 0.0,
+  pub readonly seconds_finished: F64 = 0.0,
+  pub readonly edition: Int = 0,
+  cues_done: Size = 0,
+}
+
+// The game opens partway through a feather, so that there's something to see.
+pub fn Game.new() -> Game {
+  var game = Game {}
+  game.start_over()
+  for _ in 0..72 { game.step() }
+  game
+}
+
+pub fn Game.start_over(edit self) {
+  (@follicle, @progress, @seconds_finished, @cues_done) = (Follicle(), 0.0, 0.0, 0)
+  @edition += 1
+  @take_cues()
+}
+
+pub fn Game.choose_target(edit self, number: Size) {
+  (@number, @target) = (number, Target.numbered(number))
+  @start_over()
+}
+
+pub fn Game.is_finished(self) -> Bool { @follicle.feather.is_finished() }
+
+// How many moments have grown, with the part of one that's growing.
+pub fn Game.grown(self) -> F64 { F64(@follicle.feather.rows.size) + @progress }
+
+pub fn Game.pass_time(edit self, seconds: F64) {
+  if @is_finished() {
+    @seconds_finished += seconds
+    if @seconds_finished > farewell_seconds + 1.0 { @choose_target(@number + 1) }
+    return
+  }
+
+  @progress += seconds * @rate()
+  while @progress >= 1.0 {
+    @progress -= 1.0
+    @step()
+  }
+}
+
+// There's nothing to paint on the bare quill, so it's hurried along.
+fn Game.rate(self) -> F64 {
+  is_bare = @follicle.feather.rows.last()?.reach == 0
+  moments_per_second * (if is_bare { 4.0 } else { 1.0 })
+}
+
+// Grows the feather by one moment.
+pub fn Game.step(edit self) {
+  @follicle.grow()
+  @take_cues()
+}
+
+// The target's next move, if its moment has come.
+fn Game.due_move(self) -> Move? {
+  cue = try @target.script.get(@cues_done)
+  if @follicle.now() == cue.moment { cue.move } else { none }
+}
+
+fn Game.take_cues(edit self) {
+  while @due_move() is some(move) {
+    @make(move)
+    @cues_done += 1
+  }
+}
+
+fn Game.make(edit self, move: Move) {
+  @follicle.make(move)
+  @edition += 1
+}

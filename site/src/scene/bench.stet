@@ -1,0 +1,49 @@
+// The three things that stand side by side: the tube, the same growth unrolled, and the target.
+import graphics { RenderPass }
+import shading { smoothstep, vec2 }
+import ../rules/game { Game }
+import ./colors
+import ./ink
+import ./layout { Layout }
+import ./plume { Plume }
+import ./tube
+
+// The opacity of the part of the feather that hasn't grown yet.
+const ghost: F32 = 0.17
+
+// Each plume is kept until the game has something else for it to show.
+pub type Bench { growing: Plume, edition: Int, wanted: Plume, number: Int }
+
+pub fn Bench.new(game: Game) -> Bench {
+  Bench {
+    growing: Plume(game.follicle.forecast()),
+    edition: game.edition,
+    wanted: Plume(game.target.feather),
+    number: game.number,
+  }
+}
+
+pub fn Bench.follow(edit self, game: Game) {
+  if @edition != game.edition {
+    (@growing, @edition) = (Plume(game.follicle.forecast()), game.edition)
+  }
+
+  if @number != game.number {
+    (@wanted, @number) = (Plume(game.target.feather), game.number)
+  }
+}
+
+pub fn Bench.draw(self, edit pass: RenderPass, game: Game, board: Layout, time: F32) {
+  grown = F32(game.grown())
+  sheath = smoothstep(0.8, 0, F32(game.seconds_finished))
+
+  // A line marks the present moment on all three.
+  collar = tube.collar(board, grown)
+  far_end = vec2(board.target_x + 60 * board.scale, collar.y)
+  ink.draw(edit pass, ink.dotted(collar, far_end, colors.blood.with_alpha(sheath)))
+
+  @wanted.draw(edit pass, board.swaying(board.target_x, time))
+  @growing.draw(edit pass, board.swaying(board.feather_x, time), grown, ghost)
+  @growing.draw(edit pass, tube.pose_in(board), grown)
+  tube.draw_sheath(edit pass, board, grown, sheath)
+}
