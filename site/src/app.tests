@@ -1,5 +1,5 @@
 import test_tabs
-import ./looking { open_plate, run_for, seen_at }
+import ./looking { brightness_at, open_plate, run_for, seen_at, seen_on_ring }
 
 with test_tabs
 
@@ -19,4 +19,14 @@ test "the feather grows down from its tip, in the tube and unrolled beside it" {
   expect [880.0, 1105.0].all(x => seen_at(tab, x, 325.0) is not :pigment(_))
   run_for(tab, 7s)
   expect [880.0, 1105.0].all(x => seen_at(tab, x, 325.0) == :pigment(:green))
+}
+
+test "the ring has a shaft, colored cells, ridges and a store of pigment" {
+  set_time_limit(2m)
+  tab = open_plate()
+  expect seen_at(tab, 420.0, 410.0) == :pigment(:white)
+  expect [52, 61, 70, 90].map(place => seen_on_ring(tab, place, 0.912))
+    == [:pigment(:black), :pigment(:blue), :pigment(:rust), :pigment(:green)]
+  expect [8, 9, 10].any(place => seen_on_ring(tab, place, 0.78) == :pigment(:green))
+  expect [415.0, 420.0, 425.0].any(x => brightness_at(tab, x, 545.0) > 180)
 }

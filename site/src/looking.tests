@@ -1,6 +1,8 @@
 // Helpers for the tests that look at the picture.
 import test_tabs { BrowserTab, css, open_blank_tab, wait }
 import ./rules/pulse { Pigment }
+import ./rules/ring { Place }
+import ./scene/layout { Layout }
 
 // The canvas shows the wide board at this scale, since a small picture is quicker to draw.
 const zoom = 0.6
@@ -41,4 +43,14 @@ table classify(red: Int, green: Int, blue: Int) -> Seen? {
   215..=255 | 215..=255 | 210..=255 => :pigment(:white)
   205..=240 | 195..=228 | 165..=205 => :paper
   _         | _         | _         => none
+}
+
+pub fn seen_on_ring(tab: BrowserTab, place: Place, height: F32) -> Seen {
+  at = Layout(1.875).face.point(place, height)
+  seen_at(tab, F64(at.x), F64(at.y))
+}
+
+pub fn brightness_at(tab: BrowserTab, x: F64, y: F64) -> Int {
+  color = tab.color_at(css("canvas"), x * zoom, y * zoom)
+  (color.r + color.g + color.b) / 3
 }

@@ -94,9 +94,10 @@ pub fn replay(script: [Cue], moments: Int = moment_count) -> Follicle {
 }
 
 // The feather that will result if no more moves are made.
-pub fn Follicle.forecast(take self) -> Feather {
-  for _ in @feather.rows.size..moment_count { @grow() }
-  @feather
+pub fn Follicle.forecast(self) -> Feather {
+  var future = copy self
+  for _ in @feather.rows.size..moment_count { future.grow() }
+  future.feather
 }
 
 // The vane has a rounded tip, and tapers to a bare quill. This is its width in thousandths.

@@ -36,6 +36,11 @@ pub data Pulse { tool: Tool, place: Place, start: Tick }
 // A wash or a bar reaches the whole ring at once, wherever it's painted.
 pub fn Shape.is_all_round(self) -> Bool { self is :wash | :bar }
 
+// The places that a touch on this one paints.
+pub fn Tool.places(self, touched: Place) -> List<Place> {
+  if @is_mirrored { [touched, ring.mirror(touched)] } else { [touched] }
+}
+
 // For a wash, this is how long it takes to set in. For a bar or a chevron, it's how long each cell
 // is colored, and for the round shapes it's the radius.
 pub fn Tool.extent(self) -> Int {

@@ -37,10 +37,15 @@ pub fn Bench.draw(self, edit pass: RenderPass, game: Game, board: Layout, time: 
   grown = F32(game.grown())
   sheath = smoothstep(0.8, 0, F32(game.seconds_finished))
 
-  // A line marks the present moment on all three.
+  // A line leads from the ring to its place in the tube, and on across the present moment.
   collar = tube.collar(board, grown)
-  far_end = vec2(board.target_x + 60 * board.scale, collar.y)
-  ink.draw(edit pass, ink.dotted(collar, far_end, colors.blood.with_alpha(sheath)))
+  (elbow, far_end) =
+    (collar - vec2(30 * board.scale, 0), vec2(board.target_x + 60 * board.scale, collar.y))
+  color = colors.blood.with_alpha(sheath)
+  ink.draw(
+    edit pass,
+    ink.dotted(elbow, board.face.center, color) + ink.dotted(elbow, far_end, color),
+  )
 
   @wanted.draw(edit pass, board.swaying(board.target_x, time))
   @growing.draw(edit pass, board.swaying(board.feather_x, time), grown, ghost)

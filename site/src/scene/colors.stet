@@ -8,6 +8,9 @@ pub const ink = srgb(0x4a382b)
 pub const keratin = srgb(0xfffdf6)
 pub const horn = srgb(0xe9d9b4)
 pub const blood = srgb(0xb23a48)
+pub const famine = srgb(0x6d6270)
+pub const marrow = srgb(0x4b1d2c)
+pub const amber = srgb(0xf3a64a)
 pub const flesh = srgb(0xeba59b)
 
 table hex(pigment: Pigment) -> u32 {

@@ -1,14 +1,14 @@
 // Where things are. They're laid out on a board, which is scaled to fit in the canvas.
 import shading { Camera2d, Vec2, sin, vec2 }
 import ../rules/ring
+import ./dial { Dial }
 import ./pose { Pose }
 
 // `fan_size` is how far the fan reaches from the ring's center, sideways and upward. The tube and
 // the two feathers stand side by side with their tips at `top`, and `scale` is a moment's length.
 pub data Layout {
   camera: Camera2d,
-  ring_center: Vec2,
-  ring_radius: F32,
+  face: Dial,
   fan_size: Vec2,
   top: F32,
   scale: F32,
@@ -25,8 +25,7 @@ pub fn Layout.new(aspect: F32) -> Layout {
 fn wide(aspect: F32) -> Layout {
   Layout {
     camera: fit(vec2(1500, 800), aspect),
-    ring_center: vec2(420, 545),
-    ring_radius: 190,
+    face: Dial { center: vec2(420, 545), radius: 190 },
     fan_size: vec2(385, 485),
     top: 76,
     scale: 2.15,
@@ -39,8 +38,7 @@ fn wide(aspect: F32) -> Layout {
 fn tall(aspect: F32) -> Layout {
   Layout {
     camera: fit(vec2(780, 1150), aspect),
-    ring_center: vec2(390, 935),
-    ring_radius: 190,
+    face: Dial { center: vec2(390, 935), radius: 190 },
     fan_size: vec2(385, 375),
     top: 90,
     scale: 1.55,

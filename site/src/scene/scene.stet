@@ -6,6 +6,7 @@ import ../rules/game { Game }
 import ./bench { Bench }
 import ./layout { Layout }
 import ./paper
+import ./section
 
 pub type Scene { feathers: Bench, time: F64 = 0.0 }
 
@@ -22,6 +23,7 @@ pub fn Scene.draw(self, canvas: HTMLCanvasElement, game: Game, board: Layout) {
   picture = frame.render_to_texture(frame.width, frame.height, shading.transparent, (edit pass) => {
     pass.camera = board.camera
     @feathers.draw(edit pass, game, board, time)
+    section.draw(edit pass, board.face, game.follicle, F32(game.progress), time)
   })
 
   paper.show(frame, board.camera, picture)
