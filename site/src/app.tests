@@ -30,3 +30,16 @@ test "the ring has a shaft, colored cells, ridges and a store of pigment" {
   expect [8, 9, 10].any(place => seen_on_ring(tab, place, 0.78) == :pigment(:green))
   expect [415.0, 420.0, 425.0].any(x => brightness_at(tab, x, 545.0) > 180)
 }
+
+test "a finished feather unrolls from its tube and joins the fan" {
+  set_time_limit(3m)
+  tab = open_plate()
+  expect [100.0, 115.0].any(y => seen_at(tab, 435.0, y) == :pigment(:blue))
+  expect seen_at(tab, 790.0, 300.0) == :paper
+  run_for(tab, 26600ms)
+  expect seen_at(tab, 790.0, 300.0) == :pigment(:green)
+  expect seen_at(tab, 712.0, 275.0) == :paper
+  run_for(tab, 3s)
+  expect seen_at(tab, 790.0, 300.0) == :paper
+  expect seen_at(tab, 712.0, 275.0) == :pigment(:green)
+}

@@ -1,4 +1,6 @@
 // A sitting at the ring: which feather is growing, how fast, and who's making the moves.
+import ./birds { Bird }
+import ./fan { Fan }
 import ./follicle { Cue, Follicle, Move }
 import ./target { Target }
 
@@ -13,15 +15,20 @@ pub type Game {
   pub readonly number: Size = 0,
   pub readonly target: Target = Target.numbered(0),
   pub readonly follicle: Follicle = Follicle(),
+  pub readonly fan: Fan = Fan(),
   pub readonly progress: F64 = 0.0,
   pub readonly seconds_finished: F64 = 0.0,
   pub readonly edition: Int = 0,
   cues_done: Size = 0,
 }
 
-// The game opens partway through a feather, so that there's something to see.
+// The bird has grown a few feathers and begun another, so that there's something to see at once.
 pub fn Game.new() -> Game {
   var game = Game {}
+  for bird in [Bird.guineafowl, :pheasant, :jay, :argus, :macaw] {
+    game.fan.add(:bird, bird.script())
+  }
+
   game.start_over()
   for _ in 0..72 { game.step() }
   game
@@ -39,6 +46,8 @@ pub fn Game.choose_target(edit self, number: Size) {
 }
 
 pub fn Game.is_finished(self) -> Bool { @follicle.feather.is_finished() }
+
+pub fn Game.is_in_farewell(self) -> Bool { @is_finished() and @seconds_finished < farewell_seconds }
 
 // How many moments have grown, with the part of one that's growing.
 pub fn Game.grown(self) -> F64 { F64(@follicle.feather.rows.size) + @progress }
@@ -65,8 +74,10 @@ fn Game.rate(self) -> F64 {
 
 // Grows the feather by one moment.
 pub fn Game.step(edit self) {
+  if @is_finished() { return }
   @follicle.grow()
   @take_cues()
+  if @is_finished() { @fan.add(:bird, @follicle.history) }
 }
 
 // The target's next move, if its moment has come.

@@ -19,3 +19,11 @@ test "left alone, the game grows its target and then goes on to the next" {
   play_for(edit game, 7)
   expect game.target.name == "Cedar waxwing" and game.grown() < 10.0
 }
+
+test "a finished feather joins the fan just once" {
+  var game = Game()
+  finish(edit game)
+  finish(edit game)
+  expect game.fan.kept.size == 6
+  expect follicle.replay(game.fan.kept[5].moves).feather == game.follicle.feather
+}

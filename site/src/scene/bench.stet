@@ -1,11 +1,12 @@
 // The three things that stand side by side: the tube, the same growth unrolled, and the target.
 import graphics { RenderPass }
 import shading { smoothstep, vec2 }
-import ../rules/game { Game }
+import ../rules/game { Game, farewell_seconds }
 import ./colors
 import ./ink
 import ./layout { Layout }
 import ./plume { Plume }
+import ./pose { Pose }
 import ./tube
 
 // The opacity of the part of the feather that hasn't grown yet.
@@ -33,22 +34,36 @@ pub fn Bench.follow(edit self, game: Game) {
   }
 }
 
-pub fn Bench.draw(self, edit pass: RenderPass, game: Game, board: Layout, time: F32) {
-  grown = F32(game.grown())
-  sheath = smoothstep(0.8, 0, F32(game.seconds_finished))
+// `landing` is where the feather in the tube will go when it's finished.
+pub fn Bench.draw(
+  self,
+  edit pass: RenderPass,
+  game: Game,
+  board: Layout,
+  time: F32,
+  landing: Pose?,
+) {
+  (grown, sheath) = (F32(game.grown()), sheath_opacity(game))
+  @wanted.draw(edit pass, board.swaying(board.target_x, time))
+  @growing.draw(edit pass, board.swaying(board.feather_x, time), grown, ghost)
+  if game.seconds_finished < farewell_seconds {
+    @growing.draw(edit pass, tube.pose_in(board, time, F32(game.seconds_finished), landing), grown)
+    tube.draw_sheath(edit pass, board, grown, sheath)
+    ink.draw(edit pass, tube.collar_marks(board, grown, game.follicle.signals(), sheath))
+  }
+}
 
-  // A line leads from the ring to its place in the tube, and on across the present moment.
-  collar = tube.collar(board, grown)
-  (elbow, far_end) =
-    (collar - vec2(30 * board.scale, 0), vec2(board.target_x + 60 * board.scale, collar.y))
-  color = colors.blood.with_alpha(sheath)
+// A line leads from the ring to its place in the tube, and on across the present moment.
+pub fn draw_leader(edit pass: RenderPass, game: Game, board: Layout) {
+  collar = tube.collar(board, F32(game.grown()))
+  elbow = collar - vec2(30 * board.scale, 0)
+  far_end = vec2(board.target_x + 60 * board.scale, collar.y)
+  color = colors.blood.with_alpha(sheath_opacity(game))
   ink.draw(
     edit pass,
     ink.dotted(elbow, board.face.center, color) + ink.dotted(elbow, far_end, color),
   )
-
-  @wanted.draw(edit pass, board.swaying(board.target_x, time))
-  @growing.draw(edit pass, board.swaying(board.feather_x, time), grown, ghost)
-  @growing.draw(edit pass, tube.pose_in(board), grown)
-  tube.draw_sheath(edit pass, board, grown, sheath)
 }
+
+// The sheath crumbles away once the feather is finished.
+fn sheath_opacity(game: Game) -> F32 { smoothstep(0.8, 0, F32(game.seconds_finished)) }

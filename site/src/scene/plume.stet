@@ -91,7 +91,8 @@ pub fn Plume.draw(
 fn barb_color(pixel: Fragment, specks: Texture, held: Pose, barb: Barb, at: Vec2) -> Rgba {
   (out, across) = (at.x, at.y)
   (rightward, downward) = pixel.gradients_of(at)
-  blur = vec2(rightward.y, downward.y).length() * 0.6 + barb.fluff() * 0.6
+  strands_per_pixel = vec2(rightward.y, downward.y).length()
+  blur = strands_per_pixel * 0.6 + barb.fluff() * 0.6
   column = places_per_side + barb.side * max(out, 0.5)
   speck = specks.sample(vec2(column / place_count, (barb.strand() + across) / strand_count))
 
@@ -99,16 +100,19 @@ fn barb_color(pixel: Fragment, specks: Texture, held: Pose, barb: Barb, at: Vec2
   radius = mix(2.05, 0.85, barb.fluff()) * speck.a * taper
   cover = smoothstep(blur, -blur, abs(across) - radius) * saturate(radius * 4)
   facing = held.facing(out)
-  lit = light(speck.rgb() * speck.rgb(), barb, at, held.time) * (0.4 + 0.6 * sqrt(saturate(facing)))
+  detail = smoothstep(1.7, 0.7, strands_per_pixel)
+  lit = light(speck.rgb() * speck.rgb(), barb, at, held.time, detail)
+    * (0.4 + 0.6 * sqrt(saturate(facing)))
   lit.with_alpha(cover * smoothstep(0, 0.15, facing))
 }
 
 // Each barb is a low ridge that's lit from the tip's side, and combed with barbules. A band of
-// gloss drifts across the vane, and turns blues toward green and greens toward gold.
-fn light(color: Rgb, barb: Barb, at: Vec2, time: F32) -> Rgb {
+// gloss drifts across the vane, and turns blues toward green and greens toward gold. The ridges
+// are smoothed away as `detail` falls, since they'd flicker in a small picture.
+fn light(color: Rgb, barb: Barb, at: Vec2, time: F32, detail: F32) -> Rgb {
   (out, across) = (at.x, at.y)
-  ridge = smoothstep(2.0, 0.2, abs(across + 0.3))
-  barbules = sin((out + abs(across) * 1.2) * 5) * 0.03
+  ridge = mix(0.6, smoothstep(2.0, 0.2, abs(across + 0.3)), detail)
+  barbules = sin((out + abs(across) * 1.2) * 5) * 0.03 * detail
   grain = noise(vec2(out * 0.08, barb.number * 1.7)) * 0.2
   hollow = smoothstep(12, 0, out) * 0.24 + barb.side * 0.045
   gloss = smoothstep(0, 1, sin(barb.number * 0.075 + out * 0.05 * barb.side + time * 0.35))

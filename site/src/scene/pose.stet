@@ -19,6 +19,8 @@ pub data Pose {
   time: F32 = 0,
 }
 
+pub Pose is vector
+
 // `side` is -1 on the left and 1 on the right, and `length` is in places.
 pub data Barb { side: F32, number: F32, length: F32, quirk: F32 }
 
@@ -52,6 +54,9 @@ fn Barb.sag(self, out: F32, time: F32) -> F32 {
   sweep * share * share + @fluff() * out * (@fluff() * 0.4 + @quirk * 0.45 + wisp)
 }
 
+// How far from the shaft a flat barb is, after so many places.
+pub fn width_of(out: F32) -> F32 { out * (1.22 - 0.0038 * out) }
+
 // Converts from the feather's own coordinates to the board's.
 pub fn Pose.place(self, at: Vec2) -> Vec2 {
   height = 1 - at.y / length
@@ -65,7 +70,7 @@ pub fn Pose.on_barb(self, barb: Barb, out: F32, across: F32) -> Vec2 {
   // No two barbs dry to quite the same length, which frays the edges of a pattern.
   stretched = out + (barb.quirk - 0.5) * 1.5 * smoothstep(0, 10, out)
   turn = max(@turn_at(stretched), 0.001)
-  x = stretched * (1.22 - 0.0038 * stretched) * sin(turn) / turn
+  x = width_of(stretched) * sin(turn) / turn
   y = barb.strand() + across - stretched + 0.5 + barb.sag(out, @time) * (1 - @curl)
   @place(vec2(barb.side * x, y))
 }

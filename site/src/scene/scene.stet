@@ -7,14 +7,16 @@ import ./bench { Bench }
 import ./layout { Layout }
 import ./paper
 import ./section
+import ./train { Train }
 
-pub type Scene { feathers: Bench, time: F64 = 0.0 }
+pub type Scene { feathers: Bench, finished: Train = Train(), time: F64 = 0.0 }
 
 pub fn Scene.new(game: Game) -> Scene { Scene { feathers: Bench(game) } }
 
 pub fn Scene.follow(edit self, game: Game, seconds: F64) {
   @time += seconds
   @feathers.follow(game)
+  @finished.follow(game.fan, F32(seconds))
 }
 
 pub fn Scene.draw(self, canvas: HTMLCanvasElement, game: Game, board: Layout) {
@@ -22,7 +24,9 @@ pub fn Scene.draw(self, canvas: HTMLCanvasElement, game: Game, board: Layout) {
   time = F32(@time)
   picture = frame.render_to_texture(frame.width, frame.height, shading.transparent, (edit pass) => {
     pass.camera = board.camera
-    @feathers.draw(edit pass, game, board, time)
+    bench.draw_leader(edit pass, game, board)
+    @finished.draw(edit pass, board, time, game.is_in_farewell())
+    @feathers.draw(edit pass, game, board, time, @finished.landing(board, time))
     section.draw(edit pass, board.face, game.follicle, F32(game.progress), time)
   })
 
