@@ -2,8 +2,10 @@
 import browser
 import gpu
 import graphics
+import widgets/tooltips
+import ./panels/masthead
+import ./panels/toolbox
 import ./play
-import ./scene/layout { Layout }
 import ./scene/scene { Scene }
 
 var screen: HTMLCanvasElement? = none
@@ -34,14 +36,30 @@ task animate {
     last_frame = now
     play.pass_time(seconds)
     graphics.resize_to_display(canvas)
+    play.resize(F32(canvas.width) / F32(max(canvas.height, 1)))
     shown.follow(play.game, seconds)
-    shown.draw(canvas, play.game, Layout(F32(canvas.width) / F32(max(canvas.height, 1))))
+    shown.draw(canvas, play.game, play.board)
   }
 }
 
 view Page() {
-  <main>
-    <canvas role="img" aria-label="A feather" on.mount={@screen = element}></canvas>
-    if @has_gpu == false { <p>"This page needs WebGPU."</p> }
-  </main>
+  <div class="plate light">
+    <masthead.Masthead/>
+    <main>
+      <canvas
+        role="img"
+        aria-label="A ring of cells to paint, the feather that it's growing, a target, and a fan of finished feathers"
+        on.mount={@screen = element}
+        on.pointerdown={if event.button == 0 { play.press(event) }}
+        on.pointermove={play.point(event)}
+        on.pointerup={play.release()}
+        on.pointercancel={play.release()}
+      ></canvas>
+      if @has_gpu == false {
+        <p class="apology" role="alert">"This page needs a browser that has WebGPU."</p>
+      }
+    </main>
+    <toolbox.Toolbox/>
+    <tooltips.Tooltips/>
+  </div>
 }

@@ -1,5 +1,5 @@
 import test_tabs
-import ./looking { brightness_at, open_plate, run_for, seen_at, seen_on_ring }
+import ./looking { brightness_at, open_plate, run_for, seen_at, seen_on_ring, touch_ring }
 
 with test_tabs
 
@@ -42,4 +42,36 @@ test "a finished feather unrolls from its tube and joins the fan" {
   run_for(tab, 3s)
   expect seen_at(tab, 790.0, 300.0) == :paper
   expect seen_at(tab, 712.0, 275.0) == :pigment(:green)
+}
+
+test "a pulse on the left of the ring becomes a spot on the left of the feather" {
+  set_time_limit(2m)
+  tab = open_plate()
+  for name in ["Spot", "Red", "Both sides"] { tab.click(name) }
+  touch_ring(tab, 22)
+  run_for(tab, 1s)
+  expect seen_on_ring(tab, 22, 0.912) == :pigment(:red)
+  expect seen_on_ring(tab, 73, 0.912) != :pigment(:red)
+  run_for(tab, 4s)
+  expect seen_at(tab, 1015.0, 263.0) == :pigment(:red)
+  expect seen_at(tab, 1135.0, 263.0) != :pigment(:red)
+}
+
+test "hunger leaves a pale bar across both vanes" {
+  set_time_limit(2m)
+  tab = open_plate()
+  tab.click("Feast")
+  run_for(tab, 4s)
+  tab.click("Hungry")
+  run_for(tab, 1s)
+  tab.click("Feast")
+  run_for(tab, 3s)
+  for x in [1035.0, 1115.0] {
+    expect [300.0, 320.0, 350.0].map(y => brightness_at(tab, x, y) > 160) == [false, true, false]
+  }
+}
+
+test "a browser that has no GPU is told so" {
+  tab = test_tabs.open_tab("/")
+  expect tab.is_visible("This page needs a browser that has WebGPU.")
 }

@@ -1,16 +1,15 @@
 // Helpers for the tests that look at the picture.
-import test_tabs { BrowserTab, css, open_blank_tab, wait }
+import shading { vec2 }
+import test_tabs { BrowserTab, TestColor, css, open_blank_tab, wait }
 import ./rules/pulse { Pigment }
 import ./rules/ring { Place }
 import ./scene/layout { Layout }
 
-// The canvas shows the wide board at this scale, since a small picture is quicker to draw.
-const zoom = 0.6
-
+// The window is small, since that's quicker to draw.
 pub fn open_plate() -> BrowserTab {
   tab = open_blank_tab()
   tab.add_gpu()
-  tab.resize(900, 480)
+  tab.resize(1100, 620)
   tab.set_frame_rate(10)
   tab.visit("/")
   wait(250ms)
@@ -25,11 +24,39 @@ pub fn run_for(tab: BrowserTab, time: Duration) {
   wait(200ms)
 }
 
+// Converts from the board's units to the canvas's pixels.
+fn on_canvas(tab: BrowserTab, x: F64, y: F64) -> (F64, F64) {
+  box = tab.bounding_box(css("canvas"))
+  share = Layout(F32(box.width / box.height)).to_canvas(vec2(F32(x), F32(y)))
+  (F64(share.x) * box.width, F64(share.y) * box.height)
+}
+
+fn color_at(tab: BrowserTab, x: F64, y: F64) -> TestColor {
+  (left, top) = on_canvas(tab, x, y)
+  tab.color_at(css("canvas"), left, top)
+}
+
+pub fn point_at(tab: BrowserTab, x: F64, y: F64) {
+  (left, top) = on_canvas(tab, x, y)
+  tab.point_at(css("canvas"), left, top)
+}
+
+pub fn point_at_ring(tab: BrowserTab, place: Place) {
+  at = Layout(1.875).face.point(place, 0.8)
+  point_at(tab, F64(at.x), F64(at.y))
+}
+
+pub fn touch_ring(tab: BrowserTab, place: Place) {
+  point_at_ring(tab, place)
+  tab.pointer_down()
+  tab.pointer_up()
+}
+
 pub type Seen = paper | pigment(Pigment) | other(Int, Int, Int)
 
 // What's drawn at a point of the board.
 pub fn seen_at(tab: BrowserTab, x: F64, y: F64) -> Seen {
-  color = tab.color_at(css("canvas"), x * zoom, y * zoom)
+  color = color_at(tab, x, y)
   classify(color.r, color.g, color.b) else :other(color.r, color.g, color.b)
 }
 
@@ -51,6 +78,6 @@ pub fn seen_on_ring(tab: BrowserTab, place: Place, height: F32) -> Seen {
 }
 
 pub fn brightness_at(tab: BrowserTab, x: F64, y: F64) -> Int {
-  color = tab.color_at(css("canvas"), x * zoom, y * zoom)
+  color = color_at(tab, x, y)
   (color.r + color.g + color.b) / 3
 }

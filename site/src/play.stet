@@ -1,6 +1,38 @@
 // The page's state, and all the ways in which a person can change it.
-import ./rules/game { Game }
+import shading { Vec2, vec2 }
+import ./rules/feeding { Feeding }
+import ./rules/game { Game, Mode }
+import ./rules/pulse { Tool }
+import ./scene/layout { Layout }
 
 pub var game = Game()
+var aspect: F32 = 1.875
+
+// Where the pointer is on the board.
+var pointer: Vec2? = none
+
+pub live board = Layout(@aspect)
+pub live aimed_place = if @pointer is some(at) { @board.face.place_under(at) } else { none }
+
+pub fn resize(new_aspect: F32) { @aspect = new_aspect }
 
 pub fn pass_time(seconds: F64) { @game.pass_time(seconds) }
+
+pub fn choose_mode(chosen: Mode) { @game.choose_mode(chosen) }
+
+pub fn pick_up(chosen: Tool) { @game.pick_up(chosen) }
+
+pub fn feed(chosen: Feeding) { @game.feed(chosen) }
+
+pub fn point(event: PointerEvent) {
+  share = vec2(F32(event.x / max(event.width, 1.0)), F32(event.y / max(event.height, 1.0)))
+  @pointer = @board.from_canvas(share)
+  @game.drag(@aimed_place)
+}
+
+pub fn press(event: PointerEvent) {
+  point(event)
+  if @aimed_place is some(place) { @game.touch(place) }
+}
+
+pub fn release() { @game.lift() }

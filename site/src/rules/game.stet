@@ -1,13 +1,24 @@
 // A sitting at the ring: which feather is growing, how fast, and who's making the moves.
 import ./birds { Bird }
 import ./fan { Fan }
+import ./feeding { Feeding }
 import ./follicle { Cue, Follicle, Move }
+import ./pulse { Tool }
+import ./ring { Place }
 import ./target { Target }
 
 const moments_per_second = 9.0
 
 // How long it takes a finished feather to unroll and leave.
 pub const farewell_seconds = 5.0
+
+pub table Mode | label: Str | note: Str {
+  watch        | "Watch"    | "The bird makes every move"
+  solo         | "Solo"     | "You make every move"
+}
+
+// A brush that's being held down: where it is, and what it has dabbed in the present moment.
+type Stroke { place: Place?, dabbed: Set<Place> = Set() }
 
 // `progress` is how much of the present moment has passed, and `cues_done` how many of the target's
 // moves have been made. `edition` changes whenever the follicle's forecast may have.
@@ -16,10 +27,13 @@ pub type Game {
   pub readonly target: Target = Target.numbered(0),
   pub readonly follicle: Follicle = Follicle(),
   pub readonly fan: Fan = Fan(),
+  pub readonly mode: Mode = :watch,
+  pub readonly tool: Tool = Tool { shape: :bar, breadth: :medium, pigment: :black },
   pub readonly progress: F64 = 0.0,
   pub readonly seconds_finished: F64 = 0.0,
   pub readonly edition: Int = 0,
   cues_done: Size = 0,
+  stroke: Stroke? = none,
 }
 
 // The bird has grown a few feathers and begun another, so that there's something to see at once.
@@ -45,6 +59,12 @@ pub fn Game.choose_target(edit self, number: Size) {
   @start_over()
 }
 
+pub fn Game.choose_mode(edit self, chosen: Mode) {
+  if chosen == @mode { return }
+  @mode = chosen
+  @start_over()
+}
+
 pub fn Game.is_finished(self) -> Bool { @follicle.feather.is_finished() }
 
 pub fn Game.is_in_farewell(self) -> Bool { @is_finished() and @seconds_finished < farewell_seconds }
@@ -55,7 +75,10 @@ pub fn Game.grown(self) -> F64 { F64(@follicle.feather.rows.size) + @progress }
 pub fn Game.pass_time(edit self, seconds: F64) {
   if @is_finished() {
     @seconds_finished += seconds
-    if @seconds_finished > farewell_seconds + 1.0 { @choose_target(@number + 1) }
+    if @mode == :watch and @seconds_finished > farewell_seconds + 1.0 {
+      @choose_target(@number + 1)
+    }
+
     return
   }
 
@@ -77,7 +100,11 @@ pub fn Game.step(edit self) {
   if @is_finished() { return }
   @follicle.grow()
   @take_cues()
-  if @is_finished() { @fan.add(:bird, @follicle.history) }
+  if edit @stroke is some(held) { held.dabbed = Set() }
+  @dab()
+  if @is_finished() {
+    @fan.add(if @mode == :watch { :bird } else { :player }, @follicle.history)
+  }
 }
 
 // The target's next move, if its moment has come.
@@ -87,7 +114,8 @@ fn Game.due_move(self) -> Move? {
 }
 
 fn Game.take_cues(edit self) {
-  while @due_move() is some(move) {
+  while @mode == :watch and @due_move() is some(move) {
+    if move is :paint(used, _) { @tool = used }
     @make(move)
     @cues_done += 1
   }
@@ -96,4 +124,42 @@ fn Game.take_cues(edit self) {
 fn Game.make(edit self, move: Move) {
   @follicle.make(move)
   @edition += 1
+}
+
+// ## The player's hands
+
+// Someone who's watching takes over the feather by touching anything.
+fn Game.take_over(edit self) {
+  if @mode == :watch { @mode = :solo }
+}
+
+pub fn Game.pick_up(edit self, chosen: Tool) {
+  @take_over()
+  @tool = chosen
+}
+
+pub fn Game.feed(edit self, chosen: Feeding) {
+  @take_over()
+  @make(:feed(chosen))
+}
+
+pub fn Game.touch(edit self, place: Place) {
+  @take_over()
+  if @tool.shape == :brush { @stroke = Stroke { place, dabbed: Set.of([place]) } }
+  @make(:paint(@tool, place))
+}
+
+pub fn Game.drag(edit self, place: Place?) {
+  if edit @stroke is some(held) { held.place = place }
+  @dab()
+}
+
+pub fn Game.lift(edit self) { @stroke = none }
+
+// A brush goes on painting for as long as it's held, but dabs each place only once in a moment.
+fn Game.dab(edit self) {
+  if edit @stroke is some(held) and held.place is some(place) and not held.dabbed.has(place) {
+    held.dabbed.add(place)
+    if @tool.shape == :brush { @make(:paint(@tool, place)) }
+  }
 }

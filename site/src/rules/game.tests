@@ -27,3 +27,41 @@ test "a finished feather joins the fan just once" {
   expect game.fan.kept.size == 6
   expect follicle.replay(game.fan.kept[5].moves).feather == game.follicle.feather
 }
+
+fn holding(shape: pulse.Shape) -> Game {
+  var game = Game()
+  game.pick_up(Tool { shape, breadth: :small, pigment: :red })
+  game
+}
+
+fn moves_made(game: Game) -> Int { game.follicle.history.count(cue => cue.moment >= 72) }
+
+test "a touch takes the feather over from the bird, and it's then the player's" {
+  var game = Game()
+  game.touch(30)
+  finish(edit game)
+  expect game.mode == :solo and moves_made(game) == 1
+  expect game.fan.kept[5].maker == :player
+  play_for(edit game, 20)
+  expect game.is_finished()
+}
+
+test "a brush paints at every moment and place while it's held" {
+  var game = holding(:brush)
+  game.touch(30)
+  for place in [31, 30, 31] { game.drag(place) }
+  expect moves_made(game) == 2
+  game.step()
+  expect moves_made(game) == 3
+  game.lift()
+  game.step()
+  expect moves_made(game) == 3
+}
+
+test "any other tool makes one pulse, however long it's held" {
+  var game = holding(:spot)
+  game.touch(30)
+  game.drag(31)
+  game.step()
+  expect moves_made(game) == 1
+}

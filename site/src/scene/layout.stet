@@ -53,6 +53,11 @@ fn fit(board: Vec2, aspect: F32) -> Camera2d {
   Camera2d { top_left: (board - size) / 2, size }
 }
 
+// `share` runs from (0, 0) to (1, 1) across the canvas.
+pub fn Layout.from_canvas(self, share: Vec2) -> Vec2 { @camera.top_left + share * @camera.size }
+
+pub fn Layout.to_canvas(self, at: Vec2) -> Vec2 { (at - @camera.top_left) / @camera.size }
+
 pub fn Layout.upright(self, x: F32) -> Pose {
   Pose { base: vec2(x, @top + F32(ring.moment_count) * @scale), scale: @scale }
 }
