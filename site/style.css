@@ -27,8 +27,8 @@ h1 { flex: 1; margin: 0; font-size: 1.45rem; font-style: italic; font-weight: 50
 .segmented { background: #e3d7bf; }
 .segmented button { color: var(--ink); }
 .segmented button[aria-pressed="true"] { color: var(--cream); background: #5a2433; }
-.segmented svg { width: 1.25rem; height: 1.25rem; }
-.segmented svg:not([fill]) { fill: currentColor; }
+.segmented button.icon { padding: 0; }
+.segmented svg { width: 1.3rem; height: 1.3rem; fill: currentColor; }
 
 .swatch { flex: none; width: 1.3rem; height: 1.3rem; border-radius: 50%; box-shadow: 0 0 0 1.5px var(--cream); }
 .swatch-black { background: #1b1a22; }
@@ -38,3 +38,15 @@ h1 { flex: 1; margin: 0; font-size: 1.45rem; font-style: italic; font-weight: 50
 .swatch-green { background: #0c7a4f; }
 .swatch-blue { background: #1559bf; }
 .swatch-white { background: #fffdf6; }
+
+.cluster { display: flex; align-items: center; }
+.cluster select { width: auto; margin-left: 0.3rem; background-color: transparent; border-color: var(--rule); }
+
+/* Captions grow and shrink with the picture. */
+.caption { position: absolute; width: max-content; translate: -50% -50%; text-align: center; line-height: 1.25; font-size: clamp(12px, min(1.3cqw, 2.45cqh), 24px); pointer-events: none; }
+.caption button { pointer-events: auto; }
+.caption h2 { margin: 0; font-size: 0.74em; font-weight: 600; letter-spacing: 0.14em; text-transform: uppercase; }
+.caption p { margin: 0; font-style: italic; color: var(--faded-ink); }
+.caption .target { min-width: 8.6em; }
+.caption .narration { max-width: min(43em, 94cqw); color: var(--ink); }
+.narration button { margin-left: 0.8em; font-size: inherit; font-weight: 600; text-decoration: underline; }

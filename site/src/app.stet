@@ -3,6 +3,7 @@ import browser
 import gpu
 import graphics
 import widgets/tooltips
+import ./panels/captions
 import ./panels/masthead
 import ./panels/toolbox
 import ./play
@@ -57,6 +58,8 @@ view Page() {
       ></canvas>
       if @has_gpu == false {
         <p class="apology" role="alert">"This page needs a browser that has WebGPU."</p>
+      } else {
+        <captions.Captions/>
       }
     </main>
     <toolbox.Toolbox/>

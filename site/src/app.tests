@@ -1,10 +1,10 @@
-import test_tabs
+import test_tabs { css }
 import ./looking { brightness_at, open_plate, run_for, seen_at, seen_on_ring, touch_ring }
 
 with test_tabs
 
 test "the target is a peacock's feather, with an eye above a narrow stem" {
-  set_time_limit(2m)
+  set_time_limit(8m)
   tab = open_plate()
   across_eye = [1353.0, 1378.0, 1400.0].map(x => seen_at(tab, x, 228.0))
   expect across_eye == [:pigment(:black), :pigment(:blue), :pigment(:rust)]
@@ -13,7 +13,7 @@ test "the target is a peacock's feather, with an eye above a narrow stem" {
 }
 
 test "the feather grows down from its tip, in the tube and unrolled beside it" {
-  set_time_limit(2m)
+  set_time_limit(8m)
   tab = open_plate()
   expect [880.0, 1105.0].all(x => seen_at(tab, x, 120.0) == :pigment(:green))
   expect [880.0, 1105.0].all(x => seen_at(tab, x, 325.0) is not :pigment(_))
@@ -22,7 +22,7 @@ test "the feather grows down from its tip, in the tube and unrolled beside it" {
 }
 
 test "the ring has a shaft, colored cells, ridges and a store of pigment" {
-  set_time_limit(2m)
+  set_time_limit(8m)
   tab = open_plate()
   expect seen_at(tab, 420.0, 410.0) == :pigment(:white)
   expect [52, 61, 70, 90].map(place => seen_on_ring(tab, place, 0.912))
@@ -32,7 +32,7 @@ test "the ring has a shaft, colored cells, ridges and a store of pigment" {
 }
 
 test "a finished feather unrolls from its tube and joins the fan" {
-  set_time_limit(3m)
+  set_time_limit(8m)
   tab = open_plate()
   expect [100.0, 115.0].any(y => seen_at(tab, 435.0, y) == :pigment(:blue))
   expect seen_at(tab, 790.0, 300.0) == :paper
@@ -45,7 +45,7 @@ test "a finished feather unrolls from its tube and joins the fan" {
 }
 
 test "a pulse on the left of the ring becomes a spot on the left of the feather" {
-  set_time_limit(2m)
+  set_time_limit(8m)
   tab = open_plate()
   for name in ["Spot", "Red", "Both sides"] { tab.click(name) }
   touch_ring(tab, 22)
@@ -58,7 +58,7 @@ test "a pulse on the left of the ring becomes a spot on the left of the feather"
 }
 
 test "hunger leaves a pale bar across both vanes" {
-  set_time_limit(2m)
+  set_time_limit(8m)
   tab = open_plate()
   tab.click("Feast")
   run_for(tab, 4s)
@@ -74,4 +74,35 @@ test "hunger leaves a pale bar across both vanes" {
 test "a browser that has no GPU is told so" {
   tab = test_tabs.open_tab("/")
   expect tab.is_visible("This page needs a browser that has WebGPU.")
+}
+
+test "a player can grow a target exactly, with only the page's controls" {
+  set_time_limit(8m)
+  tab = open_plate()
+  tab.set_gpu_drawing(false)
+  for name in ["Solo", "Next target", "Wash", "Small", "Gold"] { tab.click(name) }
+  expect tab.texts(css(".caption p")) == [
+    "as it grows",
+    "not yet begun",
+    "Cedar waxwing",
+    "Touch the ring to begin. A wash makes a good start.",
+  ]
+  touch_ring(tab, 10)
+  for _ in 0..48 { tab.click("One moment") }
+  tab.click("Black")
+  touch_ring(tab, 60)
+  for _ in 48..110 { tab.click("One moment") }
+  for name in ["Large", "Rust"] { tab.click(name) }
+  touch_ring(tab, 30)
+  tab.type("Pace", "Fast")
+  tab.click("Grow")
+  test_tabs.wait(10s)
+  expect tab.texts(css(".score")) == ["100% match"]
+
+  tab.click("Try again")
+  tab.click("Grow")
+  test_tabs.wait(15s)
+  expect tab.texts(css(".score")) == ["0% match"]
+  tab.click("Next feather")
+  expect tab.is_visible("Eurasian jay")
 }

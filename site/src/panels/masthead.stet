@@ -1,6 +1,7 @@
 // The bar along the top of the page.
+import icons { Icon }
 import ../play
-import ../rules/game { Mode }
+import ../rules/game { Mode, Pace }
 
 pub view Masthead() {
   <header>
@@ -16,5 +17,35 @@ pub view Masthead() {
         </button>
       }
     </div>
+    <Transport/>
   </header>
+}
+
+view Transport() {
+  live is_finished = play.game.is_finished()
+
+  <div class="cluster" role="group" aria-label="Time">
+    <IconButton name="Start over" on.click={play.start_over()}>
+      <Icon name={icons.rotate_ccw}/>
+    </IconButton>
+    <IconButton name="Rewind" disabled={@is_finished} on.click={play.rewind()}>
+      <Icon name={icons.rewind}/>
+    </IconButton>
+    <IconButton
+      name={if play.game.is_paused { "Grow" } else { "Pause" }}
+      on.click={play.toggle_pause()}
+    >
+      <Icon name={if play.game.is_paused { icons.play } else { icons.pause }}/>
+    </IconButton>
+    <IconButton name="One moment" disabled={@is_finished} on.click={play.inch()}>
+      <Icon name={icons.step_forward}/>
+    </IconButton>
+    <select aria-label="Pace" value={play.game.pace} on.change={play.choose_pace(value)}>
+      for pace in Pace.all { <option value={pace.name}>{pace.label}</option> }
+    </select>
+  </div>
+}
+
+pub view IconButton(name: Str, children: view(), ...button) {
+  <button class="ghost icon" aria-label={name} data-tip={name} ...>children()</button>
 }

@@ -1,5 +1,4 @@
 // The controls for painting and feeding. There's a button for every case of each part of a move.
-import icons { Icon }
 import ../play
 import ../rules/feeding { Feeding }
 import ../rules/pulse { Breadth, Pigment, Shape, Tool }
@@ -40,7 +39,7 @@ pub view Toolbox() {
         is_chosen={@tool.is_mirrored}
         on.choose={play.pick_up(Tool { ..@tool, is_mirrored: not @tool.is_mirrored })}
       >
-        <Icon name={icons.flip_horizontal_2}/>
+        <svg viewBox="0 0 24 24" aria-hidden="true"><path d="M10 4v16H2zM14 4v16h8z"/></svg>
       </Choice>
     </Group>
     <Group name="Pigment">

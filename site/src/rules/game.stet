@@ -7,7 +7,13 @@ import ./pulse { Tool }
 import ./ring { Place }
 import ./target { Target }
 
-const moments_per_second = 9.0
+pub table Pace | label: Str | moments_per_second: F64 {
+  slow         | "Slow"     | 3.0
+  steady       | "Steady"   | 9.0
+  fast         | "Fast"     | 24.0
+}
+
+const rewind_moments = 20
 
 // How long it takes a finished feather to unroll and leave.
 pub const farewell_seconds = 5.0
@@ -29,6 +35,8 @@ pub type Game {
   pub readonly fan: Fan = Fan(),
   pub readonly mode: Mode = :watch,
   pub readonly tool: Tool = Tool { shape: :bar, breadth: :medium, pigment: :black },
+  pub readonly pace: Pace = :steady,
+  pub readonly is_paused: Bool = false,
   pub readonly progress: F64 = 0.0,
   pub readonly seconds_finished: F64 = 0.0,
   pub readonly edition: Int = 0,
@@ -48,10 +56,30 @@ pub fn Game.new() -> Game {
   game
 }
 
-pub fn Game.start_over(edit self) {
-  (@follicle, @progress, @seconds_finished, @cues_done) = (Follicle(), 0.0, 0.0, 0)
+pub fn Game.start_over(edit self) { @go_back_to(0) }
+
+// A finished feather has joined the fan, so it's too late to take it back.
+pub fn Game.rewind(edit self) {
+  if @follicle.now() is some(moment) { @go_back_to(max(moment - rewind_moments, 0)) }
+}
+
+// Takes back all the moves from this moment on. A player who's alone gets time to think.
+fn Game.go_back_to(edit self, moment: Int) {
+  @follicle = follicle.replay(@follicle.history, moments: moment)
+  @cues_done = @target.script.count(cue => cue.moment < moment)
+  (@progress, @seconds_finished, @is_paused) = (0.0, 0.0, @mode == :solo)
   @edition += 1
   @take_cues()
+}
+
+pub fn Game.choose_pace(edit self, chosen: Pace) { @pace = chosen }
+
+pub fn Game.toggle_pause(edit self) { @is_paused = not @is_paused }
+
+// Grows a single moment, and stops there.
+pub fn Game.inch(edit self) {
+  (@is_paused, @progress) = (true, 0.0)
+  @step()
 }
 
 pub fn Game.choose_target(edit self, number: Size) {
@@ -65,6 +93,10 @@ pub fn Game.choose_mode(edit self, chosen: Mode) {
   @start_over()
 }
 
+pub fn Game.is_blank(self) -> Bool {
+  @follicle.now() == 0 and @follicle.history.all(cue => cue.move is :feed(_))
+}
+
 pub fn Game.is_finished(self) -> Bool { @follicle.feather.is_finished() }
 
 pub fn Game.is_in_farewell(self) -> Bool { @is_finished() and @seconds_finished < farewell_seconds }
@@ -75,13 +107,14 @@ pub fn Game.grown(self) -> F64 { F64(@follicle.feather.rows.size) + @progress }
 pub fn Game.pass_time(edit self, seconds: F64) {
   if @is_finished() {
     @seconds_finished += seconds
-    if @mode == :watch and @seconds_finished > farewell_seconds + 1.0 {
+    if @mode == :watch and not @is_paused and @seconds_finished > farewell_seconds + 1.0 {
       @choose_target(@number + 1)
     }
 
     return
   }
 
+  if @is_paused { return }
   @progress += seconds * @rate()
   while @progress >= 1.0 {
     @progress -= 1.0
@@ -92,7 +125,7 @@ pub fn Game.pass_time(edit self, seconds: F64) {
 // There's nothing to paint on the bare quill, so it's hurried along.
 fn Game.rate(self) -> F64 {
   is_bare = @follicle.feather.rows.last()?.reach == 0
-  moments_per_second * (if is_bare { 4.0 } else { 1.0 })
+  if is_bare { 36.0 } else { @pace.moments_per_second }
 }
 
 // Grows the feather by one moment.
@@ -143,8 +176,10 @@ pub fn Game.feed(edit self, chosen: Feeding) {
   @make(:feed(chosen))
 }
 
+// The first pulse sets a new feather growing.
 pub fn Game.touch(edit self, place: Place) {
   @take_over()
+  if @is_blank() { @is_paused = false }
   if @tool.shape == :brush { @stroke = Stroke { place, dabbed: Set.of([place]) } }
   @make(:paint(@tool, place))
 }

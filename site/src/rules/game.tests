@@ -65,3 +65,25 @@ test "any other tool makes one pulse, however long it's held" {
   game.step()
   expect moves_made(game) == 1
 }
+
+test "a solo feather waits for its first pulse" {
+  var game = Game()
+  game.choose_mode(:solo)
+  game.feed(:feast)
+  play_for(edit game, 3)
+  expect game.grown() == 0.0
+  game.touch(10)
+  game.choose_pace(:slow)
+  play_for(edit game, 3)
+  expect game.grown() == 9.0
+}
+
+test "a rewind takes back a mistake, and the pigment that it cost" {
+  var game = holding(:bar)
+  before = copy game.follicle
+  game.touch(10)
+  game.feed(:hungry)
+  for _ in 0..20 { game.step() }
+  game.rewind()
+  expect game.follicle == before and game.is_paused
+}

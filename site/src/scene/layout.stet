@@ -37,11 +37,11 @@ fn wide(aspect: F32) -> Layout {
 
 fn tall(aspect: F32) -> Layout {
   Layout {
-    camera: fit(vec2(780, 1150), aspect),
+    camera: fit(vec2(780, 1230), aspect),
     face: Dial { center: vec2(390, 935), radius: 190 },
     fan_size: vec2(385, 375),
-    top: 90,
-    scale: 1.55,
+    top: 104,
+    scale: 1.5,
     tube_x: 105,
     feather_x: 345,
     target_x: 620,
@@ -64,4 +64,10 @@ pub fn Layout.upright(self, x: F32) -> Pose {
 
 pub fn Layout.swaying(self, x: F32, time: F32) -> Pose {
   Pose { ..@upright(x), bend: sin(time * 0.5) * 3.5 + sin(time * 1.13) * 1.2, time }
+}
+
+// Halfway between the ring and the foot of the board.
+pub fn Layout.below_ring(self) -> Vec2 {
+  foot = 2 * @camera.top_left.y + @camera.size.y
+  vec2(@face.center.x, (@face.center.y + @face.radius + foot) / 2)
 }

@@ -1,0 +1,52 @@
+// The words that are laid over the picture.
+import icons { Icon }
+import shading { Vec2, vec2 }
+import ../play
+import ./masthead { IconButton }
+import ./narration
+
+pub view Captions() {
+  board = play.board
+  heading_y = board.top * 0.45
+
+  <Caption at={vec2(board.tube_x, heading_y)}><h2>"In its tube"</h2><p>"as it grows"</p></Caption>
+  <Caption at={vec2(board.feather_x, heading_y)}>
+    <h2>"Unrolled"</h2>
+    <p class="score">
+      if play.game.follicle.now() == 0 { "not yet begun" } else { "{play.score}% match" }
+    </p>
+  </Caption>
+  <Caption at={vec2(board.target_x, heading_y)}>
+    <div class="cluster">
+      <IconButton
+        name="Previous target"
+        disabled={play.game.number == 0}
+        on.click={play.turn_target(-1)}
+      >
+        <Icon name={icons.chevron_left}/>
+      </IconButton>
+      <div class="target">
+        <h2>"Target {play.game.number + 1}"</h2><p>{play.game.target.name}</p>
+      </div>
+      <IconButton name="Next target" on.click={play.turn_target(1)}>
+        <Icon name={icons.chevron_right}/>
+      </IconButton>
+    </div>
+  </Caption>
+  <Caption at={board.below_ring()}>
+    <p class="narration" role="status">
+      {narration.of(play.game)}
+      if play.game.is_finished() and play.game.mode != :watch {
+        <button class="link" on.click={play.start_over()}>"Try again"</button>
+        <button class="link" on.click={play.turn_target(1)}>"Next feather"</button>
+      }
+    </p>
+  </Caption>
+}
+
+// Centers its children on a point of the board.
+view Caption(at: Vec2, children: view()) {
+  percent = play.board.to_canvas(at) * 100
+
+  <div class="caption" style.left="{percent.x}%" style.top="{percent.y}%">children()</div>
+}

@@ -1,0 +1,23 @@
+// The line under the ring, which says what's happening or what to do.
+import ../rules/game { Game }
+
+pub fn of(game: Game) -> Text {
+  if game.is_finished() {
+    return "The tube splits along its seam, and the feather unrolls."
+  }
+
+  if game.mode == :watch { return "{game.target.note} Touch the ring to take over." }
+  if game.is_blank() and game.is_paused {
+    return "Touch the ring to begin. A wash makes a good start."
+  }
+
+  if game.is_paused { return "Paused. You can still paint the ring." }
+  if game.follicle.feeding == :hungry { return "Hunger is marking every barb on the ring." }
+  if is_running_low(game) { return "Pigment is running low, so the colors are paler." }
+  game.target.note
+}
+
+fn is_running_low(game: Game) -> Bool {
+  latest = game.follicle.feather.rows.last() else return false
+  latest.cells.any(cell => cell is some(tissue) and tissue.pigment != :white and tissue.dose < 75)
+}
