@@ -29,6 +29,8 @@ h1 { flex: 1; margin: 0; font-size: 1.45rem; font-style: italic; font-weight: 50
 .segmented button[aria-pressed="true"] { color: var(--cream); background: #5a2433; }
 .segmented button.icon { padding: 0; }
 .segmented svg { width: 1.3rem; height: 1.3rem; fill: currentColor; }
+.segmented .awaited { animation: beckon 0.7s ease-in-out infinite alternate; background: #eeab14; }
+@keyframes beckon { to { box-shadow: 0 0 0.6rem 0.25rem #eeab14; } }
 
 .swatch { flex: none; width: 1.3rem; height: 1.3rem; border-radius: 50%; box-shadow: 0 0 0 1.5px var(--cream); }
 .swatch-black { background: #1b1a22; }

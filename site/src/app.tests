@@ -106,3 +106,16 @@ test "a player can grow a target exactly, with only the page's controls" {
   tab.click("Next feather")
   expect tab.is_visible("Eurasian jay")
 }
+
+test "the guide says what to do, and marks where" {
+  set_time_limit(8m)
+  tab = open_plate()
+  tab.click("Guided")
+  expect tab.is_visible("Now change the feeding to Feast.")
+  tab.click(css(".awaited"))
+  expect tab.is_visible("Touch the ring anywhere for a small green wash.")
+  touch_ring(tab, 80)
+  run_for(tab, 5s)
+  expect tab.is_visible("Touch the mark for a large blue eye.")
+  expect seen_on_ring(tab, 48, 0.78) == :pigment(:blue)
+}

@@ -1,4 +1,5 @@
 // The line under the ring, which says what's happening or what to do.
+import ../rules/follicle { Move }
 import ../rules/game { Game }
 
 pub fn of(game: Game) -> Text {
@@ -7,6 +8,7 @@ pub fn of(game: Game) -> Text {
   }
 
   if game.mode == :watch { return "{game.target.note} Touch the ring to take over." }
+  if game.awaited_move() is some(move) { return instruction(move) }
   if game.is_blank() and game.is_paused {
     return "Touch the ring to begin. A wash makes a good start."
   }
@@ -15,6 +17,17 @@ pub fn of(game: Game) -> Text {
   if game.follicle.feeding == :hungry { return "Hunger is marking every barb on the ring." }
   if is_running_low(game) { return "Pigment is running low, so the colors are paler." }
   game.target.note
+}
+
+fn instruction(move: Move) -> Text {
+  match move {
+    :feed(feeding) => "Now change the feeding to {feeding.label}."
+    :paint(tool, _) if tool.shape == :brush => "Hold the {tool.pigment.name} brush on the mark."
+    :paint(tool, _) => {
+      spot = if tool.shape.is_all_round() { "the ring anywhere" } else { "the mark" }
+      "Touch {spot} for a {tool.breadth.name} {tool.pigment.name} {tool.shape.name}."
+    }
+  }
 }
 
 fn is_running_low(game: Game) -> Bool {

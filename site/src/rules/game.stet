@@ -15,11 +15,15 @@ pub table Pace | label: Str | moments_per_second: F64 {
 
 const rewind_moments = 20
 
+// A guided touch counts if it's within this many places of its mark.
+const forgiveness = 5
+
 // How long it takes a finished feather to unroll and leave.
 pub const farewell_seconds = 5.0
 
 pub table Mode | label: Str | note: Str {
   watch        | "Watch"    | "The bird makes every move"
+  guided       | "Guided"   | "The ring waits while you make each move"
   solo         | "Solo"     | "You make every move"
 }
 
@@ -116,10 +120,12 @@ pub fn Game.pass_time(edit self, seconds: F64) {
 
   if @is_paused { return }
   @progress += seconds * @rate()
-  while @progress >= 1.0 {
+  while @progress >= 1.0 and @awaited_move() is none {
     @progress -= 1.0
     @step()
   }
+
+  if @is_finished() or @awaited_move() is not none { @progress = 0.0 }
 }
 
 // There's nothing to paint on the bare quill, so it's hurried along.
@@ -130,7 +136,7 @@ fn Game.rate(self) -> F64 {
 
 // Grows the feather by one moment.
 pub fn Game.step(edit self) {
-  if @is_finished() { return }
+  if @is_finished() or @awaited_move() is not none { return }
   @follicle.grow()
   @take_cues()
   if edit @stroke is some(held) { held.dabbed = Set() }
@@ -146,9 +152,16 @@ fn Game.due_move(self) -> Move? {
   if @follicle.now() == cue.moment { cue.move } else { none }
 }
 
+// The move that a guided player has to make before the feather will grow any more.
+pub fn Game.awaited_move(self) -> Move? {
+  if @mode == :guided { @due_move() } else { none }
+}
+
+// The bird picks up the tool for each move that's due, and either uses it or hands it over.
 fn Game.take_cues(edit self) {
-  while @mode == :watch and @due_move() is some(move) {
+  while @mode != :solo and @due_move() is some(move) {
     if move is :paint(used, _) { @tool = used }
+    if @mode == :guided { return }
     @make(move)
     @cues_done += 1
   }
@@ -173,7 +186,7 @@ pub fn Game.pick_up(edit self, chosen: Tool) {
 
 pub fn Game.feed(edit self, chosen: Feeding) {
   @take_over()
-  @make(:feed(chosen))
+  @play(:feed(chosen))
 }
 
 // The first pulse sets a new feather growing.
@@ -181,7 +194,7 @@ pub fn Game.touch(edit self, place: Place) {
   @take_over()
   if @is_blank() { @is_paused = false }
   if @tool.shape == :brush { @stroke = Stroke { place, dabbed: Set.of([place]) } }
-  @make(:paint(@tool, place))
+  @play(@pulse_at(place))
 }
 
 pub fn Game.drag(edit self, place: Place?) {
@@ -195,6 +208,25 @@ pub fn Game.lift(edit self) { @stroke = none }
 fn Game.dab(edit self) {
   if edit @stroke is some(held) and held.place is some(place) and not held.dabbed.has(place) {
     held.dabbed.add(place)
-    if @tool.shape == :brush { @make(:paint(@tool, place)) }
+    if @tool.shape == :brush { @play(@pulse_at(place)) }
+  }
+}
+
+// The move that a touch on this place would make.
+pub fn Game.pulse_at(self, place: Place) -> Move {
+  if @awaited_move() is some(:paint(wanted, mark)) and wanted == @tool {
+    if @tool.shape.is_all_round() or @tool.distance(mark, place) <= forgiveness {
+      return :paint(@tool, mark)
+    }
+  }
+
+  :paint(@tool, place)
+}
+
+fn Game.play(edit self, move: Move) {
+  @make(move)
+  if @awaited_move() == move {
+    @cues_done += 1
+    @take_cues()
   }
 }

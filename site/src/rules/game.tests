@@ -87,3 +87,58 @@ test "a rewind takes back a mistake, and the pigment that it cost" {
   game.rewind()
   expect game.follicle == before and game.is_paused
 }
+
+fn guided(number: Size) -> Game {
+  var game = Game()
+  game.choose_mode(:guided)
+  game.choose_target(number)
+  game
+}
+
+test "a guided feather waits for each move, and forgives a near miss" {
+  var game = guided(0)
+  play_for(edit game, 5)
+  expect game.grown() == 0.0 and game.awaited_move() == some(:feed(:feast))
+  game.feed(:feast)
+  game.touch(3)
+  play_for(edit game, 10)
+  expect game.grown() == 34.0 and game.tool.shape == :eye
+  expect [41, 42, 53, 54].map(place => game.awaited_move() == game.pulse_at(place))
+    == [false, true, true, false]
+}
+
+test "a guided stripe takes one long press" {
+  var game = guided(Int(Bird.flicker))
+  for _ in 0..3 {
+    game.touch(50)
+    play_for(edit game, 20)
+  }
+
+  expect game.grown() == 180.0
+}
+
+// Makes a target's moves as a solo player would, with no help from the game.
+fn copy_by_hand(number: Size) -> Game {
+  var game = Game()
+  game.choose_mode(:solo)
+  game.choose_target(number)
+  for cue in copy game.target.script {
+    while game.follicle.now() != cue.moment { game.inch() }
+    match cue.move {
+      :feed(chosen) => game.feed(chosen)
+      :paint(tool, place) => {
+        game.pick_up(tool)
+        game.touch(place)
+        game.lift()
+      }
+    }
+  }
+
+  finish(edit game)
+  game
+}
+
+test "a solo player can grow every bird's feather exactly" {
+  game = copy_by_hand(each(0..Bird.all.size))
+  expect game.follicle.feather == game.target.feather
+}

@@ -41,6 +41,12 @@ pub fn Tool.places(self, touched: Place) -> List<Place> {
   if @is_mirrored { [touched, ring.mirror(touched)] } else { [touched] }
 }
 
+// How far `place` is from the nearest of those.
+pub fn Tool.distance(self, touched: Place, place: Place) -> Int {
+  direct = ring.distance(touched, place)
+  if @is_mirrored { min(direct, ring.distance(ring.mirror(touched), place)) } else { direct }
+}
+
 // For a wash, this is how long it takes to set in. For a bar or a chevron, it's how long each cell
 // is colored, and for the round shapes it's the radius.
 pub fn Tool.extent(self) -> Int {
@@ -69,7 +75,7 @@ pub fn Pulse.has_run_its_course(self, moment: Int) -> Bool { moment - @start >= 
 
 // The pigment that this pulse asks a cell for, if it reaches that cell at that moment.
 pub fn Pulse.pigment_at(self, place: Place, moment: Tick) -> Pigment? {
-  (age, away, extent) = (moment - @start, @distance_to(place), @tool.extent())
+  (age, away, extent) = (moment - @start, @tool.distance(@place, place), @tool.extent())
   if @tool.shape == :eye {
     return eye_pigment(@tool.pigment, away, age - extent + 1, extent)
   }
@@ -82,11 +88,6 @@ pub fn Pulse.pigment_at(self, place: Place, moment: Tick) -> Pigment? {
   }
 
   if is_reached { @tool.pigment } else { none }
-}
-
-fn Pulse.distance_to(self, place: Place) -> Int {
-  direct = ring.distance(@place, place)
-  if @tool.is_mirrored { min(direct, ring.distance(ring.mirror(@place), place)) } else { direct }
 }
 
 // Whether a point is inside a circle that has the given percentage of `radius`.

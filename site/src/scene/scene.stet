@@ -4,8 +4,10 @@ import graphics { Frame }
 import shading
 import ../rules/game { Game }
 import ./bench { Bench }
+import ./ink
 import ./layout { Layout }
 import ./paper
+import ./pointers
 import ./section
 import ./train { Train }
 
@@ -28,6 +30,7 @@ pub fn Scene.draw(self, canvas: HTMLCanvasElement, game: Game, board: Layout) {
     @finished.draw(edit pass, board, time, game.is_in_farewell())
     @feathers.draw(edit pass, game, board, time, @finished.landing(board, time))
     section.draw(edit pass, board.face, game.follicle, F32(game.progress), time)
+    ink.draw(edit pass, pointers.beckon(game, board.face, time))
   })
 
   paper.show(frame, board.camera, picture)
