@@ -14,6 +14,7 @@
 .plate { display: grid; grid-template: auto minmax(14rem, 1fr) auto / minmax(0, 1fr); height: 100dvh; color: var(--ink); background: #e3d7bf; }
 main { position: relative; container-type: size; overflow: hidden; }
 canvas { position: absolute; inset: 0; width: 100%; height: 100%; touch-action: none; }
+canvas.pointing { cursor: crosshair; }
 .apology { position: absolute; inset: 40% 1rem auto; text-align: center; }
 
 /* The bars above and below the picture. */

@@ -38,8 +38,8 @@ task animate {
     play.pass_time(seconds)
     graphics.resize_to_display(canvas)
     play.resize(F32(canvas.width) / F32(max(canvas.height, 1)))
-    shown.follow(play.game, seconds)
-    shown.draw(canvas, play.game, play.board)
+    shown.follow(play.game, play.attention, seconds)
+    shown.draw(canvas, play.game, play.attention, play.board, F32(play.time))
   }
 }
 
@@ -48,13 +48,15 @@ view Page() {
     <masthead.Masthead/>
     <main>
       <canvas
+        class.pointing={play.attention is not :nothing}
         role="img"
         aria-label="A ring of cells to paint, the feather that it's growing, a target, and a fan of finished feathers"
         on.mount={@screen = element}
         on.pointerdown={if event.button == 0 { play.press(event) }}
         on.pointermove={play.point(event)}
         on.pointerup={play.release()}
-        on.pointercancel={play.release()}
+        on.pointercancel={play.leave()}
+        on.pointerleave={play.leave()}
       ></canvas>
       if @has_gpu == false {
         <p class="apology" role="alert">"This page needs a browser that has WebGPU."</p>

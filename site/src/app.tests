@@ -1,5 +1,7 @@
 import test_tabs { css }
-import ./looking { brightness_at, open_plate, run_for, seen_at, seen_on_ring, touch_ring }
+import ./looking {
+  brightness_at, open_plate, point_at, point_at_ring, run_for, seen_at, seen_on_ring, touch_ring,
+}
 
 with test_tabs
 
@@ -118,4 +120,29 @@ test "the guide says what to do, and marks where" {
   run_for(tab, 5s)
   expect tab.is_visible("Touch the mark for a large blue eye.")
   expect seen_on_ring(tab, 48, 0.78) == :pigment(:blue)
+}
+
+test "pointing at a speck turns the ring to the moment that made it" {
+  set_time_limit(8m)
+  tab = open_plate()
+  point_at(tab, 1095.0, 110.0)
+  run_for(tab, 300ms)
+  expect tab.texts(css(".narration"))
+    == ["This speck of barb 8 was made by cell 8 on the right, at moment 17."]
+  expect [42, 61, 70].all(place => seen_on_ring(tab, place, 0.912) == :pigment(:green))
+
+  // The thread crosses the paper between the tube and the feather.
+  expect [178.0, 188.0].map(y => seen_at(tab, 940.0, y) == :paper) == [true, false]
+  run_for(tab, 5s)
+  expect seen_on_ring(tab, 61, 0.912) == :pigment(:blue)
+}
+
+test "aiming at the ring shows faintly what a touch would paint" {
+  set_time_limit(8m)
+  tab = open_plate()
+  for name in ["Pause", "Black", "Wash", "Small"] { tab.click(name) }
+  before = brightness_at(tab, 1100.0, 420.0)
+  point_at_ring(tab, 20)
+  run_for(tab, 300ms)
+  expect 100 < brightness_at(tab, 1100.0, 420.0) < before - 20
 }

@@ -57,6 +57,7 @@ pub type Seen = paper | pigment(Pigment) | other(Int, Int, Int)
 // What's drawn at a point of the board.
 pub fn seen_at(tab: BrowserTab, x: F64, y: F64) -> Seen {
   color = color_at(tab, x, y)
+  if color.r > 200 and 5 < color.r - color.g < 22 and 25 < color.r - color.b < 50 { return :paper }
   classify(color.r, color.g, color.b) else :other(color.r, color.g, color.b)
 }
 
@@ -68,7 +69,6 @@ table classify(red: Int, green: Int, blue: Int) -> Seen? {
   110..=180 | 55..=105  | 0..=75    => :pigment(:rust)
   195..=255 | 135..=200 | 0..=85    => :pigment(:gold)
   215..=255 | 215..=255 | 210..=255 => :pigment(:white)
-  205..=240 | 195..=228 | 165..=205 => :paper
   _         | _         | _         => none
 }
 

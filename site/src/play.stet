@@ -1,19 +1,24 @@
 // The page's state, and all the ways in which a person can change it.
-import shading { Vec2, vec2 }
+import shading { vec2 }
 import ./rules/feeding { Feeding }
 import ./rules/game { Game, Mode, Pace }
 import ./rules/likeness { Percent, likeness }
 import ./rules/pulse { Tool }
 import ./scene/layout { Layout }
+import ./scene/probe
+import ./scene/scene { Attention }
+
+// Growth waits for a trace, so a pointer that's left on a feather lets go after this long.
+const trace_seconds = 5.0
 
 pub var game = Game()
 var aspect: F32 = 1.875
 
-// Where the pointer is on the board.
-var pointer: Vec2? = none
+pub var attention = Attention.nothing
+pub var time = 0.0
+var pointed_at = 0.0
 
 pub live board = Layout(@aspect)
-pub live aimed_place = if @pointer is some(at) { @board.face.place_under(at) } else { none }
 
 // Scoring reads every speck, so it's done for each moment and not for each frame.
 pub var score: Percent = 100
@@ -26,7 +31,14 @@ task keep_score {
 
 pub fn resize(new_aspect: F32) { @aspect = new_aspect }
 
-pub fn pass_time(seconds: F64) { @game.pass_time(seconds) }
+pub fn pass_time(seconds: F64) {
+  @time += seconds
+  if @attention is not :tracing(_) {
+    @game.pass_time(seconds)
+  } else if @time > @pointed_at + trace_seconds {
+    @attention = :nothing
+  }
+}
 
 pub fn choose_mode(chosen: Mode) { @game.choose_mode(chosen) }
 
@@ -48,13 +60,27 @@ pub fn feed(chosen: Feeding) { @game.feed(chosen) }
 
 pub fn point(event: PointerEvent) {
   share = vec2(F32(event.x / max(event.width, 1.0)), F32(event.y / max(event.height, 1.0)))
-  @pointer = @board.from_canvas(share)
-  @game.drag(@aimed_place)
+  at = @board.from_canvas(share)
+  @pointed_at = @time
+  @attention = if @board.face.place_under(at) is some(place) {
+    :aiming(place)
+  } else if probe.trace_at(@game, @board, F32(@time), at) is some(found) {
+    :tracing(found)
+  } else {
+    :nothing
+  }
+
+  @game.drag(@attention.place())
 }
 
 pub fn press(event: PointerEvent) {
   point(event)
-  if @aimed_place is some(place) { @game.touch(place) }
+  if @attention.place() is some(place) { @game.touch(place) }
 }
 
 pub fn release() { @game.lift() }
+
+pub fn leave() {
+  release()
+  @attention = :nothing
+}

@@ -35,7 +35,11 @@ pub view Captions() {
   </Caption>
   <Caption at={board.below_ring()}>
     <p class="narration" role="status">
-      {narration.of(play.game)}
+      if play.attention is :tracing(found) {
+        {narration.of_speck(found.speck)}
+      } else {
+        {narration.of(play.game)}
+      }
       if play.game.is_finished() and play.game.mode != :watch {
         <button class="link" on.click={play.start_over()}>"Try again"</button>
         <button class="link" on.click={play.turn_target(1)}>"Next feather"</button>

@@ -1,6 +1,7 @@
 // The line under the ring, which says what's happening or what to do.
 import ../rules/follicle { Move }
 import ../rules/game { Game }
+import ../rules/ring { Speck }
 
 pub fn of(game: Game) -> Text {
   if game.is_finished() {
@@ -17,6 +18,11 @@ pub fn of(game: Game) -> Text {
   if game.follicle.feeding == :hungry { return "Hunger is marking every barb on the ring." }
   if is_running_low(game) { return "Pigment is running low, so the colors are paler." }
   game.target.note
+}
+
+pub fn of_speck(speck: Speck) -> Text {
+  (barb, cell, moment) = (speck.barb() + 1, speck.steps + 1, speck.origin().moment + 1)
+  "This speck of barb {barb} was made by cell {cell} on the {speck.side.name}, at moment {moment}."
 }
 
 fn instruction(move: Move) -> Text {

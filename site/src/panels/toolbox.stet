@@ -55,7 +55,11 @@ pub view Toolbox() {
     </Group>
     <Group name="Feeding">
       for feeding in Feeding.all {
-        <button aria-pressed={play.game.follicle.feeding == feeding} class.awaited={play.game.awaited_move() == some(:feed(feeding))} on.click={play.feed(feeding)}>
+        <button
+          aria-pressed={play.game.follicle.feeding == feeding}
+          class.awaited={play.game.awaited_move() == some(:feed(feeding))}
+          on.click={play.feed(feeding)}
+        >
           {feeding.label}
         </button>
       }

@@ -77,19 +77,21 @@ pub fn Follicle.grow(edit self) {
   @pattern.forget_before(@feather.rows.size)
 }
 
-// Makes the script's moves for the present moment, and grows that moment's row.
-pub fn Follicle.follow(edit self, script: [Cue]) {
+// Makes the script's moves for the present moment.
+pub fn Follicle.make_due(edit self, script: [Cue]) {
   for cue in script {
     if @now() == cue.moment { @make(cue.move) }
   }
-
-  @grow()
 }
 
 // A new follicle that has followed a script for so many moments.
 pub fn replay(script: [Cue], moments: Int = moment_count) -> Follicle {
   var follicle = Follicle()
-  for _ in 0..moments { follicle.follow(script) }
+  for _ in 0..moments {
+    follicle.make_due(script)
+    follicle.grow()
+  }
+
   follicle
 }
 

@@ -1,7 +1,9 @@
 // The three things that stand side by side: the tube, the same growth unrolled, and the target.
 import graphics { RenderPass }
 import shading { smoothstep, vec2 }
+import ../rules/follicle { Cue }
 import ../rules/game { Game, farewell_seconds }
+import ../rules/ring { Place }
 import ./colors
 import ./ink
 import ./layout { Layout }
@@ -9,29 +11,36 @@ import ./plume { Plume }
 import ./pose { Pose }
 import ./tube
 
-// The opacity of the part of the feather that hasn't grown yet.
-const ghost: F32 = 0.17
+// What a forecast depends on. It may include a move that the player is only thinking of.
+data Outlook { edition: Int, considered: Cue? }
 
-// Each plume is kept until the game has something else for it to show.
-pub type Bench { growing: Plume, edition: Int, wanted: Plume, number: Int }
+// Each plume is kept until there's something else for it to show.
+pub type Bench { growing: Plume, outlook: Outlook, wanted: Plume, number: Int }
 
 pub fn Bench.new(game: Game) -> Bench {
   Bench {
     growing: Plume(game.follicle.forecast()),
-    edition: game.edition,
+    outlook: Outlook { edition: game.edition, considered: none },
     wanted: Plume(game.target.feather),
     number: game.number,
   }
 }
 
-pub fn Bench.follow(edit self, game: Game) {
-  if @edition != game.edition {
-    (@growing, @edition) = (Plume(game.follicle.forecast()), game.edition)
+pub fn Bench.follow(edit self, game: Game, aimed: Place?) {
+  outlook = Outlook { edition: game.edition, considered: consider(game, aimed) }
+  if @outlook != outlook {
+    var imagined = copy game.follicle
+    if outlook.considered is some(cue) { imagined.make(cue.move) }
+    (@growing, @outlook) = (Plume(imagined.forecast()), outlook)
   }
 
   if @number != game.number {
     (@wanted, @number) = (Plume(game.target.feather), game.number)
   }
+}
+
+fn consider(game: Game, aimed: Place?) -> Cue? {
+  Cue { moment: try game.follicle.now(), move: game.pulse_at(try aimed) }
 }
 
 // `landing` is where the feather in the tube will go when it's finished.
@@ -44,6 +53,7 @@ pub fn Bench.draw(
   landing: Pose?,
 ) {
   (grown, sheath) = (F32(game.grown()), sheath_opacity(game))
+  ghost: F32 = if @outlook.considered is none { 0.17 } else { 0.4 }
   @wanted.draw(edit pass, board.swaying(board.target_x, time))
   @growing.draw(edit pass, board.swaying(board.feather_x, time), grown, ghost)
   if game.seconds_finished < farewell_seconds {

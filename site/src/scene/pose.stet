@@ -75,6 +75,12 @@ pub fn Pose.on_barb(self, barb: Barb, out: F32, across: F32) -> Vec2 {
   @place(vec2(barb.side * x, y))
 }
 
+// The middle of a speck.
+pub fn Pose.on_speck(self, speck: ring.Speck) -> Vec2 {
+  barb = Barb(speck.side, speck.barb(), ring.places_per_side)
+  @on_barb(barb, F32(speck.steps) + 0.5, F32(speck.strand) + 0.5 - barb.strand())
+}
+
 // How squarely this part of the vane faces the viewer. It's negative round the back of the tube.
 pub fn Pose.facing(self, out: F32) -> F32 { cos(@turn_at(out)) }
 

@@ -1,0 +1,54 @@
+// Traces a speck on either feather back to the place and moment that made it.
+import shading { Vec2 }
+import ../rules/feather { Feather }
+import ../rules/follicle { Follicle }
+import ../rules/game { Game }
+import ../rules/ring { Origin, Speck }
+import ./layout { Layout }
+import ./pose { Pose }
+
+pub type Subject = unrolled | target
+
+// `past` is the follicle as it was when it made the speck.
+pub data Trace { subject: Subject, speck: Speck, past: Follicle }
+
+// These are in moments. Down droops so far that its specks may be a long way from their row.
+const tolerance: F32 = 2.5
+const longest_droop = 40
+
+pub fn Subject.pose_in(self, board: Layout, time: F32) -> Pose {
+  board.swaying(if self == :unrolled { board.feather_x } else { board.target_x }, time)
+}
+
+pub fn trace_at(game: Game, board: Layout, time: F32, point: Vec2) -> Trace? {
+  if point.x < board.tube_x { return none }
+  subject: Subject = if point.x < (board.feather_x + board.target_x) / 2 {
+    :unrolled
+  } else {
+    :target
+  }
+
+  feather = if subject == :unrolled { game.follicle.feather } else { game.target.feather }
+  moves = if subject == :unrolled { game.follicle.history } else { game.target.script }
+
+  speck = try speck_under(feather, subject.pose_in(board, time), point)
+  var past = follicle.replay(moves, moments: speck.origin().moment)
+  past.make_due(moves)
+  Trace { subject, speck, past }
+}
+
+fn speck_under(feather: Feather, held: Pose, point: Vec2) -> Speck? {
+  level = (pose.length + (point.y - held.base.y) / held.scale).to_int_clamped(0, ring.moment_count)
+  var nearest: Speck? = none, least = tolerance * held.scale
+  for moment, row in feather.rows {
+    if (moment - level).abs() > longest_droop { continue }
+    for place, cell in row.cells {
+      if cell is none { continue }
+      speck = Origin { place, moment }.speck()
+      distance = (held.on_speck(speck) - point).length()
+      if distance < least { (nearest, least) = (speck, distance) }
+    }
+  }
+
+  nearest
+}

@@ -1,0 +1,27 @@
+import shading { vec2 }
+import ../rules/pulse { Pigment }
+import ../rules/script
+
+const broad = follicle.replay([script.feed(0, :feast)]).feather
+
+test "pointing at where a speck is drawn finds that speck" (origin: Origin) {
+  held = Subject.target.pose_in(Layout(1.8), 12.5)
+  speck = origin.speck()
+  if broad.at(speck) is not none {
+    expect speck_under(broad, held, held.on_speck(speck)) == speck
+  }
+}
+
+test "a trace shows the ring making the very tissue that was pointed at" {
+  (game, board) = (Game(), Layout(1.8))
+  found = trace_at(game, board, 0, vec2(1375, 228)) else panic("That's on the target's eye.")
+  origin = found.speck.origin()
+  forming = found.past.forming_row() else panic("The ring was still growing then.")
+  expect found.past.now() == origin.moment
+  expect forming.cells[origin.place]?.pigment == Pigment.blue
+  expect forming.cells[origin.place] == game.target.feather.at(found.speck)
+}
+
+test "there's nothing to trace on the paper, or where the feather has yet to grow" {
+  expect trace_at(Game(), Layout(1.8), 0, each(vec2(1210, 228), vec2(1075, 400))) is none
+}
