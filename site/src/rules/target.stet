@@ -2,6 +2,7 @@
 import ./birds { Bird }
 import ./feather { Feather }
 import ./follicle { Cue, replay }
+import ./wild
 
 pub type Target {
   pub readonly name: Text,
@@ -17,7 +18,9 @@ pub fn Target.new(name: Str, note: Str, cues: [Cue]) -> Target {
   Target { name, note, feather: replay(script).feather, script }
 }
 
+// The real birds come first, and then there's no end of invented ones.
 pub fn Target.numbered(number: Size) -> Target {
-  bird = Bird.all[number % Bird.all.size]
-  Target(bird.label, bird.note, bird.script())
+  if Bird.all.get(number) is some(bird) { return Target(bird.label, bird.note, bird.script()) }
+  invented = wild.invent(number)
+  Target(invented.name, "No field guide has this bird.", invented.script)
 }
