@@ -146,3 +146,18 @@ test "aiming at the ring shows faintly what a touch would paint" {
   run_for(tab, 300ms)
   expect 100 < brightness_at(tab, 1100.0, 420.0) < before - 20
 }
+
+test "the player's feather is still in the fan after a reload, and after the GPU is lost" {
+  set_time_limit(8m)
+  tab = open_plate()
+  for name in ["Solo", "Wash", "Small", "Black"] { tab.click(name) }
+  tab.type("Pace", "Fast")
+  touch_ring(tab, 10)
+  run_for(tab, 14s)
+  tab.reload()
+  run_for(tab, 1s)
+  expect seen_at(tab, 712.0, 275.0) == :pigment(:black)
+  tab.lose_gpu(missing_for: 1s)
+  run_for(tab, 5s)
+  expect seen_at(tab, 712.0, 275.0) == :pigment(:black)
+}

@@ -1,5 +1,6 @@
 // The page's state, and all the ways in which a person can change it.
 import shading { vec2 }
+import ./album
 import ./rules/feeding { Feeding }
 import ./rules/game { Game, Mode, Pace }
 import ./rules/likeness { Percent, likeness }
@@ -11,7 +12,7 @@ import ./scene/scene { Attention }
 // Growth waits for a trace, so a pointer that's left on a feather lets go after this long.
 const trace_seconds = 5.0
 
-pub var game = Game()
+pub var game = Game(earlier: album.feathers)
 var aspect: F32 = 1.875
 
 pub var attention = Attention.nothing
@@ -27,6 +28,12 @@ task keep_score {
   restart on @game.follicle.feather.rows.size, @game.edition
 
   @score = likeness(@game.follicle.feather, @game.target.feather)
+}
+
+task keep_finished_feather {
+  run while @game.is_finished()
+
+  if @game.fan.kept.last() is some(newest) and newest.maker == :player { album.keep(newest.moves) }
 }
 
 pub fn resize(new_aspect: F32) { @aspect = new_aspect }

@@ -1,4 +1,5 @@
 // The follicle grows one feather. Moves are the only way to influence it, whoever makes them.
+import json { Json }
 import ./feather { Feather }
 import ./feeding { Feeding, Vigor }
 import ./pattern { Pattern }
@@ -13,9 +14,11 @@ pub const store_capacity = 200_000
 const store_shares = 16
 
 pub type Move = feed(Feeding) | paint(Tool, Place)
+pub Move is Json
 
 // A move, and when it's made.
 pub data Cue { moment: Tick, move: Move }
+pub Cue is Json
 
 pub type Follicle {
   pub readonly feather: Feather = Feather(),

@@ -49,12 +49,14 @@ pub type Game {
 }
 
 // The bird has grown a few feathers and begun another, so that there's something to see at once.
-pub fn Game.new() -> Game {
+// `earlier` has the moves of the player's feathers from other visits.
+pub fn Game.new(earlier: [List<Cue>] = []) -> Game {
   var game = Game {}
   for bird in [Bird.guineafowl, :pheasant, :jay, :argus, :macaw] {
     game.fan.add(:bird, bird.script())
   }
 
+  for moves in earlier { game.fan.add(:player, moves) }
   game.start_over()
   for _ in 0..72 { game.step() }
   game

@@ -1,5 +1,6 @@
 // A pulse is a signal that spreads round the ring from where it was painted, and tells the cells
 // that it reaches to take up a pigment. Its spread in time becomes a shape on the feather.
+import json { Json }
 import ./ring { Place, Tick }
 
 // White is what a cell grows when it takes up no pigment.
@@ -13,6 +14,8 @@ pub table Pigment | label: Str {
   white           | "White"
 }
 
+pub Pigment is Json
+
 pub table Shape | label: Str {
   wash          | "Wash"
   bar           | "Bar"
@@ -22,14 +25,19 @@ pub table Shape | label: Str {
   brush         | "Brush"
 }
 
+pub Shape is Json
+
 pub table Breadth | label: Str {
   small           | "Small"
   medium          | "Medium"
   large           | "Large"
 }
 
+pub Breadth is Json
+
 // What the player holds. A mirrored tool paints both sides of the shaft at once.
 pub data Tool { shape: Shape, breadth: Breadth, pigment: Pigment, is_mirrored: Bool = true }
+pub Tool is Json
 
 pub data Pulse { tool: Tool, place: Place, start: Tick }
 
