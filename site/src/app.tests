@@ -161,3 +161,15 @@ test "the player's feather is still in the fan after a reload, and after the GPU
   run_for(tab, 5s)
   expect seen_at(tab, 712.0, 275.0) == :pigment(:black)
 }
+
+test "the fan spreads over the whole picture, and a touch folds it again" {
+  set_time_limit(8m)
+  tab = open_plate()
+  tab.click("Fan")
+  run_for(tab, 1500ms)
+  expect seen_at(tab, 765.0, 45.0) == :pigment(:blue)
+  expect seen_at(tab, 1375.0, 120.0) == :paper and not tab.is_visible("Indian peafowl")
+  touch_ring(tab, 10)
+  run_for(tab, 1500ms)
+  expect seen_at(tab, 1375.0, 120.0) == :pigment(:green) and tab.is_visible("Indian peafowl")
+}

@@ -19,7 +19,11 @@ pub var attention = Attention.nothing
 pub var time = 0.0
 var pointed_at = 0.0
 
-pub live board = Layout(@aspect)
+// `spread` follows `is_fan_spread` over a second or so.
+pub var is_fan_spread = false
+var spread = 0.0
+
+pub live board = Layout(@aspect).spread(F32(@spread))
 
 // Scoring reads every speck, so it's done for each moment and not for each frame.
 pub var score: Percent = 100
@@ -40,14 +44,24 @@ pub fn resize(new_aspect: F32) { @aspect = new_aspect }
 
 pub fn pass_time(seconds: F64) {
   @time += seconds
-  if @attention is not :tracing(_) {
-    @game.pass_time(seconds)
-  } else if @time > @pointed_at + trace_seconds {
-    @attention = :nothing
-  }
+  @spread = (@spread + (if @is_fan_spread { seconds } else { -seconds })).clamp(0.0, 1.0)
+  if @attention is :tracing(_) and @time > @pointed_at + trace_seconds { @attention = :nothing }
+  if not is_looking_away() { @game.pass_time(seconds) }
 }
 
-pub fn choose_mode(chosen: Mode) { @game.choose_mode(chosen) }
+// A player's feather mustn't run on while they can't attend to it.
+fn is_looking_away() -> Bool {
+  @attention is :tracing(_) or (@is_fan_spread and @game.mode != :watch)
+}
+
+pub fn toggle_fan() {
+  (@is_fan_spread, @attention) = (not @is_fan_spread, :nothing)
+}
+
+pub fn choose_mode(chosen: Mode) {
+  @game.choose_mode(chosen)
+  @is_fan_spread = false
+}
 
 pub fn choose_pace(chosen: Pace) { @game.choose_pace(chosen) }
 
@@ -66,6 +80,7 @@ pub fn pick_up(chosen: Tool) { @game.pick_up(chosen) }
 pub fn feed(chosen: Feeding) { @game.feed(chosen) }
 
 pub fn point(event: PointerEvent) {
+  if @is_fan_spread { return }
   share = vec2(F32(event.x / max(event.width, 1.0)), F32(event.y / max(event.height, 1.0)))
   at = @board.from_canvas(share)
   @pointed_at = @time
@@ -83,6 +98,7 @@ pub fn point(event: PointerEvent) {
 pub fn press(event: PointerEvent) {
   point(event)
   if @attention.place() is some(place) { @game.touch(place) }
+  @is_fan_spread = false
 }
 
 pub fn release() { @game.lift() }

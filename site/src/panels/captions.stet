@@ -6,6 +6,11 @@ import ./masthead { IconButton }
 import ./narration
 
 pub view Captions() {
+  if not play.is_fan_spread { <Headings/> }
+  <Narration/>
+}
+
+view Headings() {
   board = play.board
   heading_y = board.top * 0.45
 
@@ -33,7 +38,10 @@ pub view Captions() {
       </IconButton>
     </div>
   </Caption>
-  <Caption at={board.below_ring()}>
+}
+
+view Narration() {
+  <Caption at={play.board.below_ring()}>
     <p class="narration" role="status">
       if play.attention is :tracing(found) {
         {narration.of_speck(found.speck)}

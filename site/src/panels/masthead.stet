@@ -18,6 +18,15 @@ pub view Masthead() {
       }
     </div>
     <Transport/>
+    <div class="segmented">
+      <button
+        aria-pressed={play.is_fan_spread}
+        data-tip="Spread the fan"
+        on.click={play.toggle_fan()}
+      >
+        "Fan"
+      </button>
+    </div>
   </header>
 }
 

@@ -1,5 +1,5 @@
 // Where things are. They're laid out on a board, which is scaled to fit in the canvas.
-import shading { Camera2d, Vec2, sin, vec2 }
+import shading { Camera2d, Vec2, mix, sin, smoothstep, vec2 }
 import ../rules/ring
 import ./dial { Dial }
 import ./pose { Pose }
@@ -66,8 +66,24 @@ pub fn Layout.swaying(self, x: F32, time: F32) -> Pose {
   Pose { ..@upright(x), bend: sin(time * 0.5) * 3.5 + sin(time * 1.13) * 1.2, time }
 }
 
+fn Layout.size(self) -> Vec2 { @camera.top_left * 2 + @camera.size }
+
 // Halfway between the ring and the foot of the board.
 pub fn Layout.below_ring(self) -> Vec2 {
-  foot = 2 * @camera.top_left.y + @camera.size.y
-  vec2(@face.center.x, (@face.center.y + @face.radius + foot) / 2)
+  vec2(@face.center.x, (@face.center.y + @face.radius + @size().y) / 2)
+}
+
+// As `amount` goes from 0 to 1, the fan takes the whole board and the feathers slide out of sight.
+pub fn Layout.spread(self, amount: F32) -> Layout {
+  (eased, hub) = (smoothstep(0, 1, amount), @size() * vec2(0.5, 0.79))
+  reach = vec2(min(hub.x - 8, 680), min(hub.y - 24, 680))
+  aside = @camera.size.x * eased
+  Layout {
+    ..self,
+    face: Dial { center: @face.center.mix(hub, eased), radius: mix(@face.radius, 105, eased) },
+    fan_size: @fan_size.mix(reach, eased),
+    tube_x: @tube_x + aside,
+    feather_x: @feather_x + aside,
+    target_x: @target_x + aside,
+  }
 }

@@ -36,7 +36,7 @@ pub fn Train.follow(edit self, finished: Fan, seconds: F32) {
 
 // The fan widens with each feather, and once it's crowded they take turns in two or three tiers.
 fn slot_for(index: Int, count: Int) -> Slot {
-  spread = 4.1 * (1 - exp(-F32(count) * 0.1))
+  spread = 3.4 * (1 - exp(-F32(count) * 0.13))
   tiers = min(count / 11 + 1, 3)
   Slot { angle: ((F32(index) + 0.5) / F32(count) - 0.5) * spread, tier: F32(index % tiers) }
 }
