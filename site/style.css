@@ -53,3 +53,17 @@ h1 { flex: 1; margin: 0; font-size: 1.45rem; font-style: italic; font-weight: 50
 .caption .target { min-width: 8.6em; }
 .caption .narration { max-width: min(43em, 94cqw); color: var(--ink); }
 .narration button { margin-left: 0.8em; font-size: inherit; font-weight: 600; text-decoration: underline; }
+.caption .part { color: #f6d9c8; font-size: 0.82em; }
+.caption .part.shaft { color: var(--faded-ink); writing-mode: vertical-rl; }
+
+dialog.help { width: min(36rem, 94vw); color: var(--ink); background: var(--cream); }
+.help h2 { outline: none; }
+.help p, .help details { margin-block: 0.7rem; }
+
+@media (max-width: 700px) {
+  .plate > header, .plate > footer { justify-content: center; gap: 0.25rem 0.4rem; padding: 0.3rem 0.4rem; }
+  h1 { font-size: 1.1rem; }
+  .group small { display: none; }
+  .segmented button { padding-inline: 0.5rem; font-size: 0.9rem; }
+  .caption button.icon { width: 1.5rem; min-width: 0; padding: 0; }
+}

@@ -2,8 +2,10 @@
 import browser
 import gpu
 import graphics
+import widgets/shortcuts
 import widgets/tooltips
 import ./panels/captions
+import ./panels/keys
 import ./panels/masthead
 import ./panels/toolbox
 import ./play
@@ -44,7 +46,12 @@ task animate {
 }
 
 view Page() {
-  <div class="plate light">
+  var listener = shortcuts.Listener()
+
+  <div
+    class="plate light"
+    on.keydown={if @listener.press(event, keys.commands) is some(key) { keys.run(key) }}
+  >
     <masthead.Masthead/>
     <main>
       <canvas

@@ -87,6 +87,9 @@ test "a player can grow a target exactly, with only the page's controls" {
     "as it grows",
     "not yet begun",
     "Cedar waxwing",
+    "shaft",
+    "pigment store",
+    "seam",
     "Touch the ring to begin. A wash makes a good start.",
   ]
   touch_ring(tab, 10)
@@ -172,4 +175,33 @@ test "the fan spreads over the whole picture, and a touch folds it again" {
   touch_ring(tab, 10)
   run_for(tab, 1500ms)
   expect seen_at(tab, 1375.0, 120.0) == :pigment(:green) and tab.is_visible("Indian peafowl")
+}
+
+test "the keys choose a pulse, aim it and paint it" {
+  set_time_limit(8m)
+  tab = open_plate()
+  for key in ["p", "q", "e", "e", "e", "e", "right", "right", "x", "a"] { tab.press(key) }
+  expect ["Brush", "Red", "Fed"].all(name => tab.attribute(name, "aria-pressed") == "true")
+  run_for(tab, 300ms)
+  expect seen_on_ring(tab, 52, 0.912) == :pigment(:red)
+}
+
+test "the help opens and closes" {
+  tab = test_tabs.open_tab("/")
+  tab.click("How it works")
+  expect tab.is_visible("A flat feather is made inside a tube")
+  tab.click("Close")
+  expect not tab.is_visible("A flat feather is made inside a tube")
+}
+
+test "on a phone, the feathers stand above the ring and everything fits" {
+  set_time_limit(8m)
+  tab = open_plate()
+  tab.resize(390, 760)
+  run_for(tab, 300ms)
+  expect seen_at(tab, 630.0, 130.0) == :pigment(:green)
+  expect seen_at(tab, 390.0, 800.0) == :pigment(:white)
+  expect tab.texts(css(".part")) == ["shaft", "pigment store", "seam"]
+  expect not tab.overflows_horizontally(css("html"))
+  expect tab.bounding_boxes(css(".caption")).all(box => box.x >= 0.0 and box.x + box.width <= 390.0)
 }

@@ -5,6 +5,7 @@ import ./rules/feeding { Feeding }
 import ./rules/game { Game, Mode, Pace }
 import ./rules/likeness { Percent, likeness }
 import ./rules/pulse { Tool }
+import ./rules/ring
 import ./scene/layout { Layout }
 import ./scene/probe
 import ./scene/scene { Attention }
@@ -18,6 +19,7 @@ var aspect: F32 = 1.875
 pub var attention = Attention.nothing
 pub var time = 0.0
 var pointed_at = 0.0
+pub var shows_help = false
 
 // `spread` follows `is_fan_spread` over a second or so.
 pub var is_fan_spread = false
@@ -51,8 +53,10 @@ pub fn pass_time(seconds: F64) {
 
 // A player's feather mustn't run on while they can't attend to it.
 fn is_looking_away() -> Bool {
-  @attention is :tracing(_) or (@is_fan_spread and @game.mode != :watch)
+  @attention is :tracing(_) or ((@is_fan_spread or @shows_help) and @game.mode != :watch)
 }
+
+pub fn show_help(is_shown: Bool) { @shows_help = is_shown }
 
 pub fn toggle_fan() {
   (@is_fan_spread, @attention) = (not @is_fan_spread, :nothing)
@@ -106,4 +110,15 @@ pub fn release() { @game.lift() }
 pub fn leave() {
   release()
   @attention = :nothing
+}
+
+// Moves the aim round the ring, for someone who's using the keyboard. It starts at the shaft.
+pub fn turn_aim(by: Int) {
+  from = @attention.place() else ring.places_per_side
+  (@attention, @is_fan_spread) = (:aiming((from + by).floor_mod(ring.place_count)), false)
+}
+
+pub fn tap() {
+  if @attention.place() is some(place) { @game.touch(place) }
+  release()
 }

@@ -6,7 +6,10 @@ import ./masthead { IconButton }
 import ./narration
 
 pub view Captions() {
-  if not play.is_fan_spread { <Headings/> }
+  if not play.is_fan_spread {
+    <Headings/>
+    <RingLabels/>
+  }
   <Narration/>
 }
 
@@ -38,6 +41,14 @@ view Headings() {
       </IconButton>
     </div>
   </Caption>
+}
+
+view RingLabels() {
+  (center, down) = (play.board.face.center, vec2(0, play.board.face.radius))
+
+  <Caption at={center - down * 0.72}><p class="part shaft">"shaft"</p></Caption>
+  <Caption at={center - down * 0.37}><p class="part">"pigment store"</p></Caption>
+  <Caption at={center + down * 0.5}><p class="part">"seam"</p></Caption>
 }
 
 view Narration() {

@@ -2,6 +2,7 @@
 import icons { Icon }
 import ../play
 import ../rules/game { Mode, Pace }
+import ./help
 
 pub view Masthead() {
   <header>
@@ -27,7 +28,11 @@ pub view Masthead() {
         "Fan"
       </button>
     </div>
+    <IconButton name="How it works" on.click={play.show_help(true)}>
+      <Icon name={icons.info}/>
+    </IconButton>
   </header>
+  if play.shows_help { <help.Help on.close={play.show_help(false)}/> }
 }
 
 view Transport() {

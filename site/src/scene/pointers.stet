@@ -22,7 +22,7 @@ pub fn beckon(game: Game, face: Dial, time: F32) -> List<Mark> {
   some(:paint(tool, mark)) = game.awaited_move() else return []
   (throb, color) = (sin(time * 5) * 3, colors.tint(tool.pigment).opaque())
   if tool.shape.is_all_round() {
-    radius = face.radius * 0.74 + throb
+    radius = face.radius * 1.02 + throb
     return [
       ink.circle(face.center, radius, 9, colors.keratin.opaque()),
       ink.circle(face.center, radius, 6, color),

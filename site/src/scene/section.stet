@@ -27,7 +27,7 @@ pub fn draw(edit pass: RenderPass, face: Dial, shown: Follicle, progress: F32, t
   )
 
   grown = F32(shown.feather.rows.size) + progress
-  ink.draw(edit pass, pulp.stored_grains(face, shown.store, time))
+  ink.draw(edit pass, pulp.stored_grains(face, shown.store, time) + seam(face))
   var reach = 0
   if shown.now() is some(moment) and shown.forming_row() is some(forming) {
     ink.draw(edit pass, pulp.traveling_grains(face, forming, grown))
@@ -67,7 +67,7 @@ fn cells(face: Dial, shown: Follicle, reach: Int) -> List<Mark> {
 
 // The shaft thickens as the barbs join it.
 fn shaft(face: Dial, grown: F32) -> List<Mark> {
-  width = mix(0.05, 0.09, grown / ring.moment_count)
+  width = mix(0.065, 0.095, grown / ring.moment_count)
   (outer, inner) = (vec2(0, width - 0.945), vec2(0, -0.5 - width))
   (from, to) = (face.center + outer * face.radius, face.center + inner * face.radius)
   [
@@ -75,6 +75,11 @@ fn shaft(face: Dial, grown: F32) -> List<Mark> {
     ink.line(from, to, width * face.radius, colors.horn.opaque()),
     ink.line(from, to, width * face.radius * 0.55, colors.keratin.opaque()),
   ]
+}
+
+fn seam(face: Dial) -> List<Mark> {
+  down = vec2(0, face.radius)
+  ink.dotted(face.center + down * 0.58, face.center + down * 0.88, colors.flesh.opaque())
 }
 
 fn ripples(face: Dial, shown: Follicle, grown: F32) -> List<Mark> {
