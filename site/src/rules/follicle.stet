@@ -43,6 +43,11 @@ pub fn Follicle.now(self) -> Tick? { Tick.of(@feather.rows.size) }
 
 pub fn Follicle.make(edit self, move: Move) {
   claim identical(@feather, old @feather)
+  claim if move is :feed(chosen) and not @feather.is_finished() {
+    @feeding == chosen
+  } else {
+    @feeding == old @feeding
+  }
 
   moment = @now() else return
   @history.push(Cue { moment, move })

@@ -232,3 +232,26 @@ fn Game.play(edit self, move: Move) {
     @take_cues()
   }
 }
+
+// Whatever move a target is made of, a solo player's hands can do just the same to the follicle.
+pub proof fn a_player_can_make_any_move(game: Game, move: Move) {
+  require game.mode == :solo
+  claim identical(by_hand(game, move), by_script(game.follicle, move))
+}
+
+fn by_hand(take game: Game, move: Move) -> Follicle {
+  match move {
+    :feed(chosen) => game.feed(chosen)
+    :paint(tool, place) => {
+      game.pick_up(tool)
+      game.touch(place)
+    }
+  }
+
+  game.follicle
+}
+
+fn by_script(take grower: Follicle, move: Move) -> Follicle {
+  grower.make(move)
+  grower
+}

@@ -33,6 +33,16 @@ pub fn Row.new(wanted: [Pigment], reach: Reach, feeding: Feeding, allowance: Siz
   require wanted.size == place_count
   claim result.pigment_used() <= allowance
   claim result.reach == reach and result.feeding == feeding
+  claim every place: Place {
+    if result.cells[place] is some(tissue) {
+      tissue.pigment == wanted[place]
+        and (if tissue.pigment == :white {
+          tissue.dose == 0
+        } else {
+          tissue.dose >= min(full_dose, allowance / place_count)
+        })
+    }
+  }
 
   takers = List.filled_by(
     place_count,
