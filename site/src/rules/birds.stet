@@ -1,4 +1,4 @@
-// Feathers after those of real birds, roughly from the easiest to the hardest.
+// Feathers after those of real birds. Each one shows something else that the ring can do.
 import ./follicle { Cue }
 import ./script { feed, paint, repeat }
 

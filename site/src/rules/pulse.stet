@@ -62,7 +62,7 @@ pub fn Tool.extent(self) -> Int {
     :wash => [1, 30, 80]
     :bar => [5, 10, 24]
     :chevron => [5, 9, 18]
-    :spot => [4, 8, 15]
+    :spot => [5, 8, 15]
     :eye => [11, 17, 33]
     :brush => [2, 4, 7]
   }

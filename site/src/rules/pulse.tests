@@ -13,7 +13,7 @@ test "a bar colors the whole ring for a few moments" {
 
 test "a spot swells and then shrinks" {
   spot = lone(:spot, :small, 20)
-  expect List.filled_by(9, age => reached(spot, 9 + age).size) == [0, 5, 7, 7, 7, 7, 7, 5, 0]
+  expect List.filled_by(11, age => reached(spot, 9 + age).size) == [0, 5, 7, 9, 9, 9, 9, 9, 7, 5, 0]
 }
 
 test "a spot on the seam reaches both edges of the feather" {
