@@ -73,6 +73,14 @@ test "hunger leaves a pale bar across both vanes" {
   }
 }
 
+test "a long hunger empties the store of pigment" {
+  set_time_limit(8m)
+  tab = open_plate()
+  tab.click("Hungry")
+  run_for(tab, 12s)
+  expect [405.0, 410.0, 430.0, 435.0].all(x => brightness_at(tab, x, 545.0) < 120)
+}
+
 test "a browser that has no GPU is told so" {
   tab = test_tabs.open_tab("/")
   expect tab.is_visible("This page needs a browser that has WebGPU.")

@@ -15,16 +15,8 @@ data Ridge { root: Vec2, span: Vec2, across: Vec2, leading: Rgb, middle: Rgb, tr
 
 // `progress` is how much of the moment has passed, so that the ridges glide between places.
 pub fn draw(edit pass: RenderPass, face: Dial, forming: Row, moment: Tick, progress: F32) {
-  var all = List<Ridge>()
-  for side in Side.all {
-    for steps in -1..=forming.reach {
-      if (moment + steps).floor_mod(strands_per_barb) != 1 { continue }
-      if ridge_at(face, forming, side, steps, progress) is some(ridge) { all.push(ridge) }
-    }
-  }
-
   pass.draw_quads(
-    gpu.Buffer.of(all),
+    gpu.Buffer.of(all_ridges(face, forming, moment, progress)),
     :alpha,
     ridge => Quad {
       center: ridge.root + ridge.span / 2,
@@ -33,6 +25,18 @@ pub fn draw(edit pass: RenderPass, face: Dial, forming: Row, moment: Tick, progr
     },
     (pixel, ridge) => ridge.color_at(pixel),
   )
+}
+
+fn all_ridges(face: Dial, forming: Row, moment: Tick, progress: F32) -> List<Ridge> {
+  var all = List<Ridge>()
+  for side in Side.all {
+    for steps in -1..=forming.reach {
+      if (moment + steps).floor_mod(strands_per_barb) != 1 { continue }
+      if ridge_at(face, forming, side, steps, progress) is some(ridge) { all.push(ridge) }
+    }
+  }
+
+  all
 }
 
 // The ridge whose middle strand is `steps` from the shaft.
