@@ -225,12 +225,11 @@ pub fn Game.pulse_at(self, place: Place) -> Move {
   :paint(@tool, place)
 }
 
+// A guided player who strays is handed the right tool again.
 fn Game.play(edit self, move: Move) {
   @make(move)
-  if @awaited_move() == move {
-    @cues_done += 1
-    @take_cues()
-  }
+  if @awaited_move() == move { @cues_done += 1 }
+  @take_cues()
 }
 
 // Whatever move a target is made of, a solo player's hands can do just the same to the follicle.

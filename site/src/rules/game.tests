@@ -143,3 +143,44 @@ test "a solo player can grow each of the first forty targets exactly" {
   game = copy_by_hand(each(0..40))
   expect game.follicle.feather == game.target.feather
 }
+
+test "a guided player who paints with the wrong tool is handed the right one" {
+  var game = guided(Int(Bird.jay))
+  game.pick_up(Tool { shape: :spot, breadth: :small, pigment: :red })
+  game.touch(48)
+  expect game.awaited_move() == game.pulse_at(48)
+}
+
+type Whim =
+  | mode(Mode)
+  | tool(Tool)
+  | feed(Feeding)
+  | touch(Place)
+  | drag(Place?)
+  | lift
+  | rewind
+  | pause
+  | wait(u8)
+
+test "whatever a player does, the feather is just what its recorded moves grow" (
+  whims: List<Whim>,
+) {
+  set_time_limit(5m)
+  var game = Game()
+  for whim in whims {
+    match whim {
+      :mode(chosen) => game.choose_mode(chosen)
+      :tool(chosen) => game.pick_up(chosen)
+      :feed(chosen) => game.feed(chosen)
+      :touch(place) => game.touch(place)
+      :drag(place) => game.drag(place)
+      :lift => game.lift()
+      :rewind => game.rewind()
+      :pause => game.toggle_pause()
+      :wait(tenths) => game.pass_time(F64(tenths) / 10.0)
+    }
+  }
+
+  grown = game.follicle.feather
+  expect follicle.replay(game.follicle.history, moments: grown.rows.size).feather == grown
+}
