@@ -21,6 +21,35 @@ test "feeding sets the width of the vane" {
   expect reaches == [10, 38, 48]
 }
 
+fn reaches_at(moments: [Tick], script: [Cue]) -> List<Int> {
+  rows = replay(script).feather.rows
+  moments.map(moment => rows[moment].reach)
+}
+
+test "a hungry bird's vane is as narrow as a lean one's" {
+  expect [Feeding.hungry, :lean, :fed, :feast].flat_map(it => reaches_at([149], [feed(0, it)]))
+    == [10, 10, 38, 48]
+}
+
+test "giving a hungry bird a little food doesn't shrink its vane" {
+  expect reaches_at([119, 149, 179], [feed(0, :hungry), feed(120, :lean)]) == [10, 10, 10]
+}
+
+test "starving a lean bird marks its vane, and doesn't widen it" {
+  script = [feed(0, :lean), feed(120, :hungry)]
+  expect reaches_at([119, 149, 179], script) == [10, 10, 10]
+  for moment, made in replay(script).feather.rows {
+    expect made.cells.all(cell => cell is none or cell?.is_starved == (moment >= 120))
+  }
+}
+
+test "a missed meal narrows the vane by a cell at each moment, and marks both sides" {
+  rows = replay([feed(100, :hungry), feed(105, :fed)]).feather.rows
+  expect rows[99..106].map(it => it.reach) == [38, 38, 37, 36, 35, 34, 33]
+  expect rows[99..106].map(it => it.cells.count(cell => cell?.is_starved == true))
+    == [0, 76, 74, 72, 70, 68, 0]
+}
+
 test "a wash fades once it has drained the store, unless the bird feasts" {
   fed = replay([paint(0, :wash, :red)]).feather
   feasted = replay([paint(0, :wash, :red), feed(0, :feast)]).feather
