@@ -31,6 +31,11 @@ pub type Follicle {
   // The pigment in the feather and in the store never comes to more than has been supplied.
   claim 0 <= @store <= store_capacity
   claim @feather.pigment_used() + @store <= supplied(@feather)
+  // Nothing but the feeding sets the width of the vane.
+  claim @vigor == vigor_after(@feather.rows)
+  claim every moment in 0..@feather.rows.size {
+    @feather.rows[moment].reach == reach_after(@feather.rows[..moment])
+  }
 
 spec fn supplied(grown: Feather) -> Int {
   store_capacity + grown.rows.sum(made => made.feeding.ration)
@@ -81,7 +86,7 @@ pub fn Follicle.grow(edit self) {
   formed = @forming_row() else return
   @store = min(@store - formed.pigment_used() + @feeding.ration, store_capacity)
   @feather.add(formed)
-  @vigor = (@vigor * 13 + @feeding.vigor) / 14
+  @vigor = next_vigor(@vigor, @feeding)
   @pattern.forget_before(@feather.rows.size)
 }
 
@@ -120,4 +125,43 @@ const outline: List<Vigor> = List.filled_by(moment_count, moment => {
 
 fn natural_reach(moment: Tick, vigor: Vigor) -> Reach {
   (ring.places_per_side * outline[moment] * vigor).ceil_div(1000 * 1000)
+}
+
+fn next_vigor(vigor: Vigor, eaten: Feeding) -> Vigor { (vigor * 13 + eaten.vigor) / 14 }
+
+// ## Food and width
+
+spec fn vigor_after(rows: [Row]) -> Vigor {
+  latest = rows.last() else return Feeding.fed.vigor
+  next_vigor(vigor_after(rows[..rows.size - 1]), latest.feeding)
+}
+
+// The reach of the row that follows these.
+spec fn reach_after(rows: [Row]) -> Int {
+  require rows.size < moment_count
+
+  max(natural_reach(rows.size, vigor_after(rows)), (rows.last()?.reach else 0) - 1)
+}
+
+// From the least food to the most. Hungry and Lean tie, so neither may grow the wider vane.
+table rank(eaten: Feeding) -> Int {
+  :hungry or :lean => 0
+  :fed             => 1
+  :feast           => 2
+}
+
+// If one bird has never had more food than another, its vane is no wider, whatever was painted.
+pub proof fn less_food_never_widens_the_vane(less: Follicle, more: Follicle, moment: Tick) {
+  spec narrow = less.feather.rows
+  spec wide = more.feather.rows
+
+  require moment < narrow.size and moment < wide.size
+  require every earlier in 0..moment {
+    rank(narrow[earlier].feeding) <= rank(wide[earlier].feeding)
+  }
+
+  claim narrow[moment].reach <= wide[moment].reach
+  claim vigor_after(narrow[..moment]) <= vigor_after(wide[..moment])
+
+  if moment > 0 { less_food_never_widens_the_vane(less, more, moment - 1) }
 }

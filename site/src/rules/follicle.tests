@@ -81,3 +81,21 @@ test "the forecast is what grows if nothing more is done" {
   script = [paint(0, :wash, :gold), paint(40, :eye, :blue)]
   expect replay(script, moments: 45).forecast() == replay(script).feather
 }
+
+fn forecast_on(take grower: Follicle, chosen: Feeding) -> List<Row> {
+  grower.make(:feed(chosen))
+  grower.forecast().rows
+}
+
+test "less food never widens the forecast, and Hungry narrows it just as Lean does" (
+  script: List<Cue>,
+  now: Tick,
+) {
+  begun = replay(script, moments: now)
+  (hungry, lean) = (forecast_on(begun, :hungry), forecast_on(begun, :lean))
+  (fed, feast) = (forecast_on(begun, :fed), forecast_on(begun, :feast))
+  for moment in 0..moment_count {
+    expect hungry[moment].reach == lean[moment].reach
+    expect lean[moment].reach <= fed[moment].reach <= feast[moment].reach
+  }
+}
