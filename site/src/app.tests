@@ -81,6 +81,18 @@ test "a long hunger empties the store of pigment" {
   expect [405.0, 410.0, 430.0, 435.0].all(x => brightness_at(tab, x, 545.0) < 120)
 }
 
+test "cutting the food grows a narrow stem" {
+  set_time_limit(8m)
+  tab = open_plate()
+  tab.click("Hungry")
+  tab.type("Pace", "Fast")
+  run_for(tab, 5s)
+
+  // These are about 5 and 16 cells from the shaft. Paper shows between starved barbs.
+  is_bare = [1062.0, 1035.0].map(x => [410.0, 412.0, 414.0].all(y => seen_at(tab, x, y) == :paper))
+  expect is_bare == [false, true]
+}
+
 test "a browser that has no GPU is told so" {
   tab = test_tabs.open_tab("/")
   expect tab.is_visible("This page needs a browser that has WebGPU.")
@@ -171,6 +183,19 @@ test "the player's feather is still in the fan after a reload, and after the GPU
   tab.lose_gpu(missing_for: 1s)
   run_for(tab, 5s)
   expect seen_at(tab, 712.0, 275.0) == :pigment(:black)
+}
+
+test "a feather that was saved with a hungry spell is still in the fan" {
+  set_time_limit(8m)
+  tab = open_plate()
+  expect seen_at(tab, 712.0, 275.0) == :paper
+  wash = `{"paint":[{"shape":"wash","breadth":"small","pigment":"black","is_mirrored":true},49]}`
+  saved = `{"feathers":[[{"moment":0,"move":` + wash + `},{"moment":60,"move":{"feed":"hungry"}}]]}`
+  tab.store(:local, "feathers", saved)
+  tab.reload()
+  run_for(tab, 300ms)
+  expect seen_at(tab, 712.0, 275.0) == :pigment(:black)
+  expect tab.stored(:local, "feathers") == saved
 }
 
 test "the fan spreads over the whole picture, and a touch folds it again" {
