@@ -1,6 +1,7 @@
 import test_tabs { css }
 import ./looking {
-  brightness_at, open_plate, point_at, point_at_ring, run_for, seen_at, seen_on_ring, touch_ring,
+  brightness_at, is_dotted_at, open_plate, point_at, point_at_ring, run_for, seen_at, seen_on_ring,
+  touch_ring,
 }
 
 with test_tabs
@@ -208,6 +209,24 @@ test "the fan spreads over the whole picture, and a touch folds it again" {
   touch_ring(tab, 10)
   run_for(tab, 1500ms)
   expect seen_at(tab, 1375.0, 120.0) == :pigment(:green) and tab.is_visible("Indian peafowl")
+}
+
+test "the dotted line goes while the fan is spread, and is back once it folds" {
+  set_time_limit(8m)
+
+  // At `clear_of_fan`, the way from the ring to the hidden tube crosses bare paper.
+  (width, height, clear_of_fan) = each((1100, 620, 0.7), (390, 760, 0.3))
+  tab = open_plate()
+  tab.set_gpu_drawing(false)
+  tab.resize(width, height)
+  tab.click("Solo")
+  for _ in 0..20 { tab.click("One moment") }
+  tab.click("Fan")
+  run_for(tab, 1500ms)
+  expect not is_dotted_at(tab, F32(clear_of_fan), spread: 1, grown: 20)
+  tab.click("Fan")
+  run_for(tab, 1500ms)
+  expect is_dotted_at(tab, 0.12, spread: 0, grown: 20)
 }
 
 test "the keys choose a pulse, aim it and paint it" {

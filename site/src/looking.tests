@@ -4,6 +4,7 @@ import test_tabs { BrowserTab, TestColor, css, open_blank_tab, wait }
 import ./rules/pulse { Pigment }
 import ./rules/ring { Place }
 import ./scene/layout { Layout }
+import ./scene/tube
 
 // The window is small, since that's quicker to draw.
 pub fn open_plate() -> BrowserTab {
@@ -80,4 +81,15 @@ pub fn seen_on_ring(tab: BrowserTab, place: Place, height: F32) -> Seen {
 pub fn brightness_at(tab: BrowserTab, x: F64, y: F64) -> Int {
   color = color_at(tab, x, y)
   (color.r + color.g + color.b) / 3
+}
+
+// Whether there's a red dot at this share of the way from the tube to the ring. `spread` is how far
+// the fan has spread, and `grown` is how many moments have grown.
+pub fn is_dotted_at(tab: BrowserTab, share: F32, spread: F32, grown: F32) -> Bool {
+  box = tab.bounding_box(css("canvas"))
+  board = Layout(F32(box.width / box.height)).spread(spread)
+  elbow = tube.collar(board, grown) - vec2(30 * board.scale, 0)
+  way = board.face.center - elbow
+  points = List.filled_by(8, step => elbow + way * share + way.normalize_or_zero() * F32(step))
+  points.map(at => color_at(tab, F64(at.x), F64(at.y))).any(color => color.r - color.g > 25)
 }
