@@ -5,7 +5,7 @@ import ../rules/follicle { Cue }
 import ../rules/game { Game, farewell_seconds }
 import ../rules/ring { Place }
 import ./colors
-import ./ink
+import ./ink { Mark }
 import ./layout { Layout }
 import ./plume { Plume }
 import ./pose { Pose }
@@ -64,15 +64,12 @@ pub fn Bench.draw(
 }
 
 // A line leads from the ring to its place in the tube, and on across the present moment.
-pub fn draw_leader(edit pass: RenderPass, game: Game, board: Layout) {
+pub fn leader(game: Game, board: Layout) -> List<Mark> {
   collar = tube.collar(board, F32(game.grown()))
   elbow = collar - vec2(30 * board.scale, 0)
   far_end = vec2(board.target_x + 60 * board.scale, collar.y)
   color = colors.blood.with_alpha(sheath_opacity(game))
-  ink.draw(
-    edit pass,
-    ink.dotted(elbow, board.face.center, color) + ink.dotted(elbow, far_end, color),
-  )
+  ink.dotted(elbow, board.face.center, color) + ink.dotted(elbow, far_end, color)
 }
 
 // The sheath crumbles away once the feather is finished.

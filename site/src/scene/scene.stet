@@ -40,7 +40,7 @@ pub fn Scene.draw(
   var frame = Frame.new(canvas)
   picture = frame.render_to_texture(frame.width, frame.height, shading.transparent, (edit pass) => {
     pass.camera = board.camera
-    bench.draw_leader(edit pass, game, board)
+    ink.draw(edit pass, bench.leader(game, board))
     @finished.draw(edit pass, board, time, game.is_in_farewell())
     @feathers.draw(edit pass, game, board, time, @finished.landing(board, time))
     draw_ring(edit pass, game, attention, board, time)
