@@ -63,8 +63,10 @@ pub fn Bench.draw(
   }
 }
 
-// A line leads from the ring to its place in the tube, and on across the present moment.
+// A line leads from the ring to its place in the tube, and on across the present moment. It goes
+// as soon as the fan starts to spread, since that pushes what it points at out of sight.
 pub fn leader(game: Game, board: Layout) -> List<Mark> {
+  if not board.is_fan_folded { return [] }
   collar = tube.collar(board, F32(game.grown()))
   elbow = collar - vec2(30 * board.scale, 0)
   far_end = vec2(board.target_x + 60 * board.scale, collar.y)

@@ -10,6 +10,7 @@ pub data Layout {
   camera: Camera2d,
   face: Dial,
   fan_size: Vec2,
+  is_fan_folded: Bool = true,
   top: F32,
   scale: F32,
   tube_x: F32,
@@ -82,6 +83,7 @@ pub fn Layout.spread(self, amount: F32) -> Layout {
     ..self,
     face: Dial { center: @face.center.mix(hub, eased), radius: mix(@face.radius, 105, eased) },
     fan_size: @fan_size.mix(reach, eased),
+    is_fan_folded: amount == 0,
     tube_x: @tube_x + aside,
     feather_x: @feather_x + aside,
     target_x: @target_x + aside,
