@@ -133,6 +133,27 @@ test "a player can grow a target exactly, with only the page's controls" {
   expect tab.is_visible("Eurasian jay")
 }
 
+test "once a feather has joined the fan, the captions no longer speak of its tube" {
+  set_time_limit(8m)
+  tab = open_plate()
+  tab.set_gpu_drawing(false)
+  tab.click("Solo")
+  tab.type("Pace", "Fast")
+  tab.click("Grow")
+  expect test_tabs.becomes_true(20s, () => tab.is_visible("Try again"))
+  test_tabs.wait(4s)
+  expect tab.is_visible("In its tube") and tab.has_text(css(".narration"), "The tube splits")
+
+  test_tabs.wait(2s)
+  expect not tab.is_visible("In its tube") and not tab.is_visible("as it grows")
+  expect not tab.has_text(css(".narration"), "tube")
+  expect tab.has_text(css(".narration"), "The feather has joined the fan.")
+  expect ["0% match", "Try again", "Next feather"].all(words => tab.is_visible(words))
+
+  tab.click("Try again")
+  expect tab.is_visible("In its tube") and tab.is_visible("as it grows")
+}
+
 test "the guide says what to do, and marks where" {
   set_time_limit(8m)
   tab = open_plate()
