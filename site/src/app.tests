@@ -154,6 +154,21 @@ test "once a feather has joined the fan, the captions no longer speak of its tub
   expect tab.is_visible("In its tube") and tab.is_visible("as it grows")
 }
 
+test "at every frame, the tube's heading shows unless the feather is said to be in the fan" {
+  set_time_limit(8m)
+  tab = open_plate()
+  tab.set_gpu_drawing(false)
+  tab.type("Pace", "Fast")
+  joined = "The feather has joined the fan."
+  always(
+    () => tab.is_visible("In its tube") != tab.is_visible(joined),
+    () => {
+      expect test_tabs.becomes_true(20s, () => tab.is_visible(joined))
+      expect test_tabs.becomes_true(2s, () => tab.is_visible("Cedar waxwing"))
+    },
+  )
+}
+
 test "the guide says what to do, and marks where" {
   set_time_limit(8m)
   tab = open_plate()
