@@ -1,6 +1,6 @@
 # A Feather Takes Shape
 
-A flat feather is made inside a tube. Here barbs bud on a ring of cells, travel round it and join the shaft in turn, while the same growth appears beside the ring, both in its tube and unrolled. Each finished feather unrolls and joins a fan. It's written in Stet, and needs a browser that has WebGPU.
+A flat feather is made inside a tube. Here barbs bud on a ring of cells, travel round it and join the shaft in turn, while the same growth appears beside the ring, both in its tube and unrolled. Each finished feather unrolls and joins a fan. Once it's there, the tube's heading goes, and the line under the ring says that it has joined the fan. It's written in Stet, and needs a browser that has WebGPU.
 
     stet run    # serves it at http://127.0.0.1:8080
 
@@ -22,7 +22,7 @@ A flat feather is made inside a tube. Here barbs bud on a ring of cells, travel 
 
 It's also proved that a feather that's added to the fan goes in as its newest, and that one of the bird's never pushes out one of yours. The proofs speak of calls that return, and don't rule out a panic.
 
-The shapes of the pulses, the score, the guide, rewinding, saving and all of the drawing are only tested. The page's tests look at the picture on a software GPU. It hasn't been tried on a real one.
+The shapes of the pulses, the score, the guide, rewinding, saving, the captions and all of the drawing are only tested. The page's tests look at the picture on a software GPU. It hasn't been tried on a real one.
 
     stet prove --thorough
     stet test --thorough --scripts

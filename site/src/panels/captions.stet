@@ -17,7 +17,9 @@ view Headings() {
   board = play.board
   heading_y = board.top * 0.45
 
-  <Caption at={vec2(board.tube_x, heading_y)}><h2>"In its tube"</h2><p>"as it grows"</p></Caption>
+  if not play.game.has_reached_fan() {
+    <Caption at={vec2(board.tube_x, heading_y)}><h2>"In its tube"</h2><p>"as it grows"</p></Caption>
+  }
   <Caption at={vec2(board.feather_x, heading_y)}>
     <h2>"Unrolled"</h2>
     <p class="score">

@@ -4,6 +4,7 @@ import ../rules/game { Game }
 import ../rules/ring { Speck }
 
 pub fn of(game: Game) -> Text {
+  if game.has_reached_fan() { return "The feather has joined the fan." }
   if game.is_finished() {
     return "The tube splits along its seam, and the feather unrolls."
   }

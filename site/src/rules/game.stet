@@ -107,6 +107,8 @@ pub fn Game.is_finished(self) -> Bool { @follicle.feather.is_finished() }
 
 pub fn Game.is_in_farewell(self) -> Bool { @is_finished() and @seconds_finished < farewell_seconds }
 
+pub fn Game.has_reached_fan(self) -> Bool { @is_finished() and not @is_in_farewell() }
+
 // How many moments have grown, with the part of one that's growing.
 pub fn Game.grown(self) -> F64 { F64(@follicle.feather.rows.size) + @progress }
 

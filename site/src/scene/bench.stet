@@ -2,7 +2,7 @@
 import graphics { RenderPass }
 import shading { smoothstep, vec2 }
 import ../rules/follicle { Cue }
-import ../rules/game { Game, farewell_seconds }
+import ../rules/game { Game }
 import ../rules/ring { Place }
 import ./colors
 import ./ink { Mark }
@@ -56,7 +56,7 @@ pub fn Bench.draw(
   ghost: F32 = if @outlook.considered is none { 0.17 } else { 0.4 }
   @wanted.draw(edit pass, board.swaying(board.target_x, time))
   @growing.draw(edit pass, board.swaying(board.feather_x, time), grown, ghost)
-  if game.seconds_finished < farewell_seconds {
+  if not game.has_reached_fan() {
     @growing.draw(edit pass, tube.pose_in(board, time, F32(game.seconds_finished), landing), grown)
     tube.draw_sheath(edit pass, board, grown, sheath)
     ink.draw(edit pass, tube.collar_marks(board, grown, game.follicle.signals(), sheath))
