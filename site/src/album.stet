@@ -11,11 +11,14 @@ live saved = storage.slot("feathers", Album {}, from_text: read_album)
 
 pub live feathers = @saved.value.feathers
 
-pub fn keep(moves: List<Cue>) {
-  @saved.change(it => {
-    it.feathers.push(moves)
-    if it.feathers.size > fan.most_of_each { _ = it.feathers.remove(0) }
-  })
+pub fn keep(moves: List<Cue>) { @saved.change(it => it.add(moves)) }
+
+fn Album.add(edit self, moves: List<Cue>) {
+  spec all = old @feathers + [moves]
+  claim @feathers == all[max(all.size - 15, 0)..]
+
+  @feathers.push(moves)
+  @feathers.remove_range(0, max(@feathers.size - fan.most_of_each, 0))
 }
 
 // `decode_saved` makes Album a saved type, so check refuses a change that would lose old saves.

@@ -1,4 +1,4 @@
-import test_tabs { BrowserTab, open_blank_tab }
+import test_tabs { BrowserTab, open_blank_tab, open_tab }
 
 fn hungry_at(moment: Int) -> Text { `[{"moment":` + "{moment}" + `,"move":{"feed":"hungry"}}]` }
 
@@ -11,14 +11,94 @@ fn open_with(text: Str) -> BrowserTab {
   tab
 }
 
-// Grows the feather that `hungry_at` describes. This needs no GPU, since it takes no frames.
-fn finish_hungry_at(tab: BrowserTab, moment: Int) {
+// Grows all but the last moment of the feather that `hungry_at` describes. That needs no GPU.
+fn nearly_finish(tab: BrowserTab, moment: Int) {
   tab.click("Solo")
   tab.click("Start over")
-  for now in 0..330 {
+  for now in 0..329 {
     if now == moment { tab.click("Hungry") }
     tab.click("One moment")
   }
+}
+
+fn finish_hungry_at(tab: BrowserTab, moment: Int) {
+  nearly_finish(tab, moment)
+  tab.click("One moment")
+}
+
+test "a feather is saved once, and the bird's aren't saved" with test_tabs {
+  set_time_limit(2m)
+  tab = open_tab("/")
+  for _ in 72..330 { tab.click("One moment") }
+  expect tab.is_disabled("One moment")
+
+  // It's too late to take over a feather that's finished.
+  tab.click("Feast")
+  expect tab.stored(:local, "feathers") is none
+
+  finish_hungry_at(tab, 50)
+  for key in [".", "r", "s", "p", "."] { tab.press(key) }
+  tab.reload()
+  expect tab.stored(:local, "feathers") == album_of([hungry_at(50)])
+}
+
+test "the newest fifteen feathers are saved, however many there were" with test_tabs {
+  set_time_limit(2m)
+  before = List.filled_by(each(14, 15, 20), hungry_at)
+  tab = open_with(album_of(before))
+  finish_hungry_at(tab, 50)
+  expect tab.stored(:local, "feathers") == album_of(before[before.size - 14..] + [hungry_at(50)])
+}
+
+const save_failed = "Your changes couldn't be saved on this device."
+
+test "a save that fails says so, loses nothing, and is made good by the next" with test_tabs {
+  set_time_limit(2m)
+  tab = open_with(album_of([hungry_at(9)]))
+  tab.set_storage_full(true)
+  finish_hungry_at(tab, 50)
+  expect tab.is_visible(save_failed)
+  expect tab.stored(:local, "feathers") == album_of([hungry_at(9)])
+
+  tab.set_storage_full(false)
+  finish_hungry_at(tab, 60)
+  expect not tab.is_visible(save_failed)
+  expect tab.stored(:local, "feathers") == album_of([9, 50, 60].map(hungry_at))
+}
+
+test "two tabs that finish together keep each other's feathers" with test_tabs {
+  set_time_limit(2m)
+  (first, second) = (open_with(album_of([hungry_at(9)])), open_tab("/"))
+  nearly_finish(first, 50)
+  nearly_finish(second, 60)
+  for tab in [second, first] { tab.click("One moment") }
+  expect first.stored(:local, "feathers") == album_of([9, 60, 50].map(hungry_at))
+}
+
+test "a tab that slept through another's save doesn't overwrite it" with test_tabs {
+  set_time_limit(2m)
+  tab = open_with(album_of([hungry_at(9)]))
+  tab.store(:local, "feathers", album_of([9, 60].map(hungry_at)), is_heard: false)
+  finish_hungry_at(tab, 50)
+  expect tab.stored(:local, "feathers") == album_of([9, 60, 50].map(hungry_at))
+}
+
+// A slot that's behind with its own save takes no more changes, so as not to erase the other tab's.
+test "a tab whose save failed never erases another's, and says so until it's reloaded"
+    with test_tabs {
+  set_time_limit(2m)
+  (first, second) = (open_with(album_of([hungry_at(9)])), open_tab("/"))
+  first.set_storage_full(true)
+  finish_hungry_at(first, 50)
+  first.set_storage_full(false)
+  finish_hungry_at(second, 60)
+  finish_hungry_at(first, 70)
+  expect first.is_visible(save_failed) and not second.is_visible(save_failed)
+  expect first.stored(:local, "feathers") == album_of([9, 60].map(hungry_at))
+
+  first.reload()
+  finish_hungry_at(first, 80)
+  expect first.stored(:local, "feathers") == album_of([9, 60, 80].map(hungry_at))
 }
 
 test "one unreadable feather doesn't cost the player the others" with test_tabs {
