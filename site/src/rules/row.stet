@@ -31,16 +31,16 @@ pub type Row {
 // full dose for them all, they share it equally, and the whole row comes out paler.
 pub fn Row.new(wanted: [Pigment], reach: Reach, feeding: Feeding, allowance: Size) -> Row {
   require wanted.size == place_count
-  claim result.pigment_used() <= allowance
+  spec colored = colored_count(wanted, reach)
+  claim result.is_made_from(wanted, reach, feeding, allowance)
   claim result.reach == reach and result.feeding == feeding
+  claim result.pigment_used() <= allowance
+
+  // No cell is left pale while there's enough to give them all a little more.
+  claim result.pigment_used() == colored * full_dose or allowance - result.pigment_used() < colored
   claim every place: Place {
-    if result.cells[place] is some(tissue) {
-      tissue.pigment == wanted[place]
-        and (if tissue.pigment == :white {
-          tissue.dose == 0
-        } else {
-          tissue.dose >= min(full_dose, allowance / place_count)
-        })
+    if result.cells[place] is some(tissue) and tissue.pigment != :white {
+      tissue.dose >= min(full_dose, allowance / place_count)
     }
   }
 
@@ -64,3 +64,38 @@ pub fn Row.new(wanted: [Pigment], reach: Reach, feeding: Feeding, allowance: Siz
 pub fn Row.pigment_used(self) -> Int { @cells.sum(dose_in) }
 
 fn dose_in(cell: Tissue?) -> Int { cell?.dose else 0 }
+
+// ## Sharing the pigment
+
+// Each working cell has the color that was asked of it. The colored ones all have the same dose,
+// and white takes none.
+pub spec fn Row.is_made_from(
+  self,
+  wanted: [Pigment],
+  reach: Int,
+  feeding: Feeding,
+  allowance: Int,
+) -> Bool {
+  require wanted.size == place_count
+
+  share = fair_share(allowance, colored_count(wanted, reach))
+  @reach == reach and @feeding == feeding and every place: Place {
+    if @cells[place] is some(tissue) {
+      tissue.pigment == wanted[place]
+        and tissue.dose == (if wanted[place] == :white { 0 } else { share })
+    }
+  }
+}
+
+// How many of the working cells are asked for a color.
+spec fn colored_count(wanted: [Pigment], reach: Int) -> Int {
+  require wanted.size == place_count
+
+  range_list(0, place_count)
+    .count(place => steps_from_shaft(place) < reach and wanted[place] != :white)
+}
+
+// What each of so many cells gets, rounded down.
+spec fn fair_share(allowance: Int, colored: Int) -> Int {
+  if colored <= 0 or allowance >= colored * full_dose { full_dose } else { allowance / colored }
+}
