@@ -31,6 +31,7 @@ pub type Follicle {
   // The pigment in the feather and in the store never comes to more than has been supplied.
   claim 0 <= @store <= store_capacity
   claim @feather.pigment_used() + @store <= supplied(@feather)
+  claim @store == store_after(@feather.rows)
   // Nothing but the feeding sets the width of the vane.
   claim @vigor == vigor_after(@feather.rows)
   claim every moment in 0..@feather.rows.size {
@@ -81,7 +82,17 @@ pub fn Follicle.grow(edit self) {
   spec before = old @feather.rows
   claim @feather.rows.size == min(before.size + 1, moment_count)
   claim every moment in 0..before.size { identical(@feather.rows[moment], before[moment]) }
-  claim if before.size < moment_count { @feather.rows[before.size].feeding == old @feeding }
+  claim if before.size < moment_count {
+    made = @feather.rows[before.size]
+    made.is_made_from((old self).signals(), made.reach, old @feeding, old @store / 16)
+      and @store == min(old @store - made.pigment_used() + (old @feeding).ration, store_capacity)
+  }
+
+  // A feast keeps up with any painting, and any food at all leaves the store with some color in it.
+  claim if old @feeding == :feast { @store >= old @store }
+  claim if before.size < moment_count and old @feeding != :hungry {
+    @store / 16 >= ring.place_count
+  }
 
   formed = @forming_row() else return
   @store = min(@store - formed.pigment_used() + @feeding.ration, store_capacity)
@@ -128,6 +139,14 @@ fn natural_reach(moment: Tick, vigor: Vigor) -> Reach {
 }
 
 fn next_vigor(vigor: Vigor, eaten: Feeding) -> Vigor { (vigor * 13 + eaten.vigor) / 14 }
+
+// ## The store
+
+// At each moment, the store loses what the row used and gains the ration. What won't fit is lost.
+spec fn store_after(rows: [Row]) -> Int {
+  latest = rows.last() else return 200_000
+  min(store_after(rows[..rows.size - 1]) - latest.pigment_used() + latest.feeding.ration, 200_000)
+}
 
 // ## Food and width
 

@@ -63,6 +63,14 @@ test "a bird that's never fed can use only what it began with" {
   expect grown.rows[220].cells[48]?.dose == 0
 }
 
+test "the store loses what each row uses, gains each ration, and overflows when it's full" {
+  script = [feed(150, :lean), paint(150, :bar, :black), feed(152, :hungry), feed(155, :feast)]
+
+  // The bar lasts five moments, and colors 76, 74, 72, 70 and 68 cells.
+  expect [150, 151, 152, 153, 155, 156, 158, 159].map(it => replay(script, moments: it).store)
+    == [200_000, 194_400, 189_000, 181_800, 168_000, 177_600, 196_800, 200_000]
+}
+
 test "a hungry spell marks the whole width of the vane, for just as long as it lasts" {
   rows = replay([feed(150, :hungry), feed(152, :fed)]).feather.rows
   expect rows[149..153].map(it => it.cells.count(cell => cell?.is_starved == true))
