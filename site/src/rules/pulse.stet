@@ -83,6 +83,17 @@ pub fn Pulse.has_run_its_course(self, moment: Int) -> Bool { moment - @start >= 
 
 // The pigment that this pulse asks a cell for, if it reaches that cell at that moment.
 pub fn Pulse.pigment_at(self, place: Place, moment: Tick) -> Pigment? {
+  claim never panics
+  claim if moment < @start { result is none }
+  claim if result is some(pigment) and @tool.shape != :eye { pigment == @tool.pigment }
+  claim if @has_run_its_course(moment) { (result is not none) == (@tool.shape == :wash) }
+
+  // A mark begins at once, where it was painted, and a round one stays within its radius of there.
+  claim if @tool.shape != :wash and moment == @start and place == @place { result is not none }
+  claim if @tool.shape is :spot | :eye | :brush and result is not none {
+    @tool.distance(@place, place) < @tool.extent()
+  }
+
   (age, away, extent) = (moment - @start, @tool.distance(@place, place), @tool.extent())
   if @tool.shape == :eye {
     return eye_pigment(@tool.pigment, away, age - extent + 1, extent)
@@ -96,6 +107,12 @@ pub fn Pulse.pigment_at(self, place: Place, moment: Tick) -> Pigment? {
   }
 
   if is_reached { @tool.pigment } else { none }
+}
+
+// A mark that's painted on both sides looks the same on both.
+pub proof fn a_mirrored_mark_is_symmetrical(mark: Pulse, place: Place, moment: Tick) {
+  require mark.tool.is_mirrored and mark.tool.shape != :wash
+  claim mark.pigment_at(place, moment) == mark.pigment_at(ring.mirror(place), moment)
 }
 
 // Whether a point is inside a circle that has the given percentage of `radius`.
