@@ -2,10 +2,12 @@
 import json { Json }
 import ./feather { Feather }
 import ./feeding { Feeding, Vigor }
-import ./pattern { Pattern }
+import ./pattern { Layer, Pattern }
 import ./pulse { Pigment, Pulse, Tool }
-import ./ring { Place, Tick, moment_count }
+import ./ring { Origin, Place, Tick, moment_count }
 import ./row { Reach, Row }
+
+part laws
 
 // The most pigment that the pulp can hold. It starts full.
 pub const store_capacity = 200_000
@@ -37,6 +39,19 @@ pub type Follicle {
   claim every moment in 0..@feather.rows.size {
     @feather.rows[moment].reach == reach_after(@feather.rows[..moment])
   }
+  // The feather is just what the moves in the history grow, and nothing else has a say in it.
+  claim is_grown_from(@feather.rows, @history)
+  claim is_in_order(@history) and every cue in @history { cue.moment <= @feather.rows.size }
+  claim every moment in @feather.rows.size..=moment_count {
+    @feeding == feeding_at(@history, moment)
+  }
+  claim every layer: Layer {
+    every at: Origin {
+      if at.moment >= @feather.rows.size {
+        @pattern.coat(layer, at) == painted(@history, layer, at)
+      }
+    }
+  }
 
 spec fn supplied(grown: Feather) -> Int {
   store_capacity + grown.rows.sum(made => made.feeding.ration)
@@ -55,7 +70,11 @@ pub fn Follicle.make(edit self, move: Move) {
     @feeding == old @feeding
   }
 
+  claim @history
+    == old @history + (if @now() is some(now) { [Cue { moment: now, move }] } else { [] })
+
   moment = @now() else return
+  proof a_move_leaves_the_past_alone(@feather.rows, @history, Cue { moment, move })
   @history.push(Cue { moment, move })
   match move {
     :feed(chosen) => @feeding = chosen
@@ -66,6 +85,7 @@ pub fn Follicle.make(edit self, move: Move) {
 // The pigment that each place is being asked for, whether or not it's making a barb.
 pub fn Follicle.signals(self) -> List<Pigment> {
   claim result.size == ring.place_count
+  claim if @now() is some(now) { result == colors_at(@history, now) }
 
   moment = @now() else (moment_count - 1)
   List.filled_by(ring.place_count, place => @pattern.pigment_at(place, moment))
@@ -73,6 +93,11 @@ pub fn Follicle.signals(self) -> List<Pigment> {
 
 // The row that `grow` will add, unless a move comes first.
 pub fn Follicle.forming_row(self) -> Row? {
+  claim (result is none) == @feather.is_finished()
+  claim if result is some(made) and not @feather.is_finished() {
+    follows(made, @feather.rows, @history)
+  }
+
   moment = try @now()
   reach = max(natural_reach(moment, @vigor), @feather.least_reach())
   Row(@signals(), reach, @feeding, @store / store_shares)
@@ -82,6 +107,7 @@ pub fn Follicle.grow(edit self) {
   spec before = old @feather.rows
   claim @feather.rows.size == min(before.size + 1, moment_count)
   claim every moment in 0..before.size { identical(@feather.rows[moment], before[moment]) }
+  claim identical(@history, old @history)
   claim if before.size < moment_count {
     made = @feather.rows[before.size]
     made.is_made_from((old self).signals(), made.reach, old @feeding, old @store / 16)
