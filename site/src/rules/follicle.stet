@@ -129,6 +129,9 @@ pub fn Follicle.grow(edit self) {
 
 // Makes the script's moves for the present moment.
 pub fn Follicle.make_due(edit self, script: [Cue]) {
+  claim identical(@feather, old @feather)
+  claim @history == old @history + script.filter(cue => cue.moment == @feather.rows.size)
+
   for cue in script {
     if @now() == cue.moment { @make(cue.move) }
   }
@@ -136,17 +139,29 @@ pub fn Follicle.make_due(edit self, script: [Cue]) {
 
 // A new follicle that has followed a script for so many moments.
 pub fn replay(script: [Cue], moments: Int = moment_count) -> Follicle {
+  claim result.feather.rows.size == moments.clamp(0, moment_count)
+  claim if is_in_order(script) {
+    result.history == made_before(script, moments) and is_grown_from(result.feather.rows, script)
+  }
+
   var follicle = Follicle()
-  for _ in 0..moments {
+  for moment in 0..moments {
+    invariant follicle.feather.rows.size == min(moment, moment_count)
+    invariant if is_in_order(script) { follicle.history == made_before(script, moment) }
+
+    proof if is_in_order(script) { due_moves_come_next(script, moment) }
     follicle.make_due(script)
     follicle.grow()
   }
 
+  proof if is_in_order(script) { later_moves_change_nothing(follicle.feather.rows, script) }
   follicle
 }
 
 // The feather that will result if no more moves are made.
 pub fn Follicle.forecast(self) -> Feather {
+  claim result.is_finished() and is_grown_from(result.rows, @history)
+
   var future = copy self
   for _ in @feather.rows.size..moment_count { future.grow() }
   future.feather

@@ -4,7 +4,7 @@ import ./fan { Fan }
 import ./feeding { Feeding }
 import ./follicle { Cue, Follicle, Move }
 import ./pulse { Tool }
-import ./ring { Place }
+import ./ring { Place, Tick }
 import ./target { Target }
 
 pub table Pace | label: Str | moments_per_second: F64 {
@@ -66,12 +66,38 @@ pub fn Game.start_over(edit self) { @go_back_to(0) }
 
 // A finished feather has joined the fan, so it's too late to take it back.
 pub fn Game.rewind(edit self) {
+  spec before = old @follicle
+  spec back = max(before.feather.rows.size - 20, 0)
+  claim if before.feather.is_finished() {
+    identical(self, old self)
+  } else {
+    identical(@follicle.feather.rows, before.feather.rows[..back])
+  }
+
+  // Only the bird makes any move again by itself.
+  claim if not before.feather.is_finished() and @mode != :watch {
+    @follicle.history == follicle.made_before(before.history, back)
+  }
+
   if @follicle.now() is some(moment) { @go_back_to(max(moment - rewind_moments, 0)) }
 }
 
 // Takes back all the moves from this moment on. A player who's alone gets time to think.
-fn Game.go_back_to(edit self, moment: Int) {
+fn Game.go_back_to(edit self, moment: Tick) {
+  spec before = old @follicle
+
+  proved require moment <= @follicle.feather.rows.size
+  claim identical(@follicle.feather.rows, before.feather.rows[..moment])
+  claim if @mode != :watch {
+    @follicle.history == follicle.made_before(before.history, moment)
+  }
+
+  claim @mode == old @mode
+
   @follicle = follicle.replay(@follicle.history, moments: moment)
+  proof follicle.the_same_moves_grow_the_same_rows(
+    @follicle.feather.rows, before.feather.rows, before.history,
+  )
   @cues_done = @target.script.count(cue => cue.moment < moment)
   (@progress, @seconds_finished, @is_paused) = (0.0, 0.0, @mode == :solo)
   @edition += 1

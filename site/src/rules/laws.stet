@@ -55,12 +55,63 @@ pub spec fn is_in_order(moves: [Cue]) -> Bool {
   }
 }
 
+pub spec fn made_before(moves: [Cue], moment: Int) -> [Cue] {
+  moves.filter(cue => cue.moment < moment)
+}
+
 // Every speck has the color that the paint moves give its own place and moment.
 pub proof fn each_speck_has_the_color_that_was_painted(grower: Follicle, speck: ring.Speck) {
   claim if grower.feather.at(speck) is some(tissue) {
     tissue.pigment == color_at(grower.history, speck.origin())
       and tissue.is_starved == (feeding_at(grower.history, speck.origin().moment) == :hungry)
   }
+}
+
+// The laws leave nothing open, so a feather that's grown again from its moves is the same feather.
+pub proof fn the_same_moves_grow_the_same_rows(shorter: [Row], longer: [Row], moves: [Cue]) {
+  require is_grown_from(shorter, moves) and is_grown_from(longer, moves)
+  require shorter.size <= longer.size
+  claim identical(shorter, longer[..shorter.size])
+
+  if shorter.size > 0 {
+    last = shorter.size - 1
+    the_same_moves_grow_the_same_rows(shorter[..last], longer, moves)
+    prove identical(shorter[last], longer[last])
+  }
+}
+
+proof fn later_moves_change_nothing(rows: [Row], moves: [Cue]) {
+  require is_grown_from(rows, made_before(moves, rows.size))
+  claim is_grown_from(rows, moves)
+
+  later_moves_reach_no_cell(moves, rows.size)
+  prove every moment in 0..rows.size {
+    colors_at(made_before(moves, rows.size), moment) == colors_at(moves, moment)
+  }
+}
+
+proof fn later_moves_reach_no_cell(moves: [Cue], now: Int) {
+  claim every moment in 0..now {
+    feeding_at(made_before(moves, now), moment) == feeding_at(moves, moment)
+  }
+
+  claim every layer: Layer {
+    every at: Origin {
+      if at.moment < now {
+        painted(made_before(moves, now), layer, at) == painted(moves, layer, at)
+      }
+    }
+  }
+
+  if moves.size > 0 { later_moves_reach_no_cell(moves[..moves.size - 1], now) }
+}
+
+proof fn due_moves_come_next(moves: [Cue], now: Int) {
+  require is_in_order(moves)
+  claim made_before(moves, now + 1)
+    == made_before(moves, now) + moves.filter(cue => cue.moment == now)
+
+  if moves.size > 0 { due_moves_come_next(moves[..moves.size - 1], now) }
 }
 
 proof fn a_move_leaves_the_past_alone(rows: [Row], moves: [Cue], added: Cue) {
