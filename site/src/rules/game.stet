@@ -7,6 +7,8 @@ import ./pulse { Tool }
 import ./ring { Place, Tick }
 import ./target { Target }
 
+part hands
+
 pub table Pace | label: Str | moments_per_second: F64 {
   slow         | "Slow"     | 3.0
   steady       | "Steady"   | 9.0
@@ -258,27 +260,4 @@ fn Game.play(edit self, move: Move) {
   @make(move)
   if @awaited_move() == move { @cues_done += 1 }
   @take_cues()
-}
-
-// Whatever move a target is made of, a solo player's hands can do just the same to the follicle.
-pub proof fn a_player_can_make_any_move(game: Game, move: Move) {
-  require game.mode == :solo
-  claim identical(by_hand(game, move), by_script(game.follicle, move))
-}
-
-fn by_hand(take game: Game, move: Move) -> Follicle {
-  match move {
-    :feed(chosen) => game.feed(chosen)
-    :paint(tool, place) => {
-      game.pick_up(tool)
-      game.touch(place)
-    }
-  }
-
-  game.follicle
-}
-
-fn by_script(take grower: Follicle, move: Move) -> Follicle {
-  grower.make(move)
-  grower
 }

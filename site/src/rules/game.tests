@@ -144,6 +144,12 @@ test "a solo player can grow each of the first forty targets exactly" {
   expect game.follicle.feather == game.target.feather
 }
 
+test "a target that's a long way down the list can be grown by hand too" (number: Size) {
+  set_time_limit(2m)
+  game = grow_by_hand(Game(), number)
+  expect game.follicle.feather == Target.numbered(number).feather
+}
+
 test "a guided player who paints with the wrong tool is handed the right one" {
   var game = guided(Int(Bird.jay))
   game.pick_up(Tool { shape: :spot, breadth: :small, pigment: :red })

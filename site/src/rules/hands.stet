@@ -1,0 +1,81 @@
+// Shows that a player can make any move, and so grow any target. The page never runs this.
+part of game
+
+// Whatever move a target is made of, a solo player's hands can do just the same to the follicle.
+pub proof fn a_player_can_make_any_move(game: Game, move: Move) {
+  require game.mode == :solo
+  claim identical(by_hand(game, move), by_script(game.follicle, move))
+}
+
+fn by_hand(take game: Game, move: Move) -> Follicle {
+  match move {
+    :feed(chosen) => game.feed(chosen)
+    :paint(tool, place) => {
+      game.pick_up(tool)
+      game.touch(place)
+    }
+  }
+
+  game.follicle
+}
+
+fn by_script(take grower: Follicle, move: Move) -> Follicle {
+  grower.make(move)
+  grower
+}
+
+// From any state of the game, a solo player who makes a target's moves grows just its feather.
+pub fn grow_by_hand(take game: Game, number: Size) -> Game {
+  claim result.mode == :solo and identical(result.target, Target.numbered(number))
+  claim result.is_finished() and identical(result.follicle.feather, result.target.feather)
+  claim terminates
+
+  game.lift()
+  game.choose_mode(:solo)
+  game.choose_target(number)
+  wanted = copy game.target
+  for done, cue in wanted.script {
+    invariant is_copying(game, wanted) and game.follicle.history == wanted.script[..done]
+    invariant game.follicle.feather.rows.size
+      == (if done == 0 { 0 } else { wanted.script[done - 1].moment })
+
+    wait_for(edit game, cue.moment)
+    make_by_hand(edit game, cue.move)
+  }
+
+  wait_for(edit game, ring.moment_count)
+  proof follicle.the_same_moves_grow_the_same_rows(
+    game.follicle.feather.rows, wanted.feather.rows, wanted.script,
+  )
+  game
+}
+
+spec fn is_copying(game: Game, wanted: Target) -> Bool {
+  game.mode == :solo and game.stroke is none and identical(game.target, wanted)
+}
+
+fn wait_for(edit game: Game, moment: Int) {
+  proved require is_copying(game, game.target)
+    and game.follicle.feather.rows.size <= moment <= ring.moment_count
+  claim is_copying(game, old game.target) and game.follicle.history == old game.follicle.history
+  claim game.follicle.feather.rows.size == moment
+
+  for _ in game.follicle.feather.rows.size..moment { game.inch() }
+}
+
+fn make_by_hand(edit game: Game, move: Move) {
+  proved require is_copying(game, game.target) and not game.is_finished()
+  claim is_copying(game, old game.target)
+    and identical(game.follicle.feather, old game.follicle.feather)
+  claim game.follicle.history
+    == old game.follicle.history + [Cue { moment: game.follicle.feather.rows.size, move }]
+
+  match move {
+    :feed(chosen) => game.feed(chosen)
+    :paint(tool, place) => {
+      game.pick_up(tool)
+      game.touch(place)
+      game.lift()
+    }
+  }
+}
