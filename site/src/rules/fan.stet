@@ -10,6 +10,12 @@ pub type Maker = bird | player
 pub data Keepsake { serial: Int, maker: Maker, moves: List<Cue> }
 
 pub type Fan { pub readonly kept: List<Keepsake> = [], next_serial: Int = 0 }
+  claim every maker: Maker { @kept.count(it => it.maker == maker) <= 15 }
+  // The picture tells the feathers apart by their serials.
+  claim every later in 0..@kept.size {
+    @kept[later].serial < @next_serial
+      and every earlier in 0..later { @kept[earlier].serial < @kept[later].serial }
+  }
 
 pub fn Fan.new() -> Fan { Fan {} }
 
@@ -18,6 +24,7 @@ pub fn Fan.add(edit self, maker: Maker, take moves: List<Cue>) {
     and newest.maker == maker
     and identical(newest.moves, old moves)
   claim @kept.size >= old @kept.size
+  claim has_gained(old self, self, maker, moves)
 
   // However long the bird is left to itself, it never costs the player a feather.
   claim every earlier in old @kept {
@@ -26,9 +33,49 @@ pub fn Fan.add(edit self, maker: Maker, take moves: List<Cue>) {
 
   is_full = @kept.count(it => it.maker == maker) >= most_of_each
   if is_full and @kept.find_where(it => it.maker == maker) is some(oldest) {
+    proof removing_the_oldest(@kept, oldest)
     _ = @kept.remove(oldest)
   }
 
   @kept.push(Keepsake { serial: @next_serial, maker, moves })
   @next_serial += 1
+}
+
+// ## What the fan holds
+
+// How many feathers have ever joined.
+pub spec fn Fan.joined(self) -> Int { @next_serial }
+
+pub spec fn Fan.made_by(self, maker: Maker) -> [List<Cue>] { moves_of(@kept, maker) }
+
+spec fn moves_of(kept: [Keepsake], maker: Maker) -> [List<Cue>] {
+  kept.filter(it => it.maker == maker).map(it => it.moves)
+}
+
+pub spec fn newest_fifteen(feathers: [List<Cue>]) -> [List<Cue>] {
+  feathers[max(feathers.size - 15, 0)..]
+}
+
+// Whether `after` is `before` with just this one feather added. It may push out its maker's oldest.
+pub spec fn has_gained(before: Fan, after: Fan, maker: Maker, moves: List<Cue>) -> Bool {
+  after.joined() == before.joined() + 1 and every other: Maker {
+    after.made_by(other)
+      == (if other == maker {
+        newest_fifteen(before.made_by(other) + [moves])
+      } else {
+        before.made_by(other)
+      })
+  }
+}
+
+proof fn removing_the_oldest(kept: [Keepsake], oldest: Int) {
+  require 0 <= oldest < kept.size
+  require every earlier in kept[..oldest] { earlier.maker != kept[oldest].maker }
+  claim every maker: Maker {
+    gone = if maker == kept[oldest].maker { [kept[oldest].moves] } else { [] }
+    moves_of(kept, maker) == gone + moves_of(kept[..oldest] + kept[oldest + 1..], maker)
+  }
+
+  prove kept == kept[..oldest] + [kept[oldest]] + kept[oldest + 1..]
+  prove moves_of(kept[..oldest], kept[oldest].maker).is_empty()
 }

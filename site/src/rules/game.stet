@@ -1,6 +1,6 @@
 // A sitting at the ring: which feather is growing, how fast, and who's making the moves.
 import ./birds { Bird }
-import ./fan { Fan }
+import ./fan { Fan, Maker }
 import ./feeding { Feeding }
 import ./follicle { Cue, Follicle, Move }
 import ./pulse { Tool }
@@ -49,16 +49,35 @@ pub type Game {
   cues_done: Size = 0,
   stroke: Stroke? = none,
 }
+  // A feather joins the fan as it's finished, and nothing else changes the fan.
+  claim every method { joins_the_fan_once(old self, self) }
+
+spec fn joins_the_fan_once(before: Game, after: Game) -> Bool {
+  if not after.is_finished() { return identical(after.fan, before.fan) }
+  if before.is_finished() {
+    return identical(after.fan, before.fan) and identical(after.follicle, before.follicle)
+  }
+
+  maker = if after.mode == :watch { Maker.bird } else { :player }
+  fan.has_gained(before.fan, after.fan, maker, after.follicle.history)
+}
 
 // The bird has grown a few feathers and begun another, so that there's something to see at once.
 // `earlier` has the moves of the player's feathers from other visits.
 pub fn Game.new(earlier: [List<Cue>] = []) -> Game {
+  claim result.fan.made_by(:player) == fan.newest_fifteen(earlier)
+
   var game = Game {}
   for bird in [Bird.guineafowl, :pheasant, :jay, :argus, :macaw] {
     game.fan.add(:bird, bird.script())
   }
 
-  for moves in earlier { game.fan.add(:player, moves) }
+  for done, moves in earlier {
+    invariant game.fan.made_by(:player) == fan.newest_fifteen(earlier[..done])
+
+    game.fan.add(:player, moves)
+  }
+
   game.start_over()
   for _ in 0..72 { game.step() }
   game
@@ -153,6 +172,8 @@ pub fn Game.pass_time(edit self, seconds: F64) {
   if @is_paused { return }
   @progress += seconds * @rate()
   while @progress >= 1.0 and @awaited_move() is none {
+    invariant joins_the_fan_once(old self, self)
+
     @progress -= 1.0
     @step()
   }
@@ -168,6 +189,11 @@ fn Game.rate(self) -> F64 {
 
 // Grows the feather by one moment.
 pub fn Game.step(edit self) {
+  spec rows = old @follicle.feather.rows.size
+  claim @follicle.feather.rows.size
+    == (if old (@is_finished() or @awaited_move() is not none) { rows } else { rows + 1 })
+  claim @mode == old @mode
+
   if @is_finished() or @awaited_move() is not none { return }
   @follicle.grow()
   @take_cues()
@@ -191,6 +217,8 @@ pub fn Game.awaited_move(self) -> Move? {
 
 // The bird picks up the tool for each move that's due, and either uses it or hands it over.
 fn Game.take_cues(edit self) {
+  claim if old @mode == :solo { identical(self, old self) }
+
   while @mode != :solo and @due_move() is some(move) {
     if move is :paint(used, _) { @tool = used }
     if @mode == :guided { return }

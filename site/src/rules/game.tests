@@ -28,6 +28,13 @@ test "a finished feather joins the fan just once" {
   expect follicle.replay(game.fan.kept[5].moves).feather == game.follicle.feather
 }
 
+test "the fan starts with the newest fifteen of the player's saved feathers" {
+  saved: List<List<Cue>> = List.filled_by(17, moment => [Cue { moment, move: :feed(:lean) }])
+  kept = Game(earlier: saved).fan.kept
+  expect kept.filter(it => it.maker == :player).map(it => it.moves) == saved[2..]
+  expect kept.count(it => it.maker == :bird) == 5
+}
+
 fn holding(shape: pulse.Shape) -> Game {
   var game = Game()
   game.pick_up(Tool { shape, breadth: :small, pigment: :red })
