@@ -12,18 +12,36 @@ type Tally { matched: Size = 0, total: Size = 0 } where matched <= total
 // would do well by that alone, so the score is also held down to the average of how much has been
 // matched of each of the target's colors, however small a part each one plays.
 pub fn likeness(grown: Feather, wanted: Feather) -> Percent {
+  spec shared = min(grown.rows.size, wanted.rows.size)
+  claim (result == 100) == matches_until(grown, wanted, shared)
+
   var overall = Tally {}, by_look = List.filled(look_count, Tally {})
   for moment in 0..min(grown.rows.size, wanted.rows.size) {
+    invariant overall.is_perfect() == matches_until(grown, wanted, moment)
+    invariant if overall.is_perfect() {
+      every tally in by_look { tally.is_perfect() }
+    }
+
     for place in 0..ring.place_count {
-      mine = grown.rows[moment].cells[place].map(look_of)
-      theirs = wanted.rows[moment].cells[place].map(look_of)
-      if mine is not none or theirs is not none { overall.count(mine == theirs) }
-      if theirs is some(look) { by_look[look].count(mine == theirs) }
+      invariant overall.is_perfect()
+        == (matches_until(grown, wanted, moment) and every done in 0..place {
+          looks_alike(grown.rows[moment].cells[done], wanted.rows[moment].cells[done])
+        })
+
+      invariant if overall.is_perfect() {
+        every tally in by_look { tally.is_perfect() }
+      }
+
+      (mine, theirs) = (grown.rows[moment].cells[place], wanted.rows[moment].cells[place])
+      is_match = mine?.pigment == theirs?.pigment and mine?.is_starved == theirs?.is_starved
+      if mine is not none or theirs is not none { overall.count(is_match) }
+      if theirs is some(tissue) { by_look[look_of(tissue)].count(is_match) }
     }
   }
 
   by_look.retain(tally => tally.total > 0)
   if by_look.is_empty() { return overall.percent() }
+  proof if overall.is_perfect() { perfect_tallies_average_100(by_look) }
   min(overall.percent(), by_look.sum(tally => Int(tally.percent())) / by_look.size)
 }
 
@@ -41,5 +59,31 @@ fn Tally.count(edit self, is_match: Bool) {
 
 // This rounds down, so only a perfect tally gets 100.
 fn Tally.percent(self) -> Percent {
+  claim (result == 100) == @is_perfect()
+
   if @total == 0 { 100 } else { @matched * 100 / @total }
+}
+
+// ## A true match
+
+spec fn Tally.is_perfect(self) -> Bool { @matched == @total }
+
+spec fn matches_until(grown: Feather, wanted: Feather, end: Int) -> Bool {
+  require end <= grown.rows.size and end <= wanted.rows.size
+
+  every moment in 0..end {
+    every place in 0..ring.place_count {
+      looks_alike(grown.rows[moment].cells[place], wanted.rows[moment].cells[place])
+    }
+  }
+}
+
+// Both are outside the vane, or they differ at most in how pale they are.
+spec fn looks_alike(mine: Tissue?, theirs: Tissue?) -> Bool {
+  mine.map(it => Tissue { ..it, dose: 0 }) == theirs.map(it => Tissue { ..it, dose: 0 })
+}
+
+proof fn perfect_tallies_average_100(tallies: [Tally]) {
+  require every tally in tallies { tally.is_perfect() }
+  claim tallies.sum(tally => Int(tally.percent())) == 100 * tallies.size
 }

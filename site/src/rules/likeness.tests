@@ -29,6 +29,12 @@ test "the wrong feeding loses marks, whether it changes the outline or leaves a 
   expect score(barred(100) + [feed(50, :hungry), feed(51, :fed)]) < 100
 }
 
+test "a fault bar in the wrong color isn't a true match" {
+  script: List<Cue> = [ground, feed(92, :hungry), feed(97, :fed)]
+  stained = script + [paint(92, :small, :red, :bar)]
+  expect likeness(replay(stained).feather, replay(script).feather) < 100
+}
+
 test "an unfinished feather is judged on what has grown" {
   wanted = replay(barred(100)).feather
   expect likeness(replay([ground], moments: 100).feather, wanted) == 100
