@@ -51,6 +51,8 @@ pub type Game {
 }
   // A feather joins the fan as it's finished, and nothing else changes the fan.
   claim every method { joins_the_fan_once(old self, self) }
+  // Nobody else paints while the bird is making the moves.
+  claim if @mode == :watch { @stroke is none }
 
 spec fn joins_the_fan_once(before: Game, after: Game) -> Bool {
   if not after.is_finished() { return identical(after.fan, before.fan) }
@@ -142,7 +144,7 @@ pub fn Game.choose_target(edit self, number: Size) {
 
 pub fn Game.choose_mode(edit self, chosen: Mode) {
   if chosen == @mode { return }
-  @mode = chosen
+  (@mode, @stroke) = (chosen, none)
   @start_over()
 }
 

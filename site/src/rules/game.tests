@@ -174,26 +174,83 @@ type Whim =
   | rewind
   | pause
   | wait(u8)
+  | inch
+  | start_over
+  | target(u8)
+
+fn indulge(edit game: Game, whim: Whim) {
+  match whim {
+    :mode(chosen) => game.choose_mode(chosen)
+    :tool(chosen) => game.pick_up(chosen)
+    :feed(chosen) => game.feed(chosen)
+    :touch(place) => game.touch(place)
+    :drag(place) => game.drag(place)
+    :lift => game.lift()
+    :rewind => game.rewind()
+    :pause => game.toggle_pause()
+    :wait(tenths) => game.pass_time(F64(tenths) / 10.0)
+    :inch => game.inch()
+    :start_over => game.start_over()
+    :target(number) => game.choose_target(number)
+  }
+}
 
 test "whatever a player does, the feather is just what its recorded moves grow" (
   whims: List<Whim>,
 ) {
   set_time_limit(5m)
   var game = Game()
-  for whim in whims {
-    match whim {
-      :mode(chosen) => game.choose_mode(chosen)
-      :tool(chosen) => game.pick_up(chosen)
-      :feed(chosen) => game.feed(chosen)
-      :touch(place) => game.touch(place)
-      :drag(place) => game.drag(place)
-      :lift => game.lift()
-      :rewind => game.rewind()
-      :pause => game.toggle_pause()
-      :wait(tenths) => game.pass_time(F64(tenths) / 10.0)
-    }
-  }
-
+  for whim in whims { indulge(edit game, whim) }
   grown = game.follicle.feather
   expect follicle.replay(game.follicle.history, moments: grown.rows.size).feather == grown
+}
+
+test "whatever came before, the bird that's left to itself grows just its target" (
+  whims: List<Whim>,
+) {
+  set_time_limit(5m)
+  var game = Game()
+  for whim in whims { indulge(edit game, whim) }
+  game.choose_mode(:watch)
+  game.rewind()
+  finish(edit game)
+  expect game.follicle.feather == game.target.feather
+}
+
+test "a brush that's still held when the bird takes over paints no more" {
+  var game = Game()
+  game.choose_target(Int(Bird.flicker))
+  game.pick_up(Tool { shape: :brush, breadth: :small, pigment: :red })
+  game.touch(30)
+  game.choose_mode(:watch)
+  finish(edit game)
+  expect game.follicle.history == game.target.script
+}
+
+// Does as the guide asks, for so many moments.
+fn obey(edit game: Game, moments: Int) {
+  for _ in 0..moments {
+    while game.awaited_move() is some(move) {
+      match move {
+        :feed(chosen) => game.feed(chosen)
+        :paint(_, place) => game.touch(place)
+      }
+
+      game.lift()
+    }
+
+    game.step()
+  }
+}
+
+test "a guided player who does as they're asked grows any target, even after a rewind" (
+  number: Size,
+  rewound_at: Tick,
+) {
+  set_time_limit(5m)
+  var game = guided(number)
+  obey(edit game, rewound_at)
+  game.rewind()
+  obey(edit game, 330)
+  expect game.follicle.feather == game.target.feather
 }
