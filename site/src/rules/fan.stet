@@ -1,4 +1,6 @@
 // The finished feathers, from the oldest to the newest.
+must only panic explicitly
+
 import ./follicle { Cue }
 
 // The fan keeps this many of the player's feathers, and as many again that the bird grew alone.

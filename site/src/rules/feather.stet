@@ -1,4 +1,6 @@
 // A feather, or as much of one as has grown. It's a record of the ring, with a row for each moment.
+must only panic explicitly
+
 import ./ring { Speck, moment_count }
 import ./row { Reach, Row, Tissue }
 

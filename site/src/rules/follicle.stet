@@ -1,4 +1,6 @@
 // The follicle grows one feather. Moves are the only way to influence it, whoever makes them.
+must only panic explicitly
+
 import json { Json }
 import ./feather { Feather }
 import ./feeding { Feeding, Vigor }
@@ -139,6 +141,9 @@ pub fn Follicle.make_due(edit self, script: [Cue]) {
 
 // A new follicle that has followed a script for so many moments.
 pub fn replay(script: [Cue], moments: Int = moment_count) -> Follicle {
+  // A saved feather can hold any moves at all, in any order.
+  claim never panics
+  claim terminates
   claim result.feather.rows.size == moments.clamp(0, moment_count)
   claim if is_in_order(script) {
     result.history == made_before(script, moments) and is_grown_from(result.feather.rows, script)

@@ -1,4 +1,6 @@
 // A sitting at the ring: which feather is growing, how fast, and who's making the moves.
+must only panic explicitly
+
 import ./birds { Bird }
 import ./fan { Fan, Maker }
 import ./feeding { Feeding }
@@ -165,7 +167,7 @@ pub fn Game.pass_time(edit self, seconds: F64) {
   if @is_finished() {
     @seconds_finished += seconds
     if @mode == :watch and not @is_paused and @seconds_finished > farewell_seconds + 1.0 {
-      @choose_target(@number + 1)
+      @choose_target(Size.of(@number + 1) else panic("Nobody watches 2^56 feathers."))
     }
 
     return

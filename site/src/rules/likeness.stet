@@ -1,4 +1,6 @@
 // How closely one feather matches another.
+must only panic explicitly
+
 import ./feather { Feather }
 import ./pulse { Pigment }
 import ./ring

@@ -1,4 +1,6 @@
 // All the pulses that are on the ring, and which of them each cell obeys.
+must only panic explicitly
+
 import ./pulse { Pigment, Pulse, Tool }
 import ./ring { Origin, Place, Tick }
 

@@ -1,5 +1,7 @@
 // A pulse is a signal that spreads round the ring from where it was painted, and tells the cells
 // that it reaches to take up a pigment. Its spread in time becomes a shape on the feather.
+must only panic explicitly
+
 import json { Json }
 import ./ring { Place, Tick }
 
@@ -79,7 +81,7 @@ pub fn Tool.lifetime(self) -> Int {
   }
 }
 
-pub fn Pulse.has_run_its_course(self, moment: Int) -> Bool { moment - @start >= @tool.lifetime() }
+pub fn Pulse.has_run_its_course(self, moment: Int) -> Bool { moment >= @start + @tool.lifetime() }
 
 // The pigment that this pulse asks a cell for, if it reaches that cell at that moment.
 pub fn Pulse.pigment_at(self, place: Place, moment: Tick) -> Pigment? {

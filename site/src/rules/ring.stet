@@ -6,6 +6,7 @@
 //
 // A barb is a ridge of three strands. Each strand moves one place nearer to the shaft at every
 // moment, and gains one speck there, until it arrives and joins the shaft.
+must only panic explicitly
 
 pub const places_per_side = 48
 pub const place_count = 2 * places_per_side

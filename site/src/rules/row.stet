@@ -1,4 +1,6 @@
 // What the whole ring makes in one moment.
+must only panic explicitly
+
 import ./feeding { Feeding }
 import ./pulse { Pigment }
 import ./ring { Place, place_count, steps_from_shaft }
@@ -34,6 +36,7 @@ pub fn Row.new(wanted: [Pigment], reach: Reach, feeding: Feeding, allowance: Siz
   spec colored = colored_count(wanted, reach)
   claim result.is_made_from(wanted, reach, feeding, allowance)
   claim result.reach == reach and result.feeding == feeding
+  claim result.pigment_used() == colored * fair_share(allowance, colored)
   claim result.pigment_used() <= allowance
 
   // No cell is left pale while there's enough to give them all a little more.

@@ -1,4 +1,6 @@
 // A feather to match.
+must only panic explicitly
+
 import ./birds { Bird }
 import ./feather { Feather }
 import ./follicle { Cue, replay }
