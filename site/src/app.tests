@@ -235,6 +235,17 @@ test "a feather that was saved with a hungry spell is still in the fan" {
   expect tab.stored(:local, "feathers") == saved
 }
 
+test "a feather that was saved beside a damaged one is still in the fan" {
+  set_time_limit(8m)
+  tab = open_plate()
+  wash = `{"paint":[{"shape":"wash","breadth":"small","pigment":"black","is_mirrored":true},49]}`
+  (good, damaged) = (`[{"moment":0,"move":` + wash + "}]", `[{"moment":999,"move":` + wash + "}]")
+  tab.store(:local, "feathers", `{"feathers":[` + damaged + "," + good + "]}")
+  tab.reload()
+  run_for(tab, 300ms)
+  expect seen_at(tab, 712.0, 275.0) == :pigment(:black)
+}
+
 test "the fan spreads over the whole picture, and a touch folds it again" {
   set_time_limit(8m)
   tab = open_plate()

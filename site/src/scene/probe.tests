@@ -22,6 +22,23 @@ test "a trace shows the ring making the very tissue that was pointed at" {
   expect forming.cells[origin.place] == game.target.feather.at(found.speck)
 }
 
+test "a trace of any speck shows the ring making that speck's whole row" (
+  number: u8,
+  origin: Origin,
+) {
+  set_time_limit(2m)
+  var game = Game()
+  game.choose_target(number)
+  for _ in 0..=origin.moment { game.step() }
+  (board, speck) = (Layout(1.8), origin.speck())
+  if game.target.feather.at(speck) is none { return }
+  for subject in Subject.all {
+    found = trace_at(game, board, 0, subject.pose_in(board, 0).on_speck(speck))
+    expect found?.subject == subject and found?.speck == speck
+    expect found?.past.forming_row() == game.target.feather.rows[origin.moment]
+  }
+}
+
 test "there's nothing to trace on the paper, or where the feather has yet to grow" {
   expect trace_at(Game(), Layout(1.8), 0, each(vec2(1210, 228), vec2(1075, 400))) is none
 }
