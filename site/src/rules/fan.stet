@@ -78,6 +78,5 @@ proof fn removing_the_oldest(kept: [Keepsake], oldest: Int) {
     moves_of(kept, maker) == gone + moves_of(kept[..oldest] + kept[oldest + 1..], maker)
   }
 
-  prove kept == kept[..oldest] + [kept[oldest]] + kept[oldest + 1..]
   prove moves_of(kept[..oldest], kept[oldest].maker).is_empty()
 }

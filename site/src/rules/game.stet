@@ -117,7 +117,7 @@ fn Game.go_back_to(edit self, moment: Tick) {
     @follicle.history == follicle.made_before(before.history, moment)
   }
 
-  claim @mode == old @mode
+  claim @mode == old @mode and @number == old @number and identical(@target, old @target)
 
   @follicle = follicle.replay(@follicle.history, moments: moment)
   proof follicle.the_same_moves_grow_the_same_rows(
@@ -140,6 +140,9 @@ pub fn Game.inch(edit self) {
 }
 
 pub fn Game.choose_target(edit self, number: Size) {
+  claim @number == number and identical(@target, Target.numbered(number))
+  claim @follicle.feather.rows.is_empty() and (@mode == :watch or @follicle.history.is_empty())
+
   (@number, @target) = (number, Target.numbered(number))
   @start_over()
 }
@@ -176,8 +179,6 @@ pub fn Game.pass_time(edit self, seconds: F64) {
   if @is_paused { return }
   @progress += seconds * @rate()
   while @progress >= 1.0 and @awaited_move() is none {
-    invariant joins_the_fan_once(old self, self)
-
     @progress -= 1.0
     @step()
   }
@@ -222,6 +223,7 @@ pub fn Game.awaited_move(self) -> Move? {
 // The bird picks up the tool for each move that's due, and either uses it or hands it over.
 fn Game.take_cues(edit self) {
   claim if old @mode == :solo { identical(self, old self) }
+  claim if old @mode == :guided { identical(@follicle, old @follicle) }
 
   while @mode != :solo and @due_move() is some(move) {
     if move is :paint(used, _) { @tool = used }

@@ -41,6 +41,9 @@ pub fn grow_by_hand(take game: Game, number: Size) -> Game {
 
     wait_for(edit game, cue.moment)
     make_by_hand(edit game, cue.move)
+
+    // The move was made at its own moment.
+    prove game.follicle.history == wanted.script[..done] + [cue]
   }
 
   wait_for(edit game, ring.moment_count)
@@ -60,7 +63,14 @@ fn wait_for(edit game: Game, moment: Int) {
   claim is_copying(game, old game.target) and game.follicle.history == old game.follicle.history
   claim game.follicle.feather.rows.size == moment
 
-  for _ in game.follicle.feather.rows.size..moment { game.inch() }
+  for now in game.follicle.feather.rows.size..moment {
+    // In Solo, with no brush held, a moment passes and nothing else happens.
+    invariant game.follicle.feather.rows.size == now
+    invariant is_copying(game, old game.target)
+      and game.follicle.history == old game.follicle.history
+
+    game.inch()
+  }
 }
 
 fn make_by_hand(edit game: Game, move: Move) {

@@ -67,7 +67,15 @@ pub proof fn each_speck_has_the_color_that_was_painted(grower: Follicle, speck: 
   }
 }
 
-// The laws leave nothing open, so a feather that's grown again from its moves is the same feather.
+// The fan keeps only a feather's moves, and grows it again from those.
+pub proof fn a_feather_regrows_from_its_moves(grower: Follicle) {
+  spec again = replay(grower.history, moments: grower.feather.rows.size).feather
+  claim identical(again, grower.feather)
+
+  the_same_moves_grow_the_same_rows(again.rows, grower.feather.rows, grower.history)
+}
+
+// The laws leave nothing open.
 pub proof fn the_same_moves_grow_the_same_rows(shorter: [Row], longer: [Row], moves: [Cue]) {
   require is_grown_from(shorter, moves) and is_grown_from(longer, moves)
   require shorter.size <= longer.size
@@ -76,7 +84,6 @@ pub proof fn the_same_moves_grow_the_same_rows(shorter: [Row], longer: [Row], mo
   if shorter.size > 0 {
     last = shorter.size - 1
     the_same_moves_grow_the_same_rows(shorter[..last], longer, moves)
-    prove identical(shorter[last], longer[last])
   }
 }
 
