@@ -6,7 +6,7 @@ A flat feather is made inside a tube. Here barbs bud on a ring of cells, travel 
 
 - **Paint** washes, bars, chevrons, spots, eyes and brush strokes on the ring. A faint forecast shows what a touch would do.
 - **Feed** the bird to widen the vane and refill its pigment, or let it go hungry for a fault bar. Hungry narrows the vane just as Lean does, but supplies no pigment.
-- **Match** a target. There are eleven after real birds, and then no end of invented ones. You can watch the bird do it, be guided move by move, or go solo, and you can pause, step and rewind. The score compares outline, colors and fault bars, but not how pale a color is.
+- **Match** a target. There are eleven after real birds, and then no end of invented ones. You can watch the bird do it, be guided move by move, or go solo, and you can pause, step and rewind. The score compares outline, colors and fault bars, including the color in a fault bar, but not how pale a color is.
 - **Point** at a speck on either flat feather to see the ring at the moment that made it.
 - **Spread the fan.** It holds your last 15 feathers, which are kept between visits, and the bird's last 15. The bird starts with five. Each is kept as its moves, and regrown by today's rules. The dotted line from the ring to the tube shows only while the fan is fully folded.
 
@@ -14,26 +14,36 @@ A flat feather is made inside a tube. Here barbs bud on a ring of cells, travel 
 
 | Rule | Proved | Only tested |
 |-|-|-|
-| Every speck comes from exactly one place and moment on the ring. | Specks pair off one to one with places and moments. Growing and making moves never change what has already grown. In a finished feather, every strand of every barb runs unbroken to the shaft. | That a speck is drawn where it belongs, and that pointing at it finds it. |
-| Pigment used never exceeds pigment supplied. | At every moment, the pigment in the feather and the store comes to no more than the first store and the rations fed so far, and the store is never negative. Each colored cell of a row gets a full dose, or at least a 96th of what the row may draw, rounded down. | How much a row may draw, that food refills the store, and so when colors fade. |
-| Hunger marks all the barbs that are forming at the time. | A speck is starved if, and only if, the bird was hungry at the moment that made it. | That starved specks show as a pale bar. |
+| Every speck comes from exactly one place and moment on the ring. | Specks pair off one to one with places and moments. Growing and making moves never change what has already grown. In a finished feather, every strand of every barb runs unbroken to the shaft. | That a speck is drawn where it belongs, and that pointing at it finds it and shows the ring that made it. |
+| A speck has the color that was painted at its place and moment. | It has the color of the latest mark to reach it, or else of the latest wash, or else white. Forgetting old pulses changes no color. No pulse shows before it's painted. A mark begins at once where it was painted, a round one stays within its radius, and a mirrored one is the same on both sides. In the end a mark is gone, and a wash is everywhere. Every pulse but an eye has just its tool's pigment. | The exact shape and size of each pulse, the colors of an eye, and how colors are drawn. |
+| Pigment used never exceeds pigment supplied. | The pigment in the feather and the store never comes to more than the first store and the rations fed so far, and the store is never negative. At each moment, the store loses just what the row used and gains the ration, up to its brim. A row's colored cells share a sixteenth of the store equally, rounded down and up to a full dose each, and white takes none. A feast never lets the store fall, and after any food it holds enough to tint every cell. | The size of each ration, and that the store is seen to empty. |
+| Hunger marks all the barbs that are forming at the time. | A speck is starved if, and only if, the last feeding chosen by its moment was Hungry. | That starved specks show as a pale bar. |
 | Less food never makes the vane wider, and Hungry narrows it exactly as Lean does. | Of any two birds, if one has had no more food than the other at every moment so far, its vane has no more cells on a side, whatever was painted. Hungry and Lean count as equal, below Fed and then Feast, so they give the same widths. | The widths themselves, and so that more food does widen the vane. That the vane is drawn as wide as it grew. |
-| Every target is made from moves that the player can also make. | A target's feather is what a new follicle grows from its list of moves. For any move, a solo player's choice of food, or of a tool and a place, does just the same to the follicle. | That a player can make each move at its moment, and so grow the first 40 targets exactly. One target is also matched through the page's own buttons. |
+| Every target is made from moves that the player can also make. | Every number has a target, whose feather is what a new follicle grows from its list of moves. From any state of the game, a player who chooses Solo and any target, and makes its moves a moment at a time, grows exactly that feather. | That the page's buttons, keys and pointer make those moves. That the bird in Watch, and a guided player who does as they're asked, grow the target too. |
+| Only a true match scores 100. | The score is 100 if, and only if, the two feathers have the same outline, colors and fault bars over the moments that both have grown. | The scores below 100, and that the page shows the present score. |
+| A rewind leaves the earlier rows as they were. | It takes back the last 20 moments, or all if there are fewer, and every earlier row is the same. Outside Watch, just the moves of earlier moments remain. It does nothing to a finished feather. | That the bird and the guide carry on from there. |
+| Each finished feather joins the fan just once, and the fan keeps each maker's last 15. | Once the game has begun, the fan changes only as a feather is finished. It then gains that feather's moves, as the bird's in Watch and otherwise as yours, and those moves regrow the same feather. It drops only that maker's oldest, and only if there would be 16. It starts with your newest 15 saved feathers. | That the fan is drawn from those moves. |
+| Your feathers are kept between visits. | Adding a feather to the saved list leaves just the newest 15. | That each of yours is saved once and read back, that the bird's aren't, and all that the next section says. |
 
-It's also proved that a feather that's added to the fan goes in as its newest, and that one of the bird's never pushes out one of yours. The proofs speak of calls that return, and don't rule out a panic.
-
-The shapes of the pulses, the score, the guide, rewinding, saving, the captions and all of the drawing are only tested. The page's tests look at the picture on a software GPU. It hasn't been tried on a real one.
+The proofs speak of calls that return. It's also proved that making any target, and regrowing any list of moves, ends without a panic. Elsewhere in rules/, the game, the fan and the score can panic only if a count overflows. Nothing is proved of the page's state, the captions or the drawing. The page's tests look at the picture on a software GPU, and it hasn't been tried on a real one.
 
     stet prove --thorough
     stet test --thorough --scripts
+
+## When saving goes wrong
+
+- A saved feather that can't be read is left out, and the others stay. If the whole save can't be read, the fan starts without it. Either way, the next save first copies the old text to "feathers.replaced" or "feathers.unread" in the browser's storage.
+- If a save fails, the page says so, and the next save includes that feather.
+- Two tabs keep each other's feathers, and each shows the other's after a reload. The browser has no lock on its storage, so one feather could be lost if both save within a few milliseconds. No test can cause that.
+- If one tab's save has failed and another tab then saves, the first saves nothing more until it's reloaded, so as not to erase the other's feather. It goes on saying that it couldn't save, and its unsaved feathers go with the reload.
 
 ## The code
 
 It's all in site/src.
 
-- rules/ has the world, with no drawing in it. Read ring.stet, row.stet and follicle.stet first. game.stet adds time, modes and the fan.
+- rules/ has the world, with no drawing in it. Read ring.stet, row.stet and follicle.stet first. game.stet adds time, modes and the fan. laws.stet and hands.stet are there for the proofs: one says what a list of moves has to grow, and the other plays a target by hand.
 - scene/ draws it, starting from scene.stet. There are no images. Every feather, rolled or flat, is drawn barb by barb by plume.stet, in a pose from pose.stet.
-- panels/ has the controls and captions, play.stet the page's state, and app.stet the loop over frames.
+- panels/ has the controls and captions, play.stet the page's state, album.stet the saving, and app.stet the loop over frames.
 
 The page uses Stet's look, icons, tooltips, dialog and shortcuts. It leaves out these parts:
 
