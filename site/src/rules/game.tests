@@ -122,6 +122,7 @@ test "a guided stripe takes one long press" {
   }
 
   expect game.grown() == 180.0
+  expect game.follicle.history == follicle.replay(game.target.script, moments: 180).history
 }
 
 // Makes a target's moves as a solo player would, with no help from the game.
