@@ -255,3 +255,33 @@ test "a guided player who does as they're asked grows any target, even after a r
   obey(edit game, 330)
   expect game.follicle.feather == game.target.feather
 }
+
+// How far a hand strays from the guide's mark, which is drawn several places wide.
+type Tremor = Int where -5 <= it <= 5
+
+// The guide never says to let go, so this hand stays down until it's asked for something else.
+test "a guided player makes just the target's moves, however their hand lingers and shakes" (
+  tremors: List<Tremor>,
+) {
+  set_time_limit(5m)
+  var game = guided(Int(each(Bird.all))), mark = 0, shakes = 0
+  while not game.is_finished() {
+    asked = game.awaited_move()
+    if asked is some(:paint(_, place)) { mark = place }
+    tremor = if tremors.is_empty() { 0 } else { tremors[shakes % tremors.size] }
+    hand = (mark + tremor).floor_mod(ring.place_count)
+    shakes += 1
+    if asked is not none { game.lift() }
+    match asked {
+      some(:feed(chosen)) => game.feed(chosen)
+      some(:paint(_, _)) => game.touch(hand)
+      none => {
+        game.drag(hand)
+        game.step()
+      }
+    }
+  }
+
+  expect game.follicle.history.size == game.target.script.size
+  expect game.follicle.feather == game.target.feather
+}
