@@ -6,7 +6,7 @@ A flat feather is made inside a tube. Here barbs bud on a ring of cells, travel 
 
 - **Paint** washes, bars, chevrons, spots, eyes and brush strokes on the ring. A faint forecast shows what a touch would do.
 - **Feed** the bird to widen the vane and refill its pigment, or let it go hungry for a fault bar. Hungry narrows the vane just as Lean does, but supplies no pigment.
-- **Match** a target. There are eleven after real birds, and then no end of invented ones. You can watch the bird do it, be guided move by move, or go solo, and you can pause, step and rewind. The score compares outline, colors and fault bars, including the color in a fault bar, but not how pale a color is.
+- **Match** a target. There are eleven after real birds, and then no end of invented ones. You can watch the bird do it, be guided move by move, or go solo, and you can pause, step and rewind. A brush that's held on the guide's mark paints only what the guide asks for, until it's lifted. The score compares outline, colors and fault bars, including the color in a fault bar, but not how pale a color is.
 - **Point** at a speck on either flat feather to see the ring at the moment that made it.
 - **Spread the fan.** It holds your last 15 feathers, which are kept between visits, and the bird's last 15. The bird starts with five. Each is kept as its moves, and regrown by today's rules. The dotted line from the ring to the tube shows only while the fan is fully folded.
 

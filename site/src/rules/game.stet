@@ -32,7 +32,8 @@ pub table Mode | label: Str | note: Str {
 }
 
 // A brush that's being held down: where it is, and what it has dabbed in the present moment.
-type Stroke { place: Place?, dabbed: Set<Place> = Set() }
+// `is_guided` says that it has met the guide's mark.
+type Stroke { place: Place?, dabbed: Set<Place> = Set(), is_guided: Bool = false }
 
 // `progress` is how much of the present moment has passed, and `cues_done` how many of the target's
 // moves have been made. `edition` changes whenever the follicle's forecast may have.
@@ -259,7 +260,10 @@ pub fn Game.feed(edit self, chosen: Feeding) {
 pub fn Game.touch(edit self, place: Place) {
   @take_over()
   if @is_blank() { @is_paused = false }
-  if @tool.shape == :brush { @stroke = Stroke { place, dabbed: Set.of([place]) } }
+  if @tool.shape == :brush {
+    @stroke = Stroke { place, dabbed: Set.of([place]), is_guided: @is_asked_for(place) }
+  }
+
   @play(@pulse_at(place))
 }
 
@@ -271,12 +275,19 @@ pub fn Game.drag(edit self, place: Place?) {
 pub fn Game.lift(edit self) { @stroke = none }
 
 // A brush goes on painting for as long as it's held, but dabs each place only once in a moment.
+// Once it has met the guide's mark it paints only what's asked, since no hand can stop on time.
 fn Game.dab(edit self) {
-  if edit @stroke is some(held) and held.place is some(place) and not held.dabbed.has(place) {
+  place = @stroke?.place else return
+  is_asked = @is_asked_for(place)
+  if edit @stroke is some(held) and not held.dabbed.has(place) {
     held.dabbed.add(place)
-    if @tool.shape == :brush { @play(@pulse_at(place)) }
+    if @tool.shape != :brush or (held.is_guided and not is_asked) { return }
+    held.is_guided = is_asked
+    @play(@pulse_at(place))
   }
 }
+
+fn Game.is_asked_for(self, place: Place) -> Bool { @awaited_move() == @pulse_at(place) }
 
 // The move that a touch on this place would make.
 pub fn Game.pulse_at(self, place: Place) -> Move {

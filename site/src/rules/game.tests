@@ -125,6 +125,17 @@ test "a guided stripe takes one long press" {
   expect game.follicle.history == follicle.replay(game.target.script, moments: 180).history
 }
 
+test "a guided player can still make a stroke of their own, and slide it onto the mark" {
+  var game = guided(Int(Bird.flicker))
+  obey(edit game, 60)
+  game.touch(10)
+  game.drag(11)
+  expect game.follicle.history.count(cue => cue.moment == 60) == 2
+  game.drag(48)
+  play_for(edit game, 20)
+  expect game.grown() == 180.0 and game.follicle.history.count(cue => cue.moment >= 60) == 2 + 110
+}
+
 // Makes a target's moves as a solo player would, with no help from the game.
 fn copy_by_hand(number: Size) -> Game {
   var game = Game()
@@ -261,10 +272,11 @@ type Tremor = Int where -5 <= it <= 5
 
 // The guide never says to let go, so this hand stays down until it's asked for something else.
 test "a guided player makes just the target's moves, however their hand lingers and shakes" (
+  bird: Bird,
   tremors: List<Tremor>,
 ) {
   set_time_limit(5m)
-  var game = guided(Int(each(Bird.all))), mark = 0, shakes = 0
+  var game = guided(Int(bird)), mark = 0, shakes = 0
   while not game.is_finished() {
     asked = game.awaited_move()
     if asked is some(:paint(_, place)) { mark = place }
