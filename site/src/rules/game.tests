@@ -297,3 +297,18 @@ test "a guided player makes just the target's moves, however their hand lingers 
   expect game.follicle.history.size == game.target.script.size
   expect game.follicle.feather == game.target.feather
 }
+
+test "the hawk's two opening pulses can be painted a second apart" {
+  var game = Game()
+  game.choose_mode(:solo)
+  game.choose_target(Int(Bird.hawk))
+  game.choose_pace(:slow)
+  for cue in game.target.script[..2].list() {
+    :paint(tool, place) = cue.move else panic("The hawk begins with a wash and a bar.")
+    game.pick_up(tool)
+    game.touch(place)
+    play_for(edit game, 1)
+  }
+
+  expect game.follicle.history.map(cue => cue.moment) == [0, 0]
+}
