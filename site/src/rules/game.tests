@@ -136,12 +136,15 @@ test "a guided player can still make a stroke of their own, and slide it onto th
   expect game.grown() == 180.0 and game.follicle.history.count(cue => cue.moment >= 60) == 2 + 110
 }
 
-// Makes a target's moves as a solo player would, with no help from the game.
+// Makes a target's moves as a solo player would, with no help from the game. After each move, they
+// take two seconds to reach Pause.
 fn copy_by_hand(number: Size) -> Game {
   var game = Game()
   game.choose_mode(:solo)
+  game.choose_pace(:slow)
   game.choose_target(number)
   for cue in copy game.target.script {
+    expect game.follicle.feather.rows.size <= cue.moment
     while game.follicle.now() != cue.moment { game.inch() }
     match cue.move {
       :feed(chosen) => game.feed(chosen)
@@ -151,13 +154,16 @@ fn copy_by_hand(number: Size) -> Game {
         game.lift()
       }
     }
+
+    play_for(edit game, 2)
+    if not game.is_paused { game.toggle_pause() }
   }
 
   finish(edit game)
   game
 }
 
-test "a solo player can grow each of the first forty targets exactly" {
+test "an unhurried solo player can grow each of the first forty targets exactly" {
   set_time_limit(2m)
   game = copy_by_hand(each(0..40))
   expect game.follicle.feather == game.target.feather
@@ -165,8 +171,9 @@ test "a solo player can grow each of the first forty targets exactly" {
 
 test "a target that's a long way down the list can be grown by hand too" (number: Size) {
   set_time_limit(2m)
-  game = grow_by_hand(Game(), number)
-  expect game.follicle.feather == Target.numbered(number).feather
+  for game in [grow_by_hand(Game(), number), copy_by_hand(number)] {
+    expect game.follicle.feather == Target.numbered(number).feather
+  }
 }
 
 test "a guided player who paints with the wrong tool is handed the right one" {
