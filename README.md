@@ -6,7 +6,7 @@ A flat feather is made inside a tube. Here barbs bud on a ring of cells, travel 
 
 - **Paint** washes, bars, chevrons, spots, eyes and brush strokes on the ring. A faint forecast shows what a touch would do.
 - **Feed** the bird to widen the vane and refill its pigment, or let it go hungry for a fault bar. Hungry narrows the vane just as Lean does, but supplies no pigment.
-- **Match** a target. There are eleven after real birds, and then no end of invented ones. You can watch the bird do it, be guided move by move, or go solo, and you can pause, step and rewind. A brush that's held on the guide's mark paints only what the guide asks for, until it's lifted. The score compares outline, colors and fault bars, including the color in a fault bar, but not how pale a color is.
+- **Match** a target. There are eleven after real birds, and then no end of invented ones. You can watch the bird do it, be guided move by move, or go solo, and you can pause, step and rewind. A brush that's held on the guide's mark paints only what the guide asks for, until it's lifted. In Solo, the ring waits for as many pulses as the target begins with, which is two for the hawk and otherwise one. The score compares outline, colors and fault bars, including the color in a fault bar, but not how pale a color is.
 - **Point** at a speck on either flat feather to see the ring at the moment that made it.
 - **Spread the fan.** It holds your last 15 feathers, which are kept between visits, and the bird's last 15. The bird starts with five. Each is kept as its moves, and regrown by today's rules. The dotted line from the ring to the tube shows only while the fan is fully folded.
 
@@ -19,7 +19,7 @@ A flat feather is made inside a tube. Here barbs bud on a ring of cells, travel 
 | Pigment used never exceeds pigment supplied. | The pigment in the feather and the store never comes to more than the first store and the rations fed so far, and the store is never negative. At each moment, the store loses just what the row used and gains the ration, up to its brim. A row's colored cells share a sixteenth of the store equally, rounded down and up to a full dose each, and white takes none. A feast never lets the store fall, and after any food it holds enough to tint every cell. | The size of each ration, and that the store is seen to empty. |
 | Hunger marks all the barbs that are forming at the time. | A speck is starved if, and only if, the last feeding chosen by its moment was Hungry. | That starved specks show as a pale bar. |
 | Less food never makes the vane wider, and Hungry narrows it exactly as Lean does. | Of any two birds, if one has had no more food than the other at every moment so far, its vane has no more cells on a side, whatever was painted. Hungry and Lean count as equal, below Fed and then Feast, so they give the same widths. | The widths themselves, and so that more food does widen the vane. That the vane is drawn as wide as it grew. |
-| Every target is made from moves that the player can also make. | Every number has a target, whose feather is what a new follicle grows from its list of moves. From any state of the game, a player who chooses Solo and any target, and makes its moves a moment at a time, grows exactly that feather. | That the page's buttons, keys and pointer make those moves. That the bird in Watch, and a guided player who does as they're asked, grow the target too. |
+| Every target is made from moves that the player can also make. | Every number has a target, whose feather is what a new follicle grows from its list of moves. From any state of the game, a player who chooses Solo and any target, and makes its moves a moment at a time with the clock stopped, grows exactly that feather. | That the page's buttons, keys and pointer make those moves, and that a player has time to make them. That the bird in Watch, and a guided player who does as they're asked, grow the target too. |
 | Only a true match scores 100. | The score is 100 if, and only if, the two feathers have the same outline, colors and fault bars over the moments that both have grown. | The scores below 100, and that the page shows the present score. |
 | A rewind leaves the earlier rows as they were. | It takes back the last 20 moments, or all if there are fewer, and every earlier row is the same. Outside Watch, just the moves of earlier moments remain. It does nothing to a finished feather. | That the bird and the guide carry on from there. |
 | Each finished feather joins the fan just once, and the fan keeps each maker's last 15. | Once the game has begun, the fan changes only as a feather is finished. It then gains that feather's moves, as the bird's in Watch and otherwise as yours, and those moves regrow the same feather. It drops only that maker's oldest, and only if there would be 16. It starts with your newest 15 saved feathers. | That the fan is drawn from those moves. |

@@ -256,15 +256,20 @@ pub fn Game.feed(edit self, chosen: Feeding) {
   @play(:feed(chosen))
 }
 
-// The first pulse sets a new feather growing.
+// A new feather starts to grow once it has as many pulses as the target begins with.
 pub fn Game.touch(edit self, place: Place) {
   @take_over()
-  if @is_blank() { @is_paused = false }
+  pulses = opening_pulses(@follicle.history) + 1
+  if @follicle.now() == 0 and pulses == opening_pulses(@target.script) { @is_paused = false }
   if @tool.shape == :brush {
     @stroke = Stroke { place, dabbed: Set.of([place]), is_guided: @is_asked_for(place) }
   }
 
   @play(@pulse_at(place))
+}
+
+fn opening_pulses(moves: [Cue]) -> Int {
+  moves.count(cue => cue.moment == 0 and cue.move is :paint(_, _))
 }
 
 pub fn Game.drag(edit self, place: Place?) {

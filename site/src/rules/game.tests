@@ -85,6 +85,14 @@ test "a solo feather waits for its first pulse" {
   expect game.grown() == 9.0
 }
 
+test "every target but the hawk starts to grow at a solo player's first touch" (number: Size) {
+  var game = Game()
+  game.choose_mode(:solo)
+  game.choose_target(number)
+  game.touch(10)
+  expect game.is_paused == (number == Int(Bird.hawk))
+}
+
 test "a rewind takes back a mistake, and the pigment that it cost" {
   var game = holding(:bar)
   before = copy game.follicle
@@ -317,5 +325,5 @@ test "the hawk's two opening pulses can be painted a second apart" {
     play_for(edit game, 1)
   }
 
-  expect game.follicle.history.map(cue => cue.moment) == [0, 0]
+  expect game.follicle.history.map(cue => cue.moment) == [0, 0] and game.grown() == 3.0
 }
