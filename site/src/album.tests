@@ -1,4 +1,5 @@
 import test_tabs { BrowserTab, open_blank_tab, open_tab }
+import ./rules/script
 
 fn hungry_at(moment: Int) -> Text { `[{"moment":` + "{moment}" + `,"move":{"feed":"hungry"}}]` }
 
@@ -17,13 +18,19 @@ fn nearly_finish(tab: BrowserTab, moment: Int) {
   tab.click("Start over")
   for now in 0..329 {
     if now == moment { tab.click("Hungry") }
-    tab.click("One moment")
+    tab.press(".")
   }
 }
 
 fn finish_hungry_at(tab: BrowserTab, moment: Int) {
   nearly_finish(tab, moment)
   tab.click("One moment")
+}
+
+// The feathers that the browser holds, from the oldest to the newest.
+fn saved_in(tab: BrowserTab) -> List<Text> {
+  album = read_album(tab.stored(:local, "feathers") else "") else Album {}
+  album.feathers.map(moves => json.encode(moves))
 }
 
 test "a feather is saved once, and the bird's aren't saved" with test_tabs {
@@ -83,22 +90,34 @@ test "a tab that slept through another's save doesn't overwrite it" with test_ta
   expect tab.stored(:local, "feathers") == album_of([9, 60, 50].map(hungry_at))
 }
 
-// A slot that's behind with its own save takes no more changes, so as not to erase the other tab's.
-test "a tab whose save failed never erases another's, and says so until it's reloaded"
-    with test_tabs {
-  set_time_limit(2m)
+test "a tab whose save failed catches up, even once another has saved" with test_tabs {
+  set_time_limit(8m)
   (first, second) = (open_with(album_of([hungry_at(9)])), open_tab("/"))
   first.set_storage_full(true)
   finish_hungry_at(first, 50)
   first.set_storage_full(false)
   finish_hungry_at(second, 60)
-  finish_hungry_at(first, 70)
   expect first.is_visible(save_failed) and not second.is_visible(save_failed)
-  expect first.stored(:local, "feathers") == album_of([9, 60].map(hungry_at))
 
+  finish_hungry_at(first, 70)
+  expect not first.is_visible(save_failed)
   first.reload()
   finish_hungry_at(first, 80)
-  expect first.stored(:local, "feathers") == album_of([9, 60, 80].map(hungry_at))
+  expect saved_in(first).sorted() == [9, 50, 60, 70, 80].map(hungry_at).sorted()
+}
+
+// A brush that's kept moving at the Slow pace makes about this many dabs.
+const scribble: List<Cue> =
+  List.filled_by(6090, dab => script.paint(dab / 22, :small, :red, :brush, out: dab % 48))
+
+test "eight scribbled feathers leave room for a ninth" with test_tabs {
+  set_time_limit(8m)
+  tab = open_with(album_of(List.filled(8, json.encode(scribble))))
+  tab.click("Solo")
+  tab.press("right")
+  for _ in 0..60 { tab.press("x") }
+  for _ in 0..330 { tab.press(".") }
+  expect tab.is_disabled("One moment") and not tab.is_visible(save_failed)
 }
 
 test "one unreadable feather doesn't cost the player the others" with test_tabs {
