@@ -106,6 +106,20 @@ test "a tab whose save failed catches up, even once another has saved" with test
   expect saved_in(first).sorted() == [9, 50, 60, 70, 80].map(hungry_at).sorted()
 }
 
+test "whichever saves fail in two tabs, each tab's next save leaves no feather unsaved"
+    with test_tabs {
+  set_time_limit(8m)
+  tabs = [open_tab("/"), open_tab("/")]
+  for turn, is_full in [each(false, true), each(false, true), false, false] {
+    tab = tabs[turn % 2]
+    tab.set_storage_full(is_full)
+    finish_hungry_at(tab, 50 + 10 * turn)
+    expect tab.is_visible(save_failed) == is_full
+  }
+
+  expect saved_in(tabs[0]).sorted() == [50, 60, 70, 80].map(hungry_at)
+}
+
 // A brush that's kept moving at the Slow pace makes about this many dabs.
 const scribble: List<Cue> =
   List.filled_by(6090, dab => script.paint(dab / 22, :small, :red, :brush, out: dab % 48))
