@@ -23,7 +23,7 @@ A flat feather is made inside a tube. Here barbs bud on a ring of cells, travel 
 | Only a true match scores 100. | The score is 100 if, and only if, the two feathers have the same outline, colors and fault bars over the moments that both have grown. | The scores below 100, and that the page shows the present score. |
 | A rewind leaves the earlier rows as they were. | It takes back the last 20 moments, or all if there are fewer, and every earlier row is the same. Outside Watch, just the moves of earlier moments remain. It does nothing to a finished feather. | That the bird and the guide carry on from there. |
 | Each finished feather joins the fan just once, and the fan keeps each maker's last 15. | Once the game has begun, the fan changes only as a feather is finished. It then gains that feather's moves, as the bird's in Watch and otherwise as yours, and those moves regrow the same feather. It drops only that maker's oldest, and only if there would be 16. It starts with your newest 15 saved feathers. | That the fan is drawn from those moves. |
-| Your feathers are kept between visits. | Adding a feather to the saved list leaves just the newest 15. | That each of yours is saved once and read back, that the bird's aren't, and all that the next section says. |
+| Your feathers are kept between visits. | Making room for a feather picks all but 14 of the saved ones, and none that's newer than one that stays. | That just those are removed, that each of yours is saved once and read back, that the bird's aren't, and all that the next section says. |
 
 The proofs speak of calls that return. It's also proved that making any target, and regrowing any list of moves, ends without a panic. Elsewhere in rules/, the game, the fan and the score can panic only if a count overflows. Nothing is proved of the page's state, the captions or the drawing. The page's tests look at the picture on a software GPU, and it hasn't been tried on a real one.
 
@@ -32,10 +32,10 @@ The proofs speak of calls that return. It's also proved that making any target, 
 
 ## When saving goes wrong
 
-- A saved feather that can't be read is left out, and the others stay. If the whole save can't be read, the fan starts without it. Either way, the next save first copies the old text to "feathers.replaced" or "feathers.unread" in the browser's storage.
-- If a save fails, the page says so, and the next save includes that feather.
-- Two tabs keep each other's feathers, and each shows the other's after a reload. The browser has no lock on its storage, so one feather could be lost if both save within a few milliseconds. No test can cause that.
-- If one tab's save has failed and another tab then saves, the first saves nothing more until it's reloaded, so as not to erase the other's feather. It goes on saying that it couldn't save, and its unsaved feathers go with the reload.
+- Each feather is saved as a record of its own. One that can't be read is left out of the fan and left in storage, and the others stay.
+- If a save fails, the page says so, and the next save includes that feather. Until then, the browser asks before the tab is closed.
+- Two tabs keep each other's feathers, and each shows the other's after a reload. If both save exactly the same moves at once, they may be kept as one feather.
+- Earlier versions of the page kept all the feathers in one text. That's still read, and never written. An earlier version doesn't see the feathers that this one saves.
 
 ## The code
 

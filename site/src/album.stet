@@ -1,25 +1,58 @@
 // Keeps the player's finished feathers in the browser, each as the moves that grew it.
+import crc
 import json { Json }
 import storage
 import ./rules/fan
 import ./rules/follicle { Cue }
 
+// Each feather is a record of its own, so that saving one never writes over another. `number` puts
+// them in order, though two tabs may choose the same.
+data Entry { number: Size, moves: List<Cue> }
+Entry is Json
+
+live entries = storage.records<Entry>("feathers")
+
+pub live is_loading = @entries.is_loading and not @entries.is_unavailable
+
+pub live feathers = oldest_first(@old_album.value, @entries.all.values())
+
+fn oldest_first(album: Album, later: [Entry]) -> List<List<Cue>> {
+  album.feathers + later.sorted_by(it => it.number).map(it => it.moves)
+}
+
+pub fn keep(moves: List<Cue>) {
+  cards = @entries.all.map((key, it) => Card { key, number: it.number })
+  latest = cards.map(it => it.number).max() else 0
+  entry = Entry { number: Size.of(latest + 1) else latest, moves }
+  for card in crowded_out(cards) { @entries.remove(card.key) }
+  @entries.set(entry.key(), entry)
+}
+
+// The checksum keeps apart two tabs' feathers that have the same number.
+fn Entry.key(self) -> Text { "{@number}-{crc.crc32(0, json.encode(@moves))}" }
+
+// An entry without its moves.
+data Card { key: Text, number: Size }
+
+// The entries that have to go, to make room for one more.
+fn crowded_out(cards: [Card]) -> List<Card> {
+  claim result.size == max(cards.size - 14, 0)
+  claim every gone in result {
+    cards.has(gone) and every other in cards { result.has(other) or other.number >= gone.number }
+  }
+
+  var oldest = cards.sorted_by(it => it.number)
+  oldest.truncate(max(cards.size + 1 - fan.most_of_each, 0))
+  oldest
+}
+
+// ## Older saves
+
+// Earlier versions of the page kept all the feathers in one text, which is now only read.
 data Album { feathers: List<List<Cue>> = [] }
 Album is Json
 
-live saved = storage.slot("feathers", Album {}, from_text: read_album)
-
-pub live feathers = @saved.value.feathers
-
-pub fn keep(moves: List<Cue>) { @saved.change(it => it.add(moves)) }
-
-fn Album.add(edit self, moves: List<Cue>) {
-  spec all = old @feathers + [moves]
-  claim @feathers == all[max(all.size - 15, 0)..]
-
-  @feathers.push(moves)
-  @feathers.remove_range(0, max(@feathers.size - fan.most_of_each, 0))
-}
+live old_album = storage.slot("feathers", Album {}, from_text: read_album)
 
 // `decode_saved` makes Album a saved type, so check refuses a change that would lose old saves.
 fn read_album(text: Str) -> Album? {

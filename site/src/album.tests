@@ -1,4 +1,5 @@
 import test_tabs { BrowserTab, open_blank_tab, open_tab }
+import ./rules/birds { Bird }
 import ./rules/script
 
 fn hungry_at(moment: Int) -> Text { `[{"moment":` + "{moment}" + `,"move":{"feed":"hungry"}}]` }
@@ -27,10 +28,31 @@ fn finish_hungry_at(tab: BrowserTab, moment: Int) {
   tab.click("One moment")
 }
 
+// Records can't be listed, so this looks for each of the candidates under the first few numbers.
+pub fn records_in(tab: BrowserTab, candidates: [Text]) -> List<Text> {
+  var found = List<Text>()
+  for number in 0..=20 {
+    for text in candidates {
+      entry = Entry { number, moves: json.decode<List<Cue>>(text) }
+      file = tab.stored_file("feathers/{entry.key()}") else continue
+      expect file.text() == json.encode(entry)
+      found.push(text)
+    }
+  }
+
+  found
+}
+
 // The feathers that the browser holds, from the oldest to the newest.
 fn saved_in(tab: BrowserTab) -> List<Text> {
   album = read_album(tab.stored(:local, "feathers") else "") else Album {}
-  album.feathers.map(moves => json.encode(moves))
+  candidates = [50, 60, 70, 80].map(hungry_at) + [json.encode(Bird.peacock.script())]
+  album.feathers.map(moves => json.encode(moves)) + records_in(tab, candidates)
+}
+
+fn store_record(tab: BrowserTab, number: Size, text: Str) {
+  entry = Entry { number, moves: json.decode<List<Cue>>(text) }
+  tab.store_file("feathers/{entry.key()}", json.encode(entry).bytes)
 }
 
 test "a feather is saved once, and the bird's aren't saved" with test_tabs {
@@ -41,20 +63,28 @@ test "a feather is saved once, and the bird's aren't saved" with test_tabs {
 
   // It's too late to take over a feather that's finished.
   tab.click("Feast")
-  expect tab.stored(:local, "feathers") is none
+  expect saved_in(tab).is_empty()
 
   finish_hungry_at(tab, 50)
   for key in [".", "r", "s", "p", "."] { tab.press(key) }
   tab.reload()
-  expect tab.stored(:local, "feathers") == album_of([hungry_at(50)])
+  expect saved_in(tab) == [hungry_at(50)]
 }
 
 test "the newest fifteen feathers are saved, however many there were" with test_tabs {
   set_time_limit(2m)
   before = List.filled_by(each(14, 15, 20), hungry_at)
-  tab = open_with(album_of(before))
+  tab = open_tab("/")
+  for number, text in before { store_record(tab, number, text) }
+  tab.reload()
   finish_hungry_at(tab, 50)
-  expect tab.stored(:local, "feathers") == album_of(before[before.size - 14..] + [hungry_at(50)])
+  expect records_in(tab, before + [hungry_at(50)]) == before[before.size - 14..] + [hungry_at(50)]
+}
+
+test "an older page's feathers come first, and then the rest by their numbers" {
+  all: List<List<Cue>> = List.filled_by(4, moment => [script.feed(moment, :lean)])
+  later = [Entry { number: 10, moves: all[3] }, Entry { number: 9, moves: all[2] }]
+  expect oldest_first(Album { feathers: all[..2] }, later) == all
 }
 
 const save_failed = "Your changes couldn't be saved on this device."
@@ -65,12 +95,12 @@ test "a save that fails says so, loses nothing, and is made good by the next" wi
   tab.set_storage_full(true)
   finish_hungry_at(tab, 50)
   expect tab.is_visible(save_failed)
-  expect tab.stored(:local, "feathers") == album_of([hungry_at(9)])
+  expect saved_in(tab) == [hungry_at(9)]
 
   tab.set_storage_full(false)
   finish_hungry_at(tab, 60)
   expect not tab.is_visible(save_failed)
-  expect tab.stored(:local, "feathers") == album_of([9, 50, 60].map(hungry_at))
+  expect saved_in(tab) == [9, 50, 60].map(hungry_at)
 }
 
 test "two tabs that finish together keep each other's feathers" with test_tabs {
@@ -79,15 +109,15 @@ test "two tabs that finish together keep each other's feathers" with test_tabs {
   nearly_finish(first, 50)
   nearly_finish(second, 60)
   for tab in [second, first] { tab.click("One moment") }
-  expect first.stored(:local, "feathers") == album_of([9, 60, 50].map(hungry_at))
+  expect saved_in(first) == [9, 60, 50].map(hungry_at)
 }
 
-test "a tab that slept through another's save doesn't overwrite it" with test_tabs {
+test "a save by a tab that still has the older page isn't overwritten" with test_tabs {
   set_time_limit(2m)
   tab = open_with(album_of([hungry_at(9)]))
   tab.store(:local, "feathers", album_of([9, 60].map(hungry_at)), is_heard: false)
   finish_hungry_at(tab, 50)
-  expect tab.stored(:local, "feathers") == album_of([9, 60, 50].map(hungry_at))
+  expect saved_in(tab) == [9, 60, 50].map(hungry_at)
 }
 
 test "a tab whose save failed catches up, even once another has saved" with test_tabs {
@@ -140,17 +170,28 @@ test "one unreadable feather doesn't cost the player the others" with test_tabs 
   tab = open_with(damaged)
   expect tab.stored(:local, "feathers") == damaged
   finish_hungry_at(tab, 50)
-  expect tab.stored(:local, "feathers") == album_of([hungry_at(9), hungry_at(50)])
-  expect tab.stored(:local, "feathers.replaced") == damaged
+  expect saved_in(tab) == [9, 50].map(hungry_at)
+  expect tab.stored(:local, "feathers") == damaged
 }
 
-test "a save that isn't an album at all is set aside, and a new one is begun" with test_tabs {
+test "a record that can't be read is left alone, and so are the others" with test_tabs {
+  set_time_limit(2m)
+  (tab, damaged) = (open_tab("/"), `{"number":1,"moves":` + hungry_at(999) + "}")
+  tab.store_file("feathers/1-0", damaged.bytes)
+  store_record(tab, 2, hungry_at(60))
+  tab.reload()
+  finish_hungry_at(tab, 50)
+  expect saved_in(tab) == [60, 50].map(hungry_at)
+  expect tab.stored_file("feathers/1-0")?.text() == damaged
+}
+
+test "a save that isn't an album at all is left alone, and new feathers are saved" with test_tabs {
   set_time_limit(2m)
   damaged = each(`{"feathers":[[{"mom`, `{"feathers":7}`)
   tab = open_with(damaged)
   finish_hungry_at(tab, 50)
-  expect tab.stored(:local, "feathers") == album_of([hungry_at(50)])
-  expect tab.stored(:local, "feathers.unread") == damaged
+  expect saved_in(tab) == [hungry_at(50)]
+  expect tab.stored(:local, "feathers") == damaged
 }
 
 const bad_feathers: List<Text> = [

@@ -46,6 +46,10 @@ task animate {
 }
 
 view Page() {
+  if play.has_begun { <Plate/> }
+}
+
+view Plate() {
   var listener = shortcuts.Listener()
 
   <div

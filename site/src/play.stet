@@ -13,7 +13,9 @@ import ./scene/scene { Attention }
 // Growth waits for a trace, so a pointer that's left on a feather lets go after this long.
 const trace_seconds = 5.0
 
-pub var game = Game(earlier: album.feathers)
+// The game begins once the saved feathers have been read, which takes a moment.
+pub var game = Game()
+pub var has_begun = false
 var aspect: F32 = 1.875
 
 pub var attention = Attention.nothing
@@ -29,6 +31,12 @@ pub live board = Layout(@aspect).spread(F32(@spread))
 
 // Scoring reads every speck, so it's done for each moment and not for each frame.
 pub var score: Percent = 100
+
+task begin {
+  run while not album.is_loading and not @has_begun
+
+  (@game, @has_begun) = (Game(earlier: album.feathers), true)
+}
 
 task keep_score {
   restart on @game.follicle.feather.rows.size, @game.edition

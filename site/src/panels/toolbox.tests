@@ -1,5 +1,6 @@
 import json
 import test_tabs { open_tab }
+import ../album
 import ../rules/follicle { Cue }
 
 // The proof that a player can make any move stops at the game, so this goes on to the controls.
@@ -26,5 +27,5 @@ test "each control makes the move that it names, at any place on the ring" with 
   }
 
   for _ in 96..330 { tab.press(".") }
-  expect tab.stored(:local, "feathers") == `{"feathers":[` + json.encode(expected) + "]}"
+  expect album.records_in(tab, [json.encode(expected)]).size == 1
 }
