@@ -285,6 +285,30 @@ test "the keys choose a pulse, aim it and paint it" {
   expect seen_on_ring(tab, 52, 0.912) == :pigment(:red)
 }
 
+test "a guided stripe can be painted by holding the key down" {
+  set_time_limit(8m)
+  tab = open_plate()
+  tab.set_gpu_drawing(false)
+  tab.type("Pace", "Fast")
+  tab.click("Guided")
+  for _ in 0..7 { tab.click("Next target") }
+  tab.press("right")
+  for _ in 0..2 {
+    tab.press("x")
+    test_tabs.wait(2s)
+  }
+
+  expect tab.is_visible("Hold the black brush on the mark.")
+  tab.key_down("x")
+  for _ in 0..60 {
+    tab.key_repeat("x")
+    test_tabs.wait(100ms)
+  }
+
+  expect tab.texts(css(".score")) == ["100% match"]
+  expect tab.is_visible("Touch the ring anywhere for a large white wash.")
+}
+
 test "the help opens and closes" {
   tab = test_tabs.open_tab("/")
   tab.click("How it works")
