@@ -2,6 +2,7 @@ import json
 import test_tabs { open_tab }
 import ../album
 import ../rules/follicle { Cue }
+import ../rules/game { Game }
 
 // The proof that a player can make any move stops at the game, so this goes on to the controls.
 test "each control makes the move that it names, at any place on the ring" with test_tabs {
@@ -28,4 +29,32 @@ test "each control makes the move that it names, at any place on the ring" with 
 
   for _ in 96..330 { tab.press(".") }
   expect album.records_in(tab, [json.encode(expected)]).size == 1
+}
+
+test "with every pulse, a held key paints just what a held pointer would" with test_tabs {
+  set_time_limit(2m)
+  tab = open_tab("/")
+  tab.click("Solo")
+  tab.press("right")
+  var by_pointer = Game(), place = 49
+  by_pointer.choose_mode(:solo)
+  for shape in Shape.all {
+    tab.click(shape.label)
+    by_pointer.pick_up(Tool { ..by_pointer.tool, shape })
+    tab.key_down("x")
+    by_pointer.touch(place)
+    for _ in 0..3 {
+      tab.key_repeat("x")
+      for key in [".", "right"] { tab.press(key) }
+      place += 1
+      by_pointer.inch()
+      by_pointer.drag(place)
+    }
+
+    tab.key_up("x")
+    by_pointer.lift()
+  }
+
+  for _ in 0..330 { tab.press(".") }
+  expect album.records_in(tab, [json.encode(by_pointer.follicle.history)]).size == 1
 }
