@@ -54,7 +54,8 @@ view Plate() {
 
   <div
     class="plate light"
-    on.keydown={if @listener.press(event, keys.commands) is some(key) { keys.run(key) }}
+    on.keydown={if @listener.press(event, keys.commands) is some(key) { keys.run(key, event) }}
+    on.keyup={keys.release(event)}
   >
     <masthead.Masthead/>
     <main>

@@ -109,7 +109,7 @@ pub fn point(event: PointerEvent) {
 
 pub fn press(event: PointerEvent) {
   point(event)
-  if @attention.place() is some(place) { @game.touch(place) }
+  touch()
   @is_fan_spread = false
 }
 
@@ -124,9 +124,9 @@ pub fn leave() {
 pub fn turn_aim(by: Int) {
   from = @attention.place() else ring.places_per_side
   (@attention, @is_fan_spread) = (:aiming((from + by).floor_mod(ring.place_count)), false)
+  @game.drag(@attention.place())
 }
 
-pub fn tap() {
+pub fn touch() {
   if @attention.place() is some(place) { @game.touch(place) }
-  release()
 }

@@ -23,7 +23,33 @@ pub table Key | label: Str             | keys: Str {
 pub const commands: List<Command<Key>> =
   Key.all.map(it => Command { id: it, label: it.label, keys: it.keys })
 
-pub fn run(pressed: Key) {
+// The code of the key that's painting, which is held down as a pointer would be.
+var held: Text? = none
+
+// A key that's let go in another window is never reported.
+task let_go_on_blur {
+  run while @held is not none
+
+  await Window.wait_for(["blur"])
+  let_go()
+}
+
+pub fn release(event: KeyEvent) {
+  if @held == event.code { let_go() }
+}
+
+fn hold(event: KeyEvent) {
+  if event.repeat { return }
+  @held = event.code
+  play.touch()
+}
+
+fn let_go() {
+  @held = none
+  play.release()
+}
+
+pub fn run(pressed: Key, event: KeyEvent) {
   tool = play.game.tool
   match pressed {
     :shape => play.pick_up(Tool { ..tool, shape: after(Shape.all, Int(tool.shape)) })
@@ -34,7 +60,7 @@ pub fn run(pressed: Key) {
     :more => shift_feeding(1)
     :aim_back => play.turn_aim(-1)
     :aim_on => play.turn_aim(1)
-    :paint => play.tap()
+    :paint => hold(event)
     :pause => play.toggle_pause()
     :inch => play.inch()
     :rewind => play.rewind()

@@ -3,6 +3,7 @@ import test_tabs { open_tab }
 import ../album
 import ../rules/follicle { Cue }
 import ../rules/game { Game }
+import ../rules/script
 
 // The proof that a player can make any move stops at the game, so this goes on to the controls.
 test "each control makes the move that it names, at any place on the ring" with test_tabs {
@@ -57,4 +58,17 @@ test "with every pulse, a held key paints just what a held pointer would" with t
 
   for _ in 0..330 { tab.press(".") }
   expect album.records_in(tab, [json.encode(by_pointer.follicle.history)]).size == 1
+}
+
+test "a key that's still down when the player leaves the window paints no more" with test_tabs {
+  set_time_limit(2m)
+  tab = open_tab("/")
+  for name in ["Solo", "Brush", "Small", "Red"] { tab.click(name) }
+  tab.press("right")
+  tab.key_down("x")
+  tab.hide()
+  tab.show()
+  for _ in 0..330 { tab.press(".") }
+  expect album.records_in(tab, [json.encode([script.paint(0, :small, :red, :brush, out: 1)])]).size
+    == 1
 }
