@@ -197,6 +197,16 @@ test "pointing at a speck turns the ring to the moment that made it" {
   expect seen_on_ring(tab, 61, 0.912) == :pigment(:blue)
 }
 
+test "a speck that's been rewound is no longer traced" {
+  set_time_limit(8m)
+  tab = open_plate()
+  tab.set_gpu_drawing(false)
+  point_at(tab, 1095.0, 215.0)
+  expect tab.has_text(css(".narration"), "This speck")
+  tab.press("r")
+  expect not tab.has_text(css(".narration"), "This speck")
+}
+
 test "aiming at the ring shows faintly what a touch would paint" {
   set_time_limit(8m)
   tab = open_plate()
