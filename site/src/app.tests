@@ -207,6 +207,23 @@ test "a speck that's been rewound is no longer traced" {
   expect not tab.has_text(css(".narration"), "This speck")
 }
 
+test "whatever changes under a resting pointer, the trace is of what's there now" {
+  set_time_limit(8m)
+  (control, x) = each(("Next target", 1378.0), ("Start over", 1095.0), ("Guided", 1095.0))
+  tab = open_plate()
+  tab.set_gpu_drawing(false)
+  point_at(tab, x, 215.0)
+  expect tab.has_text(css(".narration"), "This speck")
+  tab.press_in(control, "enter")
+  shown = [false, true].map(is_pointed_afresh => {
+    if is_pointed_afresh { point_at(tab, x + 0.01, 215.0) }
+    run_for(tab, 200ms)
+    (tab.has_text(css(".narration"), "This speck"), seen_on_ring(tab, 34, 0.912))
+  })
+
+  expect shown[0] == shown[1]
+}
+
 test "aiming at the ring shows faintly what a touch would paint" {
   set_time_limit(8m)
   tab = open_plate()
