@@ -5,9 +5,9 @@ import ./rules/feeding { Feeding }
 import ./rules/game { Game, Mode, Pace }
 import ./rules/likeness { Percent, likeness }
 import ./rules/pulse { Tool }
-import ./rules/ring
+import ./rules/ring { Place }
 import ./scene/layout { Layout }
-import ./scene/probe
+import ./scene/probe { Pick }
 import ./scene/scene { Attention }
 
 // Growth waits for a trace, so a pointer that's left on a feather lets go after this long.
@@ -18,7 +18,16 @@ pub var game = Game()
 pub var has_begun = false
 var aspect: F32 = 1.875
 
-pub var attention = Attention.nothing
+// Where the player is pointing. A trace is worked out from this, so it keeps up with the game.
+type Focus = nothing | ring(Place) | feather(Pick)
+var focus = Focus.nothing
+
+pub live attention: Attention = match @focus {
+  :ring(place) => :aiming(place)
+  :feather(picked) if probe.trace_back(@game, picked) is some(found) => :tracing(found)
+  else => :nothing
+}
+
 pub var time = 0.0
 var pointed_at = 0.0
 pub var shows_help = false
@@ -55,7 +64,7 @@ pub fn resize(new_aspect: F32) { @aspect = new_aspect }
 pub fn pass_time(seconds: F64) {
   @time += seconds
   @spread = (@spread + (if @is_fan_spread { seconds } else { -seconds })).clamp(0.0, 1.0)
-  if @attention is :tracing(_) and @time > @pointed_at + trace_seconds { @attention = :nothing }
+  if @focus is :feather(_) and @time > @pointed_at + trace_seconds { @focus = :nothing }
   if not is_looking_away() { @game.pass_time(seconds) }
 }
 
@@ -66,9 +75,7 @@ fn is_looking_away() -> Bool {
 
 pub fn show_help(is_shown: Bool) { @shows_help = is_shown }
 
-pub fn toggle_fan() {
-  (@is_fan_spread, @attention) = (not @is_fan_spread, :nothing)
-}
+pub fn toggle_fan() { (@is_fan_spread, @focus) = (not @is_fan_spread, :nothing) }
 
 pub fn choose_mode(chosen: Mode) {
   @game.choose_mode(chosen)
@@ -96,10 +103,10 @@ pub fn point(event: PointerEvent) {
   share = vec2(F32(event.x / max(event.width, 1.0)), F32(event.y / max(event.height, 1.0)))
   at = @board.from_canvas(share)
   @pointed_at = @time
-  @attention = if @board.face.place_under(at) is some(place) {
-    :aiming(place)
-  } else if probe.trace_at(@game, @board, F32(@time), at) is some(found) {
-    :tracing(found)
+  @focus = if @board.face.place_under(at) is some(place) {
+    :ring(place)
+  } else if probe.pick_at(@game, @board, F32(@time), at) is some(picked) {
+    :feather(picked)
   } else {
     :nothing
   }
@@ -117,13 +124,13 @@ pub fn release() { @game.lift() }
 
 pub fn leave() {
   release()
-  @attention = :nothing
+  @focus = :nothing
 }
 
 // Moves the aim round the ring, for someone who's using the keyboard. It starts at the shaft.
 pub fn turn_aim(by: Int) {
   from = @attention.place() else ring.places_per_side
-  (@attention, @is_fan_spread) = (:aiming((from + by).floor_mod(ring.place_count)), false)
+  (@focus, @is_fan_spread) = (:ring((from + by).floor_mod(ring.place_count)), false)
   @game.drag(@attention.place())
 }
 

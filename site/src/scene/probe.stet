@@ -9,6 +9,9 @@ import ./pose { Pose }
 
 pub type Subject = unrolled | target
 
+// A speck on one of the two feathers.
+pub data Pick { subject: Subject, speck: Speck }
+
 // `past` is the follicle as it was when it made the speck.
 pub data Trace { subject: Subject, speck: Speck, past: Follicle }
 
@@ -20,7 +23,11 @@ pub fn Subject.pose_in(self, board: Layout, time: F32) -> Pose {
   board.swaying(if self == :unrolled { board.feather_x } else { board.target_x }, time)
 }
 
-pub fn trace_at(game: Game, board: Layout, time: F32, point: Vec2) -> Trace? {
+fn Subject.feather_in(self, game: Game) -> read Feather {
+  if self == :unrolled { game.follicle.feather } else { game.target.feather }
+}
+
+pub fn pick_at(game: Game, board: Layout, time: F32, point: Vec2) -> Pick? {
   if point.x < board.tube_x { return none }
   subject: Subject = if point.x < (board.feather_x + board.target_x) / 2 {
     :unrolled
@@ -28,10 +35,16 @@ pub fn trace_at(game: Game, board: Layout, time: F32, point: Vec2) -> Trace? {
     :target
   }
 
-  feather = if subject == :unrolled { game.follicle.feather } else { game.target.feather }
-  moves = if subject == :unrolled { game.follicle.history } else { game.target.script }
+  speck = try speck_under(subject.feather_in(game), subject.pose_in(board, time), point)
+  Pick { subject, speck }
+}
 
-  speck = try speck_under(feather, subject.pose_in(board, time), point)
+// This is none if the feather has no such speck.
+pub fn trace_back(game: Game, picked: Pick) -> Trace? {
+  (subject, speck) = (picked.subject, picked.speck)
+  if subject.feather_in(game).at(speck) is none { return none }
+
+  moves = if subject == :unrolled { game.follicle.history } else { game.target.script }
   var past = follicle.replay(moves, moments: speck.origin().moment)
   past.make_due(moves)
   Trace { subject, speck, past }

@@ -4,6 +4,10 @@ import ../rules/script
 
 const broad = follicle.replay([script.feed(0, :feast)]).feather
 
+fn trace_at(game: Game, board: Layout, time: F32, point: Vec2) -> Trace? {
+  trace_back(game, try pick_at(game, board, time, point))
+}
+
 test "pointing at where a speck is drawn finds that speck" (origin: Origin) {
   held = Subject.target.pose_in(Layout(1.8), 12.5)
   speck = origin.speck()
