@@ -197,6 +197,29 @@ test "pointing at a speck turns the ring to the moment that made it" {
   expect seen_on_ring(tab, 61, 0.912) == :pigment(:blue)
 }
 
+test "the keys can trace a speck on either feather, and then go back to aiming" {
+  set_time_limit(8m)
+  tab = open_plate()
+  tab.set_gpu_drawing(false)
+  tab.click("Solo")
+  for _ in 0..10 { tab.press(".") }
+  for key in ["t", "up", "left", "left", "down", "down"] { tab.press(key) }
+  expect tab.texts(css(".narration"))
+    == ["This speck of barb 4 was made by cell 2 on the left, at moment 10."]
+
+  // The target goes on below the ten moments that have grown.
+  for key in ["t", "down", "down", "right", "right"] { tab.press(key) }
+  expect tab.texts(css(".narration"))
+    == ["This speck of barb 4 was made by cell 1 on the right, at moment 12."]
+  run_for(tab, 200ms)
+  expect seen_on_ring(tab, 42, 0.912) == :pigment(:green)
+
+  for key in ["t", "x"] { tab.press(key) }
+  expect tab.texts(css(".narration")) == ["Paused. You can still paint the ring."]
+  run_for(tab, 200ms)
+  expect seen_on_ring(tab, 42, 0.912) == :pigment(:blue)
+}
+
 test "a speck that's been rewound is no longer traced" {
   set_time_limit(8m)
   tab = open_plate()
