@@ -7,14 +7,14 @@ A flat feather is made inside a tube. Here barbs bud on a ring of cells, travel 
 - **Paint** washes, bars, chevrons, spots, eyes and brush strokes on the ring. A faint forecast shows what a touch would do.
 - **Feed** the bird to widen the vane and refill its pigment, or let it go hungry for a fault bar. Hungry narrows the vane just as Lean does, but supplies no pigment.
 - **Match** a target. There are eleven after real birds, and then no end of invented ones. You can watch the bird do it, be guided move by move, or go solo, and you can pause, step and rewind. A brush that's held on the guide's mark paints only what the guide asks for, until it's lifted. In Solo, the ring waits for as many pulses as the target begins with, which is two for the hawk and otherwise one. The score compares outline, colors and fault bars, including the color in a fault bar, but not how pale a color is.
-- **Point** at a speck on either flat feather to see the ring at the moment that made it.
+- **Point** at a speck on either flat feather to see the ring at the moment that made it. From the keyboard, T goes to each feather in turn and back to the ring, and the arrows move over it. Growth waits for a trace, which lets go after five seconds at rest.
 - **Spread the fan.** It holds your last 15 feathers, which are kept between visits, and the bird's last 15. The bird starts with five. Each is kept as its moves, and regrown by today's rules. The dotted line from the ring to the tube shows only while the fan is fully folded.
 
 ## Its rules
 
 | Rule | Proved | Only tested |
 |-|-|-|
-| Every speck comes from exactly one place and moment on the ring. | Specks pair off one to one with places and moments. Growing and making moves never change what has already grown. In a finished feather, every strand of every barb runs unbroken to the shaft. | That a speck is drawn where it belongs, and that pointing at it finds it and shows the ring that made it. |
+| Every speck comes from exactly one place and moment on the ring. | Specks pair off one to one with places and moments. Growing and making moves never change what has already grown. In a finished feather, every strand of every barb runs unbroken to the shaft. A trace by key lands only on a speck that has grown, and on the one that was asked for if it's there. | That a speck is drawn where it belongs, that pointing at it finds it, that each key asks for the right speck, and that a trace shows the ring that made it. |
 | A speck has the color that was painted at its place and moment. | It has the color of the latest mark to reach it, or else of the latest wash, or else white. Forgetting old pulses changes no color. No pulse shows before it's painted. A mark begins at once where it was painted, a round one stays within its radius, and a mirrored one is the same on both sides. In the end a mark is gone, and a wash is everywhere. Every pulse but an eye has just its tool's pigment. | The exact shape and size of each pulse, the colors of an eye, and how colors are drawn. |
 | Pigment used never exceeds pigment supplied. | The pigment in the feather and the store never comes to more than the first store and the rations fed so far, and the store is never negative. At each moment, the store loses just what the row used and gains the ration, up to its brim. A row's colored cells share a sixteenth of the store equally, rounded down and up to a full dose each, and white takes none. A feast never lets the store fall, and after any food it holds enough to tint every cell. | The size of each ration, and that the store is seen to empty. |
 | Hunger marks all the barbs that are forming at the time. | A speck is starved if, and only if, the last feeding chosen by its moment was Hungry. | That starved specks show as a pale bar. |

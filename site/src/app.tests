@@ -214,10 +214,11 @@ test "the keys can trace a speck on either feather, and then go back to aiming" 
   run_for(tab, 200ms)
   expect seen_on_ring(tab, 42, 0.912) == :pigment(:green)
 
+  // The tool in hand is the peacock's eye, which begins with its gold rim.
   for key in ["t", "x"] { tab.press(key) }
   expect tab.texts(css(".narration")) == ["Paused. You can still paint the ring."]
   run_for(tab, 200ms)
-  expect seen_on_ring(tab, 42, 0.912) == :pigment(:blue)
+  expect seen_on_ring(tab, 42, 0.912) == :pigment(:gold)
 }
 
 test "a speck that's been rewound is no longer traced" {

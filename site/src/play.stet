@@ -5,9 +5,9 @@ import ./rules/feeding { Feeding }
 import ./rules/game { Game, Mode, Pace }
 import ./rules/likeness { Percent, likeness }
 import ./rules/pulse { Tool }
-import ./rules/ring { Place }
+import ./rules/ring { Origin, Place }
 import ./scene/layout { Layout }
-import ./scene/probe { Pick }
+import ./scene/probe { Pick, Subject }
 import ./scene/scene { Attention }
 
 // Growth waits for a trace, so a pointer that's left on a feather lets go after this long.
@@ -129,6 +129,7 @@ pub fn leave() {
 
 // Moves the aim round the ring, for someone who's using the keyboard. It starts at the shaft.
 pub fn turn_aim(by: Int) {
+  if @attention is :tracing(_) { return move_trace(across: by) }
   from = @attention.place() else ring.places_per_side
   (@focus, @is_fan_spread) = (:ring((from + by).floor_mod(ring.place_count)), false)
   @game.drag(@attention.place())
@@ -136,4 +137,35 @@ pub fn turn_aim(by: Int) {
 
 pub fn touch() {
   if @attention.place() is some(place) { @game.touch(place) }
+}
+
+// Goes from the ring to the unrolled feather, on to the target, and back to the ring.
+pub fn trace_next() {
+  if @attention is :tracing(found) {
+    origin = found.speck.origin()
+    if found.subject == :target {
+      @focus = :ring(origin.place)
+    } else {
+      trace_near(:target, origin)
+    }
+
+    return
+  }
+
+  place = @attention.place() else ring.places_per_side
+  moment = @game.follicle.now() else (ring.moment_count - 1)
+  trace_near(if moment == 0 { :target } else { :unrolled }, Origin { place, moment })
+}
+
+pub fn move_trace(across: Int = 0, down: Int = 0) {
+  :tracing(found) = @attention else return
+  from = found.speck.origin()
+  place = (from.place + across).clamp(0, ring.place_count - 1)
+  moment = (from.moment + down).clamp(0, ring.moment_count - 1)
+  trace_near(found.subject, Origin { place, moment })
+}
+
+fn trace_near(subject: Subject, origin: Origin) {
+  picked = probe.pick_near(@game, subject, origin) else panic("Every feather begins with a tip.")
+  (@focus, @pointed_at, @is_fan_spread) = (:feather(picked), @time, false)
 }

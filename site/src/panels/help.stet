@@ -24,7 +24,8 @@ pub view Help(on.close) {
     </p>
     <p>
       <b>"Look back. "</b>
-      "Point at any speck, on your feather or the target, to see the ring at the moment that made it."
+      "Point at any speck, on your feather or the target, to see the ring at the moment that made it. "
+      "Or press T for each feather in turn, and move over it with the arrow keys."
     </p>
     <details><summary>"Keys"</summary><shortcuts.Sheet commands={keys.commands}/></details>
     <button class="primary" on.click={on.close()}>"Close"</button>

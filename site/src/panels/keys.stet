@@ -4,20 +4,23 @@ import ../play
 import ../rules/feeding { Feeding }
 import ../rules/pulse { Breadth, Pigment, Shape, Tool }
 
-pub table Key | label: Str             | keys: Str {
-  shape       | "Next pulse"           | "q"
-  breadth     | "Next size"            | "w"
-  pigment     | "Next pigment"         | "e"
-  mirror      | "Mirror"               | "m"
-  less        | "Feed less"            | "a"
-  more        | "Feed more"            | "s"
-  aim_back    | "Aim counterclockwise" | "left"
-  aim_on      | "Aim clockwise"        | "right"
-  paint       | "Paint"                | "x"
-  pause       | "Pause or grow"        | "p"
-  inch        | "One moment"           | "."
-  rewind      | "Rewind"               | "r"
-  fan         | "Spread the fan"       | "f"
+pub table Key | label: Str               | keys: Str {
+  shape       | "Next pulse"             | "q"
+  breadth     | "Next size"              | "w"
+  pigment     | "Next pigment"           | "e"
+  mirror      | "Mirror"                 | "m"
+  less        | "Feed less"              | "a"
+  more        | "Feed more"              | "s"
+  aim_back    | "Aim counterclockwise"   | "left"
+  aim_on      | "Aim clockwise"          | "right"
+  paint       | "Paint"                  | "x"
+  trace       | "Trace a speck"          | "t"
+  trace_up    | "Trace nearer the tip"   | "up"
+  trace_down  | "Trace nearer the quill" | "down"
+  pause       | "Pause or grow"          | "p"
+  inch        | "One moment"             | "."
+  rewind      | "Rewind"                 | "r"
+  fan         | "Spread the fan"         | "f"
 }
 
 pub const commands: List<Command<Key>> =
@@ -61,6 +64,9 @@ pub fn run(pressed: Key, event: KeyEvent) {
     :aim_back => play.turn_aim(-1)
     :aim_on => play.turn_aim(1)
     :paint => hold(event)
+    :trace => play.trace_next()
+    :trace_up => play.move_trace(down: -1)
+    :trace_down => play.move_trace(down: 1)
     :pause => play.toggle_pause()
     :inch => play.inch()
     :rewind => play.rewind()

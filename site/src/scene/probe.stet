@@ -39,6 +39,21 @@ pub fn pick_at(game: Game, board: Layout, time: F32, point: Vec2) -> Pick? {
   Pick { subject, speck }
 }
 
+// The speck that this origin made, or if it made none, one that's nearer to the tip or the shaft.
+pub fn pick_near(game: Game, subject: Subject, origin: Origin) -> Pick? {
+  spec grown = subject.feather_in(game)
+  claim if grown.at(origin.speck()) is not none { result?.speck == origin.speck() }
+  claim if result is some(picked) {
+    picked.subject == subject and grown.at(picked.speck) is not none
+  }
+
+  rows = subject.feather_in(game).rows
+  moment = try rows[..min(origin.moment + 1, rows.size)].find_last_where(made => made.reach > 0)
+  steps = min(ring.steps_from_shaft(origin.place), rows[moment].reach - 1)
+  place = ring.place_at(ring.side_of(origin.place), steps)
+  Pick { subject, speck: Origin { place, moment }.speck() }
+}
+
 // This is none if the feather has no such speck.
 pub fn trace_back(game: Game, picked: Pick) -> Trace? {
   (subject, speck) = (picked.subject, picked.speck)

@@ -1,4 +1,5 @@
 import shading { vec2 }
+import ../rules/feeding { Feeding }
 import ../rules/pulse { Pigment }
 import ../rules/script
 
@@ -45,4 +46,15 @@ test "a trace of any speck shows the ring making that speck's whole row" (
 
 test "there's nothing to trace on the paper, or where the feather has yet to grow" {
   expect trace_at(Game(), Layout(1.8), 0, each(vec2(1210, 228), vec2(1075, 400))) is none
+}
+
+test "whatever was fed, the keys always find a speck on a feather that has begun" (
+  feeding: Feeding,
+  origin: Origin,
+) {
+  var game = Game()
+  game.choose_mode(:solo)
+  game.feed(feeding)
+  game.step()
+  for subject in Subject.all { expect pick_near(game, subject, origin) is not none }
 }
