@@ -14,7 +14,7 @@ A flat feather is made inside a tube. Here barbs bud on a ring of cells, travel 
 
 | Rule | Proved | Only tested |
 |-|-|-|
-| Every speck comes from exactly one place and moment on the ring. | Specks pair off one to one with places and moments. Growing and making moves never change what has already grown. In a finished feather, every strand of every barb runs unbroken to the shaft. A trace by key lands only on a speck that has grown, and on the one that was asked for if it's there. | That a speck is drawn where it belongs, that pointing at it finds it, that each key asks for the right speck, and that a trace shows the ring that made it. |
+| Every speck comes from exactly one place and moment on the ring. | Specks pair off one to one with places and moments. Growing and making moves never change what has already grown. In the game, only a rewind, a fresh start or a new target or mode takes back any of an unfinished feather. In a finished feather, every strand of every barb runs unbroken to the shaft. The speck that's found for a trace by key has grown, and is the one that was asked for if that's there. | That a speck is drawn where it belongs, that pointing at it finds it, that each key asks for the right speck and feather, and that a trace shows the ring that made it. |
 | A speck has the color that was painted at its place and moment. | It has the color of the latest mark to reach it, or else of the latest wash, or else white. Forgetting old pulses changes no color. No pulse shows before it's painted. A mark begins at once where it was painted, a round one stays within its radius, and a mirrored one is the same on both sides. In the end a mark is gone, and a wash is everywhere. Every pulse but an eye has just its tool's pigment. | The exact shape and size of each pulse, the colors of an eye, and how colors are drawn. |
 | Pigment used never exceeds pigment supplied. | The pigment in the feather and the store never comes to more than the first store and the rations fed so far, and the store is never negative. At each moment, the store loses just what the row used and gains the ration, up to its brim. A row's colored cells share a sixteenth of the store equally, rounded down and up to a full dose each, and white takes none. A feast never lets the store fall, and after any food it holds enough to tint every cell. | The size of each ration, and that the store is seen to empty. |
 | Hunger marks all the barbs that are forming at the time. | A speck is starved if, and only if, the last feeding chosen by its moment was Hungry. | That starved specks show as a pale bar. |
@@ -23,7 +23,7 @@ A flat feather is made inside a tube. Here barbs bud on a ring of cells, travel 
 | Only a true match scores 100. | The score is 100 if, and only if, the two feathers have the same outline, colors and fault bars over the moments that both have grown. | The scores below 100, and that the page shows the present score. |
 | A rewind leaves the earlier rows as they were. | It takes back the last 20 moments, or all if there are fewer, and every earlier row is the same. Outside Watch, just the moves of earlier moments remain. It does nothing to a finished feather. | That the bird and the guide carry on from there. |
 | Each finished feather joins the fan just once, and the fan keeps each maker's last 15. | Once the game has begun, the fan changes only as a feather is finished. It then gains that feather's moves, as the bird's in Watch and otherwise as yours, and those moves regrow the same feather. It drops only that maker's oldest, and only if there would be 16. It starts with your newest 15 saved feathers. | That the fan is drawn from those moves. |
-| Your feathers are kept between visits. | Making room for a feather picks all but 14 of the saved ones, and none that's newer than one that stays. | That just those are removed, that each of yours is saved once and read back, that the bird's aren't, and all that the next section says. |
+| Your feathers are kept between visits. | Making room for a feather picks all but 14 of the saved ones, and none with a higher number than one that stays. | That they're numbered as they're finished, that just those are removed, that each of yours is saved once and read back, that the bird's aren't, and all that the next section says. |
 
 The proofs speak of calls that return. It's also proved that making any target, and regrowing any list of moves, ends without a panic. Elsewhere in rules/, the game, the fan and the score can panic only if a count overflows. Nothing is proved of the page's state, the captions or the drawing. The page's tests look at the picture on a software GPU, and it hasn't been tried on a real one.
 

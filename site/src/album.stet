@@ -37,8 +37,12 @@ data Card { key: Text, number: Size }
 // The entries that have to go, to make room for one more.
 fn crowded_out(cards: [Card]) -> List<Card> {
   claim result.size == max(cards.size - 14, 0)
+  claim every card: Card {
+    result.count(it => it == card) <= cards.count(it => it == card)
+  }
+
   claim every gone in result {
-    cards.has(gone) and every other in cards { result.has(other) or other.number >= gone.number }
+    every other in cards { result.has(other) or other.number >= gone.number }
   }
 
   var oldest = cards.sorted_by(it => it.number)

@@ -54,6 +54,10 @@ pub type Game {
 }
   // A feather joins the fan as it's finished, and nothing else changes the fan.
   claim every method { joins_the_fan_once(old self, self) }
+  // Only a rewind or a fresh start takes back any of a feather that's still growing.
+  claim every method except [start_over, rewind, go_back_to, choose_target, choose_mode] {
+    (old self).is_finished() or has_only_grown(old self, self)
+  }
   // Nobody else paints while the bird is making the moves.
   claim if @mode == :watch { @stroke is none }
 
@@ -65,6 +69,11 @@ spec fn joins_the_fan_once(before: Game, after: Game) -> Bool {
 
   maker = if after.mode == :watch { Maker.bird } else { :player }
   fan.has_gained(before.fan, after.fan, maker, after.follicle.history)
+}
+
+spec fn has_only_grown(before: Game, after: Game) -> Bool {
+  (earlier, later) = (before.follicle.feather.rows, after.follicle.feather.rows)
+  earlier.size <= later.size and identical(earlier, later[..earlier.size])
 }
 
 // The bird has grown a few feathers and begun another, so that there's something to see at once.
