@@ -103,6 +103,15 @@ test "a save that fails says so, loses nothing, and is made good by the next" wi
   expect saved_in(tab) == [9, 50, 60].map(hungry_at)
 }
 
+test "the browser asks before an unsaved feather is left behind, and not otherwise" with test_tabs {
+  set_time_limit(2m)
+  (tab, is_full) = (open_tab("/"), each(false, true))
+  tab.set_storage_full(is_full)
+  finish_hungry_at(tab, 50)
+  tab.reload()
+  expect tab.browser_messages().has("Leave site?") == is_full
+}
+
 test "two tabs that finish together keep each other's feathers" with test_tabs {
   set_time_limit(2m)
   (first, second) = (open_with(album_of([hungry_at(9)])), open_tab("/"))
