@@ -10,6 +10,15 @@ A flat feather is made inside a tube. Here barbs bud on a ring of cells, travel 
 - **Point** at a speck on either flat feather to see the ring at the moment that made it. From the keyboard, T goes to each feather in turn and back to the ring, and the arrows move over it. Growth waits for a trace, which lets go after five seconds at rest.
 - **Spread the fan.** It holds your last 15 feathers, which are kept between visits, and the bird's last 15. The bird starts with five. Each is kept as its moves, and regrown by today's rules. The dotted line from the ring to the tube shows only while the fan is fully folded.
 
+## Open questions
+
+The spec doesn't settle these, so they're as they were built.
+
+- Should picking a tool in Watch make the feather yours? It does, even at the last moment, so the bird's work is saved as yours and can push out your oldest. It could take a pulse or a feeding instead.
+- Should an unfinished feather be kept? A reload, Start over, or another target or mode drops it without asking.
+- Should the headings fit a small phone? They overlap or are cut off at 360 by 640 and on a phone that's held sideways. That would take smaller words, or a page that scrolls.
+- Should the pace be three buttons? While its menu has the focus, the shortcuts do nothing, and S and F change the pace.
+
 ## Its rules
 
 | Rule | Proved | Only tested |
@@ -23,7 +32,7 @@ A flat feather is made inside a tube. Here barbs bud on a ring of cells, travel 
 | Only a true match scores 100. | The score is 100 if, and only if, the two feathers have the same outline, colors and fault bars over the moments that both have grown. | The scores below 100, and that the page shows the present score. |
 | A rewind leaves the earlier rows as they were. | It takes back the last 20 moments, or all if there are fewer, and every earlier row is the same. Outside Watch, just the moves of earlier moments remain. It does nothing to a finished feather. | That the bird and the guide carry on from there. |
 | Each finished feather joins the fan just once, and the fan keeps each maker's last 15. | Once the game has begun, the fan changes only as a feather is finished. It then gains that feather's moves, as the bird's in Watch and otherwise as yours, and those moves regrow the same feather. It drops only that maker's oldest, and only if there would be 16. It starts with your newest 15 saved feathers. | That the fan is drawn from those moves. |
-| Your feathers are kept between visits. | Making room for a feather picks all but 14 of the saved ones, and none with a higher number than one that stays. | That they're numbered as they're finished, that just those are removed, that each of yours is saved once and read back, that the bird's aren't, and all that the next section says. |
+| Your feathers are kept between visits. | Making room for a feather picks all but 14 of the saved ones, and none with a higher number than one that stays. | That they're numbered as they're finished, that just those are removed, that each of yours is saved once and read back, that the bird's aren't, and what the next section says of damaged saves, failed saves and two tabs' different feathers. |
 
 The proofs speak of calls that return. It's also proved that making any target, and regrowing any list of moves, ends without a panic. Elsewhere in rules/, the game, the fan and the score can panic only if a count overflows. Nothing is proved of the page's state, the captions or the drawing. The page's tests look at the picture on a software GPU, and it hasn't been tried on a real one.
 
@@ -34,7 +43,7 @@ The proofs speak of calls that return. It's also proved that making any target, 
 
 - Each feather is saved as a record of its own. One that can't be read is left out of the fan and left in storage, and the others stay.
 - If a save fails, the page says so, and the next save includes that feather. Until then, the browser asks before the tab is closed.
-- Two tabs keep each other's feathers, and each shows the other's after a reload. If both save exactly the same moves at once, they may be kept as one feather.
+- Two tabs keep each other's feathers, and each shows the other's after a reload. A record is named by its number and its moves, so if both save exactly the same feather before either hears of the other's, it's kept once.
 - Earlier versions of the page kept all the feathers in one text. That's still read, and never written. An earlier version doesn't see the feathers that this one saves.
 
 ## The code
