@@ -327,3 +327,11 @@ test "the hawk's two opening pulses can be painted a second apart" {
 
   expect game.follicle.history.map(cue => cue.moment) == [0, 0] and game.grown() == 3.0
 }
+
+test "a pigment that's picked at the last moment leaves the feather to the bird" {
+  var game = Game()
+  for _ in 72..329 { game.inch() }
+  game.pick_up(Tool { ..game.tool, pigment: :red })
+  game.inch()
+  expect game.mode == :watch and game.fan.kept.map(it => it.maker) == List.filled(6, Maker.bird)
+}
