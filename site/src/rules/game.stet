@@ -60,6 +60,12 @@ pub type Game {
   }
   // Nobody else paints while the bird is making the moves.
   claim if @mode == :watch { @stroke is none }
+  // The bird's work becomes the player's only by a touch or a feeding.
+  claim every pub method except [touch, feed] {
+    if old @mode == :watch and @mode != :watch {
+      @follicle.feather.rows.is_empty() and @follicle.history.is_empty()
+    }
+  }
 
 spec fn joins_the_fan_once(before: Game, after: Game) -> Bool {
   if not after.is_finished() { return identical(after.fan, before.fan) }

@@ -335,3 +335,18 @@ test "a pigment that's picked at the last moment leaves the feather to the bird"
   game.inch()
   expect game.mode == :watch and game.fan.kept.map(it => it.maker) == List.filled(6, Maker.bird)
 }
+
+test "short of a touch or a feeding, nothing that a watcher does changes the bird's feather" (
+  whims: List<Whim>,
+) {
+  set_time_limit(5m)
+  var game = Game()
+  for whim in whims {
+    if whim is not (:touch(_) | :feed(_) | :mode(_)) { indulge(edit game, whim) }
+  }
+
+  finish(edit game)
+  expect game.mode == :watch and game.follicle.history == game.target.script
+  expect game.follicle.feather == game.target.feather
+  expect game.fan.kept.all(it => it.maker == :bird)
+}
