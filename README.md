@@ -7,6 +7,7 @@ A flat feather is made inside a tube. Here barbs bud on a ring of cells, travel 
 - **Paint** washes, bars, chevrons, spots, eyes and brush strokes on the ring. A faint forecast shows what a touch would do.
 - **Feed** the bird to widen the vane and refill its pigment, or let it go hungry for a fault bar. Hungry narrows the vane just as Lean does, but supplies no pigment.
 - **Match** a target. There are eleven after real birds, and then no end of invented ones. You can watch the bird do it, be guided move by move, or go solo, and you can pause, step and rewind. A brush that's held on the guide's mark paints only what the guide asks for, until it's lifted. In Solo, the ring waits for as many pulses as the target begins with, which is two for the hawk and otherwise one. The score compares outline, colors and fault bars, including the color in a fault bar, but not how pale a color is.
+- **Take over** from the bird by touching the ring, which paints with the tool that's shown, or by choosing a feeding. The feather then stays yours, even if you rewind past that move. Picking a pulse, size, mirror or pigment in Watch doesn't take over, and the bird goes on with its own tools. The toolbox follows the bird's tool until your first pick. It then shows your choice, even after a rewind, until Start over, another target, or a return to Watch from another mode.
 - **Point** at a speck on either flat feather to see the ring at the moment that made it. From the keyboard, T goes to each feather in turn and back to the ring, and the arrows move over it. Growth waits for a trace, which lets go after five seconds at rest.
 - **Spread the fan.** It holds your last 15 feathers, which are kept between visits, and the bird's last 15. The bird starts with five. Each is kept as its moves, and regrown by today's rules. The dotted line from the ring to the tube shows only while the fan is fully folded.
 
@@ -14,7 +15,6 @@ A flat feather is made inside a tube. Here barbs bud on a ring of cells, travel 
 
 The spec doesn't settle these, so they're as they were built.
 
-- Should picking a tool in Watch make the feather yours? It does, even at the last moment, so the bird's work is saved as yours and can push out your oldest. It could take a pulse or a feeding instead.
 - Should an unfinished feather be kept? A reload, Start over, or another target or mode drops it without asking.
 - Should the headings fit a small phone? They overlap or are cut off at 360 by 640 and on a phone that's held sideways. That would take smaller words, or a page that scrolls.
 - Should the pace be three buttons? While its menu has the focus, the shortcuts do nothing, and S and F change the pace.
@@ -29,6 +29,7 @@ The spec doesn't settle these, so they're as they were built.
 | Hunger marks all the barbs that are forming at the time. | A speck is starved if, and only if, the last feeding chosen by its moment was Hungry. | That starved specks show as a pale bar. |
 | Less food never makes the vane wider, and Hungry narrows it exactly as Lean does. | Of any two birds, if one has had no more food than the other at every moment so far, its vane has no more cells on a side, whatever was painted. Hungry and Lean count as equal, below Fed and then Feast, so they give the same widths. | The widths themselves, and so that more food does widen the vane. That the vane is drawn as wide as it grew. |
 | Every target is made from moves that the player can also make. | Every number has a target, whose feather is what a new follicle grows from its list of moves. From any state of the game, a player who chooses Solo and any target, and makes its moves a moment at a time with the clock stopped, grows exactly that feather. | That the page's buttons, keys and pointer make those moves, and that a player has time to make them. That the bird in Watch, and a guided player who does as they're asked, grow the target too. |
+| Unless you touch the ring or choose a feeding, a feather in Watch grows exactly its target, joins the fan as the bird's, and isn't saved as yours. | Short of a touch or a feeding, the game leaves Watch only with an empty feather and no moves. A feather that's finished in Watch joins the fan as the bird's. | That it grows its target, that it isn't saved, which tool the toolbox shows, and that the page's buttons and keys for tools do no more than pick. |
 | Only a true match scores 100. | The score is 100 if, and only if, the two feathers have the same outline, colors and fault bars over the moments that both have grown. | The scores below 100, and that the page shows the present score. |
 | A rewind leaves the earlier rows as they were. | It takes back the last 20 moments, or all if there are fewer, and every earlier row is the same. Outside Watch, just the moves of earlier moments remain. It does nothing to a finished feather. | That the bird and the guide carry on from there. |
 | Each finished feather joins the fan just once, and the fan keeps each maker's last 15. | Once the game has begun, the fan changes only as a feather is finished. It then gains that feather's moves, as the bird's in Watch and otherwise as yours, and those moves regrow the same feather. It drops only that maker's oldest, and only if there would be 16. It starts with your newest 15 saved feathers. | That the fan is drawn from those moves. |

@@ -2,8 +2,10 @@
 import json
 import test_tabs { BrowserTab, css }
 import ./album
-import ./looking { open_plate, run_for, seen_at }
+import ./looking { open_plate, run_for, seen_at, touch_ring }
 import ./rules/birds { Bird }
+import ./rules/follicle { Cue }
+import ./rules/pulse { Tool }
 
 with test_tabs
 
@@ -31,4 +33,59 @@ test "after a pick, the bird's feather is the sixth in the fan until a reload" {
   tab.reload()
   run_for(tab, 300ms)
   expect seen_at(tab, 712.0, 275.0) == :paper
+}
+
+// The jay, paused after ten moments.
+fn watch_the_jay() -> BrowserTab {
+  tab = open_plate()
+  tab.set_gpu_drawing(false)
+  for _ in 0..2 { tab.click("Next target") }
+  for _ in 0..10 { tab.press(".") }
+  tab
+}
+
+fn shows_tool(tab: BrowserTab, names: [Str]) -> Bool {
+  names.all(name => tab.attribute(name, "aria-pressed") == "true")
+}
+
+test "the toolbox keeps a watcher's picks while the bird finishes, and then follows it again" {
+  set_time_limit(8m)
+  tab = watch_the_jay()
+  tab.set_frame_rate(4)
+  for name in ["Spot", "Red", "Grow"] { tab.click(name) }
+  for _ in 0..34 {
+    test_tabs.wait(1s)
+    expect shows_tool(tab, ["Spot", "Small", "Red"])
+  }
+
+  expect tab.is_disabled("One moment") and tab.texts(css(".score")) == ["100% match"]
+  expect test_tabs.becomes_true(7s, () => tab.is_visible("Spotted woodpecker"))
+  expect shows_tool(tab, ["Wash", "Small", "Black"]) and mode_shown(tab) == ["Watch"]
+}
+
+test "a watcher's touch paints with what they picked, and the feather is saved as theirs" {
+  set_time_limit(8m)
+  tab = watch_the_jay()
+  tab.set_frame_rate(4)
+  for name in ["Spot", "Red"] { tab.click(name) }
+  for _ in 10..40 { tab.press(".") }
+  touch_ring(tab, 22)
+  expect mode_shown(tab) == ["Solo"]
+  tab.click("Grow")
+  test_tabs.wait(32s)
+
+  // The bird has made its wash, one black bar and one white.
+  by_bird = Bird.jay.script().filter(cue => cue.moment < 40)
+  spot = Cue { moment: 40, move: :paint(Tool { shape: :spot, breadth: :small, pigment: :red }, 22) }
+  expect by_bird.size == 3 and album.records_in(tab, [json.encode(by_bird + [spot])]).size == 1
+}
+
+test "the keys for tools leave the feather to the bird, and a key for feeding takes over" {
+  set_time_limit(8m)
+  tab = watch_the_jay()
+  for key in ["q", "w", "e", "m"] { tab.press(key) }
+  expect mode_shown(tab) == ["Watch"] and shows_tool(tab, ["Bar", "Medium", "White"])
+  expect tab.attribute("Both sides", "aria-pressed") == "false"
+  tab.press("a")
+  expect mode_shown(tab) == ["Solo"] and tab.attribute("Lean", "aria-pressed") == "true"
 }

@@ -36,7 +36,8 @@ pub table Mode | label: Str | note: Str {
 type Stroke { place: Place?, dabbed: Set<Place> = Set(), is_guided: Bool = false }
 
 // `progress` is how much of the present moment has passed, and `cues_done` how many of the target's
-// moves have been made. `edition` changes whenever the follicle's forecast may have.
+// moves have been made. `edition` changes whenever the follicle's forecast may have. `tool` follows
+// the bird's until the player picks one in Watch, which `has_watcher_picked` records.
 pub type Game {
   pub readonly number: Size = 0,
   pub readonly target: Target = Target.numbered(0),
@@ -51,6 +52,7 @@ pub type Game {
   pub readonly edition: Int = 0,
   cues_done: Size = 0,
   stroke: Stroke? = none,
+  has_watcher_picked: Bool = false,
 }
   // A feather joins the fan as it's finished, and nothing else changes the fan.
   claim every method { joins_the_fan_once(old self, self) }
@@ -103,7 +105,10 @@ pub fn Game.new(earlier: [List<Cue>] = []) -> Game {
   game
 }
 
-pub fn Game.start_over(edit self) { @go_back_to(0) }
+pub fn Game.start_over(edit self) {
+  @has_watcher_picked = false
+  @go_back_to(0)
+}
 
 // A finished feather has joined the fan, so it's too late to take it back.
 pub fn Game.rewind(edit self) {
@@ -242,7 +247,7 @@ fn Game.take_cues(edit self) {
   claim if old @mode == :guided { identical(@follicle, old @follicle) }
 
   while @mode != :solo and @due_move() is some(move) {
-    if move is :paint(used, _) { @tool = used }
+    if move is :paint(used, _) and not @has_watcher_picked { @tool = used }
     if @mode == :guided { return }
     @make(move)
     @cues_done += 1
@@ -256,14 +261,13 @@ fn Game.make(edit self, move: Move) {
 
 // ## The player's hands
 
-// Someone who's watching takes over the feather by touching anything.
+// Someone who's watching takes over the feather by touching the ring or choosing a feeding.
 fn Game.take_over(edit self) {
   if @mode == :watch { @mode = :solo }
 }
 
 pub fn Game.pick_up(edit self, chosen: Tool) {
-  @take_over()
-  @tool = chosen
+  (@tool, @has_watcher_picked) = (chosen, @mode == :watch)
 }
 
 pub fn Game.feed(edit self, chosen: Feeding) {

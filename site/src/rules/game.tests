@@ -350,3 +350,52 @@ test "short of a touch or a feeding, nothing that a watcher does changes the bir
   expect game.follicle.feather == game.target.feather
   expect game.fan.kept.all(it => it.maker == :bird)
 }
+
+// `unpicked` is the same sitting without the watcher's picks, so its tool is the bird's.
+test "in Watch, the tool is the latest pick since the feather began, or else the bird's" (
+  whims: List<Whim>,
+) {
+  set_time_limit(5m)
+  var game = Game(), unpicked = Game(), picked: Tool? = none
+  for whim in whims {
+    (mode, number) = (game.mode, game.number)
+    indulge(edit game, whim)
+    if whim is :tool(chosen) and mode == :watch {
+      picked = chosen
+    } else {
+      indulge(edit unpicked, whim)
+    }
+
+    if whim is :start_over | :target(_) or game.number != number or game.mode != mode {
+      picked = none
+    }
+
+    if game.mode == :watch { expect game.tool == (picked else unpicked.tool) }
+  }
+}
+
+test "a pick outlasts a rewind to the very start, but not Start over or another mode" {
+  var game = holding(:spot)
+  for _ in 0..4 { game.rewind() }
+  expect game.grown() == 0.0 and game.tool == Tool { shape: :spot, breadth: :small, pigment: :red }
+  for whim in each([Whim.start_over, :inch], [Whim.mode(:solo), :mode(:watch)]) {
+    indulge(edit game, whim)
+  }
+
+  expect game.tool == Tool { shape: :wash, breadth: :small, pigment: :green }
+}
+
+test "a pick in Watch doesn't stop the guide from handing over its tools" {
+  var game = holding(:spot)
+  game.choose_mode(:guided)
+  obey(edit game, 330)
+  expect game.follicle.history == game.target.script
+}
+
+test "a feather that's been taken over stays the player's after a rewind past that move" {
+  var game = Game()
+  indulge(edit game, each(Whim.touch(30), Whim.feed(:lean)))
+  game.rewind()
+  finish(edit game)
+  expect game.mode == :solo and moves_made(game) == 0 and game.fan.kept[5].maker == :player
+}
