@@ -28,10 +28,10 @@ The spec doesn't settle these, so they're as they were built.
 | Pigment used never exceeds pigment supplied. | The pigment in the feather and the store never comes to more than the first store and the rations fed so far, and the store is never negative. At each moment, the store loses just what the row used and gains the ration, up to its brim. A row's colored cells share a sixteenth of the store equally, rounded down and up to a full dose each, and white takes none. A feast never lets the store fall, and after any food it holds enough to tint every cell. | The size of each ration, and that the store is seen to empty. |
 | Hunger marks all the barbs that are forming at the time. | A speck is starved if, and only if, the last feeding chosen by its moment was Hungry. | That starved specks show as a pale bar. |
 | Less food never makes the vane wider, and Hungry narrows it exactly as Lean does. | Of any two birds, if one has had no more food than the other at every moment so far, its vane has no more cells on a side, whatever was painted. Hungry and Lean count as equal, below Fed and then Feast, so they give the same widths. | The widths themselves, and so that more food does widen the vane. That the vane is drawn as wide as it grew. |
-| Every target is made from moves that the player can also make. | Every number has a target, whose feather is what a new follicle grows from its list of moves. From any state of the game, a player who chooses Solo and any target, and makes its moves a moment at a time with the clock stopped, grows exactly that feather. | That the page's buttons, keys and pointer make those moves, and that a player has time to make them. That the bird in Watch, and a guided player who does as they're asked, grow the target too. |
-| Unless you touch the ring or choose a feeding, a feather in Watch grows exactly its target, joins the fan as the bird's, and isn't saved as yours. | Short of a touch or a feeding, the game leaves Watch only with an empty feather and no moves. A feather that's finished in Watch joins the fan as the bird's. | That it grows its target, that it isn't saved, which tool the toolbox shows, and that the page's buttons and keys for tools do no more than pick. |
+| Every target is made from moves that the player can also make. | Every number has a target, whose feather is what a new follicle grows from its list of moves. From any state of the game, a player who chooses Solo and any target, and makes its moves a moment at a time with the clock stopped, grows exactly that feather. | That the page's buttons, keys and pointer make those moves, and that a player has time to make them. That a guided player who does as they're asked grows the target too. |
+| Unless you touch the ring or choose a feeding, a feather in Watch grows exactly its target, joins the fan as the bird's, and isn't saved as yours. | Short of a touch or a feeding, the game leaves Watch only with an empty feather and no moves. In Watch, whatever controls are used, the moves so far are just the target's. A feather that's finished there is exactly the target, and joins the fan as the bird's. | That it isn't saved, which tool the toolbox shows, and that the page's buttons and keys for tools do no more than pick. |
 | Only a true match scores 100. | The score is 100 if, and only if, the two feathers have the same outline, colors and fault bars over the moments that both have grown. | The scores below 100, and that the page shows the present score. |
-| A rewind leaves the earlier rows as they were. | It takes back the last 20 moments, or all if there are fewer, and every earlier row is the same. Outside Watch, just the moves of earlier moments remain. It does nothing to a finished feather. | That the bird and the guide carry on from there. |
+| A rewind leaves the earlier rows as they were. | It takes back the last 20 moments, or all if there are fewer, and every earlier row is the same. Outside Watch, just the moves of earlier moments remain. It does nothing to a finished feather. | That the guide carries on from there. |
 | Each finished feather joins the fan just once, and the fan keeps each maker's last 15. | Once the game has begun, the fan changes only as a feather is finished. It then gains that feather's moves, as the bird's in Watch and otherwise as yours, and those moves regrow the same feather. It drops only that maker's oldest, and only if there would be 16. It starts with your newest 15 saved feathers. | That the fan is drawn from those moves. |
 | Your feathers are kept between visits. | Making room for a feather picks all but 14 of the saved ones, and none with a higher number than one that stays. | That they're numbered as they're finished, that just those are removed, that each of yours is saved once and read back, that the bird's aren't, and what the next section says of damaged saves, failed saves and two tabs' different feathers. |
 
@@ -51,7 +51,7 @@ The proofs speak of calls that return. It's also proved that making any target, 
 
 It's all in site/src.
 
-- rules/ has the world, with no drawing in it. Read ring.stet, row.stet and follicle.stet first. game.stet adds time, modes and the fan. laws.stet and hands.stet are there for the proofs: one says what a list of moves has to grow, and the other plays a target by hand.
+- rules/ has the world, with no drawing in it. Read ring.stet, row.stet and follicle.stet first. game.stet adds time, modes and the fan. Three files are there for the proofs: laws.stet says what a list of moves has to grow, hands.stet plays a target by hand, and watching.stet shows that the bird keeps to it.
 - scene/ draws it, starting from scene.stet. There are no images. Every feather, rolled or flat, is drawn barb by barb by plume.stet, in a pose from pose.stet.
 - panels/ has the controls and captions, play.stet the page's state, album.stet the saving, and app.stet the loop over frames.
 

@@ -10,6 +10,7 @@ import ./ring { Place, Tick }
 import ./target { Target }
 
 part hands
+part watching
 
 pub table Pace | label: Str | moments_per_second: F64 {
   slow         | "Slow"     | 3.0
@@ -68,6 +69,10 @@ pub type Game {
       @follicle.feather.rows.is_empty() and @follicle.history.is_empty()
     }
   }
+  // Whatever a watcher does, the bird makes every move of the target, and no other.
+  claim every pub method {
+    if keeps_to_the_script(old self) { keeps_to_the_script(self) }
+  }
 
 spec fn joins_the_fan_once(before: Game, after: Game) -> Bool {
   if not after.is_finished() { return identical(after.fan, before.fan) }
@@ -88,6 +93,7 @@ spec fn has_only_grown(before: Game, after: Game) -> Bool {
 // `earlier` has the moves of the player's feathers from other visits.
 pub fn Game.new(earlier: [List<Cue>] = []) -> Game {
   claim result.fan.made_by(:player) == fan.newest_fifteen(earlier)
+  claim keeps_to_the_script(result)
 
   var game = Game {}
   for bird in [Bird.guineafowl, :pheasant, :jay, :argus, :macaw] {
@@ -101,11 +107,18 @@ pub fn Game.new(earlier: [List<Cue>] = []) -> Game {
   }
 
   game.start_over()
-  for _ in 0..72 { game.step() }
+  for _ in 0..72 {
+    invariant keeps_to_the_script(game)
+
+    game.step()
+  }
+
   game
 }
 
 pub fn Game.start_over(edit self) {
+  claim keeps_to_the_script(self)
+
   @has_watcher_picked = false
   @go_back_to(0)
 }
@@ -139,11 +152,13 @@ fn Game.go_back_to(edit self, moment: Tick) {
   }
 
   claim @mode == old @mode and @number == old @number and identical(@target, old @target)
+  claim if moment == 0 or keeps_to_the_script(old self) { keeps_to_the_script(self) }
 
   @follicle = follicle.replay(@follicle.history, moments: moment)
   proof follicle.the_same_moves_grow_the_same_rows(
     @follicle.feather.rows, before.feather.rows, before.history,
   )
+  proof earlier_moves_come_first(@target.script, min(@cues_done, @target.script.size), moment)
   @cues_done = @target.script.count(cue => cue.moment < moment)
   (@progress, @seconds_finished, @is_paused) = (0.0, 0.0, @mode == :solo)
   @edition += 1
@@ -245,8 +260,13 @@ pub fn Game.awaited_move(self) -> Move? {
 fn Game.take_cues(edit self) {
   claim if old @mode == :solo { identical(self, old self) }
   claim if old @mode == :guided { identical(@follicle, old @follicle) }
+  claim if has_followed(old self, @follicle.feather.rows.size) { keeps_to_the_script(self) }
 
   while @mode != :solo and @due_move() is some(move) {
+    invariant if has_followed(old self, @follicle.feather.rows.size) {
+      has_followed(self, @follicle.feather.rows.size)
+    }
+
     if move is :paint(used, _) and not @has_watcher_picked { @tool = used }
     if @mode == :guided { return }
     @make(move)
