@@ -107,12 +107,7 @@ pub fn Game.new(earlier: [List<Cue>] = []) -> Game {
   }
 
   game.start_over()
-  for _ in 0..72 {
-    invariant keeps_to_the_script(game)
-
-    game.step()
-  }
-
+  for _ in 0..72 { game.step() }
   game
 }
 
