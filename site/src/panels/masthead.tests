@@ -1,4 +1,6 @@
-import test_tabs { BrowserTab, open_tab }
+import test_tabs { BrowserTab, css, open_tab }
+import ../looking { open_plate }
+import ./keys { Key }
 
 with test_tabs
 
@@ -24,4 +26,45 @@ test "Slow can be chosen with the keyboard alone, and F then spreads the fan" {
   tab.press("up")
   tab.press("f")
   expect is_pressed(tab, "Fan") and pace_shown(tab) == "slow"
+}
+
+test "no control keeps a shortcut for itself, wherever Tab puts the focus" {
+  set_time_limit(2m)
+  tab = open_tab("/")
+  tab.click("Solo")
+  tab.focus("Watch")
+  for _ in 0..tab.count(css("a, button, input, select, textarea, [tabindex]")) {
+    for (key, name) in [("s", "Feast"), ("a", "Fed"), ("f", "Fan")] {
+      tab.press(key)
+      expect is_pressed(tab, name) and pace_shown(tab) == "steady"
+    }
+
+    for key in ["f", "tab"] { tab.press(key) }
+  }
+}
+
+// Presses the shortcuts in an order in which each has something to show, and notes what it shows.
+fn after_each_shortcut(tab: BrowserTab) -> List<(Text, List<Bool>)> {
+  order = ". t up left down right t t r q w e m right x a s p f".words().list()
+  expect Key.all.all(it => order.has(it.keys))
+  pace = pace_shown(tab)
+  order.map(key => {
+    tab.press(key)
+    expect pace_shown(tab) == pace
+    pressed = ["Solo", "Brush", "Small", "White", "Both sides", "Fed", "Fan"]
+    (tab.screen(), pressed.map(name => is_pressed(tab, name)) + [tab.is_visible("Grow")])
+  })
+}
+
+test "every shortcut does just the same once a pace has been chosen, and none changes it" {
+  set_time_limit(8m)
+  tab = open_plate()
+  tab.set_gpu_drawing(false)
+  usual = after_each_shortcut(tab)
+  for pace in Pace.all {
+    tab.reload()
+    test_tabs.wait(250ms)
+    tab.type("Pace", pace.label)
+    expect after_each_shortcut(tab) == usual
+  }
 }
