@@ -8,6 +8,7 @@ A flat feather is made inside a tube. Here barbs bud on a ring of cells, travel 
 - **Feed** the bird to widen the vane and refill its pigment, or let it go hungry for a fault bar. Hungry narrows the vane just as Lean does, but supplies no pigment.
 - **Match** a target. There are eleven after real birds, and then no end of invented ones. You can watch the bird do it, be guided move by move, or go solo, and you can pause, step and rewind. A brush that's held on the guide's mark paints only what the guide asks for, until it's lifted. In Solo, the ring waits for as many pulses as the target begins with, which is two for the hawk and otherwise one. The score compares outline, colors and fault bars, including the color in a fault bar, but not how pale a color is.
 - **Take over** from the bird by touching the ring, which paints with the tool that's shown, or by choosing a feeding. The feather then stays yours, even if you rewind past that move. Picking a pulse, size, mirror or pigment in Watch doesn't take over, and the bird goes on with its own tools. The toolbox follows the bird's tool until your first pick. It then shows your choice, even after a rewind, until Start over, another target, or a return to Watch from another mode.
+- **Set the pace** with the Slow, Steady and Fast buttons, by pointer or by Tab and Enter. A shortcut never changes the pace, and choosing a pace never stops a shortcut from working.
 - **Point** at a speck on either flat feather to see the ring at the moment that made it. From the keyboard, T goes to each feather in turn and back to the ring, and the arrows move over it. Growth waits for a trace, which lets go after five seconds at rest.
 - **Spread the fan.** It holds your last 15 feathers, which are kept between visits, and the bird's last 15. The bird starts with five. Each is kept as its moves, and regrown by today's rules. The dotted line from the ring to the tube shows only while the fan is fully folded.
 
@@ -17,7 +18,6 @@ The spec doesn't settle these, so they're as they were built.
 
 - Should an unfinished feather be kept? A reload, Start over, or another target or mode drops it without asking.
 - Should the headings fit a small phone? They overlap or are cut off at 360 by 640 and on a phone that's held sideways. That would take smaller words, or a page that scrolls.
-- Should the pace be three buttons? While its menu has the focus, the shortcuts do nothing, and S and F change the pace.
 
 ## Its rules
 
@@ -58,7 +58,7 @@ It's all in site/src.
 The page uses Stet's look, icons, tooltips, dialog and shortcuts. It leaves out these parts:
 
 - tabs, since the modes share one picture and have no panels
-- menus, since a plain select is enough for the pace
+- menus, since the pace has only three choices, and a menu would take the shortcuts' keys for itself
 - toasts, since a result has to stay under the ring until you move on
 - extra/undo, since Rewind goes back by time and not by move, and regrows the feather from its moves
 - extra/zoomable, since dragging the picture paints it

@@ -19,7 +19,7 @@ canvas.pointing { cursor: crosshair; }
 
 /* The bars above and below the picture. */
 .plate > header, .plate > footer { display: flex; flex-wrap: wrap; align-items: center; gap: 0.3rem 1rem; padding: 0.4rem 1rem; background: var(--cream); }
-.plate > header { border-bottom: 1px solid var(--rule); }
+.plate > header { column-gap: 0.5rem; border-bottom: 1px solid var(--rule); }
 .plate > footer { justify-content: center; border-top: 1px solid var(--rule); padding-bottom: 0.6rem; }
 h1 { flex: 1; margin: 0; font-size: 1.45rem; font-style: italic; font-weight: 500; white-space: nowrap; }
 
@@ -43,7 +43,7 @@ h1 { flex: 1; margin: 0; font-size: 1.45rem; font-style: italic; font-weight: 50
 .swatch-white { background: #fffdf6; }
 
 .cluster { display: flex; align-items: center; }
-.cluster select { width: auto; margin-left: 0.3rem; background-color: transparent; border-color: var(--rule); }
+.segmented.pace button { padding-inline: 0.35rem; font-size: 0.8rem; }
 
 /* Captions grow and shrink with the picture. */
 .caption { position: absolute; width: max-content; translate: -50% -50%; text-align: center; line-height: 1.25; font-size: clamp(12px, min(1.3cqw, 2.45cqh), 24px); pointer-events: none; }
@@ -62,7 +62,9 @@ dialog.help { width: min(36rem, 94vw); color: var(--ink); background: var(--crea
 
 @media (max-width: 700px) {
   .plate > header, .plate > footer { justify-content: center; gap: 0.25rem 0.4rem; padding: 0.3rem 0.4rem; }
-  h1 { font-size: 1.1rem; }
+  .plate > header { column-gap: 0.2rem; }
+  header button.icon { width: 1.8rem; min-width: 0; padding: 0; }
+  h1 { font-size: 1rem; }
   .group small { display: none; }
   .segmented button { padding-inline: 0.5rem; font-size: 0.9rem; }
   .caption button.icon { width: 1.5rem; min-width: 0; padding: 0; }

@@ -86,7 +86,7 @@ test "cutting the food grows a narrow stem" {
   set_time_limit(8m)
   tab = open_plate()
   tab.click("Hungry")
-  tab.type("Pace", "Fast")
+  tab.click("Fast")
   run_for(tab, 5s)
 
   // These are about 5 and 16 cells from the shaft. Paper shows between starved barbs.
@@ -120,7 +120,7 @@ test "a player can grow a target exactly, with only the page's controls" {
   for _ in 48..110 { tab.click("One moment") }
   for name in ["Large", "Rust"] { tab.click(name) }
   touch_ring(tab, 30)
-  tab.type("Pace", "Fast")
+  tab.click("Fast")
   tab.click("Grow")
   test_tabs.wait(10s)
   expect tab.texts(css(".score")) == ["100% match"]
@@ -138,7 +138,7 @@ test "once a feather has joined the fan, the captions no longer speak of its tub
   tab = open_plate()
   tab.set_gpu_drawing(false)
   tab.click("Solo")
-  tab.type("Pace", "Fast")
+  tab.click("Fast")
   tab.click("Grow")
   expect test_tabs.becomes_true(20s, () => tab.is_visible("Try again"))
   test_tabs.wait(4s)
@@ -158,7 +158,7 @@ test "at every frame, the tube's heading shows unless the feather is said to be 
   set_time_limit(8m)
   tab = open_plate()
   tab.set_gpu_drawing(false)
-  tab.type("Pace", "Fast")
+  tab.click("Fast")
   joined = "The feather has joined the fan."
   always(
     () => tab.is_visible("In its tube") != tab.is_visible(joined),
@@ -262,7 +262,7 @@ test "the player's feather is still in the fan after a reload, and after the GPU
   set_time_limit(8m)
   tab = open_plate()
   for name in ["Solo", "Wash", "Small", "Black"] { tab.click(name) }
-  tab.type("Pace", "Fast")
+  tab.click("Fast")
   touch_ring(tab, 10)
   run_for(tab, 14s)
   tab.reload()
@@ -340,7 +340,7 @@ test "a guided stripe can be painted by holding the key down" {
   set_time_limit(8m)
   tab = open_plate()
   tab.set_gpu_drawing(false)
-  tab.type("Pace", "Fast")
+  tab.click("Fast")
   tab.click("Guided")
   for _ in 0..7 { tab.click("Next target") }
   tab.press("right")

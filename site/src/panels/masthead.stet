@@ -54,9 +54,13 @@ view Transport() {
     <IconButton name="One moment" disabled={@is_finished} on.click={play.inch()}>
       <Icon name={icons.step_forward}/>
     </IconButton>
-    <select aria-label="Pace" value={play.game.pace} on.change={play.choose_pace(value)}>
-      for pace in Pace.all { <option value={pace.name}>{pace.label}</option> }
-    </select>
+    <div class="segmented pace" role="group" aria-label="Pace">
+      for pace in Pace.all {
+        <button aria-pressed={play.game.pace == pace} on.click={play.choose_pace(pace)}>
+          {pace.label}
+        </button>
+      }
+    </div>
   </div>
 }
 

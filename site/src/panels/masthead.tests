@@ -4,7 +4,9 @@ import ./keys { Key }
 
 with test_tabs
 
-fn pace_shown(tab: BrowserTab) -> Text { tab.value("Pace") }
+fn pace_shown(tab: BrowserTab) -> List<Text> {
+  tab.texts(css(`[aria-label="Pace"] [aria-pressed="true"]`))
+}
 
 fn is_pressed(tab: BrowserTab, name: Str) -> Bool { tab.attribute(name, "aria-pressed") == "true" }
 
@@ -12,9 +14,9 @@ test "straight after Fast is chosen with the pointer, S feeds more and P pauses"
   tab = open_tab("/")
   for name in ["Solo", "Grow"] { tab.click(name) }
   expect is_pressed(tab, "Fed") and tab.is_visible("Pause")
-  tab.type("Pace", "Fast")
+  tab.click("Fast")
   tab.press("s")
-  expect is_pressed(tab, "Feast") and pace_shown(tab) == "fast"
+  expect is_pressed(tab, "Feast") and pace_shown(tab) == ["Fast"]
   tab.press("p")
   expect tab.is_visible("Grow")
 }
@@ -22,10 +24,10 @@ test "straight after Fast is chosen with the pointer, S feeds more and P pauses"
 test "Slow can be chosen with the keyboard alone, and F then spreads the fan" {
   tab = open_tab("/")
   for _ in 0..8 { tab.press("tab") }
-  expect tab.is_focused("Pace")
-  tab.press("up")
+  expect tab.is_focused("Slow")
+  tab.press(each("enter", "space"))
   tab.press("f")
-  expect is_pressed(tab, "Fan") and pace_shown(tab) == "slow"
+  expect is_pressed(tab, "Fan") and pace_shown(tab) == ["Slow"]
 }
 
 test "no control keeps a shortcut for itself, wherever Tab puts the focus" {
@@ -36,23 +38,23 @@ test "no control keeps a shortcut for itself, wherever Tab puts the focus" {
   for _ in 0..tab.count(css("a, button, input, select, textarea, [tabindex]")) {
     for (key, name) in [("s", "Feast"), ("a", "Fed"), ("f", "Fan")] {
       tab.press(key)
-      expect is_pressed(tab, name) and pace_shown(tab) == "steady"
+      expect is_pressed(tab, name) and pace_shown(tab) == ["Steady"]
     }
 
     for key in ["f", "tab"] { tab.press(key) }
   }
 }
 
-// Presses the shortcuts in an order in which each has something to show, and notes what it shows.
-fn after_each_shortcut(tab: BrowserTab) -> List<(Text, List<Bool>)> {
+// Presses the shortcuts in an order in which each has something to show, and notes what the page
+// shows after each, apart from which pace is on.
+fn after_each_shortcut(tab: BrowserTab) -> List<Text> {
   order = ". t up left down right t t r q w e m right x a s p f".words().list()
   expect Key.all.all(it => order.has(it.keys))
   pace = pace_shown(tab)
   order.map(key => {
     tab.press(key)
     expect pace_shown(tab) == pace
-    pressed = ["Solo", "Brush", "Small", "White", "Both sides", "Fed", "Fan"]
-    (tab.screen(), pressed.map(name => is_pressed(tab, name)) + [tab.is_visible("Grow")])
+    tab.screen().replace("[{pace[0]}, on]", "[{pace[0]}]")
   })
 }
 
@@ -64,7 +66,7 @@ test "every shortcut does just the same once a pace has been chosen, and none ch
   for pace in Pace.all {
     tab.reload()
     test_tabs.wait(250ms)
-    tab.type("Pace", pace.label)
-    expect after_each_shortcut(tab) == usual
+    tab.click(pace.label)
+    expect pace_shown(tab) == [pace.label] and after_each_shortcut(tab) == usual
   }
 }
