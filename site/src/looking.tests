@@ -25,10 +25,15 @@ pub fn run_for(tab: BrowserTab, time: Duration) {
   wait(200ms)
 }
 
-// Converts from the board's units to the canvas's pixels.
-fn on_canvas(tab: BrowserTab, x: F64, y: F64) -> (F64, F64) {
+pub fn board_in(tab: BrowserTab) -> Layout {
   box = tab.bounding_box(css("canvas"))
-  share = Layout(F32(box.width / box.height)).to_canvas(vec2(F32(x), F32(y)))
+  Layout(F32(box.width / box.height))
+}
+
+// Converts from the board's units to the canvas's pixels.
+pub fn on_canvas(tab: BrowserTab, x: F64, y: F64) -> (F64, F64) {
+  box = tab.bounding_box(css("canvas"))
+  share = board_in(tab).to_canvas(vec2(F32(x), F32(y)))
   (F64(share.x) * box.width, F64(share.y) * box.height)
 }
 
@@ -86,8 +91,7 @@ pub fn brightness_at(tab: BrowserTab, x: F64, y: F64) -> Int {
 // Whether there's a red dot at this share of the way from the tube to the ring. `spread` is how far
 // the fan has spread, and `grown` is how many moments have grown.
 pub fn is_dotted_at(tab: BrowserTab, share: F32, spread: F32, grown: F32) -> Bool {
-  box = tab.bounding_box(css("canvas"))
-  board = Layout(F32(box.width / box.height)).spread(spread)
+  board = board_in(tab).spread(spread)
   elbow = tube.collar(board, grown) - vec2(30 * board.scale, 0)
   way = board.face.center - elbow
   points = List.filled_by(8, step => elbow + way * share + way.normalize_or_zero() * F32(step))

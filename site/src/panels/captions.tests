@@ -1,0 +1,60 @@
+import test_tabs { BrowserTab, css }
+import ../looking { board_in, on_canvas, open_plate, run_for, seen_at }
+import ../rules/birds { Bird }
+
+with test_tabs
+
+// A target in Watch, paused once it has a score.
+fn watching(number: Int) -> BrowserTab {
+  tab = open_plate()
+  tab.set_gpu_drawing(false)
+  for _ in 0..number { tab.click("Next target") }
+  test_tabs.wait(5s)
+  tab.press("p")
+  tab
+}
+
+fn expect_tidy_headings(tab: BrowserTab, name: Str, width: Int, height: Int) {
+  tab.resize(width, height)
+  test_tabs.wait(200ms)
+  expect ["100% match", name, "Previous target", "Next target"].all(it => tab.is_visible(it))
+  expect not tab.overflows_horizontally(css("html, .caption, .target"))
+  foot = tab.bounding_box(css("footer"))
+  expect foot.y + foot.height < F64(height) + 0.5
+
+  // The target's heading includes its arrows.
+  (picture, board) = (tab.bounding_box(css("canvas")), board_in(tab))
+  headings = tab.bounding_boxes(css(".caption:has(h2)"))
+  expect headings.size == 3
+  var free_from = picture.x
+  for index, x in [board.tube_x, board.feather_x, board.target_x] {
+    (box, (tip_x, tip_y)) = (headings[index], on_canvas(tab, F64(x), F64(board.top)))
+    expect picture.y <= box.y and box.y + box.height <= picture.y + tip_y
+    expect (box.x + box.width / 2.0 - picture.x - tip_x).abs() < 1.0
+    expect free_from <= box.x and box.x + box.width <= picture.x + picture.width
+    free_from = box.x + box.width + 4.0
+  }
+
+  words = tab.bounding_box(css(".target"))
+  expect ["Previous target", "Next target"].all(it => not tab.bounding_box(it).overlaps(words))
+}
+
+test "on a small phone, the woodpecker's headings are tidy and the ring keeps its size" {
+  set_time_limit(8m)
+  tab = watching(Int(Bird.woodpecker))
+  for (width, height, ring_pixels) in [(844, 390, 106.4), (667, 375, 120.5), (360, 640, 138.0)] {
+    expect_tidy_headings(tab, "Spotted woodpecker", width, height)
+    board = board_in(tab)
+    expect on_canvas(tab, 2.0 * F64(board.face.radius), 0.0).0 - on_canvas(tab, 0.0, 0.0).0
+      >= ring_pixels
+
+    // Each black feather is drawn where its heading expects it, and no higher.
+    run_for(tab, 200ms)
+    for x in [board.feather_x, board.target_x].map(it => F64(it) + 15.0) {
+      seen = [-10.0, 30.0].map(down => seen_at(tab, x, F64(board.top) + down) == :pigment(:black))
+      expect seen == [false, true]
+    }
+
+    tab.set_gpu_drawing(false)
+  }
+}
