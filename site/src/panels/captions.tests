@@ -1,6 +1,7 @@
 import test_tabs { BrowserTab, css }
 import ../looking { board_in, on_canvas, open_plate, run_for, seen_at }
 import ../rules/birds { Bird }
+import ../rules/wild
 
 with test_tabs
 
@@ -56,5 +57,24 @@ test "on a small phone, the woodpecker's headings are tidy and the ring keeps it
     }
 
     tab.set_gpu_drawing(false)
+  }
+}
+
+const longest_name = "Green scalloped trogon"
+
+test "no target has a longer name than the one that's tried below" (bird: Bird, number: Size) {
+  expect max(bird.label.size, wild.invent(number).name.size) <= longest_name.size
+}
+
+test "with the longest name, the headings are tidy on phones either way up, and on bigger screens" {
+  set_time_limit(8m)
+  tab = watching(138)
+  phones = [(360, 640), (375, 667), (360, 740), (375, 812), (390, 844), (412, 915), (430, 932)]
+  for (short, long) in phones[..] + [(600, 800), (768, 1024), (700, 1366), (1080, 1920)] {
+    expect_tidy_headings(tab, longest_name, short, long)
+    expect_tidy_headings(tab, longest_name, long, short)
+
+    // A browser's own bars take some of the height.
+    expect_tidy_headings(tab, longest_name, short, long - 80)
   }
 }
