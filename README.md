@@ -10,6 +10,7 @@ A flat feather is made inside a tube. Here barbs bud on a ring of cells, travel 
 - **Take over** from the bird by touching the ring, which paints with the tool that's shown, or by choosing a feeding. The feather then stays yours, even if you rewind past that move. Picking a pulse, size, mirror or pigment in Watch doesn't take over, and the bird goes on with its own tools. The toolbox follows the bird's tool until your first pick. It then shows your choice, even after a rewind, until Start over, another target, or a return to Watch from another mode.
 - **Set the pace** with the Slow, Steady and Fast buttons, by pointer or by Tab and Enter. A shortcut never changes the pace, and choosing a pace never stops a shortcut from working.
 - **Point** at a speck on either flat feather to see the ring at the moment that made it. From the keyboard, T goes to each feather in turn and back to the ring, and the arrows move over it. Growth waits for a trace, which lets go after five seconds at rest.
+- **Use a phone,** either way up, from 360 by 640. Each heading is whole, above its own feather, and clear of the others and the arrows, and the page doesn't scroll. The feathers move apart and get a little shorter to make room, but the ring doesn't shrink for them. The headings can still overlap if the picture is under 670 pixels wide and clearly wider than it's high, unless it's as low as on a phone that's held sideways.
 - **Spread the fan.** It holds your last 15 feathers, which are kept between visits, and the bird's last 15. The bird starts with five. Each is kept as its moves, and regrown by today's rules. The dotted line from the ring to the tube shows only while the fan is fully folded.
 
 ## Open questions
@@ -17,7 +18,6 @@ A flat feather is made inside a tube. Here barbs bud on a ring of cells, travel 
 The spec doesn't settle these, so they're as they were built.
 
 - Should an unfinished feather be kept? A reload, Start over, or another target or mode drops it without asking.
-- Should the headings fit a small phone? They overlap or are cut off at 360 by 640 and on a phone that's held sideways. That would take smaller words, or a page that scrolls.
 
 ## Its rules
 

@@ -48,6 +48,7 @@ h1 { flex: 1; margin: 0; font-size: 1.45rem; font-style: italic; font-weight: 50
 /* Captions grow and shrink with the picture. */
 .caption { position: absolute; width: max-content; translate: -50% -50%; text-align: center; line-height: 1.25; font-size: clamp(12px, min(1.3cqw, 2.45cqh), 24px); pointer-events: none; }
 .caption button { pointer-events: auto; }
+.caption button.icon { width: 2rem; min-width: 0; height: 2rem; min-height: 0; padding: 0; }
 .caption h2 { margin: 0; font-size: 0.74em; font-weight: 600; letter-spacing: 0.14em; text-transform: uppercase; }
 .caption p { margin: 0; font-style: italic; color: var(--faded-ink); }
 .caption .target { min-width: 8.6em; }
@@ -60,12 +61,20 @@ dialog.help { width: min(36rem, 94vw); color: var(--ink); background: var(--crea
 .help h2 { outline: none; }
 .help p, .help details { margin-block: 0.7rem; }
 
-@media (max-width: 700px) {
+@media (max-width: 700px), (max-height: 450px) {
   .plate > header, .plate > footer { justify-content: center; gap: 0.25rem 0.4rem; padding: 0.3rem 0.4rem; }
   .plate > header { column-gap: 0.2rem; }
   header button.icon { width: 1.8rem; min-width: 0; padding: 0; }
   h1 { font-size: 1rem; }
   .group small { display: none; }
   .segmented button { padding-inline: 0.5rem; font-size: 0.9rem; }
-  .caption button.icon { width: 1.5rem; min-width: 0; padding: 0; }
+  .caption h2 { letter-spacing: 0.06em; }
+  .caption button.icon { width: 1.5rem; }
+}
+
+/* A touch screen's buttons are bigger, and on the smallest they would crowd out the picture. */
+@media (pointer: coarse) and (max-width: 820px) and (max-height: 620px) {
+  .plate > header, .plate > footer { padding-block: 0.15rem; }
+  .plate > :is(header, footer) button { height: 2rem; min-height: 0; }
+  .plate > footer button.icon { width: 2rem; min-width: 0; }
 }

@@ -2,6 +2,7 @@
 import browser
 import gpu
 import graphics
+import shading { vec2 }
 import widgets/shortcuts
 import widgets/tooltips
 import ./panels/captions
@@ -39,7 +40,7 @@ task animate {
     last_frame = now
     play.pass_time(seconds)
     graphics.resize_to_display(canvas)
-    play.resize(F32(canvas.width) / F32(max(canvas.height, 1)))
+    play.resize(vec2(F32(max(canvas.client_width, 1)), F32(max(canvas.client_height, 1))))
     shown.follow(play.game, play.attention, seconds)
     shown.draw(canvas, play.game, play.attention, play.board, F32(play.time))
   }

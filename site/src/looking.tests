@@ -7,9 +7,10 @@ import ./scene/layout { Layout }
 import ./scene/tube
 
 // The window is small, since that's quicker to draw.
-pub fn open_plate() -> BrowserTab {
+pub fn open_plate(has_touch_screen: Bool = false) -> BrowserTab {
   tab = open_blank_tab()
   tab.add_gpu()
+  if has_touch_screen { tab.add_touch_screen() }
   tab.resize(1100, 620)
   tab.set_frame_rate(10)
   tab.visit("/")
@@ -27,7 +28,7 @@ pub fn run_for(tab: BrowserTab, time: Duration) {
 
 pub fn board_in(tab: BrowserTab) -> Layout {
   box = tab.bounding_box(css("canvas"))
-  Layout(F32(box.width / box.height))
+  Layout(vec2(F32(box.width.round()), F32(box.height.round())))
 }
 
 // Converts from the board's units to the canvas's pixels.
@@ -48,7 +49,7 @@ pub fn point_at(tab: BrowserTab, x: F64, y: F64) {
 }
 
 pub fn point_at_ring(tab: BrowserTab, place: Place) {
-  at = Layout(1.875).face.point(place, 0.8)
+  at = Layout(vec2(1500, 800)).face.point(place, 0.8)
   point_at(tab, F64(at.x), F64(at.y))
 }
 
@@ -79,7 +80,7 @@ table classify(red: Int, green: Int, blue: Int) -> Seen? {
 }
 
 pub fn seen_on_ring(tab: BrowserTab, place: Place, height: F32) -> Seen {
-  at = Layout(1.875).face.point(place, height)
+  at = Layout(vec2(1500, 800)).face.point(place, height)
   seen_at(tab, F64(at.x), F64(at.y))
 }
 

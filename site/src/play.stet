@@ -1,5 +1,5 @@
 // The page's state, and all the ways in which a person can change it.
-import shading { vec2 }
+import shading { Vec2, vec2 }
 import ./album
 import ./rules/feeding { Feeding }
 import ./rules/game { Game, Mode, Pace }
@@ -16,7 +16,7 @@ const trace_seconds = 5.0
 // The game begins once the saved feathers have been read, which takes a moment.
 pub var game = Game()
 pub var has_begun = false
-var aspect: F32 = 1.875
+var canvas_size = vec2(1500, 800)
 
 // Where the player is pointing. A trace is worked out from this, so it keeps up with the game.
 type Focus = nothing | ring(Place) | feather(Pick)
@@ -36,7 +36,7 @@ pub var shows_help = false
 pub var is_fan_spread = false
 var spread = 0.0
 
-pub live board = Layout(@aspect).spread(F32(@spread))
+pub live board = Layout(@canvas_size).spread(F32(@spread))
 
 // Scoring reads every speck, so it's done for each moment and not for each frame.
 pub var score: Percent = 100
@@ -59,7 +59,7 @@ task keep_finished_feather {
   if @game.fan.kept.last() is some(newest) and newest.maker == :player { album.keep(newest.moves) }
 }
 
-pub fn resize(new_aspect: F32) { @aspect = new_aspect }
+pub fn resize(size: Vec2) { @canvas_size = size }
 
 pub fn pass_time(seconds: F64) {
   @time += seconds

@@ -1,13 +1,13 @@
-import test_tabs { BrowserTab, css }
+import test_tabs { BrowserTab, css, role }
 import ../looking { board_in, on_canvas, open_plate, run_for, seen_at }
 import ../rules/birds { Bird }
 import ../rules/wild
 
 with test_tabs
 
-// A target in Watch, paused once it has a score.
-fn watching(number: Int) -> BrowserTab {
-  tab = open_plate()
+// A target in Watch, paused once it has a score. A touch screen has bigger buttons.
+fn watching(number: Int, has_touch_screen: Bool) -> BrowserTab {
+  tab = open_plate(has_touch_screen: has_touch_screen)
   tab.set_gpu_drawing(false)
   for _ in 0..number { tab.click("Next target") }
   test_tabs.wait(5s)
@@ -18,7 +18,7 @@ fn watching(number: Int) -> BrowserTab {
 fn expect_tidy_headings(tab: BrowserTab, name: Str, width: Int, height: Int) {
   tab.resize(width, height)
   test_tabs.wait(200ms)
-  expect ["100% match", name, "Previous target", "Next target"].all(it => tab.is_visible(it))
+  expect tab.is_visible("100% match") and tab.is_visible(name)
   expect not tab.overflows_horizontally(css("html, .caption, .target"))
   foot = tab.bounding_box(css("footer"))
   expect foot.y + foot.height < F64(height) + 0.5
@@ -37,17 +37,23 @@ fn expect_tidy_headings(tab: BrowserTab, name: Str, width: Int, height: Int) {
   }
 
   words = tab.bounding_box(css(".target"))
-  expect ["Previous target", "Next target"].all(it => not tab.bounding_box(it).overlaps(words))
+  for arrow in ["Previous target", "Next target"] {
+    expect not tab.bounding_box(role(:button, arrow)).overlaps(words)
+  }
 }
 
 test "on a small phone, the woodpecker's headings are tidy and the ring keeps its size" {
   set_time_limit(8m)
-  tab = watching(Int(Bird.woodpecker))
-  for (width, height, ring_pixels) in [(844, 390, 106.4), (667, 375, 120.5), (360, 640, 138.0)] {
+
+  // The ring has to be at least this many pixels across at each size.
+  (has_touch_screen, least_rings) =
+    each((false, [106.4, 120.5, 138.0]), (true, [106.4, 106.4, 91.2]))
+  tab = watching(Int(Bird.woodpecker), has_touch_screen)
+  for index, (width, height) in [(844, 390), (667, 375), (360, 640)] {
     expect_tidy_headings(tab, "Spotted woodpecker", width, height)
     board = board_in(tab)
     expect on_canvas(tab, 2.0 * F64(board.face.radius), 0.0).0 - on_canvas(tab, 0.0, 0.0).0
-      >= ring_pixels
+      >= least_rings[index]
 
     // Each black feather is drawn where its heading expects it, and no higher.
     run_for(tab, 200ms)
@@ -68,7 +74,7 @@ test "no target has a longer name than the one that's tried below" (bird: Bird, 
 
 test "with the longest name, the headings are tidy on phones either way up, and on bigger screens" {
   set_time_limit(8m)
-  tab = watching(138)
+  tab = watching(138, has_touch_screen: each(false, true))
   phones = [(360, 640), (375, 667), (360, 740), (375, 812), (390, 844), (412, 915), (430, 932)]
   for (short, long) in phones[..] + [(600, 800), (768, 1024), (700, 1366), (1080, 1920)] {
     expect_tidy_headings(tab, longest_name, short, long)
@@ -77,4 +83,6 @@ test "with the longest name, the headings are tidy on phones either way up, and 
     // A browser's own bars take some of the height.
     expect_tidy_headings(tab, longest_name, short, long - 80)
   }
+
+  expect_tidy_headings(tab, longest_name, 360, 520)
 }

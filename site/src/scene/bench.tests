@@ -21,7 +21,7 @@ test "the dotted line shows when the fan is folded, and never without its ends i
 ) {
   game = grown_to(moment)
   for twentieths in 0..=20 {
-    board = Layout(F32(width) / F32(height)).spread(F32(twentieths) / 20)
+    board = Layout(vec2(F32(width), F32(height))).spread(F32(twentieths) / 20)
     dots = leader(game, board).filter(dot => dot.color.a > 0)
     if twentieths > 0 and dots.is_empty() { continue }
 

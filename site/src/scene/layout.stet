@@ -18,9 +18,32 @@ pub data Layout {
   target_x: F32,
 }
 
-// `aspect` is the canvas's width over its height.
-pub fn Layout.new(aspect: F32) -> Layout {
-  if aspect > 1.05 { wide(aspect) } else { tall(aspect) }
+// The headings stop shrinking with the picture once their words are as small as can be read. This
+// is the room that they then need, in CSS pixels. The target's holds the longest name and both
+// arrows.
+const heading_height: F32 = 38
+const tube_heading_width: F32 = 74
+const feather_heading_width: F32 = 70
+const target_heading_width: F32 = 178
+
+// `canvas` is its width and height in CSS pixels.
+pub fn Layout.new(canvas: Vec2) -> Layout {
+  aspect = canvas.x / canvas.y
+
+  // A narrow canvas has no room for the headings beside the fan, so it keeps them above the ring
+  // for as long as that makes the ring no smaller.
+  is_wide = aspect > (if canvas.x < 680 { 1.21 } else { 1.05 })
+  board = if is_wide { wide(aspect) } else { tall(aspect) }
+  pixel = board.camera.size.x / canvas.x
+
+  // When the fan is beside the tube, the tube can't give way.
+  leftmost = if is_wide {
+    board.tube_x
+  } else {
+    board.camera.top_left.x + tube_heading_width / 2 * pixel
+  }
+
+  board.below_headings(pixel).with_headings_apart(pixel, leftmost)
 }
 
 fn wide(aspect: F32) -> Layout {
@@ -52,6 +75,31 @@ fn tall(aspect: F32) -> Layout {
 fn fit(board: Vec2, aspect: F32) -> Camera2d {
   size = vec2(max(board.x, board.y * aspect), max(board.y, board.x / aspect))
   Camera2d { top_left: (board - size) / 2, size }
+}
+
+// Shortens the feathers from the top, if the headings need that. `pixel` is in the board's units.
+fn Layout.below_headings(self, pixel: F32) -> Layout {
+  drop = max(heading_height * pixel - @top, 0)
+  Layout { ..self, top: @top + drop, scale: @scale - drop / F32(ring.moment_count) }
+}
+
+// Moves the feathers to the right until their headings are clear, and then back from the canvas's
+// edge. If there's too little room between `leftmost` and that edge, the headings share what there
+// is.
+fn Layout.with_headings_apart(self, pixel: F32, leftmost: F32) -> Layout {
+  right = @camera.top_left.x + @camera.size.x
+  needed = tube_heading_width / 2 + feather_heading_width + target_heading_width
+  unit = min(pixel, (right - leftmost) / needed)
+
+  // However crowded they are, the tube needs room to unroll.
+  widest_feather = F32(ring.place_count + 1) * @scale
+  first_gap = max((tube_heading_width + feather_heading_width) / 2 * unit, widest_feather)
+  second_gap = (feather_heading_width + target_heading_width) / 2 * unit
+
+  pushed = max(@feather_x, @tube_x + first_gap)
+  target_x = min(max(@target_x, pushed + second_gap), right - target_heading_width / 2 * unit)
+  feather_x = min(pushed, target_x - second_gap)
+  Layout { ..self, tube_x: min(@tube_x, feather_x - first_gap), feather_x, target_x }
 }
 
 // `share` runs from (0, 0) to (1, 1) across the canvas.

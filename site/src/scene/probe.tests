@@ -10,7 +10,7 @@ fn trace_at(game: Game, board: Layout, time: F32, point: Vec2) -> Trace? {
 }
 
 test "pointing at where a speck is drawn finds that speck" (origin: Origin) {
-  held = Subject.target.pose_in(Layout(1.8), 12.5)
+  held = Subject.target.pose_in(Layout(vec2(1440, 800)), 12.5)
   speck = origin.speck()
   if broad.at(speck) is not none {
     expect speck_under(broad, held, held.on_speck(speck)) == speck
@@ -18,7 +18,7 @@ test "pointing at where a speck is drawn finds that speck" (origin: Origin) {
 }
 
 test "a trace shows the ring making the very tissue that was pointed at" {
-  (game, board) = (Game(), Layout(1.8))
+  (game, board) = (Game(), Layout(vec2(1440, 800)))
   found = trace_at(game, board, 0, vec2(1375, 228)) else panic("That's on the target's eye.")
   origin = found.speck.origin()
   forming = found.past.forming_row() else panic("The ring was still growing then.")
@@ -35,7 +35,7 @@ test "a trace of any speck shows the ring making that speck's whole row" (
   var game = Game()
   game.choose_target(number)
   for _ in 0..=origin.moment { game.step() }
-  (board, speck) = (Layout(1.8), origin.speck())
+  (board, speck) = (Layout(vec2(1440, 800)), origin.speck())
   if game.target.feather.at(speck) is none { return }
   for subject in Subject.all {
     found = trace_at(game, board, 0, subject.pose_in(board, 0).on_speck(speck))
@@ -45,7 +45,8 @@ test "a trace of any speck shows the ring making that speck's whole row" (
 }
 
 test "there's nothing to trace on the paper, or where the feather has yet to grow" {
-  expect trace_at(Game(), Layout(1.8), 0, each(vec2(1210, 228), vec2(1075, 400))) is none
+  expect trace_at(Game(), Layout(vec2(1440, 800)), 0, each(vec2(1210, 228), vec2(1075, 400)))
+    is none
 }
 
 test "whatever was fed, the keys always find a speck on a feather that has begun" (
