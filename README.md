@@ -6,18 +6,13 @@ A flat feather is made inside a tube. Here barbs bud on a ring of cells, travel 
 
 - **Paint** washes, bars, chevrons, spots, eyes and brush strokes on the ring. A faint forecast shows what a touch would do.
 - **Feed** the bird to widen the vane and refill its pigment, or let it go hungry for a fault bar. Hungry narrows the vane just as Lean does, but supplies no pigment.
-- **Match** a target. There are eleven after real birds, and then no end of invented ones. You can watch the bird do it, be guided move by move, or go solo, and you can pause, step and rewind. A brush that's held on the guide's mark paints only what the guide asks for, until it's lifted. In Solo, the ring waits for as many pulses as the target begins with, which is two for the hawk and otherwise one. The score compares outline, colors and fault bars, including the color in a fault bar, but not how pale a color is.
+- **Match** a target. There are eleven after real birds, and then no end of invented ones. You can watch the bird do it, be guided move by move, or go solo, and you can pause, step and rewind. A brush that's held on the guide's mark paints only what the guide asks for, until it's lifted. In Solo, the ring waits for as many pulses as the target begins with, which is two for the hawk and otherwise one. The score compares outline, colors and fault bars, including the color in a fault bar. It doesn't count paleness, so a paler feather can score 100.
 - **Take over** from the bird by touching the ring, which paints with the tool that's shown, or by choosing a feeding. The feather then stays yours, even if you rewind past that move. Picking a pulse, size, mirror or pigment in Watch doesn't take over, and the bird goes on with its own tools. The toolbox follows the bird's tool until your first pick. It then shows your choice, even after a rewind, until Start over, another target, or a return to Watch from another mode.
+- **Finish a feather** to keep it. An unfinished one isn't kept: a reload, Start over, or another target or mode drops it without asking.
 - **Set the pace** with the Slow, Steady and Fast buttons, by pointer or by Tab and Enter. A shortcut never changes the pace, and choosing a pace never stops a shortcut from working.
 - **Point** at a speck on either flat feather to see the ring at the moment that made it. From the keyboard, T goes to each feather in turn and back to the ring, and the arrows move over it. Growth waits for a trace, which lets go after five seconds at rest.
 - **Use a phone,** either way up, from 360 by 640. Each heading is whole, above its own feather, and clear of the others and the arrows, and the page doesn't scroll. The feathers move apart and get a little shorter to make room, but the ring doesn't shrink for them. The headings can still overlap if the picture is under 670 pixels wide and clearly wider than it's high, unless it's as low as on a phone that's held sideways.
 - **Spread the fan.** It holds your last 15 feathers, which are kept between visits, and the bird's last 15. The bird starts with five. Each is kept as its moves, and regrown by today's rules. The dotted line from the ring to the tube shows only while the fan is fully folded.
-
-## Open questions
-
-The spec doesn't settle these, so they're as they were built.
-
-- Should an unfinished feather be kept? A reload, Start over, or another target or mode drops it without asking.
 
 ## Its rules
 
@@ -35,7 +30,7 @@ The spec doesn't settle these, so they're as they were built.
 | Each finished feather joins the fan just once, and the fan keeps each maker's last 15. | Once the game has begun, the fan changes only as a feather is finished. It then gains that feather's moves, as the bird's in Watch and otherwise as yours, and those moves regrow the same feather. It drops only that maker's oldest, and only if there would be 16. It starts with your newest 15 saved feathers. | That the fan is drawn from those moves. |
 | Your feathers are kept between visits. | Making room for a feather picks all but 14 of the saved ones, and none with a higher number than one that stays. | That they're numbered as they're finished, that just those are removed, that each of yours is saved once and read back, that the bird's aren't, and what the next section says of damaged saves, failed saves and two tabs' different feathers. |
 
-The proofs speak of calls that return. It's also proved that making any target, and regrowing any list of moves, ends without a panic. Elsewhere in rules/, the game, the fan and the score can panic only if a count overflows. Nothing is proved of the page's state, the captions or the drawing. The page's tests look at the picture on a software GPU, and it hasn't been tried on a real one.
+The proofs speak of calls that return. It's also proved that making any target, and regrowing any list of moves, ends without a panic. Elsewhere in rules/, the game, the fan and the score can panic only if a count overflows. Nothing is proved of the page's state, its shortcuts, the captions or the drawing. The headings are tested on 34 sizes of screen, with and without touch, but in just one font. The page's tests look at the picture on a software GPU, and it hasn't been tried on a real one.
 
     stet prove --thorough
     stet test --thorough --scripts
