@@ -11,7 +11,7 @@ A flat feather is made inside a tube. Here barbs bud on a ring of cells, travel 
 - **Finish a feather** to keep it. An unfinished one isn't kept: a reload, Start over, or another target or mode drops it without asking.
 - **Set the pace** with the Slow, Steady and Fast buttons, by pointer or by Tab and Enter. A shortcut never changes the pace, and choosing a pace never stops a shortcut from working.
 - **Point** at a speck on either flat feather to see the ring at the moment that made it. From the keyboard, T goes to each feather in turn and back to the ring, and the arrows move over it. Growth waits for a trace, which lets go after five seconds at rest.
-- **Use a phone,** either way up, from 360 by 640. Each heading is whole, above its own feather, and clear of the others and the arrows, and the page doesn't scroll. The feathers move apart and get a little shorter to make room, but the ring doesn't shrink for them. The headings can still overlap if the picture is under 670 pixels wide and clearly wider than it's high, unless it's as low as on a phone that's held sideways.
+- **Use a phone,** either way up, from 360 by 640. Each heading is whole, above its own feather, and clear of the others and the arrows, and the page doesn't scroll. The feathers move apart and get a little shorter to make room, but the ring doesn't shrink for them. The headings can still overlap in a window that's both narrow and low, such as 568 by 320 or 600 by 500.
 - **Spread the fan.** It holds your last 15 feathers, which are kept between visits, and the bird's last 15. The bird starts with five. Each is kept as its moves, and regrown by today's rules. The dotted line from the ring to the tube shows only while the fan is fully folded.
 
 ## Its rules
