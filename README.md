@@ -12,7 +12,23 @@ A flat feather is made inside a tube. Here barbs bud on a ring of cells, travel 
 - **Set the pace** with the Slow, Steady and Fast buttons, by pointer or by Tab and Enter. A shortcut never changes the pace, and choosing a pace never stops a shortcut from working.
 - **Point** at a speck on either flat feather to see the ring at the moment that made it. From the keyboard, T goes to each feather in turn and back to the ring, and the arrows move over it. Growth waits for a trace, which lets go after five seconds at rest.
 - **Use a phone,** either way up, from 360 by 640. Each heading is whole, above its own feather, and clear of the others and the arrows, and the page doesn't scroll. The feathers move apart and get a little shorter to make room, but the ring doesn't shrink for them. The headings can still overlap in a window that's both narrow and low, such as 568 by 320 or 600 by 500.
-- **Spread the fan.** It holds your last 15 feathers, which are kept between visits, and the bird's last 15. The bird starts with five. Each is kept as its moves, and regrown by today's rules. The dotted line from the ring to the tube shows only while the fan is fully folded.
+- **Spread the fan.** It holds your last 15 feathers, which are kept between visits, and the bird's last 15. The bird starts with five. Each is kept as its moves and its target, and regrown by today's rules. The dotted line from the ring to the tube shows only while the fan is fully folded.
+
+## Reworking a feather
+
+- **Open** a finished feather with Rework, beside Try again. Or choose one in the spread fan, where the line under the ring gives its maker, target and score, and offers Rework. Opening folds the fan, shows the feather's target, changes the mode to Solo and drops any unfinished feather. A feather from an older save has no target or score, and opens against the present target.
+- **Look.** The whole feather lies beside its target, and nothing grows. The ring shows whichever moment you go to, from 1 to 330. Each move has a marker. Choosing one, or Previous move or Next move, goes to its moment and names it. A run of brush dabs with one tool, skipping no moment, opens as one move, even if other moves were made during it.
+- **Misses** starts on. It marks just the specks that count against the score: a wrong color, a wrong or missing fault bar, and vane that only one of the two feathers has. Paleness isn't a miss.
+- **Change** the chosen move. Earlier and Later shift it by one moment, unless any of it would leave 1 to 330. A chevron, spot, eye or brush move turns one place either way, right round the ring. Remove deletes it. A touch on the ring or a feeding adds a move at the moment shown, and chooses it, and a brush adds one dab. Other moves stay where they were, and pigment and width are worked out afresh.
+- **Moves at the same moment** keep the order that they had when the feather was opened, with added ones after them, oldest first.
+- **Undo** takes back one change at a time, as far as the feather that was opened. Rewind is disabled.
+- **Keep** adds the result to the fan as a new feather of yours, saves it, and ends the rework. The original stays, under the usual limit of 15. Keep is disabled while the moves are those that you opened. Start over, a reload, or another target, mode or feather drops the changes without asking.
+
+These must always hold:
+
+- A reworked feather is exactly the feather that a player would grow by making its moves by hand.
+- Reworking never alters a target or a feather in the fan, and only Keep adds one, once.
+- With Misses on, a speck is marked if, and only if, it counts against the score, so only a 100% feather has no marks.
 
 ## Its rules
 
