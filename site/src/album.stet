@@ -1,13 +1,13 @@
-// Keeps the player's finished feathers in the browser, each as the moves that grew it.
+// Keeps the player's finished feathers in the browser, each as its moves and its target.
 import crc
 import json { Json }
 import storage
-import ./rules/fan
+import ./rules/fan { Attempt }
 import ./rules/follicle { Cue }
 
 // Each feather is a record of its own, so that saving one never writes over another. `number` puts
-// them in order, though two tabs may choose the same.
-data Entry { number: Size, moves: List<Cue> }
+// them in order, though two tabs may choose the same. Earlier versions saved no `target`.
+data Entry { number: Size, moves: List<Cue>, target: Size? = none }
 Entry is Json
 
 live entries = storage.records<Entry>("feathers")
@@ -16,14 +16,20 @@ pub live is_loading = @entries.is_loading and not @entries.is_unavailable
 
 pub live feathers = oldest_first(@old_album.value, @entries.all.values())
 
-fn oldest_first(album: Album, later: [Entry]) -> List<List<Cue>> {
-  album.feathers + later.sorted_by(it => it.number).map(it => it.moves)
+fn oldest_first(album: Album, later: [Entry]) -> List<Attempt> {
+  album.feathers.map(moves => Attempt { moves, target: none })
+    + later.sorted_by(it => it.number).map(it => Attempt { moves: it.moves, target: it.target })
 }
 
-pub fn keep(moves: List<Cue>) {
+pub fn keep(attempt: Attempt) {
   cards = @entries.all.map((key, it) => Card { key, number: it.number })
   latest = cards.map(it => it.number).max() else 0
-  entry = Entry { number: Size.of(latest + 1) else latest, moves }
+  entry = Entry {
+    number: Size.of(latest + 1) else latest,
+    moves: attempt.moves,
+    target: attempt.target,
+  }
+
   for card in crowded_out(cards) { @entries.remove(card.key) }
   @entries.set(entry.key(), entry)
 }

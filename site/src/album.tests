@@ -29,11 +29,12 @@ fn finish_hungry_at(tab: BrowserTab, moment: Int) {
 }
 
 // Records can't be listed, so this looks for each of the candidates under the first few numbers.
-pub fn records_in(tab: BrowserTab, candidates: [Text]) -> List<Text> {
+// Each that's found has to be for this target.
+pub fn records_in(tab: BrowserTab, candidates: [Text], target: Size? = 0) -> List<Text> {
   var found = List<Text>()
   for number in 0..=20 {
     for text in candidates {
-      entry = Entry { number, moves: json.decode<List<Cue>>(text) }
+      entry = Entry { number, moves: json.decode<List<Cue>>(text), target }
       file = tab.stored_file("feathers/{entry.key()}") else continue
       expect file.text() == json.encode(entry)
       found.push(text)
@@ -51,7 +52,7 @@ fn saved_in(tab: BrowserTab) -> List<Text> {
 }
 
 fn store_record(tab: BrowserTab, number: Size, text: Str) {
-  entry = Entry { number, moves: json.decode<List<Cue>>(text) }
+  entry = Entry { number, moves: json.decode<List<Cue>>(text), target: 0 }
   tab.store_file("feathers/{entry.key()}", json.encode(entry).bytes)
 }
 
@@ -83,8 +84,15 @@ test "the newest fifteen feathers are saved, however many there were" with test_
 
 test "an older page's feathers come first, and then the rest by their numbers" {
   all: List<List<Cue>> = List.filled_by(4, moment => [script.feed(moment, :lean)])
-  later = [Entry { number: 10, moves: all[3] }, Entry { number: 9, moves: all[2] }]
-  expect oldest_first(Album { feathers: all[..2] }, later) == all
+  later = [Entry { number: 10, moves: all[3], target: 7 }, Entry { number: 9, moves: all[2] }]
+  found = oldest_first(Album { feathers: all[..2] }, later)
+  expect found.map(it => it.moves) == all
+  expect found.map(it => it.target) == [none, none, none, some(7)]
+}
+
+test "a record from before targets were saved still reads, and has none" {
+  expect json.decode<Entry>(`{"number":3,"moves":` + hungry_at(9) + "}")
+    == Entry { number: 3, moves: [script.feed(9, :hungry)], target: none }
 }
 
 const save_failed = "Your changes couldn't be saved on this device."

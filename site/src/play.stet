@@ -56,7 +56,9 @@ task keep_score {
 task keep_finished_feather {
   run while @game.is_finished()
 
-  if @game.fan.kept.last() is some(newest) and newest.maker == :player { album.keep(newest.moves) }
+  if @game.fan.kept.last() is some(newest) and newest.maker == :player {
+    album.keep(newest.attempt)
+  }
 }
 
 pub fn resize(size: Vec2) { @canvas_size = size }

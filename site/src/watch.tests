@@ -77,7 +77,8 @@ test "a watcher's touch paints with what they picked, and the feather is saved a
   // The bird has made its wash, one black bar and one white.
   by_bird = Bird.jay.script().filter(cue => cue.moment < 40)
   spot = Cue { moment: 40, move: :paint(Tool { shape: :spot, breadth: :small, pigment: :red }, 22) }
-  expect by_bird.size == 3 and album.records_in(tab, [json.encode(by_bird + [spot])]).size == 1
+  expect by_bird.size == 3
+    and album.records_in(tab, [json.encode(by_bird + [spot])], target: 2).size == 1
 }
 
 test "the keys for tools leave the feather to the bird, and a key for feeding takes over" {

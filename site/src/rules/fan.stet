@@ -8,8 +8,11 @@ pub const most_of_each = 15
 
 pub type Maker = bird | player
 
-// A feather is kept as the moves that grew it. No two have the same `serial`.
-pub data Keepsake { serial: Int, maker: Maker, moves: List<Cue> }
+// A feather is kept as the moves that grew it, and its target's number. Older saves have no target.
+pub data Attempt { moves: List<Cue>, target: Size? }
+
+// No two have the same `serial`.
+pub data Keepsake { serial: Int, maker: Maker, attempt: Attempt }
 
 pub type Fan { pub readonly kept: List<Keepsake> = [], next_serial: Int = 0 }
   claim every maker: Maker { @kept.count(it => it.maker == maker) <= 15 }
@@ -21,12 +24,12 @@ pub type Fan { pub readonly kept: List<Keepsake> = [], next_serial: Int = 0 }
 
 pub fn Fan.new() -> Fan { Fan {} }
 
-pub fn Fan.add(edit self, maker: Maker, take moves: List<Cue>) {
+pub fn Fan.add(edit self, maker: Maker, take attempt: Attempt) {
   claim @kept.last() is some(newest)
     and newest.maker == maker
-    and identical(newest.moves, old moves)
+    and identical(newest.attempt, old attempt)
   claim @kept.size >= old @kept.size
-  claim has_gained(old self, self, maker, moves)
+  claim has_gained(old self, self, maker, attempt)
 
   // However long the bird is left to itself, it never costs the player a feather.
   claim every earlier in old @kept {
@@ -39,7 +42,7 @@ pub fn Fan.add(edit self, maker: Maker, take moves: List<Cue>) {
     _ = @kept.remove(oldest)
   }
 
-  @kept.push(Keepsake { serial: @next_serial, maker, moves })
+  @kept.push(Keepsake { serial: @next_serial, maker, attempt })
   @next_serial += 1
 }
 
@@ -48,22 +51,22 @@ pub fn Fan.add(edit self, maker: Maker, take moves: List<Cue>) {
 // How many feathers have ever joined.
 pub spec fn Fan.joined(self) -> Int { @next_serial }
 
-pub spec fn Fan.made_by(self, maker: Maker) -> [List<Cue>] { moves_of(@kept, maker) }
+pub spec fn Fan.made_by(self, maker: Maker) -> [Attempt] { attempts_of(@kept, maker) }
 
-spec fn moves_of(kept: [Keepsake], maker: Maker) -> [List<Cue>] {
-  kept.filter(it => it.maker == maker).map(it => it.moves)
+spec fn attempts_of(kept: [Keepsake], maker: Maker) -> [Attempt] {
+  kept.filter(it => it.maker == maker).map(it => it.attempt)
 }
 
-pub spec fn newest_fifteen(feathers: [List<Cue>]) -> [List<Cue>] {
+pub spec fn newest_fifteen(feathers: [Attempt]) -> [Attempt] {
   feathers[max(feathers.size - 15, 0)..]
 }
 
 // Whether `after` is `before` with just this one feather added. It may push out its maker's oldest.
-pub spec fn has_gained(before: Fan, after: Fan, maker: Maker, moves: List<Cue>) -> Bool {
+pub spec fn has_gained(before: Fan, after: Fan, maker: Maker, attempt: Attempt) -> Bool {
   after.joined() == before.joined() + 1 and every other: Maker {
     after.made_by(other)
       == (if other == maker {
-        newest_fifteen(before.made_by(other) + [moves])
+        newest_fifteen(before.made_by(other) + [attempt])
       } else {
         before.made_by(other)
       })
@@ -74,9 +77,9 @@ proof fn removing_the_oldest(kept: [Keepsake], oldest: Int) {
   require 0 <= oldest < kept.size
   require every earlier in kept[..oldest] { earlier.maker != kept[oldest].maker }
   claim every maker: Maker {
-    gone = if maker == kept[oldest].maker { [kept[oldest].moves] } else { [] }
-    moves_of(kept, maker) == gone + moves_of(kept[..oldest] + kept[oldest + 1..], maker)
+    gone = if maker == kept[oldest].maker { [kept[oldest].attempt] } else { [] }
+    attempts_of(kept, maker) == gone + attempts_of(kept[..oldest] + kept[oldest + 1..], maker)
   }
 
-  prove moves_of(kept[..oldest], kept[oldest].maker).is_empty()
+  prove attempts_of(kept[..oldest], kept[oldest].maker).is_empty()
 }

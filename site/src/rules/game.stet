@@ -2,7 +2,7 @@
 must only panic explicitly
 
 import ./birds { Bird }
-import ./fan { Fan, Maker }
+import ./fan { Attempt, Fan, Maker }
 import ./feeding { Feeding }
 import ./follicle { Cue, Follicle, Move }
 import ./pulse { Tool }
@@ -81,7 +81,8 @@ spec fn joins_the_fan_once(before: Game, after: Game) -> Bool {
   }
 
   maker = if after.mode == :watch { Maker.bird } else { :player }
-  fan.has_gained(before.fan, after.fan, maker, after.follicle.history)
+  attempt = Attempt { moves: after.follicle.history, target: after.number }
+  fan.has_gained(before.fan, after.fan, maker, attempt)
 }
 
 spec fn has_only_grown(before: Game, after: Game) -> Bool {
@@ -90,20 +91,20 @@ spec fn has_only_grown(before: Game, after: Game) -> Bool {
 }
 
 // The bird has grown a few feathers and begun another, so that there's something to see at once.
-// `earlier` has the moves of the player's feathers from other visits.
-pub fn Game.new(earlier: [List<Cue>] = []) -> Game {
+// `earlier` has the player's feathers from other visits.
+pub fn Game.new(earlier: [Attempt] = []) -> Game {
   claim result.fan.made_by(:player) == fan.newest_fifteen(earlier)
   claim keeps_to_the_script(result)
 
   var game = Game {}
   for bird in [Bird.guineafowl, :pheasant, :jay, :argus, :macaw] {
-    game.fan.add(:bird, bird.script())
+    game.fan.add(:bird, Attempt { moves: bird.script(), target: Int(bird) })
   }
 
-  for done, moves in earlier {
+  for done, attempt in earlier {
     invariant game.fan.made_by(:player) == fan.newest_fifteen(earlier[..done])
 
-    game.fan.add(:player, moves)
+    game.fan.add(:player, attempt)
   }
 
   game.start_over()
@@ -236,7 +237,8 @@ pub fn Game.step(edit self) {
   if edit @stroke is some(held) { held.dabbed = Set() }
   @dab()
   if @is_finished() {
-    @fan.add(if @mode == :watch { :bird } else { :player }, @follicle.history)
+    attempt = Attempt { moves: @follicle.history, target: @number }
+    @fan.add(if @mode == :watch { :bird } else { :player }, attempt)
   }
 }
 

@@ -25,14 +25,25 @@ test "a finished feather joins the fan just once" {
   finish(edit game)
   finish(edit game)
   expect game.fan.kept.size == 6
-  expect follicle.replay(game.fan.kept[5].moves).feather == game.follicle.feather
+  expect follicle.replay(game.fan.kept[5].attempt.moves).feather == game.follicle.feather
 }
 
 test "the fan starts with the newest fifteen of the player's saved feathers" {
-  saved: List<List<Cue>> = List.filled_by(17, moment => [Cue { moment, move: :feed(:lean) }])
+  saved = List.filled_by(17, moment => Attempt {
+    moves: [Cue { moment, move: :feed(:lean) }],
+    target: Size.of(moment - 9),
+  })
+
   kept = Game(earlier: saved).fan.kept
-  expect kept.filter(it => it.maker == :player).map(it => it.moves) == saved[2..]
+  expect kept.filter(it => it.maker == :player).map(it => it.attempt) == saved[2..]
   expect kept.count(it => it.maker == :bird) == 5
+}
+
+test "each feather in the fan remembers its target, and so do the bird's first five" {
+  var game = Game()
+  game.choose_target(138)
+  finish(edit game)
+  expect game.fan.kept.map(it => it.attempt.target else -1) == [10, 4, 2, 9, 8, 138]
 }
 
 fn holding(shape: pulse.Shape) -> Game {

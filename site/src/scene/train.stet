@@ -15,7 +15,7 @@ Slot is vector
 type Leaf { serial: Int, vane: Plume, shadow: Shade, slot: Slot }
 
 fn Leaf.new(keepsake: Keepsake, slot: Slot) -> Leaf {
-  feather = follicle.replay(keepsake.moves).feather
+  feather = follicle.replay(keepsake.attempt.moves).feather
   Leaf { serial: keepsake.serial, vane: Plume(feather), shadow: Shade(feather), slot }
 }
 
