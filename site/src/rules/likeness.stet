@@ -3,7 +3,7 @@ must only panic explicitly
 
 import ./feather { Feather }
 import ./pulse { Pigment }
-import ./ring
+import ./ring { Origin }
 import ./row { Tissue }
 
 pub type Percent = Int where 0 <= it <= 100
@@ -35,7 +35,7 @@ pub fn likeness(grown: Feather, wanted: Feather) -> Percent {
       }
 
       (mine, theirs) = (grown.rows[moment].cells[place], wanted.rows[moment].cells[place])
-      is_match = mine?.pigment == theirs?.pigment and mine?.is_starved == theirs?.is_starved
+      is_match = matches(mine, theirs)
       if mine is not none or theirs is not none { overall.count(is_match) }
       if theirs is some(tissue) { by_look[look_of(tissue)].count(is_match) }
     }
@@ -45,6 +45,39 @@ pub fn likeness(grown: Feather, wanted: Feather) -> Percent {
   if by_look.is_empty() { return overall.percent() }
   proof if overall.is_perfect() { perfect_tallies_average_100(by_look) }
   min(overall.percent(), by_look.sum(tally => Int(tally.percent())) / by_look.size)
+}
+
+// Whether what was made here counts against the score.
+pub fn is_miss(grown: Feather, wanted: Feather, at: Origin) -> Bool {
+  claim result
+    == (at.moment < min(grown.rows.size, wanted.rows.size)
+      and not looks_alike(grown.at(at.speck()), wanted.at(at.speck())))
+
+  at.moment < min(grown.rows.size, wanted.rows.size)
+    and not matches(grown.rows[at.moment].cells[at.place], wanted.rows[at.moment].cells[at.place])
+}
+
+// All the misses, from the tip down.
+pub fn misses(grown: Feather, wanted: Feather) -> List<Origin> {
+  claim every at: Origin { result.has(at) == is_miss(grown, wanted, at) }
+
+  var found = List<Origin>()
+  for moment in 0..ring.moment_count {
+    for place in 0..ring.place_count {
+      at = Origin { place, moment }
+      if is_miss(grown, wanted, at) { found.push(at) }
+    }
+  }
+
+  found
+}
+
+pub proof fn only_a_full_score_has_no_misses(grown: Feather, wanted: Feather) {
+  claim misses(grown, wanted).is_empty() == (likeness(grown, wanted) == 100)
+}
+
+fn matches(mine: Tissue?, theirs: Tissue?) -> Bool {
+  mine?.pigment == theirs?.pigment and mine?.is_starved == theirs?.is_starved
 }
 
 // There's a look for each pigment, and one more for a fault bar.
