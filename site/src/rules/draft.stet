@@ -1,0 +1,128 @@
+// The moves of a feather that's being reworked.
+must only panic explicitly
+
+import ./follicle { Cue, Move }
+import ./pulse { Tool }
+import ./ring { Place, Tick, moment_count, place_count }
+
+// A move as the player sees it. It's a single cue, or a run of brush dabs, and `move` is the first.
+pub data Gesture { key id: Size, move: Move, first: Tick, last: Tick }
+
+// `id` is that of the gesture which the cue belongs to.
+pub data Line { id: Size, cue: Cue }
+
+// The lines stay in the order that they were opened or added in, however they're shifted, and that
+// settles the order of the cues within a moment.
+pub type Draft { pub readonly lines: List<Line> }
+
+pub type Change = shift(Way) | turn(Way) | remove
+
+// A step earlier or counterclockwise, or a step later or clockwise.
+pub table Way | step: Int {
+  back        | -1
+  on          | 1
+}
+
+// A saved feather's moves may be in any order.
+pub fn Draft.new(moves: [Cue]) -> Draft {
+  claim if follicle.is_in_order(moves) { result.cues() == moves }
+
+  // Each brush's latest dab.
+  var lines = List<Line>(), dabs = Map<Tool, Line>()
+  for index, cue in moves.sorted_by(it => it.moment) {
+    var line = Line { id: index, cue }
+    if cue.move is :paint(tool, _) and tool.shape == :brush {
+      if dabs.get(tool) is some(dab) and cue.moment <= dab.cue.moment + 1 { line.id = dab.id }
+      dabs[tool] = line
+    }
+
+    lines.push(line)
+  }
+
+  Draft { lines }
+}
+
+// The moves in the order that a player would make them.
+pub fn Draft.cues(self) -> List<Cue> {
+  claim follicle.is_in_order(result)
+  claim every moment: Tick {
+    result.filter(cue => cue.moment == moment)
+      == @lines.map(line => line.cue).filter(cue => cue.moment == moment)
+  }
+
+  @lines.map(line => line.cue).sorted_by(cue => cue.moment)
+}
+
+// They're in the order in which they begin.
+pub fn Draft.gestures(self) -> List<Gesture> {
+  var found = Map<Size, Gesture>()
+  for line in @lines {
+    (id, move, moment) = (line.id, line.cue.move, line.cue.moment)
+    found.get_or_insert(id, Gesture { id, move, first: moment, last: moment }).last = moment
+  }
+
+  found.values().sorted_by(it => it.first)
+}
+
+// Returns the new gesture's id.
+pub fn Draft.add(edit self, cue: Cue) -> Size {
+  claim @lines == old @lines + [Line { id: result, cue }]
+  claim every line in old @lines { line.id != result }
+
+  latest = @lines.map(line => line.id).max() else 0
+  id = Size.of(latest + 1) else panic("Nobody makes 2^56 moves.")
+  @lines.push(Line { id, cue })
+  id
+}
+
+pub fn Draft.allows(self, id: Size, change: Change) -> Bool {
+  @lines.any(line => line.id == id)
+    and @lines.all(
+      line => line.id != id or match change {
+        :shift(way) => 0 <= line.cue.moment + way.step < moment_count
+        :turn(_) => line.cue.move is :paint(tool, _) and not tool.shape.is_all_round()
+        :remove => true
+      }
+    )
+}
+
+pub fn Draft.change(edit self, id: Size, change: Change) {
+  proved require @allows(id, change)
+
+  // Every other move stays just where it was.
+  claim @lines.filter(line => line.id != id) == (old @lines).filter(line => line.id != id)
+  claim if change == :remove {
+    every line in @lines { line.id != id }
+  } else {
+    @lines.size == old @lines.size and every index, before in old @lines {
+      @lines[index].id == before.id
+        and if before.id == id { has_moved(before.cue, @lines[index].cue, change) }
+    }
+  }
+
+  match change {
+    :shift(way) => for edit line in @lines {
+      if line.id == id { line.cue.moment += way.step }
+    }
+    :turn(way) => for edit line in @lines {
+      if line.id == id and line.cue.move is :paint(tool, place) {
+        line.cue.move = :paint(tool, (place + way.step).floor_mod(place_count))
+      }
+    }
+    :remove => @lines.retain(line => line.id != id)
+  }
+}
+
+// A shift is by one moment, and a turn is by one place, across the seam if need be.
+spec fn has_moved(before: Cue, after: Cue, change: Change) -> Bool {
+  match change {
+    :shift(way) => after.move == before.move
+      and after.moment - before.moment == (if way == :on { 1 } else { -1 })
+    :turn(way) => after.moment == before.moment
+      and before.move is :paint(tool, from)
+      and after.move is :paint(same_tool, to)
+      and same_tool == tool
+      and (if way == :on { to - from } else { from - to }) is 1 | -95
+    :remove => false
+  }
+}
