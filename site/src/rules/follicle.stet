@@ -163,6 +163,17 @@ pub fn replay(script: [Cue], moments: Int = moment_count) -> Follicle {
   follicle
 }
 
+// The follicle as it was while it made this moment's row.
+pub fn replay_into(script: [Cue], moment: Tick) -> Follicle {
+  claim result.now() == moment
+  claim if is_in_order(script) { result.history == made_before(script, moment + 1) }
+
+  var past = replay(script, moments: moment)
+  proof if is_in_order(script) { due_moves_come_next(script, moment) }
+  past.make_due(script)
+  past
+}
+
 // The feather that will result if no more moves are made.
 pub fn Follicle.forecast(self) -> Feather {
   claim result.is_finished() and is_grown_from(result.rows, @history)

@@ -60,9 +60,7 @@ pub fn trace_back(game: Game, picked: Pick) -> Trace? {
   if subject.feather_in(game).at(speck) is none { return none }
 
   moves = if subject == :unrolled { game.follicle.history } else { game.target.script }
-  var past = follicle.replay(moves, moments: speck.origin().moment)
-  past.make_due(moves)
-  Trace { subject, speck, past }
+  Trace { subject, speck, past: follicle.replay_into(moves, speck.origin().moment) }
 }
 
 fn speck_under(feather: Feather, held: Pose, point: Vec2) -> Speck? {
