@@ -6,6 +6,7 @@ import ./fan { Attempt, Fan, Maker }
 import ./feeding { Feeding }
 import ./follicle { Cue, Follicle, Move }
 import ./pulse { Tool }
+import ./rework { Request, Rework }
 import ./ring { Place, Tick }
 import ./target { Target }
 
@@ -38,12 +39,14 @@ type Stroke { place: Place?, dabbed: Set<Place> = Set(), is_guided: Bool = false
 
 // `progress` is how much of the present moment has passed, and `cues_done` how many of the target's
 // moves have been made. `edition` changes whenever the follicle's forecast may have. `tool` follows
-// the bird's until the player picks one in Watch, which `has_watcher_picked` records.
+// the bird's until the player picks one in Watch, which `has_watcher_picked` records. During a
+// `rework`, the follicle stands empty.
 pub type Game {
   pub readonly number: Size = 0,
   pub readonly target: Target = Target.numbered(0),
   pub readonly follicle: Follicle = Follicle(),
   pub readonly fan: Fan = Fan(),
+  pub readonly rework: Rework? = none,
   pub readonly mode: Mode = :watch,
   pub readonly tool: Tool = Tool { shape: :bar, breadth: :medium, pigment: :black },
   pub readonly pace: Pace = :steady,
@@ -57,9 +60,20 @@ pub type Game {
 }
   // A feather joins the fan as it's finished, and nothing else changes the fan.
   claim every method { joins_the_fan_once(old self, self) }
-  // Only a rewind or a fresh start takes back any of a feather that's still growing.
-  claim every method except [start_over, rewind, go_back_to, choose_target, choose_mode] {
+  // Only a rewind, a fresh start or a rework takes back any of a feather that's still growing.
+  claim every method except [start_over, rewind, go_back_to, choose_target, choose_mode, open] {
     (old self).is_finished() or has_only_grown(old self, self)
+  }
+  // Nothing grows during a rework, and only Keep ends one with a new feather in the fan.
+  claim if @rework is not none {
+    @mode == :solo and @stroke is none and @follicle.feather.rows.is_empty()
+  }
+  claim every pub method except [keep] {
+    if old @rework is not none { identical(@fan, old @fan) }
+  }
+  // The target stays as it is, unless another is chosen or comes with another feather.
+  claim every pub method except [choose_target, open] {
+    if old @rework is not none { @number == old @number and identical(@target, old @target) }
   }
   // Nobody else paints while the bird is making the moves.
   claim if @mode == :watch { @stroke is none }
@@ -113,9 +127,9 @@ pub fn Game.new(earlier: [Attempt] = []) -> Game {
 }
 
 pub fn Game.start_over(edit self) {
-  claim keeps_to_the_script(self)
+  claim keeps_to_the_script(self) and @rework is none
 
-  @has_watcher_picked = false
+  (@has_watcher_picked, @rework) = (false, none)
   @go_back_to(0)
 }
 
@@ -181,7 +195,7 @@ pub fn Game.choose_target(edit self, number: Size) {
 
 pub fn Game.choose_mode(edit self, chosen: Mode) {
   if chosen == @mode { return }
-  (@mode, @stroke) = (chosen, none)
+  (@mode, @stroke, @rework) = (chosen, none, none)
   @start_over()
 }
 
@@ -208,7 +222,7 @@ pub fn Game.pass_time(edit self, seconds: F64) {
     return
   }
 
-  if @is_paused { return }
+  if @is_paused or @rework is not none { return }
   @progress += seconds * @rate()
   while @progress >= 1.0 and @awaited_move() is none {
     @progress -= 1.0
@@ -228,10 +242,15 @@ fn Game.rate(self) -> F64 {
 pub fn Game.step(edit self) {
   spec rows = old @follicle.feather.rows.size
   claim @follicle.feather.rows.size
-    == (if old (@is_finished() or @awaited_move() is not none) { rows } else { rows + 1 })
+    == (if old (@is_finished() or @awaited_move() is not none or @rework is not none) {
+      rows
+    } else {
+      rows + 1
+    })
+
   claim @mode == old @mode
 
-  if @is_finished() or @awaited_move() is not none { return }
+  if @is_finished() or @awaited_move() is not none or @rework is not none { return }
   @follicle.grow()
   @take_cues()
   if edit @stroke is some(held) { held.dabbed = Set() }
@@ -288,12 +307,14 @@ pub fn Game.pick_up(edit self, chosen: Tool) {
 }
 
 pub fn Game.feed(edit self, chosen: Feeding) {
+  if @rework is not none { return @revise(:add(:feed(chosen))) }
   @take_over()
   @play(:feed(chosen))
 }
 
 // A new feather starts to grow once it has as many pulses as the target begins with.
 pub fn Game.touch(edit self, place: Place) {
+  if @rework is not none { return @revise(:add(:paint(@tool, place))) }
   @take_over()
   pulses = opening_pulses(@follicle.history) + 1
   if @follicle.now() == 0 and pulses == opening_pulses(@target.script) { @is_paused = false }
@@ -346,4 +367,53 @@ fn Game.play(edit self, move: Move) {
   @make(move)
   if @awaited_move() == move { @cues_done += 1 }
   @take_cues()
+}
+
+// ## Reworking
+
+// The follicle whose feather lies unrolled, and the one that the ring shows.
+pub fn Game.unrolled(self) -> read Follicle {
+  if @rework is some(open) { open.grown } else { @follicle }
+}
+
+pub fn Game.at_ring(self) -> read Follicle {
+  if @rework is some(open) { open.ring } else { @follicle }
+}
+
+// A feather that has no target opens against the present one.
+pub fn Game.open(edit self, attempt: Attempt) {
+  claim @number == (attempt.target else old @number)
+    and identical(@target, Target.numbered(@number))
+  claim identical(@fan, old @fan)
+  claim @rework is some(open) and identical(open, Rework(attempt.moves))
+
+  @lift()
+  @choose_mode(:solo)
+  @choose_target(attempt.target else @number)
+  @rework = Rework(attempt.moves)
+}
+
+pub fn Game.revise(edit self, request: Request) {
+  if edit @rework is some(open) {
+    open.apply(request)
+    if request is not (:go_to(_) | :choose(_)) { @edition += 1 }
+  }
+}
+
+// The reworked feather is finished as if it had just been grown, and so joins the fan.
+pub fn Game.keep(edit self) {
+  claim if old @rework is some(open) and open.is_changed() {
+    @rework is none
+      and @mode == :solo
+      and @number == old @number
+      and identical(@follicle, open.grown)
+  } else {
+    identical(self, old self)
+  }
+
+  if @rework is some(open) and open.is_changed() {
+    (@follicle, @rework) = (open.grown, none)
+    @edition += 1
+    @fan.add(:player, Attempt { moves: @follicle.history, target: @number })
+  }
 }

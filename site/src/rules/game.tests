@@ -410,3 +410,80 @@ test "a feather that's been taken over stays the player's after a rewind past th
   finish(edit game)
   expect game.mode == :solo and moves_made(game) == 0 and game.fan.kept[5].maker == :player
 }
+
+// ## Reworking
+
+fn reworking_the_jay() -> Game {
+  var game = Game()
+  game.open(game.fan.kept[2].attempt)
+  game
+}
+
+test "opening a feather goes Solo with its target, or with the present one if it has none" {
+  var game = guided(Int(Bird.waxwing))
+  obey(edit game, 60)
+  (target, name) = each((some(Size(138)), "Green scalloped trogon"), (none, "Cedar waxwing"))
+  game.open(Attempt { moves: Bird.hawk.script(), target })
+  expect game.mode == :solo and game.target.name == name and game.fan.kept.size == 5
+  expect game.unrolled().feather == Target.numbered(Int(Bird.hawk)).feather
+}
+
+test "during a rework nothing grows or rewinds, and a held brush adds just one dab" {
+  var game = holding(:brush)
+  game.touch(20)
+  game.open(game.fan.kept[2].attempt)
+  game.revise(:go_to(40))
+  game.touch(30)
+  before = copy game.rework
+  for whim in [Whim.drag(31), :pause, :wait(200), :inch, :rewind, :mode(:solo), :pause, :wait(9)] {
+    indulge(edit game, whim)
+  }
+
+  expect game.rework == before and game.unrolled().history.size == 14 and game.at_ring().now() == 40
+}
+
+test "Keep adds one feather of the player's, and only after a change" {
+  var game = reworking_the_jay()
+  before = copy game.fan.kept
+  game.keep()
+  expect game.rework is not none and game.fan.kept == before
+  game.feed(:lean)
+  for _ in 0..2 { game.keep() }
+  expect game.rework is none and game.is_in_farewell()
+  expect game.fan.kept[..5] == before and game.fan.kept[5..].map(it => it.maker) == [Maker.player]
+  expect game.fan.kept[5].attempt == Attempt { moves: game.follicle.history, target: 2 }
+  expect game.follicle.history.size == 14
+}
+
+test "Start over, or another target or mode, drops the changes" {
+  var game = reworking_the_jay()
+  game.feed(:lean)
+  indulge(edit game, each(Whim.start_over, Whim.target(3), Whim.mode(:guided), Whim.mode(:watch)))
+  game.keep()
+  expect game.rework is none and game.fan.kept.size == 5 and game.follicle.feeding == :fed
+}
+
+type Revision = request(Request) | whim(Whim) | open(u8)
+
+test "whatever is done to a feather, Keep gives what its moves grow by hand" (
+  revisions: List<Revision>,
+) {
+  set_time_limit(5m)
+  var game = reworking_the_jay()
+  before = copy game.fan
+  for revision in revisions {
+    match revision {
+      :request(request) => game.revise(request)
+      :whim(whim) => indulge(edit game, whim)
+      :open(index) => game.open(game.fan.kept[index % 5].attempt)
+    }
+
+    if game.rework is none { game.open(game.fan.kept[0].attempt) }
+  }
+
+  game.feed(:hungry)
+  expect game.fan == before and game.target == Target.numbered(game.number)
+  by_hand = regrow_by_hand(game, game.rework else panic("A feather is open."))
+  game.keep()
+  expect game.follicle.feather == by_hand.follicle.feather and game.fan == by_hand.fan
+}

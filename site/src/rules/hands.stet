@@ -1,9 +1,10 @@
-// Shows that a player can make any move, and so grow any target. The page never runs this.
+// Shows that a player can make any move, and so grow any target or reworked feather. The page never
+// runs this.
 part of game
 
 // Whatever move a target is made of, a solo player's hands can do just the same to the follicle.
 pub proof fn a_player_can_make_any_move(game: Game, move: Move) {
-  require game.mode == :solo
+  require game.mode == :solo and game.rework is none
   claim identical(by_hand(game, move), by_script(game.follicle, move))
 }
 
@@ -30,31 +31,56 @@ pub fn grow_by_hand(take game: Game, number: Size) -> Game {
   claim result.is_finished() and identical(result.follicle.feather, result.target.feather)
   claim terminates
 
-  game.lift()
-  game.choose_mode(:solo)
-  game.choose_target(number)
-  wanted = copy game.target
-  for done, cue in wanted.script {
-    invariant is_copying(game, wanted) and game.follicle.history == wanted.script[..done]
-    invariant game.follicle.feather.rows.size
-      == (if done == 0 { 0 } else { wanted.script[done - 1].moment })
-
-    wait_for(edit game, cue.moment)
-    make_by_hand(edit game, cue.move)
-
-    // The move was made at its own moment.
-    prove game.follicle.history == wanted.script[..done] + [cue]
-  }
-
-  wait_for(edit game, ring.moment_count)
+  wanted = Target.numbered(number)
+  play_by_hand(edit game, number, wanted.script)
   proof follicle.the_same_moves_grow_the_same_rows(
     game.follicle.feather.rows, wanted.feather.rows, wanted.script,
   )
   game
 }
 
+// Likewise for the moves of a reworked feather, whatever has been done to it.
+pub fn regrow_by_hand(take game: Game, open: Rework) -> Game {
+  claim result.is_finished() and identical(result.follicle.feather, open.grown.feather)
+  claim terminates
+
+  moves = open.sheet.draft.cues()
+  play_by_hand(edit game, game.number, moves)
+  proof follicle.the_same_moves_grow_the_same_rows(
+    game.follicle.feather.rows, open.grown.feather.rows, moves,
+  )
+  game
+}
+
+fn play_by_hand(edit game: Game, number: Size, moves: [Cue]) {
+  proved require follicle.is_in_order(moves)
+  claim is_copying(game, Target.numbered(number))
+  claim game.is_finished() and game.follicle.history == moves
+
+  game.lift()
+  game.choose_mode(:solo)
+  game.choose_target(number)
+  spec wanted = game.target
+  for done, cue in moves {
+    invariant is_copying(game, wanted) and game.follicle.history == moves[..done]
+    invariant game.follicle.feather.rows.size
+      == (if done == 0 { 0 } else { moves[done - 1].moment })
+
+    wait_for(edit game, cue.moment)
+    make_by_hand(edit game, cue.move)
+
+    // The move was made at its own moment.
+    prove game.follicle.history == moves[..done] + [cue]
+  }
+
+  wait_for(edit game, ring.moment_count)
+}
+
 spec fn is_copying(game: Game, wanted: Target) -> Bool {
-  game.mode == :solo and game.stroke is none and identical(game.target, wanted)
+  game.mode == :solo
+    and game.stroke is none
+    and game.rework is none
+    and identical(game.target, wanted)
 }
 
 fn wait_for(edit game: Game, moment: Int) {
