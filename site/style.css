@@ -45,6 +45,12 @@ h1 { flex: 1; margin: 0; font-size: 1.45rem; font-style: italic; font-weight: 50
 .cluster { display: flex; align-items: center; }
 .segmented.pace button { padding-inline: 0.35rem; font-size: 0.8rem; }
 
+/* A rework's controls. Those for its moves have a row of their own, above the tools. */
+.move-controls { display: flex; flex: 1 0 100%; flex-wrap: wrap; justify-content: center; gap: inherit; padding-bottom: 0.45rem; border-bottom: 1px solid #e3d7bf; }
+.move-controls .segmented svg { width: 1.1rem; height: 1.1rem; fill: none; }
+.move-controls .moment { align-self: center; width: 1.9em; text-align: center; font-variant-numeric: lining-nums tabular-nums; }
+.feather-controls { display: flex; align-items: center; gap: inherit; }
+
 /* Captions grow and shrink with the picture. */
 .caption { position: absolute; width: max-content; translate: -50% -50%; text-align: center; line-height: 1.25; font-size: clamp(12px, min(1.3cqw, 2.45cqh), 24px); pointer-events: none; }
 .caption button { pointer-events: auto; }

@@ -55,6 +55,7 @@ view Plate() {
 
   <div
     class="plate light"
+    class.reworking={play.is_reworking}
     on.keydown={if @listener.press(event, keys.commands) is some(key) { keys.run(key, event) }}
     on.keyup={keys.release(event)}
   >

@@ -1,10 +1,13 @@
 // The page's state, and all the ways in which a person can change it.
 import shading { Vec2, vec2 }
 import ./album
+import ./rules/draft { Way }
+import ./rules/fan { Keepsake }
 import ./rules/feeding { Feeding }
 import ./rules/game { Game, Mode, Pace }
 import ./rules/likeness { Percent, likeness }
 import ./rules/pulse { Tool }
+import ./rules/rework { Request }
 import ./rules/ring { Origin, Place }
 import ./scene/layout { Layout }
 import ./scene/probe { Pick, Subject }
@@ -16,6 +19,7 @@ const trace_seconds = 5.0
 // The game begins once the saved feathers have been read, which takes a moment.
 pub var game = Game()
 pub var has_begun = false
+pub live is_reworking = @game.rework is not none
 var canvas_size = vec2(1500, 800)
 
 // Where the player is pointing. A trace is worked out from this, so it keeps up with the game.
@@ -50,7 +54,7 @@ task begin {
 task keep_score {
   restart on @game.follicle.feather.rows.size, @game.edition
 
-  @score = likeness(@game.follicle.feather, @game.target.feather)
+  @score = likeness(@game.unrolled().feather, @game.target.feather)
 }
 
 task keep_finished_feather {
@@ -138,7 +142,11 @@ pub fn turn_aim(by: Int) {
 }
 
 pub fn touch() {
-  if @attention.place() is some(place) { @game.touch(place) }
+  match @attention {
+    :aiming(place) => @game.touch(place)
+    :tracing(found) => @game.revise(:go_to(found.speck.origin().moment))
+    :nothing => {}
+  }
 }
 
 // Goes from the ring to the unrolled feather, on to the target, and back to the ring.
@@ -155,8 +163,9 @@ pub fn trace_next() {
   }
 
   place = @attention.place() else ring.places_per_side
-  moment = @game.follicle.now() else (ring.moment_count - 1)
-  trace_near(if moment == 0 { :target } else { :unrolled }, Origin { place, moment })
+  moment = @game.at_ring().now() else (ring.moment_count - 1)
+  has_grown = @game.unrolled().now() != 0
+  trace_near(if has_grown { :unrolled } else { :target }, Origin { place, moment })
 }
 
 pub fn move_trace(across: Int = 0, down: Int = 0) {
@@ -170,4 +179,32 @@ pub fn move_trace(across: Int = 0, down: Int = 0) {
 fn trace_near(subject: Subject, origin: Origin) {
   picked = probe.pick_near(@game, subject, origin) else panic("Every feather begins with a tip.")
   (@focus, @pointed_at, @is_fan_spread) = (:feather(picked), @time, false)
+}
+
+// ## Reworking
+
+pub fn open(keepsake: Keepsake) {
+  @game.open(keepsake.attempt)
+  (@is_fan_spread, @focus) = (false, :nothing)
+}
+
+// Folds the fan and lets go of any trace, so that the player sees what they've asked for.
+pub fn revise(request: Request) {
+  @game.revise(request)
+  @is_fan_spread = false
+  if @focus is :feather(_) { @focus = :nothing }
+}
+
+pub fn step_move(way: Way) {
+  if @game.rework?.neighbor(way) is some(id) { revise(:choose(id)) }
+}
+
+pub fn step_moment(by: Int) {
+  from = @game.rework?.sheet.moment else return
+  revise(:go_to((from + by).clamp(0, ring.moment_count - 1)))
+}
+
+pub fn keep() {
+  @game.keep()
+  @is_fan_spread = false
 }

@@ -17,13 +17,17 @@ view Headings() {
   board = play.board
   heading_y = board.top * 0.45
 
-  if not play.game.has_reached_fan() {
+  if play.game.rework is some(open) {
+    <Caption at={vec2(board.tube_x, heading_y)}>
+      <h2>"Rework"</h2><p class="moves">{open.sheet.draft.gestures().size.with_noun("move", "moves")}</p>
+    </Caption>
+  } else if not play.game.has_reached_fan() {
     <Caption at={vec2(board.tube_x, heading_y)}><h2>"In its tube"</h2><p>"as it grows"</p></Caption>
   }
   <Caption at={vec2(board.feather_x, heading_y)}>
     <h2>"Unrolled"</h2>
     <p class="score">
-      if play.game.follicle.now() == 0 { "not yet begun" } else { "{play.score}% match" }
+      if play.game.unrolled().now() == 0 { "not yet begun" } else { "{play.score}% match" }
     </p>
   </Caption>
   <Caption at={vec2(board.target_x, heading_y)}>
@@ -63,6 +67,9 @@ view Narration() {
       }
       if play.game.is_finished() and play.game.mode != :watch {
         <button class="link" on.click={play.start_over()}>"Try again"</button>
+        if play.game.fan.kept.last() is some(newest) {
+          <button class="link" on.click={play.open(newest)}>"Rework"</button>
+        }
         <button class="link" on.click={play.turn_target(1)}>"Next feather"</button>
       }
     </p>

@@ -77,5 +77,5 @@ pub fn run(pressed: Key, event: KeyEvent) {
 fn after<T: Copy>(choices: [T], index: Int) -> T { choices[(index + 1) % choices.size] }
 
 fn shift_feeding(by: Int) {
-  if Feeding.all.get(Int(play.game.follicle.feeding) + by) is some(chosen) { play.feed(chosen) }
+  if Feeding.all.get(Int(play.game.at_ring().feeding) + by) is some(chosen) { play.feed(chosen) }
 }

@@ -3,6 +3,7 @@ import icons { Icon }
 import ../play
 import ../rules/game { Mode, Pace }
 import ./help
+import ./reworking
 
 pub view Masthead() {
   <header>
@@ -19,6 +20,7 @@ pub view Masthead() {
       }
     </div>
     <Transport/>
+    if play.game.rework is some(open) { <reworking.FeatherControls open={open}/> }
     <div class="segmented">
       <button
         aria-pressed={play.is_fan_spread}
@@ -36,31 +38,33 @@ pub view Masthead() {
 }
 
 view Transport() {
-  live is_finished = play.game.is_finished()
-
   <div class="cluster" role="group" aria-label="Time">
     <IconButton name="Start over" on.click={play.start_over()}>
       <Icon name={icons.rotate_ccw}/>
     </IconButton>
-    <IconButton name="Rewind" disabled={@is_finished} on.click={play.rewind()}>
+    <IconButton name="Rewind" disabled={play.game.unrolled().feather.is_finished()} on.click={play.rewind()}>
       <Icon name={icons.rewind}/>
     </IconButton>
-    <IconButton
-      name={if play.game.is_paused { "Grow" } else { "Pause" }}
-      on.click={play.toggle_pause()}
-    >
-      <Icon name={if play.game.is_paused { icons.play } else { icons.pause }}/>
-    </IconButton>
-    <IconButton name="One moment" disabled={@is_finished} on.click={play.inch()}>
-      <Icon name={icons.step_forward}/>
-    </IconButton>
-    <div class="segmented pace" role="group" aria-label="Pace">
-      for pace in Pace.all {
-        <button aria-pressed={play.game.pace == pace} on.click={play.choose_pace(pace)}>
-          {pace.label}
-        </button>
-      }
-    </div>
+    if not play.is_reworking { <Growth/> }
+  </div>
+}
+
+view Growth() {
+  <IconButton
+    name={if play.game.is_paused { "Grow" } else { "Pause" }}
+    on.click={play.toggle_pause()}
+  >
+    <Icon name={if play.game.is_paused { icons.play } else { icons.pause }}/>
+  </IconButton>
+  <IconButton name="One moment" disabled={play.game.is_finished()} on.click={play.inch()}>
+    <Icon name={icons.step_forward}/>
+  </IconButton>
+  <div class="segmented pace" role="group" aria-label="Pace">
+    for pace in Pace.all {
+      <button aria-pressed={play.game.pace == pace} on.click={play.choose_pace(pace)}>
+        {pace.label}
+      </button>
+    }
   </div>
 }
 

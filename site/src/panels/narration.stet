@@ -1,9 +1,14 @@
 // The line under the ring, which says what's happening or what to do.
+import ../rules/draft { Gesture }
 import ../rules/follicle { Move }
 import ../rules/game { Game }
 import ../rules/ring { Speck }
 
 pub fn of(game: Game) -> Text {
+  if game.rework is some(open) {
+    return of_move(open.chosen() else return "Choose a move, or touch the ring to add one.")
+  }
+
   if game.has_reached_fan() { return "The feather has joined the fan." }
   if game.is_finished() {
     return "The tube splits along its seam, and the feather unrolls."
@@ -24,6 +29,16 @@ pub fn of(game: Game) -> Text {
 pub fn of_speck(speck: Speck) -> Text {
   (barb, cell, moment) = (speck.barb() + 1, speck.steps + 1, speck.origin().moment + 1)
   "This speck of barb {barb} was made by cell {cell} on the {speck.side.name}, at moment {moment}."
+}
+
+pub fn of_move(gesture: Gesture) -> Text {
+  name: Text = match gesture.move {
+    :feed(feeding) => feeding.label
+    :paint(tool, _) => "{tool.breadth.label} {tool.pigment.name} {tool.shape.name}"
+  }
+
+  (first, last) = (gesture.first + 1, gesture.last + 1)
+  if first == last { "{name}, moment {first}" } else { "{name}, moments {first} to {last}" }
 }
 
 fn instruction(move: Move) -> Text {

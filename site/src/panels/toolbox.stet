@@ -2,11 +2,13 @@
 import ../play
 import ../rules/feeding { Feeding }
 import ../rules/pulse { Breadth, Pigment, Shape, Tool }
+import ./reworking
 
 live tool = play.game.tool
 
 pub view Toolbox() {
   <footer>
+    if play.game.rework is some(open) { <reworking.MoveControls open={open}/> }
     <Group name="Pulse">
       for shape in Shape.all {
         <Choice
@@ -56,7 +58,7 @@ pub view Toolbox() {
     <Group name="Feeding">
       for feeding in Feeding.all {
         <button
-          aria-pressed={play.game.follicle.feeding == feeding}
+          aria-pressed={play.game.at_ring().feeding == feeding}
           class.awaited={play.game.awaited_move() == some(:feed(feeding))}
           on.click={play.feed(feeding)}
         >
@@ -67,7 +69,7 @@ pub view Toolbox() {
   </footer>
 }
 
-view Group(name: Str, children: view()) {
+pub view Group(name: Str, children: view()) {
   <div class="group" role="group" aria-label={name}>
     <small aria-hidden="true">{name}</small>
     <div class="segmented">children()</div>

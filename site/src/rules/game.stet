@@ -209,8 +209,8 @@ pub fn Game.is_in_farewell(self) -> Bool { @is_finished() and @seconds_finished 
 
 pub fn Game.has_reached_fan(self) -> Bool { @is_finished() and not @is_in_farewell() }
 
-// How many moments have grown, with the part of one that's growing.
-pub fn Game.grown(self) -> F64 { F64(@follicle.feather.rows.size) + @progress }
+// How many moments have grown, with the part of one that's growing, as the ring shows it.
+pub fn Game.grown(self) -> F64 { F64(@at_ring().feather.rows.size) + @progress }
 
 pub fn Game.pass_time(edit self, seconds: F64) {
   if @is_finished() {

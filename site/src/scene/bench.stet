@@ -19,7 +19,7 @@ pub type Bench { growing: Plume, outlook: Outlook, wanted: Plume, number: Int }
 
 pub fn Bench.new(game: Game) -> Bench {
   Bench {
-    growing: Plume(game.follicle.forecast()),
+    growing: Plume(game.unrolled().forecast()),
     outlook: Outlook { edition: game.edition, considered: none },
     wanted: Plume(game.target.feather),
     number: game.number,
@@ -29,7 +29,7 @@ pub fn Bench.new(game: Game) -> Bench {
 pub fn Bench.follow(edit self, game: Game, aimed: Place?) {
   outlook = Outlook { edition: game.edition, considered: consider(game, aimed) }
   if @outlook != outlook {
-    var imagined = copy game.follicle
+    var imagined = copy game.unrolled()
     if outlook.considered is some(cue) { imagined.make(cue.move) }
     (@growing, @outlook) = (Plume(imagined.forecast()), outlook)
   }
@@ -40,7 +40,7 @@ pub fn Bench.follow(edit self, game: Game, aimed: Place?) {
 }
 
 fn consider(game: Game, aimed: Place?) -> Cue? {
-  Cue { moment: try game.follicle.now(), move: game.pulse_at(try aimed) }
+  Cue { moment: try game.unrolled().now(), move: game.pulse_at(try aimed) }
 }
 
 // `landing` is where the feather in the tube will go when it's finished.
@@ -55,6 +55,10 @@ pub fn Bench.draw(
   (grown, sheath) = (F32(game.grown()), sheath_opacity(game))
   ghost: F32 = if @outlook.considered is none { 0.17 } else { 0.4 }
   @wanted.draw(edit pass, board.swaying(board.target_x, time))
+  if game.rework is not none {
+    return @growing.draw(edit pass, board.swaying(board.feather_x, time))
+  }
+
   @growing.draw(edit pass, board.swaying(board.feather_x, time), grown, ghost)
   if not game.has_reached_fan() {
     @growing.draw(edit pass, tube.pose_in(board, time, F32(game.seconds_finished), landing), grown)

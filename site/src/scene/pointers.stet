@@ -55,7 +55,7 @@ pub fn thread(found: Trace, board: Layout, time: F32) -> List<Mark> {
 
 // The cells that a touch would paint, and where they are on each feather at this moment.
 pub fn aim(game: Game, touched: Place, board: Layout, time: F32) -> List<Mark> {
-  moment = game.follicle.now() else return []
+  moment = game.at_ring().now() else return []
   var marks = List<Mark>()
   for place in game.tool.places(touched) {
     marks += halo(board.face.point(place, cell_height), 10)

@@ -24,7 +24,7 @@ pub fn Subject.pose_in(self, board: Layout, time: F32) -> Pose {
 }
 
 fn Subject.feather_in(self, game: Game) -> read Feather {
-  if self == :unrolled { game.follicle.feather } else { game.target.feather }
+  if self == :unrolled { game.unrolled().feather } else { game.target.feather }
 }
 
 pub fn pick_at(game: Game, board: Layout, time: F32, point: Vec2) -> Pick? {
@@ -59,7 +59,7 @@ pub fn trace_back(game: Game, picked: Pick) -> Trace? {
   (subject, speck) = (picked.subject, picked.speck)
   if subject.feather_in(game).at(speck) is none { return none }
 
-  moves = if subject == :unrolled { game.follicle.history } else { game.target.script }
+  moves = if subject == :unrolled { game.unrolled().history } else { game.target.script }
   Trace { subject, speck, past: follicle.replay_into(moves, speck.origin().moment) }
 }
 

@@ -57,7 +57,7 @@ fn draw_ring(edit pass: RenderPass, game: Game, attention: Attention, board: Lay
     return
   }
 
-  section.draw(edit pass, board.face, game.follicle, F32(game.progress), time)
+  section.draw(edit pass, board.face, game.at_ring(), F32(game.progress), time)
   ink.draw(edit pass, pointers.beckon(game, board.face, time))
   if attention is :aiming(place) { ink.draw(edit pass, pointers.aim(game, place, board, time)) }
 }

@@ -1,0 +1,80 @@
+import json
+import test_tabs { BrowserTab, css }
+import ../album
+import ../looking { open_plate, run_for, seen_at, seen_on_ring, touch_ring }
+import ../rules/birds { Bird }
+import ../rules/follicle { Cue }
+
+with test_tabs
+
+// A page that draws only when it's asked to.
+pub fn open_quietly(has_touch_screen: Bool = false) -> BrowserTab {
+  tab = open_plate(has_touch_screen: has_touch_screen)
+  tab.set_gpu_drawing(false)
+  tab
+}
+
+pub fn score(tab: BrowserTab) -> Text { tab.texts(css(".score")).join("") }
+
+pub fn line(tab: BrowserTab) -> Text { tab.texts(css(".narration")).join("") }
+
+pub fn click_often(tab: BrowserTab, name: Str, times: Int) {
+  for _ in 0..times { tab.click(name) }
+}
+
+// The jay, but with its first black bar at this moment of the code's.
+fn jay_with_bar_at(moment: ring.Tick) -> List<Cue> {
+  Bird.jay.script()
+    .map(cue => if cue.moment == 24 { Cue { ..cue, moment } } else { cue })
+    .sorted_by(cue => cue.moment)
+}
+
+// Makes these moves in Solo, all at the shaft, and lets the feather finish.
+fn grow(tab: BrowserTab, moves: [Cue]) {
+  var now = 0
+  for key in ["right", "left"] { tab.press(key) }
+  for cue in moves {
+    :paint(tool, _) = cue.move else panic("These moves are all pulses.")
+    for _ in now..cue.moment { tab.press(".") }
+    now = cue.moment
+    for name in [tool.shape.label, tool.breadth.label, tool.pigment.label] { tab.click(name) }
+    for key in ["right", "left", "x"] { tab.press(key) }
+  }
+
+  for name in ["Fast", "Grow"] { tab.click(name) }
+  expect test_tabs.becomes_true(20s, () => tab.is_visible("Try again"))
+}
+
+test "the jay's late bar is mended, and both feathers are saved" {
+  set_time_limit(8m)
+  tab = open_quietly()
+  for name in ["Solo", "Next target", "Next target"] { tab.click(name) }
+  grow(tab, jay_with_bar_at(29))
+  expect score(tab) == "97% match"
+
+  tab.click("Rework")
+  expect score(tab) == "97% match" and tab.is_visible("13 moves")
+  expect ["Keep", "Undo", "Rewind", "Earlier", "Remove"].all(name => tab.is_disabled(name))
+  click_often(tab, "Next move", 2)
+  expect line(tab) == "Medium black bar, moment 30" and tab.is_disabled("Turn clockwise")
+
+  // The ring is at the bar's first moment, and the feather lies whole beside it.
+  run_for(tab, 200ms)
+  expect seen_on_ring(tab, 60, 0.912) == :pigment(:black)
+  expect seen_at(tab, 1100.0, 480.0) == :pigment(:blue)
+  tab.set_gpu_drawing(false)
+
+  for percent in [98, 98, 99, 99, 100] {
+    tab.click("Earlier")
+    expect score(tab) == "{percent}% match"
+  }
+
+  expect line(tab) == "Medium black bar, moment 25" and tab.is_disabled("Rewind")
+  both = [29, 24].map(moment => json.encode(jay_with_bar_at(moment)))
+  expect album.records_in(tab, both, target: 2) == both[..1]
+  tab.click("Keep")
+  expect score(tab) == "100% match" and tab.has_text(css(".narration"), "the feather unrolls")
+  expect not tab.is_visible("Keep") and tab.is_visible("Rework")
+  tab.reload()
+  expect album.records_in(tab, both, target: 2) == both
+}
