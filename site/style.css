@@ -51,6 +51,28 @@ h1 { flex: 1; margin: 0; font-size: 1.45rem; font-style: italic; font-weight: 50
 .move-controls .moment { align-self: center; width: 1.9em; text-align: center; font-variant-numeric: lining-nums tabular-nums; }
 .feather-controls { display: flex; align-items: center; gap: inherit; }
 
+/* In the timeline, an em is a marker's width. Each height is set to the moments that it spans, and gains half an em at each end. */
+.timeline { --ruler: repeating-linear-gradient(#66523f88 0 1px, transparent 1px calc(100% / 32.9)); }
+.timeline > * { position: absolute; box-sizing: content-box; width: 1em; min-width: 0; min-height: 0; margin: -0.5em; border: 0; font-size: inherit; }
+.timeline input { padding: 0.5em 0; writing-mode: vertical-lr; appearance: none; background: var(--ruler) center / 0.4em calc(100% - 1em) no-repeat, linear-gradient(var(--faded-ink) 0 0) center / 1px calc(100% - 1em) no-repeat; touch-action: none; cursor: ns-resize; }
+.timeline input::-webkit-slider-runnable-track { margin: -0.5em 0; width: 1em; height: auto; background: none; }
+.timeline input::-webkit-slider-thumb { appearance: none; box-sizing: border-box; width: 1em; height: 1em; margin: 0; border: 0.3em solid #5a2433; border-radius: 50%; background: #eba59b; box-shadow: 0 0 0 1.5px var(--cream); }
+.timeline input::-moz-range-track { background: none; }
+.timeline input::-moz-range-thumb { box-sizing: border-box; width: 1em; height: 1em; border: 0.3em solid #5a2433; border-radius: 50%; background: #eba59b; }
+.marker { padding: 0.5em 0; border-radius: 0.5em; cursor: pointer; }
+.marker span { position: absolute; inset: 0.07em; border-radius: inherit; color: #fffdf6; box-shadow: 0 0 0 1px var(--cream), 1px 2px 3px #3d2d2266; }
+.marker :is(.swatch-white, .swatch-gold) { color: var(--ink); }
+.marker svg { position: absolute; top: 0.13em; left: 0.13em; width: 0.6em; height: 0.6em; fill: currentColor; }
+.marker[aria-pressed="true"] { z-index: 1; }
+.marker[aria-pressed="true"] span { box-shadow: 0 0 0 0.09em var(--cream), 0 0 0 0.2em #b23a48; }
+
+/* A feeding's marker is a diamond that's as full as the bird. */
+.marker .meal { inset: 0.16em; rotate: 45deg; border: 1.5px solid #5a2433; border-radius: 0.1em; background: linear-gradient(-45deg, #b23a48 var(--fill), var(--cream) 0); }
+.meal-hungry { --fill: 0%; }
+.meal-lean { --fill: 38%; }
+.meal-fed { --fill: 62%; }
+.meal-feast { --fill: 100%; }
+
 /* Captions grow and shrink with the picture. */
 .caption { position: absolute; width: max-content; translate: -50% -50%; text-align: center; line-height: 1.25; font-size: clamp(12px, min(1.3cqw, 2.45cqh), 24px); pointer-events: none; }
 .caption button { pointer-events: auto; }

@@ -28,7 +28,8 @@ pub fn run_for(tab: BrowserTab, time: Duration) {
 
 pub fn board_in(tab: BrowserTab) -> Layout {
   box = tab.bounding_box(css("canvas"))
-  Layout(vec2(F32(box.width.round()), F32(box.height.round())))
+  size = vec2(F32(box.width.round()), F32(box.height.round()))
+  Layout(size, is_reworking: tab.count(css(".reworking")) > 0)
 }
 
 // Converts from the board's units to the canvas's pixels.

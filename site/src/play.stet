@@ -40,7 +40,7 @@ pub var shows_help = false
 pub var is_fan_spread = false
 var spread = 0.0
 
-pub live board = Layout(@canvas_size).spread(F32(@spread))
+pub live board = Layout(@canvas_size, is_reworking: @is_reworking).spread(F32(@spread))
 
 // Scoring reads every speck, so it's done for each moment and not for each frame.
 pub var score: Percent = 100

@@ -4,11 +4,13 @@ import shading { Vec2, vec2 }
 import ../play
 import ./masthead { IconButton }
 import ./narration
+import ./timeline
 
 pub view Captions() {
   if not play.is_fan_spread {
     <Headings/>
     <RingLabels/>
+    if play.game.rework is some(open) { <timeline.Timeline open={open}/> }
   }
   <Narration/>
 }
@@ -19,7 +21,8 @@ view Headings() {
 
   if play.game.rework is some(open) {
     <Caption at={vec2(board.tube_x, heading_y)}>
-      <h2>"Rework"</h2><p class="moves">{open.sheet.draft.gestures().size.with_noun("move", "moves")}</p>
+      <h2>"Rework"</h2>
+      <p class="moves">{open.sheet.draft.gestures().size.with_noun("move", "moves")}</p>
     </Caption>
   } else if not play.game.has_reached_fan() {
     <Caption at={vec2(board.tube_x, heading_y)}><h2>"In its tube"</h2><p>"as it grows"</p></Caption>

@@ -42,7 +42,11 @@ view Transport() {
     <IconButton name="Start over" on.click={play.start_over()}>
       <Icon name={icons.rotate_ccw}/>
     </IconButton>
-    <IconButton name="Rewind" disabled={play.game.unrolled().feather.is_finished()} on.click={play.rewind()}>
+    <IconButton
+      name="Rewind"
+      disabled={play.game.unrolled().feather.is_finished()}
+      on.click={play.rewind()}
+    >
       <Icon name={icons.rewind}/>
     </IconButton>
     if not play.is_reworking { <Growth/> }

@@ -55,7 +55,8 @@ test "the jay's late bar is mended, and both feathers are saved" {
   tab.click("Rework")
   expect score(tab) == "97% match" and tab.is_visible("13 moves")
   expect ["Keep", "Undo", "Rewind", "Earlier", "Remove"].all(name => tab.is_disabled(name))
-  click_often(tab, "Next move", 2)
+  expect tab.count(css(".marker")) == 13
+  tab.click("Medium black bar, moment 30")
   expect line(tab) == "Medium black bar, moment 30" and tab.is_disabled("Turn clockwise")
 
   // The ring is at the bar's first moment, and the feather lies whole beside it.
@@ -77,4 +78,42 @@ test "the jay's late bar is mended, and both feathers are saved" {
   expect not tab.is_visible("Keep") and tab.is_visible("Rework")
   tab.reload()
   expect album.records_in(tab, both, target: 2) == both
+}
+
+// Lets the bird finish a feather, and takes over too late, so that Rework is offered.
+fn rework_after_watching(bird: Bird) -> BrowserTab {
+  tab = open_quietly()
+  tab.set_frame_rate(4)
+  click_often(tab, "Next target", Int(bird))
+  tab.click("Fast")
+  expect test_tabs.becomes_true(20s, () => tab.is_disabled("One moment"))
+  for name in ["Fed", "Rework"] { tab.click(name) }
+  test_tabs.wait(500ms)
+  tab
+}
+
+test "the flicker's stripe is one move, which shifts as far as the tip" {
+  set_time_limit(8m)
+  tab = rework_after_watching(:flicker)
+  var names = List<Text>()
+  while tab.is_enabled("Next move") {
+    tab.click("Next move")
+    names.push(line(tab))
+    expect tab.name_of(css(`.marker[aria-pressed="true"]`)) == line(tab)
+  }
+
+  expect names == [
+    "Small black wash, moment 1",
+    "Medium red wash, moment 45",
+    "Large black brush, moments 61 to 170",
+    "Large white wash, moment 181",
+  ]
+  tab.click("Previous move")
+  expect tab.value("Moment shown") == "61" and tab.texts(css(".moment")) == ["61"]
+  click_often(tab, "Earlier", 60)
+  expect score(tab) == "93% match" and tab.is_disabled("Earlier") and tab.is_enabled("Later")
+  tab.click("Remove")
+  expect score(tab) == "88% match" and tab.is_visible("3 moves")
+  tab.click("Undo")
+  expect score(tab) == "93% match" and line(tab) == "Large black brush, moments 1 to 110"
 }

@@ -16,9 +16,7 @@ pub view Toolbox() {
           is_chosen={@tool.shape == shape}
           on.choose={play.pick_up(Tool { ..@tool, shape })}
         >
-          <svg viewBox="0 0 24 24" aria-hidden="true">
-            <path fill-rule="evenodd" d={outline(shape)}/>
-          </svg>
+          <Glyph shape={shape}/>
         </Choice>
       }
     </Group>
@@ -86,6 +84,10 @@ view Choice(name: Str, is_chosen: Bool, on.choose, children: view()) {
   >
     children()
   </button>
+}
+
+pub view Glyph(shape: Shape) {
+  <svg viewBox="0 0 24 24" aria-hidden="true"><path fill-rule="evenodd" d={outline(shape)}/></svg>
 }
 
 table outline(shape: Shape) -> Literal {

@@ -72,7 +72,7 @@ pub fn Bench.draw(
 pub fn leader(game: Game, board: Layout) -> List<Mark> {
   if not board.is_fan_folded { return [] }
   collar = tube.collar(board, F32(game.grown()))
-  elbow = collar - vec2(30 * board.scale, 0)
+  elbow = vec2(board.slider_x(), collar.y)
   far_end = vec2(board.target_x + 60 * board.scale, collar.y)
   color = colors.blood.with_alpha(sheath_opacity(game))
   ink.dotted(elbow, board.face.center, color) + ink.dotted(elbow, far_end, color)

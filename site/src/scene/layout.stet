@@ -6,6 +6,7 @@ import ./pose { Pose }
 
 // `fan_size` is how far the fan reaches from the ring's center, sideways and upward. The tube and
 // the two feathers stand side by side with their tips at `top`, and `scale` is a moment's length.
+// `pixel` is the length of a CSS pixel.
 pub data Layout {
   camera: Camera2d,
   face: Dial,
@@ -16,6 +17,7 @@ pub data Layout {
   tube_x: F32,
   feather_x: F32,
   target_x: F32,
+  pixel: F32 = 1,
 }
 
 // The headings stop shrinking with the picture once their words are as small as can be read. This
@@ -27,23 +29,26 @@ const feather_heading_width: F32 = 70
 const target_heading_width: F32 = 178
 
 // `canvas` is its width and height in CSS pixels.
-pub fn Layout.new(canvas: Vec2) -> Layout {
+pub fn Layout.new(canvas: Vec2, is_reworking: Bool = false) -> Layout {
   aspect = canvas.x / canvas.y
 
   // A narrow canvas has no room for the headings beside the fan, so it keeps them above the ring
   // for as long as that makes the ring no smaller.
   is_wide = aspect > (if canvas.x < 680 { 1.21 } else { 1.05 })
-  board = if is_wide { wide(aspect) } else { tall(aspect) }
-  pixel = board.camera.size.x / canvas.x
+  var board = if is_wide { wide(aspect) } else { tall(aspect) }
+  board.pixel = board.camera.size.x / canvas.x
+
+  // A rework needs long feathers, so the fan tucks in behind the ring and leaves them its room.
+  if is_reworking and not is_wide { (board.fan_size, board.scale) = (vec2(170, 170), 1.8) }
 
   // When the fan is beside the tube, the tube can't give way.
   leftmost = if is_wide {
     board.tube_x
   } else {
-    board.camera.top_left.x + tube_heading_width / 2 * pixel
+    board.camera.top_left.x + tube_heading_width / 2 * board.pixel
   }
 
-  board.below_headings(pixel).with_headings_apart(pixel, leftmost)
+  board.below_headings().with_headings_apart(leftmost)
 }
 
 fn wide(aspect: F32) -> Layout {
@@ -77,19 +82,19 @@ fn fit(board: Vec2, aspect: F32) -> Camera2d {
   Camera2d { top_left: (board - size) / 2, size }
 }
 
-// Shortens the feathers from the top, if the headings need that. `pixel` is in the board's units.
-fn Layout.below_headings(self, pixel: F32) -> Layout {
-  drop = max(heading_height * pixel - @top, 0)
+// Shortens the feathers from the top, if the headings need that.
+fn Layout.below_headings(self) -> Layout {
+  drop = max(heading_height * @pixel - @top, 0)
   Layout { ..self, top: @top + drop, scale: @scale - drop / F32(ring.moment_count) }
 }
 
 // Moves the feathers to the right until their headings are clear, and then back from the canvas's
 // edge. If there's too little room between `leftmost` and that edge, the headings share what there
 // is.
-fn Layout.with_headings_apart(self, pixel: F32, leftmost: F32) -> Layout {
+fn Layout.with_headings_apart(self, leftmost: F32) -> Layout {
   right = @camera.top_left.x + @camera.size.x
   needed = tube_heading_width / 2 + feather_heading_width + target_heading_width
-  unit = min(pixel, (right - leftmost) / needed)
+  unit = min(@pixel, (right - leftmost) / needed)
 
   // However crowded they are, the tube needs room to unroll.
   widest_feather = F32(ring.place_count + 1) * @scale
@@ -110,6 +115,12 @@ pub fn Layout.to_canvas(self, at: Vec2) -> Vec2 { (at - @camera.top_left) / @cam
 pub fn Layout.upright(self, x: F32) -> Pose {
   Pose { base: vec2(x, @top + F32(ring.moment_count) * @scale), scale: @scale }
 }
+
+// How far down the feathers a moment begins.
+pub fn Layout.level(self, moment: Int) -> F32 { @top + F32(moment) * @scale }
+
+// The dotted line from the ring turns here, which is also where a rework has its slider.
+pub fn Layout.slider_x(self) -> F32 { @tube_x - 30 * @scale }
 
 pub fn Layout.swaying(self, x: F32, time: F32) -> Pose {
   Pose { ..@upright(x), bend: sin(time * 0.5) * 3.5 + sin(time * 1.13) * 1.2, time }

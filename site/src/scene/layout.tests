@@ -4,9 +4,10 @@ type Height = Int where 224 <= it <= 1300
 test "room for the headings never shrinks the ring, or puts one feather on another" (
   width: Width,
   height: Height,
+  is_reworking: Bool,
 ) {
   aspect = F32(width) / F32(height)
-  board = Layout(vec2(F32(width), F32(height)))
+  board = Layout(vec2(F32(width), F32(height)), is_reworking: is_reworking)
   plain = if aspect > 1.05 { wide(aspect) } else { tall(aspect) }
   expect board.face.radius / board.camera.size.x >= plain.face.radius / plain.camera.size.x
 
