@@ -50,6 +50,7 @@ h1 { flex: 1; margin: 0; font-size: 1.45rem; font-style: italic; font-weight: 50
 .move-controls .segmented svg { width: 1.1rem; height: 1.1rem; fill: none; }
 .move-controls .moment { align-self: center; width: 1.9em; text-align: center; font-variant-numeric: lining-nums tabular-nums; }
 .feather-controls { display: flex; align-items: center; gap: inherit; }
+.feather-controls label { display: flex; align-items: center; gap: 0.3em; margin: 0 0.2em; color: var(--ink); font-size: 1em; font-weight: 400; }
 
 /* In the timeline, an em is a marker's width. Each height is set to the moments that it spans, and gains half an em at each end. */
 .timeline { --ruler: repeating-linear-gradient(#66523f88 0 1px, transparent 1px calc(100% / 32.9)); }

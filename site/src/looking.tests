@@ -2,7 +2,7 @@
 import shading { vec2 }
 import test_tabs { BrowserTab, TestColor, css, open_blank_tab, wait }
 import ./rules/pulse { Pigment }
-import ./rules/ring { Place }
+import ./rules/ring { Origin, Place }
 import ./scene/layout { Layout }
 import ./scene/tube
 
@@ -98,4 +98,14 @@ pub fn is_dotted_at(tab: BrowserTab, share: F32, spread: F32, grown: F32) -> Boo
   way = board.face.center - elbow
   points = List.filled_by(8, step => elbow + way * share + way.normalize_or_zero() * F32(step))
   points.map(at => color_at(tab, F64(at.x), F64(at.y))).any(color => color.r - color.g > 25)
+}
+
+// Whether the hatching for misses is drawn over this place of the unrolled feather. `moment` is
+// numbered from 1, as on the page.
+pub fn is_hatched(tab: BrowserTab, place: Place, moment: Int) -> Bool {
+  board = board_in(tab)
+  at = board.upright(board.feather_x).on_speck(Origin { place, moment: moment - 1 }.speck())
+  (left, top) = on_canvas(tab, F64(at.x), F64(at.y))
+  List.filled_by(9, step => tab.color_at(css("canvas"), left + F64(step - 4), top))
+    .any(color => color.r > 200 and color.b > 150 and color.r - color.g > 80)
 }

@@ -35,6 +35,7 @@ pub live attention: Attention = match @focus {
 pub var time = 0.0
 var pointed_at = 0.0
 pub var shows_help = false
+pub var shows_misses = true
 
 // `spread` follows `is_fan_spread` over a second or so.
 pub var is_fan_spread = false
@@ -185,8 +186,10 @@ fn trace_near(subject: Subject, origin: Origin) {
 
 pub fn open(keepsake: Keepsake) {
   @game.open(keepsake.attempt)
-  (@is_fan_spread, @focus) = (false, :nothing)
+  (@is_fan_spread, @focus, @shows_misses) = (false, :nothing, true)
 }
+
+pub fn toggle_misses() { @shows_misses = not @shows_misses }
 
 // Folds the fan and lets go of any trace, so that the player sees what they've asked for.
 pub fn revise(request: Request) {

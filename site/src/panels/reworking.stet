@@ -8,6 +8,15 @@ import ./toolbox { Group }
 
 pub view FeatherControls(open: Rework) {
   <div class="feather-controls" role="group" aria-label="Reworked feather">
+    <label>
+      <input
+        type="checkbox"
+        role="switch"
+        checked={play.shows_misses}
+        on.change={play.toggle_misses()}
+      />
+      "Misses"
+    </label>
     <div class="segmented">
       <button disabled={not open.allows(:undo)} on.click={play.revise(:undo)}>"Undo"</button>
     </div>

@@ -1,9 +1,10 @@
 import json
 import test_tabs { BrowserTab, css }
 import ../album
-import ../looking { open_plate, run_for, seen_at, seen_on_ring, touch_ring }
+import ../looking { is_hatched, open_plate, run_for, seen_at, seen_on_ring, touch_ring }
 import ../rules/birds { Bird }
 import ../rules/follicle { Cue }
+import ../rules/pulse { Pigment }
 
 with test_tabs
 
@@ -63,6 +64,7 @@ test "the jay's late bar is mended, and both feathers are saved" {
   run_for(tab, 200ms)
   expect seen_on_ring(tab, 60, 0.912) == :pigment(:black)
   expect seen_at(tab, 1100.0, 480.0) == :pigment(:blue)
+  expect [20, 27, 34, 45].map(moment => is_hatched(tab, 60, moment)) == [false, true, false, false]
   tab.set_gpu_drawing(false)
 
   for percent in [98, 98, 99, 99, 100] {
@@ -71,6 +73,10 @@ test "the jay's late bar is mended, and both feathers are saved" {
   }
 
   expect line(tab) == "Medium black bar, moment 25" and tab.is_disabled("Rewind")
+  run_for(tab, 200ms)
+  expect not is_hatched(tab, 60, 27)
+  tab.set_gpu_drawing(false)
+
   both = [29, 24].map(moment => json.encode(jay_with_bar_at(moment)))
   expect album.records_in(tab, both, target: 2) == both[..1]
   tab.click("Keep")
@@ -88,6 +94,7 @@ fn rework_after_watching(bird: Bird) -> BrowserTab {
   tab.click("Fast")
   expect test_tabs.becomes_true(20s, () => tab.is_disabled("One moment"))
   for name in ["Fed", "Rework"] { tab.click(name) }
+  tab.set_frame_rate(10)
   test_tabs.wait(500ms)
   tab
 }
@@ -116,4 +123,39 @@ test "the flicker's stripe is one move, which shifts as far as the tip" {
   expect score(tab) == "88% match" and tab.is_visible("3 moves")
   tab.click("Undo")
   expect score(tab) == "93% match" and line(tab) == "Large black brush, moments 1 to 110"
+}
+
+fn go_to(tab: BrowserTab, moment: Int) { tab.type("Moment shown", "{moment}") }
+
+test "the marks show on every pigment and on missing vane, until Misses is switched off" {
+  set_time_limit(8m)
+  tab = rework_after_watching(:waxwing)
+
+  // The waxwing is black from moment 49 to 110, and gold before that.
+  bars = [
+    (Pigment.black, 30),
+    (:rust, 52),
+    (:red, 62),
+    (:gold, 72),
+    (:green, 82),
+    (:blue, 92),
+    (:white, 102),
+  ]
+  for name in ["Bar", "Small"] { tab.click(name) }
+  for (pigment, moment) in bars {
+    go_to(tab, moment)
+    tab.click(pigment.label)
+    for key in ["right", "x"] { tab.press(key) }
+  }
+
+  go_to(tab, 150)
+  tab.click("Lean")
+  for is_on in [true, false] {
+    expect tab.is_checked("Misses") == is_on
+    run_for(tab, 500ms)
+    expect bars.all(bar => is_hatched(tab, 62, bar.1 + 2) == is_on)
+    expect is_hatched(tab, 74, 200) == is_on and not is_hatched(tab, 62, 130)
+    tab.set_gpu_drawing(false)
+    tab.click("Misses")
+  }
 }

@@ -5,6 +5,7 @@ import ../rules/follicle { Cue }
 import ../rules/game { Game }
 import ../rules/ring { Place }
 import ./colors
+import ./hatching { Hatching }
 import ./ink { Mark }
 import ./layout { Layout }
 import ./plume { Plume }
@@ -14,8 +15,15 @@ import ./tube
 // What a forecast depends on. It may include a move that the player is only thinking of.
 data Outlook { edition: Int, considered: Cue? }
 
-// Each plume is kept until there's something else for it to show.
-pub type Bench { growing: Plume, outlook: Outlook, wanted: Plume, number: Int }
+// Each plume is kept until there's something else for it to show. `misses` is none unless they're
+// to be marked.
+pub type Bench {
+  growing: Plume,
+  outlook: Outlook,
+  wanted: Plume,
+  number: Int,
+  misses: Hatching? = none,
+}
 
 pub fn Bench.new(game: Game) -> Bench {
   Bench {
@@ -26,16 +34,22 @@ pub fn Bench.new(game: Game) -> Bench {
   }
 }
 
-pub fn Bench.follow(edit self, game: Game, aimed: Place?) {
+pub fn Bench.follow(edit self, game: Game, aimed: Place?, shows_misses: Bool) {
   outlook = Outlook { edition: game.edition, considered: consider(game, aimed) }
   if @outlook != outlook {
     var imagined = copy game.unrolled()
     if outlook.considered is some(cue) { imagined.make(cue.move) }
-    (@growing, @outlook) = (Plume(imagined.forecast()), outlook)
+    (@growing, @outlook, @misses) = (Plume(imagined.forecast()), outlook, none)
   }
 
   if @number != game.number {
     (@wanted, @number) = (Plume(game.target.feather), game.number)
+  }
+
+  if not shows_misses or game.rework is none {
+    @misses = none
+  } else if @misses is none {
+    @misses = Hatching(game.unrolled().feather, game.target.feather)
   }
 }
 
@@ -55,11 +69,14 @@ pub fn Bench.draw(
   (grown, sheath) = (F32(game.grown()), sheath_opacity(game))
   ghost: F32 = if @outlook.considered is none { 0.17 } else { 0.4 }
   @wanted.draw(edit pass, board.swaying(board.target_x, time))
+  held = board.swaying(board.feather_x, time)
   if game.rework is not none {
-    return @growing.draw(edit pass, board.swaying(board.feather_x, time))
+    @growing.draw(edit pass, held)
+    if @misses is some(marks) { marks.draw(edit pass, held, board.pixel) }
+    return
   }
 
-  @growing.draw(edit pass, board.swaying(board.feather_x, time), grown, ghost)
+  @growing.draw(edit pass, held, grown, ghost)
   if not game.has_reached_fan() {
     @growing.draw(edit pass, tube.pose_in(board, time, F32(game.seconds_finished), landing), grown)
     tube.draw_sheath(edit pass, board, grown, sheath)

@@ -12,6 +12,8 @@ pub const famine = srgb(0x6d6270)
 pub const marrow = srgb(0x4b1d2c)
 pub const amber = srgb(0xf3a64a)
 pub const flesh = srgb(0xeba59b)
+pub const magenta = srgb(0xff1fc4)
+pub const bruise = srgb(0x5c0a4e)
 
 table hex(pigment: Pigment) -> u32 {
   :black => 0x1b1a22

@@ -77,8 +77,14 @@ pub fn Pose.on_barb(self, barb: Barb, out: F32, across: F32) -> Vec2 {
 
 // The middle of a speck.
 pub fn Pose.on_speck(self, speck: ring.Speck) -> Vec2 {
+  (barb, at) = locate(speck)
+  @on_barb(barb, at.x, at.y)
+}
+
+// A speck's barb, and how far out and across it the speck's middle is.
+pub fn locate(speck: ring.Speck) -> (Barb, Vec2) {
   barb = Barb(speck.side, speck.barb(), ring.places_per_side)
-  @on_barb(barb, F32(speck.steps) + 0.5, F32(speck.strand) + 0.5 - barb.strand())
+  (barb, vec2(F32(speck.steps) + 0.5, F32(speck.strand) + 0.5 - barb.strand()))
 }
 
 // How squarely this part of the vane faces the viewer. It's negative round the back of the tube.

@@ -24,8 +24,8 @@ pub type Scene { feathers: Bench, finished: Train = Train() }
 
 pub fn Scene.new(game: Game) -> Scene { Scene { feathers: Bench(game) } }
 
-pub fn Scene.follow(edit self, game: Game, attention: Attention, seconds: F64) {
-  @feathers.follow(game, attention.place())
+pub fn Scene.follow(edit self, game: Game, attention: Attention, shows_misses: Bool, seconds: F64) {
+  @feathers.follow(game, attention.place(), shows_misses)
   @finished.follow(game.fan, F32(seconds))
 }
 
