@@ -83,6 +83,7 @@ h1 { flex: 1; margin: 0; font-size: 1.45rem; font-style: italic; font-weight: 50
 .caption .target { min-width: 8.6em; }
 .caption .narration { max-width: min(43em, 94cqw); color: var(--ink); }
 .narration button { margin-left: 0.8em; font-size: inherit; font-weight: 600; text-decoration: underline; }
+.fan-line .narration { width: min(27em, 100cqw - 4.5rem); }
 .caption .part { color: #f6d9c8; font-size: 0.82em; }
 .caption .part.shaft { color: var(--faded-ink); writing-mode: vertical-rl; }
 

@@ -41,7 +41,7 @@ task animate {
     play.pass_time(seconds)
     graphics.resize_to_display(canvas)
     play.resize(vec2(F32(max(canvas.client_width, 1)), F32(max(canvas.client_height, 1))))
-    shown.follow(play.game, play.attention, play.shows_misses, seconds)
+    shown.follow(play.game, play.attention, play.shows_misses, play.chosen_feather?.serial, seconds)
     shown.draw(canvas, play.game, play.attention, play.board, F32(play.time))
   }
 }

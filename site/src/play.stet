@@ -12,6 +12,7 @@ import ./rules/ring { Origin, Place }
 import ./scene/layout { Layout }
 import ./scene/probe { Pick, Subject }
 import ./scene/scene { Attention }
+import ./scene/train
 
 // Growth waits for a trace, so a pointer that's left on a feather lets go after this long.
 const trace_seconds = 5.0
@@ -40,6 +41,11 @@ pub var shows_misses = true
 // `spread` follows `is_fan_spread` over a second or so.
 pub var is_fan_spread = false
 var spread = 0.0
+
+// The feather that's chosen in the spread fan, for as long as it's there.
+var chosen_serial: Int? = none
+pub live chosen_feather: Keepsake? =
+  if @is_fan_spread { @game.fan.kept.first_where(it => it.serial == @chosen_serial) } else { none }
 
 pub live board = Layout(@canvas_size, is_reworking: @is_reworking).spread(F32(@spread))
 
@@ -73,6 +79,9 @@ pub fn pass_time(seconds: F64) {
   @spread = (@spread + (if @is_fan_spread { seconds } else { -seconds })).clamp(0.0, 1.0)
   if @focus is :feather(_) and @time > @pointed_at + trace_seconds { @focus = :nothing }
   if not is_looking_away() { @game.pass_time(seconds) }
+
+  // The player's time stands still while the fan is spread, and their feather mustn't miss it.
+  if @is_fan_spread and @game.mode != :watch { @game.skip_farewell() }
 }
 
 // A player's feather mustn't run on while they can't attend to it.
@@ -82,7 +91,14 @@ fn is_looking_away() -> Bool {
 
 pub fn show_help(is_shown: Bool) { @shows_help = is_shown }
 
-pub fn toggle_fan() { (@is_fan_spread, @focus) = (not @is_fan_spread, :nothing) }
+pub fn toggle_fan() { (@is_fan_spread, @focus, @chosen_serial) = (not @is_fan_spread, :nothing, none) }
+
+// Goes round the spread fan, from either end if no feather is chosen.
+pub fn step_feather(way: Way) {
+  kept = @game.fan.kept
+  from = kept.find_where(it => it.serial == @chosen_serial) else (if way == :on { -1 } else { 0 })
+  @chosen_serial = kept[(from + way.step).floor_mod(kept.size)].serial
+}
 
 pub fn choose_mode(chosen: Mode) {
   @game.choose_mode(chosen)
@@ -105,10 +121,14 @@ pub fn pick_up(chosen: Tool) { @game.pick_up(chosen) }
 
 pub fn feed(chosen: Feeding) { @game.feed(chosen) }
 
+fn on_board(event: PointerEvent) -> Vec2 {
+  share = vec2(F32(event.x / max(event.width, 1.0)), F32(event.y / max(event.height, 1.0)))
+  @board.from_canvas(share)
+}
+
 pub fn point(event: PointerEvent) {
   if @is_fan_spread { return }
-  share = vec2(F32(event.x / max(event.width, 1.0)), F32(event.y / max(event.height, 1.0)))
-  at = @board.from_canvas(share)
+  at = on_board(event)
   @pointed_at = @time
   @focus = if @board.face.place_under(at) is some(place) {
     :ring(place)
@@ -121,10 +141,14 @@ pub fn point(event: PointerEvent) {
   @game.drag(@attention.place())
 }
 
+// In the spread fan, a press chooses a feather, or folds the fan if it's on none.
 pub fn press(event: PointerEvent) {
   point(event)
   touch()
-  @is_fan_spread = false
+  if @is_fan_spread {
+    @chosen_serial = train.feather_under(@game.fan, @chosen_serial, @board, F32(@time), on_board(event))
+    @is_fan_spread = @chosen_serial is not none
+  }
 }
 
 pub fn release() { @game.lift() }

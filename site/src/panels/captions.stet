@@ -7,12 +7,14 @@ import ./narration
 import ./timeline
 
 pub view Captions() {
-  if not play.is_fan_spread {
+  if play.is_fan_spread {
+    <FanLine/>
+  } else {
     <Headings/>
     <RingLabels/>
     if play.game.rework is some(open) { <timeline.Timeline open={open}/> }
+    <Narration/>
   }
-  <Narration/>
 }
 
 view Headings() {
@@ -76,6 +78,31 @@ view Narration() {
         <button class="link" on.click={play.turn_target(1)}>"Next feather"</button>
       }
     </p>
+  </Caption>
+}
+
+view FanLine() {
+  live words: Text = if play.chosen_feather is some(chosen) {
+    narration.of_feather(chosen)
+  } else {
+    "Choose a feather to rework it."
+  }
+
+  <Caption at={play.board.below_ring()}>
+    <div class="cluster fan-line">
+      <IconButton name="Older feather" on.click={play.step_feather(:back)}>
+        <Icon name={icons.chevron_left}/>
+      </IconButton>
+      <p class="narration" role="status">
+        "{@words} "
+        if play.chosen_feather is some(chosen) {
+          <button class="link" on.click={play.open(chosen)}>"Rework"</button>
+        }
+      </p>
+      <IconButton name="Newer feather" on.click={play.step_feather(:on)}>
+        <Icon name={icons.chevron_right}/>
+      </IconButton>
+    </div>
   </Caption>
 }
 

@@ -1,8 +1,11 @@
 // The line under the ring, which says what's happening or what to do.
 import ../rules/draft { Gesture }
+import ../rules/fan { Keepsake }
 import ../rules/follicle { Move }
 import ../rules/game { Game }
+import ../rules/likeness { likeness }
 import ../rules/ring { Speck }
+import ../rules/target { Target }
 
 pub fn of(game: Game) -> Text {
   if game.rework is some(open) {
@@ -29,6 +32,13 @@ pub fn of(game: Game) -> Text {
 pub fn of_speck(speck: Speck) -> Text {
   (barb, cell, moment) = (speck.barb() + 1, speck.steps + 1, speck.origin().moment + 1)
   "This speck of barb {barb} was made by cell {cell} on the {speck.side.name}, at moment {moment}."
+}
+
+pub fn of_feather(keepsake: Keepsake) -> Text {
+  maker = if keepsake.maker == :bird { "The bird's" } else { "Yours" }
+  target = Target.numbered(keepsake.attempt.target else return "{maker}, from an older save.")
+  score = likeness(follicle.replay(keepsake.attempt.moves).feather, target.feather)
+  "{maker}, for the {target.name}, at {score}%."
 }
 
 pub fn of_move(gesture: Gesture) -> Text {

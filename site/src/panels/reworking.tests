@@ -1,10 +1,13 @@
 import json
 import test_tabs { BrowserTab, css }
 import ../album
-import ../looking { is_hatched, open_plate, run_for, seen_at, seen_on_ring, touch_ring }
+import ../looking {
+  brightness_at, is_hatched, open_plate, point_at, run_for, seen_at, seen_on_ring, touch_ring,
+}
 import ../rules/birds { Bird }
 import ../rules/follicle { Cue }
 import ../rules/pulse { Pigment }
+import ../rules/script
 
 with test_tabs
 
@@ -21,6 +24,19 @@ pub fn line(tab: BrowserTab) -> Text { tab.texts(css(".narration")).join("") }
 
 pub fn click_often(tab: BrowserTab, name: Str, times: Int) {
   for _ in 0..times { tab.click(name) }
+}
+
+// What the line says of each feather in the fan, from the oldest. This leaves the fan spread.
+pub fn fan_lines(tab: BrowserTab, count: Int) -> List<Text> {
+  tab.press("f")
+  lines = List.filled_by(count + 1, _ => {
+    tab.click("Newer feather")
+    line(tab)
+  })
+
+  // It has come round to the oldest again.
+  expect lines[count] == lines[0] and lines[0].contains("Guineafowl")
+  lines[..count]
 }
 
 // The jay, but with its first black bar at this moment of the code's.
@@ -84,16 +100,17 @@ test "the jay's late bar is mended, and both feathers are saved" {
   expect not tab.is_visible("Keep") and tab.is_visible("Rework")
   tab.reload()
   expect album.records_in(tab, both, target: 2) == both
+  expect fan_lines(tab, 7)[5..]
+    == [97, 100].map(percent => "Yours, for the Eurasian jay, at {percent}%. Rework")
 }
 
-// Lets the bird finish a feather, and takes over too late, so that Rework is offered.
 fn rework_after_watching(bird: Bird) -> BrowserTab {
   tab = open_quietly()
   tab.set_frame_rate(4)
   click_often(tab, "Next target", Int(bird))
   tab.click("Fast")
   expect test_tabs.becomes_true(20s, () => tab.is_disabled("One moment"))
-  for name in ["Fed", "Rework"] { tab.click(name) }
+  for name in ["Fan", "Older feather", "Rework"] { tab.click(name) }
   tab.set_frame_rate(10)
   test_tabs.wait(500ms)
   tab
@@ -158,4 +175,117 @@ test "the marks show on every pigment and on missing vane, until Misses is switc
     tab.set_gpu_drawing(false)
     tab.click("Misses")
   }
+}
+
+test "the jay stands out in the fan, and opens in Solo against its own target" {
+  set_time_limit(8m)
+  tab = open_quietly()
+  tab.click("Fan")
+  run_for(tab, 1500ms)
+  expect line(tab) == "Choose a feather to rework it."
+    and seen_at(tab, 1110.0, 170.0) == :pigment(:blue)
+  tab.set_gpu_drawing(false)
+  point_at(tab, 765.0, 200.0)
+  tab.pointer_down()
+  tab.pointer_up()
+  expect line(tab) == "The bird's, for the Eurasian jay, at 100%. Rework"
+  run_for(tab, 200ms)
+  expect seen_at(tab, 765.0, 45.0) == :pigment(:blue)
+    and seen_at(tab, 1110.0, 170.0) is :other(_, _, _)
+  tab.set_gpu_drawing(false)
+
+  tab.click("Rework")
+  expect ["Solo", "Fan"].map(name => tab.attribute(name, "aria-pressed") == "true") == [true, false]
+  tab.click("Next move")
+  expect tab.is_visible("Eurasian jay") and line(tab) == "Small blue wash, moment 1"
+  expect tab.is_disabled("Keep") and tab.is_disabled("Earlier")
+  tab.click("Next move")
+  click_often(tab, "Later", 10)
+  expect score(tab) == "94% match" and tab.is_enabled("Keep")
+
+  tab.click("Misses")
+  run_for(tab, 1500ms)
+  expect [29.0, 36.5, 41.5].map(moment => seen_at(tab, 1092.0, 76.0 + 2.15 * moment))
+    == [:pigment(:blue), :pigment(:white), :pigment(:black)]
+  tab.set_gpu_drawing(false)
+  click_often(tab, "Earlier", 10)
+  expect score(tab) == "100% match" and tab.is_disabled("Keep")
+}
+
+test "a hungry motmot is marked until it's fed, and Start over keeps nothing" {
+  set_time_limit(8m)
+  tab = rework_after_watching(:motmot)
+  go_to(tab, 65)
+  expect tab.attribute("Lean", "aria-pressed") == "true"
+  tab.click("Hungry")
+  expect score(tab) == "77% match" and line(tab) == "Hungry, moment 65"
+  run_for(tab, 500ms)
+  expect [58, 70, 120, 160, 172].map(moment => is_hatched(tab, 54, moment))
+    == [false, true, true, true, false]
+  expect brightness_at(tab, 1092.0, 442.0) > brightness_at(tab, 1362.0, 442.0) + 20
+  tab.set_gpu_drawing(false)
+
+  tab.click("Start over")
+  expect score(tab) == "not yet begun" and not tab.is_visible("Keep")
+  expect fan_lines(tab, 6).all(words => words.starts_with("The bird's"))
+}
+
+test "a touch adds a move at the moment shown, and a speck that's pressed goes to its moment" {
+  set_time_limit(8m)
+  tab = open_quietly()
+  for name in ["Fan", "Older feather", "Older feather", "Rework", "Brush", "Small", "Red"] {
+    tab.click(name)
+  }
+
+  test_tabs.wait(1200ms)
+  point_at(tab, 1095.0, 300.0)
+  expect line(tab).ends_with("on the right, at moment 105.")
+  tab.pointer_down()
+  tab.pointer_up()
+  touch_ring(tab, 70)
+  expect line(tab) == "Small red brush, moment 105" and tab.is_visible("10 moves")
+  tab.click("Undo")
+
+  tab.click("Medium gold eye, moment 49")
+  for name in ["Turn clockwise", "Turn counterclockwise"] {
+    tab.click(name)
+    expect score(tab) == "96% match" and tab.is_enabled("Keep")
+    tab.click("Undo")
+    expect score(tab) == "100% match" and tab.is_disabled("Keep") and tab.is_disabled("Undo")
+  }
+}
+
+test "the oldest of fifteen older feathers opens against the present target, and makes room" {
+  set_time_limit(8m)
+  older = List.filled_by(15, moment => json.encode([script.feed(moment, :lean)]))
+  tab = open_quietly()
+  if each(false, true) {
+    tab.store(:local, "feathers", `{"feathers":[` + older.join(",") + "]}")
+  } else {
+    for number, moves in older {
+      tab.store_file(
+        "feathers/{number}-0",
+        (`{"number":` + "{number}" + `,"moves":` + moves + "}").bytes,
+      )
+    }
+  }
+
+  tab.reload()
+  tab.click("Next target")
+  unnamed: Text = "Yours, from an older save. Rework"
+  expect fan_lines(tab, 20)[5..] == List.filled(15, unnamed)
+  click_often(tab, "Newer feather", 5)
+  for name in ["Rework", "Spot", "Black", "Next move"] { tab.click(name) }
+  expect tab.is_visible("Cedar waxwing") and line(tab) == "Lean, moment 1"
+  go_to(tab, 60)
+  for key in ["right", "x"] { tab.press(key) }
+  percent = score(tab).replace(" match", "")
+  tab.click("Keep")
+
+  tab.reload()
+  expect fan_lines(tab, 20)[5..]
+    == List.filled(14, unnamed) + ["Yours, for the Cedar waxwing, at {percent}. Rework"]
+  click_often(tab, "Newer feather", 5)
+  for name in ["Rework", "Next move"] { tab.click(name) }
+  expect line(tab) == "Lean, moment 2"
 }

@@ -209,6 +209,10 @@ pub fn Game.is_in_farewell(self) -> Bool { @is_finished() and @seconds_finished 
 
 pub fn Game.has_reached_fan(self) -> Bool { @is_finished() and not @is_in_farewell() }
 
+pub fn Game.skip_farewell(edit self) {
+  if @is_in_farewell() { @seconds_finished = farewell_seconds }
+}
+
 // How many moments have grown, with the part of one that's growing, as the ring shows it.
 pub fn Game.grown(self) -> F64 { F64(@at_ring().feather.rows.size) + @progress }
 

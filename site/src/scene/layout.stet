@@ -28,6 +28,12 @@ const tube_heading_width: F32 = 74
 const feather_heading_width: F32 = 70
 const target_heading_width: F32 = 178
 
+// The line under the spread fan has arrows too, and needs this much room below the ring.
+const fan_line_height: F32 = 34
+
+// The ring's radius once the fan is spread.
+const hub_radius: F32 = 105
+
 // `canvas` is its width and height in CSS pixels.
 pub fn Layout.new(canvas: Vec2, is_reworking: Bool = false) -> Layout {
   aspect = canvas.x / canvas.y
@@ -135,12 +141,14 @@ pub fn Layout.below_ring(self) -> Vec2 {
 
 // As `amount` goes from 0 to 1, the fan takes the whole board and the feathers slide out of sight.
 pub fn Layout.spread(self, amount: F32) -> Layout {
-  (eased, hub) = (smoothstep(0, 1, amount), @size() * vec2(0.5, 0.79))
+  eased = smoothstep(0, 1, amount)
+  lowest = @size().y - hub_radius - fan_line_height * @pixel
+  hub = vec2(@size().x / 2, min(@size().y * 0.79, lowest))
   reach = vec2(min(hub.x - 8, 680), min(hub.y - 24, 680))
   aside = @camera.size.x * eased
   Layout {
     ..self,
-    face: Dial { center: @face.center.mix(hub, eased), radius: mix(@face.radius, 105, eased) },
+    face: Dial { center: @face.center.mix(hub, eased), radius: mix(@face.radius, hub_radius, eased) },
     fan_size: @fan_size.mix(reach, eased),
     is_fan_folded: amount == 0,
     tube_x: @tube_x + aside,

@@ -65,6 +65,12 @@ pub fn Pose.place(self, at: Vec2) -> Vec2 {
   @base + bent.rotate(direction(@angle)) * @scale
 }
 
+// The other way, near enough: it ignores how the bend tilts each row.
+pub fn Pose.unplace(self, point: Vec2) -> Vec2 {
+  bent = (point - @base).rotate(direction(-@angle)) / @scale
+  vec2(bent.x - @bend * (bent.y / length).powi(2), bent.y + length)
+}
+
 // A point on a barb, `out` places from the shaft and `across` strands from the barb's middle.
 pub fn Pose.on_barb(self, barb: Barb, out: F32, across: F32) -> Vec2 {
   // No two barbs dry to quite the same length, which frays the edges of a pattern.

@@ -24,9 +24,9 @@ pub type Scene { feathers: Bench, finished: Train = Train() }
 
 pub fn Scene.new(game: Game) -> Scene { Scene { feathers: Bench(game) } }
 
-pub fn Scene.follow(edit self, game: Game, attention: Attention, shows_misses: Bool, seconds: F64) {
+pub fn Scene.follow(edit self, game: Game, attention: Attention, shows_misses: Bool, chosen: Int?, seconds: F64) {
   @feathers.follow(game, attention.place(), shows_misses)
-  @finished.follow(game.fan, F32(seconds))
+  @finished.follow(game.fan, chosen, F32(seconds))
 }
 
 pub fn Scene.draw(
