@@ -119,7 +119,10 @@ pub fn inch() { @game.inch() }
 
 pub fn pick_up(chosen: Tool) { @game.pick_up(chosen) }
 
-pub fn feed(chosen: Feeding) { @game.feed(chosen) }
+pub fn feed(chosen: Feeding) {
+  @game.feed(chosen)
+  if @is_reworking { show_rework() }
+}
 
 fn on_board(event: PointerEvent) -> Vec2 {
   share = vec2(F32(event.x / max(event.width, 1.0)), F32(event.y / max(event.height, 1.0)))
@@ -208,16 +211,30 @@ fn trace_near(subject: Subject, origin: Origin) {
 
 // ## Reworking
 
-pub fn open(keepsake: Keepsake) {
+// The feather that Rework would open.
+pub live offered: Keepsake? = if @is_fan_spread {
+  @chosen_feather
+} else if @game.is_finished() and @game.mode != :watch {
+  @game.fan.kept.last()
+} else {
+  none
+}
+
+pub fn open() {
+  keepsake = @offered else return
   @game.open(keepsake.attempt)
   (@is_fan_spread, @focus, @shows_misses) = (false, :nothing, true)
 }
 
 pub fn toggle_misses() { @shows_misses = not @shows_misses }
 
-// Folds the fan and lets go of any trace, so that the player sees what they've asked for.
 pub fn revise(request: Request) {
   @game.revise(request)
+  show_rework()
+}
+
+// Folds the fan and lets go of any trace, so that the player sees what they've asked for.
+fn show_rework() {
   @is_fan_spread = false
   if @focus is :feather(_) { @focus = :nothing }
 }

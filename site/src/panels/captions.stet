@@ -72,9 +72,7 @@ view Narration() {
       }
       if play.game.is_finished() and play.game.mode != :watch {
         <button class="link" on.click={play.start_over()}>"Try again"</button>
-        if play.game.fan.kept.last() is some(newest) {
-          <button class="link" on.click={play.open(newest)}>"Rework"</button>
-        }
+        <button class="link" on.click={play.open()}>"Rework"</button>
         <button class="link" on.click={play.turn_target(1)}>"Next feather"</button>
       }
     </p>
@@ -95,8 +93,8 @@ view FanLine() {
       </IconButton>
       <p class="narration" role="status">
         "{@words} "
-        if play.chosen_feather is some(chosen) {
-          <button class="link" on.click={play.open(chosen)}>"Rework"</button>
+        if play.chosen_feather is not none {
+          <button class="link" on.click={play.open()}>"Rework"</button>
         }
       </p>
       <IconButton name="Newer feather" on.click={play.step_feather(:on)}>

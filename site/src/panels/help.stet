@@ -2,6 +2,7 @@
 import widgets/dialog
 import widgets/shortcuts
 import ./keys
+import ./rework_keys
 
 pub view Help(on.close) {
   <dialog.Dialog class="help" aria-label="How it works" on.close={on.close()}>
@@ -27,7 +28,16 @@ pub view Help(on.close) {
       "Point at any speck, on your feather or the target, to see the ring at the moment that made it. "
       "Or press T for each feather in turn, and move over it with the arrow keys."
     </p>
+    <p>
+      <b>"Rework. "</b>
+      "Press Rework when a feather is finished, or spread the fan and choose any feather. Pink "
+      "hatching marks each speck that misses the target. Choose a move by its marker, and shift it "
+      "earlier or later, turn it round the ring, or remove it. To add a move, slide to a moment, and "
+      "touch the ring or choose a feeding. Keep adds the result to the fan as a new feather, and "
+      "leaving any other way drops your changes."
+    </p>
     <details><summary>"Keys"</summary><shortcuts.Sheet commands={keys.commands}/></details>
+    <details><summary>"Keys for reworking"</summary><shortcuts.Sheet commands={rework_keys.all}/></details>
     <button class="primary" on.click={on.close()}>"Close"</button>
   </dialog.Dialog>
 }

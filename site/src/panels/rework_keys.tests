@@ -1,0 +1,76 @@
+import test_tabs { BrowserTab, role }
+import ./reworking { fan_lines, line, open_quietly, score }
+
+with test_tabs
+
+fn press(tab: BrowserTab, keys: Str) {
+  for key in keys.words() { tab.press(key) }
+}
+
+fn tab_to(tab: BrowserTab, name: Str) {
+  for _ in 0..60 {
+    if tab.is_focused(role(:button, name)) { return }
+    tab.press("tab")
+  }
+
+  panic("Tab never reaches {name}.")
+}
+
+fn reach_and_press(tab: BrowserTab, name: Str, times: Int = 1) {
+  tab_to(tab, name)
+  for _ in 0..times { tab.press("enter") }
+}
+
+test "the jay is given a hungry spell and kept, with the keyboard alone" {
+  set_time_limit(8m)
+  tab = open_quietly()
+  reach_and_press(tab, "Fan")
+  reach_and_press(tab, "Newer feather", times: 3)
+  reach_and_press(tab, "Rework")
+  expect tab.is_focused("Moment shown")
+  press(tab, "pagedown ".repeat(10))
+  reach_and_press(tab, "Hungry")
+  expect line(tab) == "Hungry, moment 101" and score(tab) == "34% match"
+  press(tab, "down ".repeat(5))
+  reach_and_press(tab, "Fed")
+  expect line(tab) == "Fed, moment 106" and score(tab) == "93% match"
+  press(tab, "z")
+  expect score(tab) == "34% match" and tab.is_focused("Fed")
+  press(tab, "enter k k")
+  lines = fan_lines(tab, 6)
+  expect lines[2] == "The bird's, for the Eurasian jay, at 100%. Rework"
+  expect lines[5] == "Yours, for the Eurasian jay, at 93%. Rework"
+}
+
+test "each key does what its button does, and the keys outlast a button that's disabled" {
+  set_time_limit(8m)
+  tab = open_quietly()
+  press(tab, "o n k f left left left right")
+  expect line(tab) == "The bird's, for the Great argus, at 100%. Rework"
+  press(tab, "o n n n n b")
+  expect line(tab) == "Medium gold eye, moment 49"
+  press(tab, "shift+down shift+down shift+up")
+  expect line(tab) == "Medium gold eye, moment 50"
+
+  // A key's turn is taken back by the opposite button.
+  for (key, name) in [("shift+left", "Turn clockwise"), ("shift+right", "Turn counterclockwise")] {
+    press(tab, key)
+    tab.click(name)
+  }
+
+  press(tab, "shift+up")
+  expect tab.is_disabled("Keep")
+  tab.press_in("Remove", "enter")
+  expect tab.is_disabled("Remove")
+  press(tab, "n d v up pageup")
+  expect tab.is_visible("7 moves") and not tab.is_checked("Misses")
+  expect tab.value("Moment shown") == "74"
+
+  // A trace is of the reworked feather, and moves without changing the moment until it's pressed.
+  press(tab, "t down down")
+  expect line(tab).ends_with("at moment 76.") and tab.value("Moment shown") == "74"
+  press(tab, "x a r p .")
+  expect line(tab) == "Fed, moment 76"
+  press(tab, "k o")
+  expect tab.is_visible("8 moves") and tab.is_checked("Misses") and tab.is_disabled("Undo")
+}
