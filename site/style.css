@@ -12,7 +12,7 @@
 }
 
 .plate { display: grid; grid-template: auto minmax(14rem, 1fr) auto / minmax(0, 1fr); height: 100dvh; color: var(--ink); background: #e3d7bf; }
-main { position: relative; container-type: size; overflow: hidden; }
+main { position: relative; container-type: size; overflow: clip; }
 canvas { position: absolute; inset: 0; width: 100%; height: 100%; touch-action: none; }
 canvas.pointing { cursor: crosshair; }
 .apology { position: absolute; inset: 40% 1rem auto; text-align: center; }
@@ -48,8 +48,9 @@ h1 { flex: 1; margin: 0; font-size: 1.45rem; font-style: italic; font-weight: 50
 /* A rework's controls. Those for its moves have a row of their own, above the tools. */
 .move-controls { display: flex; flex: 1 0 100%; flex-wrap: wrap; justify-content: center; gap: inherit; padding-bottom: 0.45rem; border-bottom: 1px solid #e3d7bf; }
 .move-controls .segmented svg { width: 1.1rem; height: 1.1rem; fill: none; }
-.move-controls .moment { align-self: center; width: 1.9em; text-align: center; font-variant-numeric: lining-nums tabular-nums; }
+.move-controls .moment { align-self: center; width: 1.9em; min-height: 0; padding: 0; color: var(--ink); text-align: center; font-variant-numeric: lining-nums tabular-nums; }
 .feather-controls { display: flex; align-items: center; gap: inherit; }
+.plate > header .feather-controls > button { align-self: stretch; height: auto; }
 .feather-controls label { display: flex; align-items: center; gap: 0.3em; margin: 0 0.2em; color: var(--ink); font-size: 1em; font-weight: 400; }
 
 /* In the timeline, an em is a marker's width. Each height is set to the moments that it spans, and gains half an em at each end. */
@@ -83,6 +84,11 @@ h1 { flex: 1; margin: 0; font-size: 1.45rem; font-style: italic; font-weight: 50
 .caption .target { min-width: 8.6em; }
 .caption .narration { max-width: min(43em, 94cqw); color: var(--ink); }
 .narration button { margin-left: 0.8em; font-size: inherit; font-weight: 600; text-decoration: underline; }
+.narration:has(.offers) { line-height: 1.15; }
+.offers { white-space: nowrap; }
+.offers button { line-height: inherit; }
+.fan-line .link { position: relative; }
+.fan-line .link::after { content: ""; position: absolute; inset: -0.55rem -0.4rem; }
 .fan-line .narration { width: min(27em, 100cqw - 4.5rem); }
 .caption .part { color: #f6d9c8; font-size: 0.82em; }
 .caption .part.shaft { color: var(--faded-ink); writing-mode: vertical-rl; }
@@ -90,6 +96,10 @@ h1 { flex: 1; margin: 0; font-size: 1.45rem; font-style: italic; font-weight: 50
 dialog.help { width: min(36rem, 94vw); color: var(--ink); background: var(--cream); }
 .help h2 { outline: none; }
 .help p, .help details { margin-block: 0.7rem; }
+
+@media (max-width: 900px), (max-height: 450px) {
+  .roomy { display: none; }
+}
 
 @media (max-width: 700px), (max-height: 450px) {
   .plate > header, .plate > footer { justify-content: center; gap: 0.25rem 0.4rem; padding: 0.3rem 0.4rem; }
@@ -100,6 +110,19 @@ dialog.help { width: min(36rem, 94vw); color: var(--ink); background: var(--crea
   .segmented button { padding-inline: 0.5rem; font-size: 0.9rem; }
   .caption h2 { letter-spacing: 0.06em; }
   .caption button.icon { width: 1.5rem; }
+
+  /* A rework's controls fit in one row of a phone that's upright, and share one on its side. */
+  .move-controls { flex: none; column-gap: 0.25rem; padding: 0; border: 0; }
+  .move-controls .segmented { background: #e9cfc2; }
+  .move-controls .segmented button { min-width: clamp(1.7rem, 7.6vmin, 2.5rem); padding-inline: 0.2rem; font-size: 0.8rem; }
+  .move-controls .moment, .feather-controls { font-size: 0.8rem; }
+  .feather-controls button { min-width: 0; padding-inline: 0.4rem; font-size: 0.8rem; }
+}
+
+/* In a low window, the line under the ring has to stop short of the unrolled feather's quill. */
+@media (max-height: 450px) {
+  .caption .narration:has(.offers) { margin-right: 1.6em; letter-spacing: -0.02em; }
+  .offers button { margin-left: 0.5em; }
 }
 
 /* A touch screen's buttons are bigger, and on the smallest they would crowd out the picture. */
@@ -107,4 +130,15 @@ dialog.help { width: min(36rem, 94vw); color: var(--ink); background: var(--crea
   .plate > header, .plate > footer { padding-block: 0.15rem; }
   .plate > :is(header, footer) button { height: 2rem; min-height: 0; }
   .plate > footer button.icon { width: 2rem; min-width: 0; }
+}
+
+/* A rework needs a row more, so its buttons are smaller on taller phones too. */
+@media (pointer: coarse) and (max-width: 700px) and (max-height: 820px) {
+  .reworking > header, .reworking > footer { padding-block: 0.15rem; }
+  .reworking > :is(header, footer) button { height: 2rem; min-height: 0; }
+  .reworking > footer button.icon { width: 2rem; min-width: 0; }
+}
+
+@media (max-width: 400px) {
+  .reworking > footer button.icon { width: 1.85rem; min-width: 0; }
 }

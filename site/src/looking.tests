@@ -106,6 +106,7 @@ pub fn is_hatched(tab: BrowserTab, place: Place, moment: Int) -> Bool {
   board = board_in(tab)
   at = board.upright(board.feather_x).on_speck(Origin { place, moment: moment - 1 }.speck())
   (left, top) = on_canvas(tab, F64(at.x), F64(at.y))
-  List.filled_by(9, step => tab.color_at(css("canvas"), left + F64(step - 4), top))
+  List
+    .filled_by(9, step => tab.color_at(css("canvas"), left + F64(step - 4), top))
     .any(color => color.r > 200 and color.b > 150 and color.r - color.g > 80)
 }

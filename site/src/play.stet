@@ -44,8 +44,12 @@ var spread = 0.0
 
 // The feather that's chosen in the spread fan, for as long as it's there.
 var chosen_serial: Int? = none
-pub live chosen_feather: Keepsake? =
-  if @is_fan_spread { @game.fan.kept.first_where(it => it.serial == @chosen_serial) } else { none }
+
+pub live chosen_feather: Keepsake? = if @is_fan_spread {
+  @game.fan.kept.first_where(it => it.serial == @chosen_serial)
+} else {
+  none
+}
 
 pub live board = Layout(@canvas_size, is_reworking: @is_reworking).spread(F32(@spread))
 
@@ -91,7 +95,9 @@ fn is_looking_away() -> Bool {
 
 pub fn show_help(is_shown: Bool) { @shows_help = is_shown }
 
-pub fn toggle_fan() { (@is_fan_spread, @focus, @chosen_serial) = (not @is_fan_spread, :nothing, none) }
+pub fn toggle_fan() {
+  (@is_fan_spread, @focus, @chosen_serial) = (not @is_fan_spread, :nothing, none)
+}
 
 // Goes round the spread fan, from either end if no feather is chosen.
 pub fn step_feather(way: Way) {
@@ -149,7 +155,8 @@ pub fn press(event: PointerEvent) {
   point(event)
   touch()
   if @is_fan_spread {
-    @chosen_serial = train.feather_under(@game.fan, @chosen_serial, @board, F32(@time), on_board(event))
+    @chosen_serial =
+      train.feather_under(@game.fan, @chosen_serial, @board, F32(@time), on_board(event))
     @is_fan_spread = @chosen_serial is not none
   }
 }

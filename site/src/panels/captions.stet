@@ -71,9 +71,12 @@ view Narration() {
         {narration.of(play.game)}
       }
       if play.game.is_finished() and play.game.mode != :watch {
-        <button class="link" on.click={play.start_over()}>"Try again"</button>
-        <button class="link" on.click={play.open()}>"Rework"</button>
-        <button class="link" on.click={play.turn_target(1)}>"Next feather"</button>
+        <wbr/>
+        <span class="offers">
+          <button class="link" on.click={play.start_over()}>"Try again"</button>
+          <button class="link" on.click={play.open()}>"Rework"</button>
+          <button class="link" on.click={play.turn_target(1)}>"Next feather"</button>
+        </span>
       }
     </p>
   </Caption>

@@ -37,7 +37,9 @@ pub view Help(on.close) {
       "leaving any other way drops your changes."
     </p>
     <details><summary>"Keys"</summary><shortcuts.Sheet commands={keys.commands}/></details>
-    <details><summary>"Keys for reworking"</summary><shortcuts.Sheet commands={rework_keys.all}/></details>
+    <details>
+      <summary>"Keys for reworking"</summary><shortcuts.Sheet commands={rework_keys.all}/>
+    </details>
     <button class="primary" on.click={on.close()}>"Close"</button>
   </dialog.Dialog>
 }

@@ -70,7 +70,9 @@ pub view MoveControls(open: Rework) {
       </ChangeControl>
     </Group>
     <Group name="Delete">
-      <ChangeControl open={open} name="Remove" change={:remove}>"Remove"</ChangeControl>
+      <ChangeControl open={open} name="Remove" change={:remove}>
+        <Icon name={icons.trash_2}/><span class="roomy">"Remove"</span>
+      </ChangeControl>
     </Group>
   </div>
 }

@@ -69,7 +69,10 @@ pub fn Hatching.draw(self, edit pass: RenderPass, held: Pose, pixel_size: F32) {
 // The edge is dashed. Inside it, the feather shows between the stripes.
 fn stripes(at: Vec2, is_edge: Bool) -> Rgba {
   phase = abs(fract((at.x + at.y) / stripe_spacing) - 0.5)
-  if is_edge { return colors.magenta.mix(white, smoothstep(0.28, 0.36, phase)).opaque() }
+  if is_edge {
+    return colors.magenta.mix(white, smoothstep(0.28, 0.36, phase)).opaque()
+  }
+
   color = colors.magenta.mix(white, smoothstep(0.08, 0.15, phase))
   color.with_alpha(smoothstep(0.21, 0.16, phase))
 }

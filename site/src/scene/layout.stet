@@ -31,6 +31,9 @@ const target_heading_width: F32 = 178
 // The line under the spread fan has arrows too, and needs this much room below the ring.
 const fan_line_height: F32 = 34
 
+// The smallest marker reaches this far past its moment.
+const marker_overhang: F32 = 9
+
 // The ring's radius once the fan is spread.
 const hub_radius: F32 = 105
 
@@ -39,8 +42,10 @@ pub fn Layout.new(canvas: Vec2, is_reworking: Bool = false) -> Layout {
   aspect = canvas.x / canvas.y
 
   // A narrow canvas has no room for the headings beside the fan, so it keeps them above the ring
-  // for as long as that makes the ring no smaller.
-  is_wide = aspect > (if canvas.x < 680 { 1.21 } else { 1.05 })
+  // for as long as that makes the ring no smaller. A rework's markers need the room even after
+  // that.
+  is_wide =
+    aspect > (if canvas.x < 680 { 1.21 } else { 1.05 }) and not (is_reworking and canvas.x < 500)
   var board = if is_wide { wide(aspect) } else { tall(aspect) }
   board.pixel = board.camera.size.x / canvas.x
 
@@ -54,7 +59,8 @@ pub fn Layout.new(canvas: Vec2, is_reworking: Bool = false) -> Layout {
     board.camera.top_left.x + tube_heading_width / 2 * board.pixel
   }
 
-  board.below_headings().with_headings_apart(leftmost)
+  board = board.below_headings().with_headings_apart(leftmost)
+  if is_reworking { board.above_foot() } else { board }
 }
 
 fn wide(aspect: F32) -> Layout {
@@ -92,6 +98,12 @@ fn fit(board: Vec2, aspect: F32) -> Camera2d {
 fn Layout.below_headings(self) -> Layout {
   drop = max(heading_height * @pixel - @top, 0)
   Layout { ..self, top: @top + drop, scale: @scale - drop / F32(ring.moment_count) }
+}
+
+// Shortens the feathers from the foot, so that a slider or a marker at the last moment is whole.
+fn Layout.above_foot(self) -> Layout {
+  length = @size().y - marker_overhang * @pixel - @top
+  Layout { ..self, scale: min(@scale, length / F32(ring.moment_count)) }
 }
 
 // Moves the feathers to the right until their headings are clear, and then back from the canvas's
@@ -148,7 +160,10 @@ pub fn Layout.spread(self, amount: F32) -> Layout {
   aside = @camera.size.x * eased
   Layout {
     ..self,
-    face: Dial { center: @face.center.mix(hub, eased), radius: mix(@face.radius, hub_radius, eased) },
+    face: Dial {
+      center: @face.center.mix(hub, eased),
+      radius: mix(@face.radius, hub_radius, eased),
+    },
     fan_size: @fan_size.mix(reach, eased),
     is_fan_folded: amount == 0,
     tube_x: @tube_x + aside,

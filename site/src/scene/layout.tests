@@ -8,7 +8,10 @@ test "room for the headings never shrinks the ring, or puts one feather on anoth
 ) {
   aspect = F32(width) / F32(height)
   board = Layout(vec2(F32(width), F32(height)), is_reworking: is_reworking)
-  plain = if aspect > 1.05 { wide(aspect) } else { tall(aspect) }
+
+  // A narrow rework always has the feathers above the ring, since its markers need the width.
+  is_wide = aspect > 1.05 and not (is_reworking and width < 500)
+  plain = if is_wide { wide(aspect) } else { tall(aspect) }
   expect board.face.radius / board.camera.size.x >= plain.face.radius / plain.camera.size.x
 
   // A vane is at most this wide on each side, and so is the tube once it has unrolled.

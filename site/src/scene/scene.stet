@@ -24,7 +24,14 @@ pub type Scene { feathers: Bench, finished: Train = Train() }
 
 pub fn Scene.new(game: Game) -> Scene { Scene { feathers: Bench(game) } }
 
-pub fn Scene.follow(edit self, game: Game, attention: Attention, shows_misses: Bool, chosen: Int?, seconds: F64) {
+pub fn Scene.follow(
+  edit self,
+  game: Game,
+  attention: Attention,
+  shows_misses: Bool,
+  chosen: Int?,
+  seconds: F64,
+) {
   @feathers.follow(game, attention.place(), shows_misses)
   @finished.follow(game.fan, chosen, F32(seconds))
 }

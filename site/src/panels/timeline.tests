@@ -1,0 +1,132 @@
+// A rework on small screens.
+import shading { Vec2, vec2 }
+import test_tabs { BoundingBox, BrowserTab, css, role, wait }
+import ../looking { board_in }
+import ../scene/layout { Layout }
+import ./reworking { click_often, fan_lines, line, open_quietly, score }
+
+with test_tabs
+
+// Converts from the board's units to the window's pixels.
+fn in_window(picture: BoundingBox, board: Layout, from: Vec2, to: Vec2) -> BoundingBox {
+  (corner, size) = ((from - board.camera.top_left) / board.pixel, (to - from) / board.pixel)
+  BoundingBox {
+    x: picture.x + F64(corner.x),
+    y: picture.y + F64(corner.y),
+    width: F64(size.x),
+    height: F64(size.y),
+  }
+}
+
+// The ring, and the broadest that each flat feather can be, with its bare quill.
+fn drawn_in(picture: BoundingBox, board: Layout) -> List<BoundingBox> {
+  (center, corner) = (board.face.center, vec2(1, 1) * board.face.radius)
+  var drawn: List<BoundingBox> = [in_window(picture, board, center - corner, center + corner)]
+  for x in [board.feather_x, board.target_x] {
+    for (reach, end) in [(50, 300), (3, 330)] {
+      half = F32(reach) * board.scale
+      drawn.push(
+        in_window(picture, board, vec2(x - half, board.top), vec2(x + half, board.level(end)))
+      )
+    }
+  }
+
+  drawn
+}
+
+fn is_inside(inner: BoundingBox, outer: BoundingBox) -> Bool {
+  outer.x - 0.5 < inner.x
+    and outer.y - 0.5 < inner.y
+    and inner.x + inner.width < outer.x + outer.width + 0.5
+    and inner.y + inner.height < outer.y + outer.height + 0.5
+}
+
+// Every control is whole and on the screen, none covers the ring or a flat feather, and there's
+// nothing to scroll to. `spread` is how far the fan has spread.
+fn expect_tidy(tab: BrowserTab, width: Int, height: Int, spread: F32 = 0) {
+  window = BoundingBox { x: 0.0, y: 0.0, width: F64(width), height: F64(height) }
+  picture = tab.bounding_box(css("canvas"))
+  expect not tab.overflows_horizontally(css("html"))
+  expect tab.bounding_boxes(css(".plate > *:is(header, main, footer), canvas, button, input"))
+    .all(box => is_inside(box, window))
+
+  drawn = drawn_in(picture, board_in(tab).spread(spread))
+  for box in tab.bounding_boxes(css("main button, main input")) {
+    expect is_inside(box, picture) and not drawn.any(it => it.overlaps(box))
+  }
+
+  expect is_inside(tab.bounding_box(css(".narration")), picture)
+}
+
+fn tap(tab: BrowserTab, name: Str) { tab.tap(role(:button, name)) }
+
+// Drags the slider to about the right place, and then steps the rest of the way.
+fn slide_to(tab: BrowserTab, moment: Int) {
+  slider = tab.bounding_box("Moment shown")
+  (x, travel) = (slider.width / 2.0, slider.height - slider.width)
+  tab.finger_down("Moment shown", x, x + travel * 0.8)
+  tab.finger_move("Moment shown", x, x + travel * F64(moment - 1) / 329.0)
+  tab.finger_up()
+  short = moment - (tab.value("Moment shown").to_int() else panic("A slider has a number."))
+  expect short.abs() <= 2
+  for _ in 0..short.abs() {
+    tap(tab, if short > 0 { "Next moment" } else { "Previous moment" })
+  }
+}
+
+test "the jay is given a hungry spell and kept by touch, on a phone either way up" {
+  set_time_limit(8m)
+  (width, height) = each((360, 640), (844, 390), (640, 360))
+  tab = open_quietly(has_touch_screen: true)
+  tab.resize(width, height)
+  tap(tab, "Fan")
+  wait(1200ms)
+  board = board_in(tab).spread(1)
+  jay = (board.face.center - vec2(0, 400) - board.camera.top_left) / board.pixel
+  tab.finger_down(css("canvas"), F64(jay.x), F64(jay.y))
+  tab.finger_up()
+  expect line(tab) == "The bird's, for the Eurasian jay, at 100%. Rework"
+  expect_tidy(tab, width, height, spread: 1)
+
+  tap(tab, "Rework")
+  wait(1200ms)
+  tap(tab, "Small white bar, moment 71")
+  expect line(tab) == "Small white bar, moment 71"
+  slide_to(tab, 101)
+  tap(tab, "Hungry")
+  expect line(tab) == "Hungry, moment 101" and score(tab) == "34% match"
+  slide_to(tab, 106)
+  for (name, percent) in [("Fed", 93), ("Undo", 34), ("Fed", 93)] {
+    tap(tab, name)
+    expect score(tab) == "{percent}% match"
+  }
+
+  expect_tidy(tab, width, height)
+  tap(tab, "Keep")
+  wait(200ms)
+  expect_tidy(tab, width, height)
+  lines = fan_lines(tab, 6)
+  expect lines[2] == "The bird's, for the Eurasian jay, at 100%. Rework"
+  expect lines[5] == "Yours, for the Eurasian jay, at 93%. Rework"
+}
+
+test "a rework is tidy on phones either way up, and on bigger screens" {
+  set_time_limit(8m)
+  tab = open_quietly(has_touch_screen: each(false, true))
+
+  // The guineafowl has the most moves. These have the first moment and the last.
+  for name in ["Fan", "Newer feather", "Rework"] { tab.click(name) }
+  wait(1200ms)
+  tab.type("Moment shown", "330")
+  click_often(tab, "Lean", 3)
+  phones = [(360, 640), (375, 667), (360, 740), (375, 812), (390, 844), (412, 915), (430, 932)]
+  for (short, long) in phones[..] + [(600, 800), (768, 1024), (1080, 1920)] {
+    for (width, height) in [(short, long), (long, short), (short, long - 80)] {
+      tab.resize(width, height)
+      wait(200ms)
+      expect_tidy(tab, width, height)
+      headings = tab.bounding_boxes(css(".caption:has(h2)"))
+      expect not headings[0].overlaps(headings[1]) and not headings[1].overlaps(headings[2])
+    }
+  }
+}
