@@ -6,14 +6,15 @@ import ./pulse { Tool }
 import ./ring { Place, Tick, moment_count, place_count }
 
 // A move as the player sees it. It's a single cue, or a run of brush dabs, and `move` is the first.
-pub data Gesture { key id: Size, move: Move, first: Tick, last: Tick }
+pub data Gesture { key id: Int, move: Move, first: Tick, last: Tick }
 
 // `id` is that of the gesture which the cue belongs to.
-pub data Line { id: Size, cue: Cue }
+pub data Line { id: Int, cue: Cue }
 
 // The lines stay in the order that they were opened or added in, however they're shifted, and that
 // settles the order of the cues within a moment.
-pub type Draft { pub readonly lines: List<Line> }
+pub type Draft { pub readonly lines: List<Line>, next_id: Int }
+  claim every line in @lines { line.id < @next_id }
 
 pub type Change = shift(Way) | turn(Way) | remove
 
@@ -29,7 +30,12 @@ pub fn Draft.new(moves: [Cue]) -> Draft {
 
   // Each brush's latest dab.
   var lines = List<Line>(), dabs = Map<Tool, Line>()
-  for index, cue in moves.sorted_by(it => it.moment) {
+  in_order = moves.sorted_by(it => it.moment)
+  for index, cue in in_order {
+    invariant lines.map(line => line.cue) == in_order[..index]
+    invariant every line in lines { line.id < index }
+    invariant every _, dab in dabs { dab.id < index }
+
     var line = Line { id: index, cue }
     if cue.move is :paint(tool, _) and tool.shape == :brush {
       if dabs.get(tool) is some(dab) and cue.moment <= dab.cue.moment + 1 { line.id = dab.id }
@@ -39,23 +45,20 @@ pub fn Draft.new(moves: [Cue]) -> Draft {
     lines.push(line)
   }
 
-  Draft { lines }
+  Draft { lines, next_id: lines.size }
 }
 
 // The moves in the order that a player would make them.
 pub fn Draft.cues(self) -> List<Cue> {
   claim follicle.is_in_order(result)
-  claim every moment: Tick {
-    result.filter(cue => cue.moment == moment)
-      == @lines.map(line => line.cue).filter(cue => cue.moment == moment)
-  }
+  claim keeps_ties(result, @lines.map(line => line.cue), (a, b) => a.moment < b.moment)
 
   @lines.map(line => line.cue).sorted_by(cue => cue.moment)
 }
 
 // They're in the order in which they begin.
 pub fn Draft.gestures(self) -> List<Gesture> {
-  var found = Map<Size, Gesture>()
+  var found = Map<Int, Gesture>()
   for line in @lines {
     (id, move, moment) = (line.id, line.cue.move, line.cue.moment)
     found.get_or_insert(id, Gesture { id, move, first: moment, last: moment }).last = moment
@@ -65,17 +68,16 @@ pub fn Draft.gestures(self) -> List<Gesture> {
 }
 
 // Returns the new gesture's id.
-pub fn Draft.add(edit self, cue: Cue) -> Size {
+pub fn Draft.add(edit self, cue: Cue) -> Int {
   claim @lines == old @lines + [Line { id: result, cue }]
   claim every line in old @lines { line.id != result }
 
-  latest = @lines.map(line => line.id).max() else 0
-  id = Size.of(latest + 1) else panic("Nobody makes 2^56 moves.")
-  @lines.push(Line { id, cue })
-  id
+  @lines.push(Line { id: @next_id, cue })
+  @next_id += 1
+  @next_id - 1
 }
 
-pub fn Draft.allows(self, id: Size, change: Change) -> Bool {
+pub fn Draft.allows(self, id: Int, change: Change) -> Bool {
   @lines.any(line => line.id == id)
     and @lines.all(
       line => line.id != id or match change {
@@ -86,7 +88,7 @@ pub fn Draft.allows(self, id: Size, change: Change) -> Bool {
     )
 }
 
-pub fn Draft.change(edit self, id: Size, change: Change) {
+pub fn Draft.change(edit self, id: Int, change: Change) {
   proved require @allows(id, change)
 
   // Every other move stays just where it was.
@@ -111,6 +113,21 @@ pub fn Draft.change(edit self, id: Size, change: Change) {
     }
     :remove => @lines.retain(line => line.id != id)
   }
+}
+
+pub proof fn earlier_and_then_later_changes_nothing(draft: Draft, id: Int) {
+  require draft.allows(id, :shift(:back))
+  claim shifted_back_and_on(draft, id).lines == draft.lines
+}
+
+fn shifted_back_and_on(take draft: Draft, id: Int) -> Draft {
+  proved require draft.allows(id, :shift(:back))
+  claim result.lines.size == old draft.lines.size
+  claim every index, line in result.lines { line == old draft.lines[index] }
+
+  draft.change(id, :shift(:back))
+  draft.change(id, :shift(:on))
+  draft
 }
 
 // A shift is by one moment, and a turn is by one place, across the seam if need be.

@@ -16,7 +16,9 @@ type Tally { matched: Size = 0, total: Size = 0 } where matched <= total
 pub fn likeness(grown: Feather, wanted: Feather) -> Percent {
   spec shared = min(grown.rows.size, wanted.rows.size)
   claim (result == 100) == matches_until(grown, wanted, shared)
+  claim (result == 100) == misses(grown, wanted).is_empty()
 
+  proof only_a_true_match_has_no_misses(grown, wanted)
   var overall = Tally {}, by_look = List.filled(look_count, Tally {})
   for moment in 0..min(grown.rows.size, wanted.rows.size) {
     invariant overall.is_perfect() == matches_until(grown, wanted, moment)
@@ -72,10 +74,6 @@ pub fn misses(grown: Feather, wanted: Feather) -> List<Origin> {
   found
 }
 
-pub proof fn only_a_full_score_has_no_misses(grown: Feather, wanted: Feather) {
-  claim misses(grown, wanted).is_empty() == (likeness(grown, wanted) == 100)
-}
-
 fn matches(mine: Tissue?, theirs: Tissue?) -> Bool {
   mine?.pigment == theirs?.pigment and mine?.is_starved == theirs?.is_starved
 }
@@ -116,6 +114,20 @@ spec fn matches_until(grown: Feather, wanted: Feather, end: Int) -> Bool {
 // Both are outside the vane, or they differ at most in how pale they are.
 spec fn looks_alike(mine: Tissue?, theirs: Tissue?) -> Bool {
   mine.map(it => Tissue { ..it, dose: 0 }) == theirs.map(it => Tissue { ..it, dose: 0 })
+}
+
+proof fn only_a_true_match_has_no_misses(grown: Feather, wanted: Feather) {
+  spec shared = min(grown.rows.size, wanted.rows.size)
+  claim misses(grown, wanted).is_empty() == matches_until(grown, wanted, shared)
+
+  prove if misses(grown, wanted).is_empty() {
+    every moment in 0..shared {
+      every place in 0..ring.place_count {
+        not is_miss(grown, wanted, Origin { place, moment })
+          and looks_alike(grown.rows[moment].cells[place], wanted.rows[moment].cells[place])
+      }
+    }
+  }
 }
 
 proof fn perfect_tallies_average_100(tallies: [Tally]) {

@@ -7,10 +7,10 @@ import ./follicle { Cue, Follicle, Move, replay, replay_into }
 import ./ring { Tick }
 
 // All that a player can do to it. The first two only look.
-pub type Request = go_to(Tick) | choose(Size) | change(Change) | add(Move) | undo
+pub type Request = go_to(Tick) | choose(Int) | change(Change) | add(Move) | undo
 
 // What Undo brings back. `chosen` is a gesture's id, and `moment` is the one that the ring shows.
-pub data Sheet { draft: Draft, chosen: Size? = none, moment: Tick = 0 }
+pub data Sheet { draft: Draft, chosen: Int? = none, moment: Tick = 0 }
 
 // `grown` has the whole feather, and `ring` is the same follicle at the moment that's shown.
 pub type Rework {
@@ -20,6 +20,7 @@ pub type Rework {
   opened: List<Cue>,
   history: History<Sheet> = History.new(max_steps: Size.largest()),
 }
+  claim @history.max_steps == Size.largest()
   claim @grown.feather.is_finished() and @grown.history == @sheet.draft.cues()
   claim @ring.now() == @sheet.moment
     and @ring.history == follicle.made_before(@grown.history, @sheet.moment + 1)
@@ -46,20 +47,20 @@ fn as_seen(cue: Cue) -> Cue {
 
 pub fn Rework.chosen(self) -> Gesture? { @sheet.gesture(try @sheet.chosen) }
 
-fn Sheet.gesture(self, id: Size) -> Gesture? { @draft.gestures().first_where(it => it.id == id) }
+fn Sheet.gesture(self, id: Int) -> Gesture? { @draft.gestures().first_where(it => it.id == id) }
 
 // The id of the previous move or the next. Away from the chosen one, it goes by the moment shown.
-pub fn Rework.neighbor(self, way: Way) -> Size? {
+pub fn Rework.neighbor(self, way: Way) -> Int? {
   here = if @chosen() is some(chosen) and chosen.first == @sheet.moment {
-    (chosen.first, Int(chosen.id))
+    (chosen.first, chosen.id)
   } else {
     (@sheet.moment, -1)
   }
 
   all = @sheet.draft.gestures()
   match way {
-    :back => all.last_where(it => (it.first, Int(it.id)) < here)?.id
-    :on => all.first_where(it => (it.first, Int(it.id)) > here)?.id
+    :back => all.last_where(it => (it.first, it.id) < here)?.id
+    :on => all.first_where(it => (it.first, it.id) > here)?.id
   }
 }
 
@@ -76,12 +77,24 @@ pub fn Rework.apply(edit self, request: Request) {
     identical(@grown, old @grown)
   }
 
+  // A change reaches no move but the chosen one.
+  claim if request is :change(_) and old @sheet.chosen is some(id) {
+    @sheet.draft.lines.filter(line => line.id != id)
+      == (old @sheet.draft.lines).filter(line => line.id != id)
+  }
+
   claim if request is :add(move) {
     @sheet.chosen is some(id)
       and @sheet.draft.lines
         == old @sheet.draft.lines + [draft.Line { id, cue: Cue { moment: @sheet.moment, move } }]
       and @sheet.moment == old @sheet.moment
   }
+
+  claim if request is :change(_) | :add(_) and old @allows(request) {
+    identical(@history, recorded(old @history, old @sheet))
+  }
+
+  claim if request == :undo { identical(@sheet, undone(old @history, old @sheet)) }
 
   if not @allows(request) { return }
   var sheet = copy @sheet
@@ -103,7 +116,32 @@ pub fn Rework.apply(edit self, request: Request) {
 }
 
 // Goes to a move, or chooses none if it has gone.
-fn Sheet.choose(edit self, id: Size) {
+fn Sheet.choose(edit self, id: Int) {
   found = @gesture(id)
   (@chosen, @moment) = (found?.id, found?.first else @moment)
+}
+
+// ## Undo
+
+pub proof fn undo_takes_back_one_change(before: Rework, request: Request) {
+  spec back = after(after(before, request), :undo)
+
+  require request is :change(_) | :add(_) and before.allows(request)
+
+  claim identical(back.sheet, before.sheet)
+}
+
+fn recorded(take history: History<Sheet>, sheet: Sheet) -> History<Sheet> {
+  history.record(sheet)
+  history
+}
+
+fn undone(take history: History<Sheet>, take sheet: Sheet) -> Sheet {
+  history.undo(edit sheet)
+  sheet
+}
+
+fn after(take open: Rework, request: Request) -> Rework {
+  open.apply(request)
+  open
 }
