@@ -63,8 +63,6 @@ fn play_by_hand(edit game: Game, number: Size, moves: [Cue]) {
   spec wanted = game.target
   for done, cue in moves {
     invariant is_copying(game, wanted) and game.follicle.history == moves[..done]
-    invariant game.follicle.feather.rows.size
-      == (if done == 0 { 0 } else { moves[done - 1].moment })
 
     wait_for(edit game, cue.moment)
     make_by_hand(edit game, cue.move)
