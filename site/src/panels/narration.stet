@@ -9,7 +9,7 @@ import ../rules/target { Target }
 
 pub fn of(game: Game) -> Text {
   if game.rework is some(open) {
-    return of_move(open.chosen() else return "Choose a move, or touch the ring to add one.")
+    return of_move(open.chosen() else return "Choose a move, or paint a new one.")
   }
 
   if game.has_reached_fan() { return "The feather has joined the fan." }

@@ -40,6 +40,11 @@ test "the jay is given a hungry spell and kept, with the keyboard alone" {
   lines = fan_lines(tab, 6)
   expect lines[2] == "The bird's, for the Eurasian jay, at 100%. Rework"
   expect lines[5] == "Yours, for the Eurasian jay, at 93%. Rework"
+
+  // Time stands still while the fan is spread, so the new feather takes its place there at once.
+  test_tabs.wait(200ms)
+  press(tab, "f")
+  expect line(tab).starts_with("The feather has joined the fan.")
 }
 
 test "each key does what its button does, and the keys outlast a button that's disabled" {

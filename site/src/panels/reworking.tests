@@ -111,6 +111,9 @@ fn rework_after_watching(bird: Bird) -> BrowserTab {
   tab.click("Fast")
   expect test_tabs.becomes_true(20s, () => tab.is_disabled("One moment"))
   for name in ["Fan", "Older feather", "Rework"] { tab.click(name) }
+
+  // A tooltip under the resting pointer would have the same name as its button.
+  tab.hover(css("h1"))
   tab.set_frame_rate(10)
   test_tabs.wait(500ms)
   tab
