@@ -12,29 +12,26 @@ A flat feather is made inside a tube. Here barbs bud on a ring of cells, travel 
 - **Set the pace** with the Slow, Steady and Fast buttons, by pointer or by Tab and Enter. A shortcut never changes the pace, and choosing a pace never stops a shortcut from working.
 - **Point** at a speck on either flat feather to see the ring at the moment that made it. From the keyboard, T goes to each feather in turn and back to the ring, and the arrows move over it. Growth waits for a trace, which lets go after five seconds at rest.
 - **Use a phone,** either way up, from 360 by 640. Each heading is whole, above its own feather, and clear of the others and the arrows, and the page doesn't scroll. The feathers move apart and get a little shorter to make room, but the ring doesn't shrink for them. The headings can still overlap in a window that's both narrow and low, such as 568 by 320 or 600 by 500.
-- **Spread the fan.** It holds your last 15 feathers, which are kept between visits, and the bird's last 15. The bird starts with five. Each is kept as its moves and its target, and regrown by today's rules. The dotted line from the ring to the tube shows only while the fan is fully folded.
+- **Rework** any finished feather, move by move, as the next section says.
+- **Spread the fan.** It holds your last 15 feathers, which are kept between visits, and the bird's last 15. The bird starts with five. Each is kept as its moves and its target, and regrown by today's rules. Touch a feather to choose it, or go round them with the arrows beside the line or the left and right keys. A touch anywhere else folds the fan. The dotted line from the ring to the tube shows only while the fan is fully folded.
 
 ## Reworking a feather
 
 - **Open** a finished feather with Rework, beside Try again. Or choose one in the spread fan, where the line under the ring gives its maker, target and score, and offers Rework. Opening folds the fan, shows the feather's target, changes the mode to Solo and drops any unfinished feather. A feather from an older save has no target or score, and opens against the present target.
-- **Look.** The whole feather lies beside its target, and nothing grows. The ring shows whichever moment you go to, from 1 to 330. Each move has a marker. Choosing one, or Previous move or Next move, goes to its moment and names it. A run of brush dabs with one tool, skipping no moment, opens as one move, even if other moves were made during it.
-- **Misses** starts on. It marks just the specks that count against the score: a wrong color, a wrong or missing fault bar, and vane that only one of the two feathers has. Paleness isn't a miss.
+- **Look.** The whole feather lies beside its target, and nothing grows. The ring shows whichever moment you go to, from 1 to 330, by the slider, the − and + buttons, or a press on a speck. Each move has a marker: a disc for a pulse, a strip for a brush and a diamond for a feeding. Choosing one, or Previous move or Next move, goes to its moment and names it. It stays chosen if you go to another moment, and Previous move and Next move then go from there. A run of brush dabs with one tool, skipping no moment, opens as one move, even if other moves were made during it.
+- **Misses** starts on. It hatches your feather in pink and white, on just the specks that count against the score: a wrong color, a wrong or missing fault bar, and vane that only one of the two feathers has. Paleness isn't a miss.
 - **Change** the chosen move. Earlier and Later shift it by one moment, unless any of it would leave 1 to 330. A chevron, spot, eye or brush move turns one place either way, right round the ring. Remove deletes it. A touch on the ring or a feeding adds a move at the moment shown, and chooses it, and a brush adds one dab. Other moves stay where they were, and pigment and width are worked out afresh.
 - **Moves at the same moment** keep the order that they had when the feather was opened, with added ones after them, oldest first.
-- **Undo** takes back one change at a time, as far as the feather that was opened. Rewind is disabled.
-- **Keep** adds the result to the fan as a new feather of yours, saves it, and ends the rework. The original stays, under the usual limit of 15. Keep is disabled while the moves are those that you opened. Start over, a reload, or another target, mode or feather drops the changes without asking.
-
-These must always hold:
-
-- A reworked feather is exactly the feather that a player would grow by making its moves by hand.
-- Reworking never alters a target or a feather in the fan, and only Keep adds one, once.
-- With Misses on, a speck is marked if, and only if, it counts against the score, so only a 100% feather has no marks.
+- **Undo** takes back one change at a time, as far as the feather that was opened, and returns to the moment and the move that you had then. Rewind is disabled, and Misses, Undo and Keep take the place of Pause, One moment and the pace.
+- **Keep** adds the result to the fan as a new feather of yours, saves it, and ends the rework. The original stays, under the usual limit of 15. Keep is disabled while the moves are those that you opened, where a wash or a bar is the same move wherever the ring was touched for it. Start over, a reload, or another target, mode or feather drops the changes without asking.
+- **From the keyboard,** Tab reaches every control but the markers, and How it works lists a key for each. O opens, the up and down arrows change the moment, B and N choose a move, and Shift with an arrow shifts or turns it. The left and right arrows still aim at the ring, even from the slider. Each press of A or S chooses a feeding, and so adds a move.
+- **On a phone,** no control covers the ring or a flat feather, and the page doesn't scroll. Held upright, the fan tucks in behind the ring to leave room for longer feathers, and on most phones the buttons get smaller. Markers overlap where there are too many for the room, but Previous move and Next move reach them all.
 
 ## Its rules
 
 | Rule | Proved | Only tested |
 |-|-|-|
-| Every speck comes from exactly one place and moment on the ring. | Specks pair off one to one with places and moments. Growing and making moves never change what has already grown. In the game, only a rewind, a fresh start or a new target or mode takes back any of an unfinished feather. In a finished feather, every strand of every barb runs unbroken to the shaft. The speck that's found for a trace by key has grown, and is the one that was asked for if that's there. | That a speck is drawn where it belongs, that pointing at it finds it, that each key asks for the right speck and feather, and that a trace shows the ring that made it. |
+| Every speck comes from exactly one place and moment on the ring. | Specks pair off one to one with places and moments. Growing and making moves never change what has already grown. In the game, only a rewind, a fresh start, a new target or mode, or opening a rework takes back any of an unfinished feather. In a finished feather, every strand of every barb runs unbroken to the shaft. The speck that's found for a trace by key has grown, and is the one that was asked for if that's there. | That a speck is drawn where it belongs, that pointing at it finds it, that each key asks for the right speck and feather, and that a trace shows the ring that made it. |
 | A speck has the color that was painted at its place and moment. | It has the color of the latest mark to reach it, or else of the latest wash, or else white. Forgetting old pulses changes no color. No pulse shows before it's painted. A mark begins at once where it was painted, a round one stays within its radius, and a mirrored one is the same on both sides. In the end a mark is gone, and a wash is everywhere. Every pulse but an eye has just its tool's pigment. | The exact shape and size of each pulse, the colors of an eye, and how colors are drawn. |
 | Pigment used never exceeds pigment supplied. | The pigment in the feather and the store never comes to more than the first store and the rations fed so far, and the store is never negative. At each moment, the store loses just what the row used and gains the ration, up to its brim. A row's colored cells share a sixteenth of the store equally, rounded down and up to a full dose each, and white takes none. A feast never lets the store fall, and after any food it holds enough to tint every cell. | The size of each ration, and that the store is seen to empty. |
 | Hunger marks all the barbs that are forming at the time. | A speck is starved if, and only if, the last feeding chosen by its moment was Hungry. | That starved specks show as a pale bar. |
@@ -43,10 +40,14 @@ These must always hold:
 | Unless you touch the ring or choose a feeding, a feather in Watch grows exactly its target, joins the fan as the bird's, and isn't saved as yours. | Short of a touch or a feeding, the game leaves Watch only with an empty feather and no moves. In Watch, whatever controls are used, the moves so far are just the target's. A feather that's finished there is exactly the target, and joins the fan as the bird's. | That it isn't saved, which tool the toolbox shows, and that the page's buttons and keys for tools do no more than pick. |
 | Only a true match scores 100. | The score is 100 if, and only if, the two feathers have the same outline, colors and fault bars over the moments that both have grown. | The scores below 100, and that the page shows the present score. |
 | A rewind leaves the earlier rows as they were. | It takes back the last 20 moments, or all if there are fewer, and every earlier row is the same. Outside Watch, just the moves of earlier moments remain. It does nothing to a finished feather. | That the guide carries on from there. |
-| Each finished feather joins the fan just once, and the fan keeps each maker's last 15. | Once the game has begun, the fan changes only as a feather is finished. It then gains that feather's moves, as the bird's in Watch and otherwise as yours, and those moves regrow the same feather. It drops only that maker's oldest, and only if there would be 16. It starts with your newest 15 saved feathers. | That the fan is drawn from those moves. |
-| Your feathers are kept between visits. | Making room for a feather picks all but 14 of the saved ones, and none with a higher number than one that stays. | That they're numbered as they're finished, that just those are removed, that each of yours is saved once and read back, that the bird's aren't, and what the next section says of damaged saves, failed saves and two tabs' different feathers. |
+| Each finished feather joins the fan just once, and the fan keeps each maker's last 15. | Once the game has begun, the fan changes only as a feather is finished, or kept from a rework. It then gains that feather's moves and target, as the bird's in Watch and otherwise as yours, and those moves regrow the same feather. It drops only that maker's oldest, and only if there would be 16. It starts with your newest 15 saved feathers. | That the fan is drawn from those moves, which feather a touch chooses, and what the line says of it. |
+| A reworked feather is exactly the feather that a player would grow by making its moves by hand. | After any changes, a Solo player who makes its moves a moment at a time, with the clock stopped, grows exactly that feather, and it's the one that Keep puts in the fan. The ring has just the moves up to the moment shown. | That the picture and the score follow each change. |
+| A change does only what it says. | A feather whose moves are in order of time opens with just those moves. A shift moves every dab of the chosen move by one moment, a turn moves it by one place, and Remove deletes it. No other move changes. Moves at the same moment keep their order, and an added one comes last. Earlier and then Later changes nothing. Undo straight after a change brings back the moves, the moment and the choice. | Which dabs make one move, when each button is disabled, a longer run of Undos, and that the page's buttons, markers and keys ask for the right change. |
+| Reworking never alters a target or a feather in the fan, and only Keep adds one, once. | Opening a feather leaves the fan as it was, and sets the feather's own target, or else keeps the present one. During a rework nothing grows, the target changes only if you choose another target or feather, and the fan changes only by Keep. That adds one feather of yours and ends the rework, or does nothing at all if it's disabled. | Whether Keep is disabled, and that the kept feather is saved once. |
+| With Misses on, a speck is marked if, and only if, it counts against the score. | The list of misses has just the specks at which the two feathers differ in outline, color or fault bar, however pale they are. It's empty if, and only if, the score is 100. | That the marks are drawn on those specks, and show on every pigment. |
+| Your feathers are kept between visits. | Making room for a feather picks all but 14 of the saved ones, and none with a higher number than one that stays. | That they're numbered as they're finished, that just those are removed, that each of yours is saved once and read back with its target, that the bird's aren't, and what the next section says of damaged saves, failed saves and two tabs' different feathers. |
 
-The proofs speak of calls that return. It's also proved that making any target, and regrowing any list of moves, ends without a panic. Elsewhere in rules/, the game, the fan and the score can panic only if a count overflows. Nothing is proved of the page's state, its shortcuts, the captions or the drawing. The headings are tested on 34 sizes of screen, with and without touch, but in just one font. The page's tests look at the picture on a software GPU, and it hasn't been tried on a real one.
+The proofs speak of calls that return. It's also proved that making any target, and regrowing any list of moves, ends without a panic. Elsewhere in rules/, the game, the fan and the score can panic only if a count overflows. Nothing is proved of the page's state, its shortcuts, the captions or the drawing. The headings are tested on 34 sizes of screen and a rework's controls on 30, with and without touch, but in just one font. The page's tests look at the picture on a software GPU, and it hasn't been tried on a real one.
 
     stet prove --thorough
     stet test --thorough --scripts
@@ -55,21 +56,23 @@ The proofs speak of calls that return. It's also proved that making any target, 
 
 - Each feather is saved as a record of its own. One that can't be read is left out of the fan and left in storage, and the others stay.
 - If a save fails, the page says so, and the next save includes that feather. Until then, the browser asks before the tab is closed.
-- Two tabs keep each other's feathers, and each shows the other's after a reload. A record is named by its number and its moves, so if both save exactly the same feather before either hears of the other's, it's kept once.
+- Two tabs keep each other's feathers, and each shows the other's after a reload. A record is named by its number and its moves, so if both save exactly the same moves before either hears of the other's, it's kept once.
+- A record that was saved without a target still loads, and is left as it is.
 - Earlier versions of the page kept all the feathers in one text. That's still read, and never written. An earlier version doesn't see the feathers that this one saves.
 
 ## The code
 
 It's all in site/src.
 
-- rules/ has the world, with no drawing in it. Read ring.stet, row.stet and follicle.stet first. game.stet adds time, modes and the fan. Three files are there for the proofs: laws.stet says what a list of moves has to grow, hands.stet plays a target by hand, and watching.stet shows that the bird keeps to it.
+- rules/ has the world, with no drawing in it. Read ring.stet, row.stet and follicle.stet first. game.stet adds time, modes and the fan. draft.stet has the moves of a feather that's being reworked, and rework.stet grows it from them. Three files are there for the proofs: laws.stet says what a list of moves has to grow, hands.stet plays a target or a reworked feather by hand, and watching.stet shows that the bird keeps to it.
 - scene/ draws it, starting from scene.stet. There are no images. Every feather, rolled or flat, is drawn barb by barb by plume.stet, in a pose from pose.stet.
 - panels/ has the controls and captions, play.stet the page's state, album.stet the saving, and app.stet the loop over frames.
 
-The page uses Stet's look, icons, tooltips, dialog and shortcuts. It leaves out these parts:
+The page uses Stet's look, icons, tooltips, dialog and shortcuts, and extra/undo for a rework. It leaves out these parts:
 
 - tabs, since the modes share one picture and have no panels
 - menus, since the pace has only three choices, and a menu would take the shortcuts' keys for itself
 - toasts, since a result has to stay under the ring until you move on
-- extra/undo, since Rewind goes back by time and not by move, and regrows the feather from its moves
+- extra/undo for Rewind, since that goes back by time and not by move, and regrows the feather from its moves
+- list_keys, since the keys for moves and feathers are shortcuts, which work wherever the focus is
 - extra/zoomable, since dragging the picture paints it
