@@ -42,7 +42,7 @@ A flat feather is made inside a tube. Here barbs bud on a ring of cells, travel 
 | A rewind leaves the earlier rows as they were. | It takes back the last 20 moments, or all if there are fewer, and every earlier row is the same. Outside Watch, just the moves of earlier moments remain. It does nothing to a finished feather. | That the guide carries on from there. |
 | Each finished feather joins the fan just once, and the fan keeps each maker's last 15. | Once the game has begun, the fan changes only as a feather is finished, or kept from a rework. It then gains that feather's moves and target, as the bird's in Watch and otherwise as yours, and those moves regrow the same feather. It drops only that maker's oldest, and only if there would be 16. It starts with your newest 15 saved feathers. | That the fan is drawn from those moves, which feather a touch chooses, and what the line says of it. |
 | A reworked feather is exactly the feather that a player would grow by making its moves by hand. | After any changes, a Solo player who makes its moves a moment at a time, with the clock stopped, grows exactly that feather, and it's the one that Keep puts in the fan. The ring has just the moves up to the moment shown. | That the picture and the score follow each change. |
-| A change does only what it says. | A feather whose moves are in order of time opens with just those moves. A shift moves every dab of the chosen move by one moment, a turn moves it by one place, and Remove deletes it. No other move changes. Moves at the same moment keep their order, and an added one comes last. Earlier and then Later changes nothing. Undo straight after a change brings back the moves, the moment and the choice. | Which dabs make one move, when each button is disabled, a longer run of Undos, and that the page's buttons, markers and keys ask for the right change. |
+| A change does only what it says. | A feather whose moves are in order of time opens with just those moves. A shift moves every dab of the chosen move by one moment, a turn moves it by one place, and Remove deletes it. No other move changes. Moves at the same moment keep their order, and an added one comes last. Earlier and then Later changes nothing. Undo straight after a change brings back the moves, the moment and the choice. | Which dabs make one move, when each button is disabled, a longer run of Undos, and that each of the page's buttons, markers and keys reaches the rework as the right change. |
 | Reworking never alters a target or a feather in the fan, and only Keep adds one, once. | Opening a feather leaves the fan as it was, and sets the feather's own target, or else keeps the present one. During a rework nothing grows, the target changes only if you choose another target or feather, and the fan changes only by Keep. That adds one feather of yours and ends the rework, or does nothing at all if it's disabled. | Whether Keep is disabled, and that the kept feather is saved once. |
 | With Misses on, a speck is marked if, and only if, it counts against the score. | The list of misses has just the specks at which the two feathers differ in outline, color or fault bar, however pale they are. It's empty if, and only if, the score is 100. | That the marks are drawn on those specks, and show on every pigment. |
 | Your feathers are kept between visits. | Making room for a feather picks all but 14 of the saved ones, and none with a higher number than one that stays. | That they're numbered as they're finished, that just those are removed, that each of yours is saved once and read back with its target, that the bird's aren't, and what the next section says of damaged saves, failed saves and two tabs' different feathers. |

@@ -90,17 +90,7 @@ pub fn Draft.allows(self, id: Int, change: Change) -> Bool {
 
 pub fn Draft.change(edit self, id: Int, change: Change) {
   proved require @allows(id, change)
-
-  // Every other move stays just where it was.
-  claim @lines.filter(line => line.id != id) == (old @lines).filter(line => line.id != id)
-  claim if change == :remove {
-    every line in @lines { line.id != id }
-  } else {
-    @lines.size == old @lines.size and every index, before in old @lines {
-      @lines[index].id == before.id
-        and if before.id == id { has_moved(before.cue, @lines[index].cue, change) }
-    }
-  }
+  claim has_changed(old @lines, @lines, id, change)
 
   match change {
     :shift(way) => for edit line in @lines {
@@ -128,6 +118,19 @@ fn shifted_back_and_on(take draft: Draft, id: Int) -> Draft {
   draft.change(id, :shift(:back))
   draft.change(id, :shift(:on))
   draft
+}
+
+// Every line of this gesture has changed, and every other stays just where it was.
+pub spec fn has_changed(before: [Line], after: [Line], id: Int, change: Change) -> Bool {
+  if after.filter(line => line.id != id) != before.filter(line => line.id != id) { return false }
+  if change == :remove {
+    return every line in after { line.id != id }
+  }
+
+  after.size == before.size and every index, line in before {
+    after[index].id == line.id
+      and if line.id == id { has_moved(line.cue, after[index].cue, change) }
+  }
 }
 
 // A shift is by one moment, and a turn is by one place, across the seam if need be.

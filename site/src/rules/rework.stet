@@ -74,13 +74,12 @@ pub fn Rework.allows(self, request: Request) -> Bool {
 
 pub fn Rework.apply(edit self, request: Request) {
   claim if request is :go_to(_) | :choose(_) or not old @allows(request) {
-    identical(@grown, old @grown)
+    identical(@grown, old @grown) and identical(@sheet.draft, old @sheet.draft)
   }
 
-  // A change reaches no move but the chosen one.
-  claim if request is :change(_) and old @sheet.chosen is some(id) {
-    @sheet.draft.lines.filter(line => line.id != id)
-      == (old @sheet.draft.lines).filter(line => line.id != id)
+  claim if request is :change(change) and old @allows(request) {
+    old @sheet.chosen is some(id)
+      and draft.has_changed(old @sheet.draft.lines, @sheet.draft.lines, id, change)
   }
 
   claim if request is :add(move) {
