@@ -13,7 +13,7 @@ A flat feather is made inside a tube. Here barbs bud on a ring of cells, travel 
 - **Point** at a speck on either flat feather to see the ring at the moment that made it. From the keyboard, T goes to each feather in turn and back to the ring, and the arrows move over it. Growth waits for a trace, which lets go after five seconds at rest.
 - **Use a phone,** either way up, from 360 by 640. Each heading is whole, above its own feather, and clear of the others and the arrows, and the page doesn't scroll. The feathers move apart and get a little shorter to make room, but the ring doesn't shrink for them. The headings can still overlap in a window that's both narrow and low, such as 568 by 320 or 600 by 500.
 - **Rework** any finished feather, move by move, as the next section says.
-- **Spread the fan.** It holds your last 15 feathers, which are kept between visits, and the bird's last 15. The bird starts with five. Each is kept as its moves and its target, and regrown by today's rules. Touch a feather to choose it, or go round them with the arrows beside the line or the left and right keys. A touch anywhere else folds the fan. The dotted line from the ring to the tube shows only while the fan is fully folded.
+- **Spread the fan.** It holds up to 15 of your feathers, which are kept between visits, and the bird's last 15. Yours are those that you've starred, and the newest of the rest. The bird starts with five. Each is kept as its moves and its target, and regrown by today's rules. Touch a feather to choose it, or go round them with the arrows beside the line or the left and right keys. A touch anywhere else folds the fan. The dotted line from the ring to the tube shows only while the fan is fully folded.
 
 ## Reworking a feather
 
@@ -26,6 +26,14 @@ A flat feather is made inside a tube. Here barbs bud on a ring of cells, travel 
 - **Keep** adds the result to the fan as a new feather of yours, saves it, and ends the rework. The original stays, under the usual limit of 15. Keep is disabled while the moves are those that you opened, where a wash or a bar is the same move wherever the ring was touched for it. Start over, a reload, or another target, mode or feather drops the changes without asking.
 - **From the keyboard,** Tab reaches every control but the markers, and How it works lists a key for each. O opens, the up and down arrows change the moment, B and N choose a move, and Shift with an arrow shifts or turns it. The left and right arrows still aim at the ring, even from the slider. Each press of A or S chooses a feeding, and so adds a move.
 - **On a phone,** no control covers the ring or a flat feather, and the page doesn't scroll. Held upright, the fan tucks in behind the ring to leave room for longer feathers, and on most phones the buttons get smaller. Markers overlap where there are too many for the room, but Previous move and Next move reach them all.
+
+## Starring a feather
+
+- **Star** is beside Rework when you choose one of your own feathers in the spread fan. For a starred one, the line says so and has Unstar instead. The bird's feathers have neither. The fan stays spread, the feather stays chosen, and an open rework stays as it was. G does the same from the keyboard.
+- **A starred feather** keeps its place among the others, and wears a gold star near its tip, in the folded fan too. The star is hidden only with that tip, as behind a chosen feather or the ring.
+- **When the fan makes room** for a new feather of yours, your oldest without a star goes. Unstarring removes nothing, even after a reload. That feather just takes its turn by age again.
+- **Up to 14 can have a star,** since the fan holds 15 of yours and every finished feather has to join it. With 14 starred, the line says so, and Star is disabled until you unstar one.
+- **A star is saved at once,** on feathers from older saves too. A new feather has none, even if it was reworked from a starred one, and two feathers with the same moves are starred separately.
 
 ## Its rules
 
