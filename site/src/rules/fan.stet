@@ -6,10 +6,13 @@ import ./follicle { Cue }
 // The fan keeps this many of the player's feathers, and as many again that the bird grew alone.
 pub const most_of_each = 15
 
+// A finished feather always joins the fan, so there has to be one that can make room for it.
+pub const most_starred = most_of_each - 1
+
 pub type Maker = bird | player
 
 // A feather is kept as the moves that grew it, and its target's number. Older saves have no target.
-pub data Attempt { moves: List<Cue>, target: Size? }
+pub data Attempt { moves: List<Cue>, target: Size?, is_starred: Bool = false }
 
 // No two have the same `serial`.
 pub data Keepsake { serial: Int, maker: Maker, attempt: Attempt }
@@ -37,13 +40,23 @@ pub fn Fan.add(edit self, maker: Maker, take attempt: Attempt) {
   }
 
   is_full = @kept.count(it => it.maker == maker) >= most_of_each
-  if is_full and @kept.find_where(it => it.maker == maker) is some(oldest) {
-    proof removing_the_oldest(@kept, oldest)
-    _ = @kept.remove(oldest)
+  oldest = @kept.find_where(it => it.maker == maker and not it.attempt.is_starred)
+  if is_full and oldest is some(index) {
+    proof removing_the_oldest(@kept, index)
+    _ = @kept.remove(index)
   }
 
   @kept.push(Keepsake { serial: @next_serial, maker, attempt })
   @next_serial += 1
+}
+
+pub fn Fan.has_spare_star(self) -> Bool { @kept.count(it => it.attempt.is_starred) < most_starred }
+
+// Only the player's feathers can have a star.
+pub fn Fan.set_star(edit self, serial: Int, is_starred: Bool) {
+  if is_starred and not @has_spare_star() { return }
+  index = @kept.find_where(it => it.serial == serial and it.maker == :player) else return
+  @kept[index].attempt.is_starred = is_starred
 }
 
 // ## What the fan holds

@@ -118,13 +118,19 @@ pub fn Game.new(earlier: [Attempt] = []) -> Game {
   for done, attempt in earlier {
     invariant game.fan.made_by(:player) == fan.newest_fifteen(earlier[..done])
 
-    game.fan.add(:player, attempt)
+    game.fan.add(:player, Attempt { ..attempt, is_starred: false })
+    game.fan.set_star(serial_of_earlier(done), attempt.is_starred)
   }
 
   game.start_over()
   for _ in 0..72 { game.step() }
   game
 }
+
+// The serial that `Game.new` gives to one of the earlier feathers. The bird's five come first.
+pub fn serial_of_earlier(index: Int) -> Int { 5 + index }
+
+pub fn Game.set_star(edit self, serial: Int, is_starred: Bool) { @fan.set_star(serial, is_starred) }
 
 pub fn Game.start_over(edit self) {
   claim keeps_to_the_script(self) and @rework is none

@@ -39,6 +39,18 @@ test "the fan starts with the newest fifteen of the player's saved feathers" {
   expect kept.count(it => it.maker == :bird) == 5
 }
 
+test "the fan starts with the starred feathers in their places, and the newest of the rest" {
+  saved = List.filled_by(18, index => Attempt {
+    moves: [],
+    target: Size(index),
+    is_starred: index is 0 | 2 | 17,
+  })
+
+  own = Game(earlier: saved).fan.kept[5..]
+  expect own.map(it => it.attempt) == [saved[0], saved[2]] + saved[5..]
+  expect own.all(it => it.attempt.target.map(index => serial_of_earlier(index)) == it.serial)
+}
+
 test "each feather in the fan remembers its target, and so do the bird's first five" {
   var game = Game()
   game.choose_target(138)
@@ -461,6 +473,19 @@ test "Start over, or another target or mode, drops the changes" {
   indulge(edit game, each(Whim.start_over, Whim.target(3), Whim.mode(:guided), Whim.mode(:watch)))
   game.keep()
   expect game.rework is none and game.fan.kept.size == 5 and game.follicle.feeding == :fed
+}
+
+test "a star leaves an open rework alone, and isn't handed on to the feather that's kept" {
+  var game = Game(earlier: [Attempt { moves: Bird.jay.script(), target: 2, is_starred: true }])
+  game.open(game.fan.kept[5].attempt)
+  game.feed(:lean)
+  before = copy game
+  game.set_star(5, false)
+  expect not game.fan.kept[5].attempt.is_starred
+  game.set_star(5, true)
+  expect game == before
+  game.keep()
+  expect game.fan.kept[5..].map(it => it.attempt.is_starred) == [true, false]
 }
 
 type Revision = request(Request) | whim(Whim) | open(u8)
