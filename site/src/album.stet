@@ -1,4 +1,5 @@
-// Keeps the player's finished feathers in the browser, each as its moves and its target.
+// Keeps the player's finished feathers in the browser, each as its moves and its target, and
+// their stars.
 import crc
 import json { Json }
 import storage
@@ -12,48 +13,113 @@ Entry is Json
 
 live entries = storage.records<Entry>("feathers")
 
-pub live is_loading = @entries.is_loading and not @entries.is_unavailable
+// Which saved feather this is, and how old. Those of the old album have negative numbers.
+pub data Card { key: Text, number: Int }
 
-pub live feathers = oldest_first(@old_album.value, @entries.all.values())
+pub data Saved { card: Card, attempt: Attempt }
 
-fn oldest_first(album: Album, later: [Entry]) -> List<Attempt> {
-  album.feathers.map(moves => Attempt { moves, target: none })
-    + later.sorted_by(it => it.number).map(it => Attempt { moves: it.moves, target: it.target })
+pub live is_loading = (@entries.is_loading and not @entries.is_unavailable)
+  or (@stars.is_loading and not @stars.is_unavailable)
+
+pub live feathers = oldest_first(@old_feathers, @entries.all, @stars.all.values())
+
+fn oldest_first(oldest: [Saved], later: Map<Text, Entry>, marked: [Star]) -> List<Saved> {
+  var found = Map<Text, Saved>()
+  for key, it in later {
+    attempt = Attempt { moves: it.moves, target: it.target }
+    found[key] = Saved { card: Card { key, number: it.number }, attempt }
+  }
+
+  // If two tabs disagree, the star wins.
+  for star in marked.sorted_by(it => it.is_starred) { found[star.key] = star.saved() }
+
+  // Nothing is ever removed from the old album, so its feathers just fill the room that's left.
+  for it in reverse oldest {
+    if found.size < fan.most_of_each and not found.has(it.card.key) { found[it.card.key] = it }
+  }
+
+  found.values().sorted_by(it => (it.card.number, it.card.key[..]))
 }
 
-pub fn keep(attempt: Attempt) {
-  cards = @entries.all.map((key, it) => Card { key, number: it.number })
-  latest = cards.map(it => it.number).max() else 0
+pub fn keep(attempt: Attempt) -> Card {
+  before = @feathers
+  latest = Size.of(before.last()?.card.number else 0) else 0
   entry = Entry {
     number: Size.of(latest + 1) else latest,
     moves: attempt.moves,
     target: attempt.target,
   }
 
-  for card in crowded_out(cards) { @entries.remove(card.key) }
+  for gone in crowded_out(before) {
+    @entries.remove(gone.card.key)
+    @stars.remove(star_key(gone.card, false))
+  }
+
   @entries.set(entry.key(), entry)
+  retry_failed_saves()
+  Card { key: entry.key(), number: entry.number }
+}
+
+// Records try again only at their own next change, which may be to remove one that isn't there.
+fn retry_failed_saves() {
+  if @entries.has_failed { @entries.remove("nothing") }
+  if @stars.has_failed { @stars.remove("nothing") }
 }
 
 // The checksum keeps apart two tabs' feathers that have the same number.
-fn Entry.key(self) -> Text { "{@number}-{crc.crc32(0, json.encode(@moves))}" }
+fn Entry.key(self) -> Text { "{@number}-{checksum(@moves)}" }
 
-// An entry without its moves.
-data Card { key: Text, number: Size }
+fn checksum(moves: List<Cue>) -> u32 { crc.crc32(0, json.encode(moves)) }
 
-// The entries that have to go, to make room for one more.
-fn crowded_out(cards: [Card]) -> List<Card> {
-  claim result.size == max(cards.size - 14, 0)
-  claim every card: Card {
-    result.count(it => it == card) <= cards.count(it => it == card)
+// The feathers that have to go, to make room for one more.
+fn crowded_out(held: [Saved]) -> List<Saved> {
+  claim result.size == min(max(held.size - 14, 0), held.count(it => not it.attempt.is_starred))
+  claim every saved: Saved {
+    result.count(it => it == saved) <= held.count(it => it == saved)
   }
 
+  claim every gone in result { not gone.attempt.is_starred }
   claim every gone in result {
-    every other in cards { result.has(other) or other.number >= gone.number }
+    every other in held {
+      result.has(other) or other.attempt.is_starred or other.card.number >= gone.card.number
+    }
   }
 
-  var oldest = cards.sorted_by(it => it.number)
-  oldest.truncate(max(cards.size + 1 - fan.most_of_each, 0))
+  var oldest = held.filter(it => not it.attempt.is_starred).sorted_by(it => it.card.number)
+  oldest.truncate(max(held.size + 1 - fan.most_of_each, 0))
   oldest
+}
+
+// ## Stars
+
+// A star is saved with a copy of its feather, which outlasts a tab that makes room without having
+// heard of the star. The copy stays once it's unstarred, until the feather's turn comes to go.
+data Star { key: Text, number: Int, moves: List<Cue>, target: Size?, is_starred: Bool }
+Star is Json
+
+live stars = storage.records<Star>("stars")
+
+// The keys of the starred feathers, including any that another tab has starred.
+pub live starred: List<Text> = @stars.all.values().filter(it => it.is_starred).map(it => it.key)
+
+pub fn set_star(card: Card, attempt: Attempt) {
+  Attempt { moves, target, is_starred } = attempt
+  star = Star { key: card.key, number: card.number, moves, target, is_starred }
+  @stars.remove(star_key(card, not is_starred))
+  @stars.set(star_key(card, is_starred), star)
+  retry_failed_saves()
+}
+
+// An unstarred copy has a key of its own, so that a late removal of one can't take a newer star.
+fn star_key(card: Card, is_starred: Bool) -> Text {
+  if is_starred { card.key } else { "unstarred-{card.key}" }
+}
+
+fn Star.saved(self) -> Saved {
+  Saved {
+    card: Card { key: @key, number: @number },
+    attempt: Attempt { moves: @moves, target: @target, is_starred: @is_starred },
+  }
 }
 
 // ## Older saves
@@ -63,6 +129,20 @@ data Album { feathers: List<List<Cue>> = [] }
 Album is Json
 
 live old_album = storage.slot("feathers", Album {}, from_text: read_album)
+
+live old_feathers = @old_album.value.saved()
+
+// An older page may still drop the album's first feather, so a key doesn't depend on its position.
+fn Album.saved(self) -> List<Saved> {
+  List.filled_by(@feathers.size, index => {
+    moves = @feathers[index]
+    key = "album-{checksum(moves)}-{@feathers[..index].count(it => it == moves)}"
+    Saved {
+      card: Card { key, number: index - @feathers.size },
+      attempt: Attempt { moves, target: none },
+    }
+  })
+}
 
 // `decode_saved` makes Album a saved type, so check refuses a change that would lose old saves.
 fn read_album(text: Str) -> Album? {

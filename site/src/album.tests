@@ -85,9 +85,32 @@ test "the newest fifteen feathers are saved, however many there were" with test_
 test "an older page's feathers come first, and then the rest by their numbers" {
   all: List<List<Cue>> = List.filled_by(4, moment => [script.feed(moment, :lean)])
   later = [Entry { number: 10, moves: all[3], target: 7 }, Entry { number: 9, moves: all[2] }]
-  found = oldest_first(Album { feathers: all[..2] }, later)
+  records = Map.of(later, it => (it.key(), it))
+  found = oldest_first(Album { feathers: all[..2] }.saved(), records, []).map(it => it.attempt)
   expect found.map(it => it.moves) == all
   expect found.map(it => it.target) == [none, none, none, some(7)]
+}
+
+test "a starred feather of the old album is found once, even after an older page drops its first" {
+  all: List<List<Cue>> = List.filled_by(16, moment => [script.feed(moment, :lean)])
+  index = each(0, 7)
+  card = Album { feathers: all[..15] }.saved()[index].card
+  star = Star {
+    key: card.key,
+    number: card.number,
+    moves: all[index],
+    target: none,
+    is_starred: true,
+  }
+
+  found = oldest_first(Album { feathers: all[1..] }.saved(), Map(), [star]).map(it => it.attempt)
+  expect found.size == 15 and found.count(it => it.moves == all[index]) == 1
+  expect found.filter(it => it.is_starred).map(it => it.moves) == [all[index]]
+}
+
+test "two feathers of the old album that have the same moves have different keys" {
+  twins = Album { feathers: List.filled(2, Bird.jay.script()) }.saved()
+  expect twins[0].card.key != twins[1].card.key
 }
 
 test "a record from before targets were saved still reads, and has none" {

@@ -1,8 +1,8 @@
 // The page's state, and all the ways in which a person can change it.
 import shading { Vec2, vec2 }
-import ./album
+import ./album { Card }
 import ./rules/draft { Way }
-import ./rules/fan { Keepsake }
+import ./rules/fan { Attempt, Keepsake }
 import ./rules/feeding { Feeding }
 import ./rules/game { Game, Mode, Pace }
 import ./rules/likeness { Percent, likeness }
@@ -56,10 +56,14 @@ pub live board = Layout(@canvas_size, is_reworking: @is_reworking).spread(F32(@s
 // Scoring reads every speck, so it's done for each moment and not for each frame.
 pub var score: Percent = 100
 
+// Where each of the player's feathers is saved, by its serial.
+var cards = Map<Int, Card>()
+
 task begin {
   run while not album.is_loading and not @has_begun
 
-  (@game, @has_begun) = (Game(earlier: album.feathers), true)
+  for index, it in album.feathers { @cards[game.serial_of_earlier(index)] = it.card }
+  (@game, @has_begun) = (Game(earlier: album.feathers.map(it => it.attempt)), true)
 }
 
 task keep_score {
@@ -72,7 +76,7 @@ task keep_finished_feather {
   run while @game.is_finished()
 
   if @game.fan.kept.last() is some(newest) and newest.maker == :player {
-    album.keep(newest.attempt)
+    @cards[newest.serial] = album.keep(newest.attempt)
   }
 }
 
@@ -214,6 +218,34 @@ pub fn move_trace(across: Int = 0, down: Int = 0) {
 fn trace_near(subject: Subject, origin: Origin) {
   picked = probe.pick_near(@game, subject, origin) else panic("Every feather begins with a tip.")
   (@focus, @pointed_at, @is_fan_spread) = (:feather(picked), @time, false)
+}
+
+// ## Stars
+
+// Another tab may have stars on feathers that this one doesn't show.
+pub live is_out_of_stars = album.starred.size >= fan.most_starred
+
+pub live can_toggle_star =
+  @chosen_feather is some(chosen)
+    and chosen.maker == :player
+    and (chosen.attempt.is_starred or not @is_out_of_stars)
+
+pub fn toggle_star() {
+  if @can_toggle_star and @chosen_feather is some(chosen) {
+    card = @cards.get(chosen.serial) else panic("A feather is saved as soon as it's finished.")
+    album.set_star(card, Attempt { ..chosen.attempt, is_starred: not chosen.attempt.is_starred })
+  }
+}
+
+// The fan has the album's stars, whichever tab gave them. Unstarring comes first, to free a star.
+task follow_stars {
+  restart on album.starred
+
+  for is_starred in [false, true] {
+    for serial, card in @cards {
+      if album.starred.has(card.key) == is_starred { @game.set_star(serial, is_starred) }
+    }
+  }
 }
 
 // ## Reworking

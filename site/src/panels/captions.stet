@@ -2,6 +2,7 @@
 import icons { Icon }
 import shading { Vec2, vec2 }
 import ../play
+import ../rules/fan
 import ./masthead { IconButton }
 import ./narration
 import ./timeline
@@ -96,8 +97,19 @@ view FanLine() {
       </IconButton>
       <p class="narration" role="status">
         "{@words} "
-        if play.chosen_feather is not none {
+        if play.chosen_feather is some(chosen) {
+          if chosen.attempt.is_starred {
+            "Starred. "
+          } else if chosen.maker == :player and play.is_out_of_stars {
+            "All {fan.most_starred} stars are in use. "
+          }
           <button class="link" on.click={play.open()}>"Rework"</button>
+          if chosen.maker == :player {
+            " "
+            <button class="link" disabled={not play.can_toggle_star} on.click={play.toggle_star()}>
+              if chosen.attempt.is_starred { "Unstar" } else { "Star" }
+            </button>
+          }
         }
       </p>
       <IconButton name="Newer feather" on.click={play.step_feather(:on)}>

@@ -39,7 +39,7 @@ test "the jay is given a hungry spell and kept, with the keyboard alone" {
   press(tab, "enter k k")
   lines = fan_lines(tab, 6)
   expect lines[2] == "The bird's, for the Eurasian jay, at 100%. Rework"
-  expect lines[5] == "Yours, for the Eurasian jay, at 93%. Rework"
+  expect lines[5] == "Yours, for the Eurasian jay, at 93%. Rework Star"
 
   // Time stands still while the fan is spread, so the new feather takes its place there at once.
   test_tabs.wait(200ms)

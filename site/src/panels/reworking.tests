@@ -101,7 +101,7 @@ test "the jay's late bar is mended, and both feathers are saved" {
   tab.reload()
   expect album.records_in(tab, both, target: 2) == both
   expect fan_lines(tab, 7)[5..]
-    == [97, 100].map(percent => "Yours, for the Eurasian jay, at {percent}%. Rework")
+    == [97, 100].map(percent => "Yours, for the Eurasian jay, at {percent}%. Rework Star")
 }
 
 fn rework_after_watching(bird: Bird) -> BrowserTab {
@@ -275,7 +275,7 @@ test "the oldest of fifteen older feathers opens against the present target, and
 
   tab.reload()
   tab.click("Next target")
-  unnamed: Text = "Yours, from an older save. Rework"
+  unnamed: Text = "Yours, from an older save. Rework Star"
   expect fan_lines(tab, 20)[5..] == List.filled(15, unnamed)
   click_often(tab, "Newer feather", 5)
   for name in ["Rework", "Spot", "Black", "Next move"] { tab.click(name) }
@@ -287,7 +287,7 @@ test "the oldest of fifteen older feathers opens against the present target, and
 
   tab.reload()
   expect fan_lines(tab, 20)[5..]
-    == List.filled(14, unnamed) + ["Yours, for the Cedar waxwing, at {percent}. Rework"]
+    == List.filled(14, unnamed) + ["Yours, for the Cedar waxwing, at {percent}. Rework Star"]
   click_often(tab, "Newer feather", 5)
   for name in ["Rework", "Next move"] { tab.click(name) }
   expect line(tab) == "Lean, moment 2"

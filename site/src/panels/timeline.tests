@@ -107,7 +107,7 @@ test "the jay is given a hungry spell and kept by touch, on a phone either way u
   expect_tidy(tab, width, height)
   lines = fan_lines(tab, 6)
   expect lines[2] == "The bird's, for the Eurasian jay, at 100%. Rework"
-  expect lines[5] == "Yours, for the Eurasian jay, at 93%. Rework"
+  expect lines[5] == "Yours, for the Eurasian jay, at 93%. Rework Star"
 }
 
 test "a rework is tidy on phones either way up, and on bigger screens" {

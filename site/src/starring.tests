@@ -1,0 +1,254 @@
+// Starring feathers on the page, and finding them again on a later visit.
+import json
+import test_tabs { BrowserTab }
+import ./panels/reworking { click_often, fan_lines, line, open_quietly, score }
+import ./rules/script
+
+with test_tabs
+
+fn click_each(tab: BrowserTab, names: [Str]) {
+  for name in names { tab.click(name) }
+}
+
+// Spreads the fan and chooses one of the player's feathers, counting from 0 for the oldest.
+fn choose_own(tab: BrowserTab, index: Int) {
+  if tab.attribute("Fan", "aria-pressed") == "true" { tab.press("f") }
+  tab.press("f")
+  for _ in 0..6 + index { tab.press("right") }
+}
+
+fn press_on_own(tab: BrowserTab, index: Int, name: Str) {
+  choose_own(tab, index)
+  tab.click(name)
+}
+
+// What the line says of each of the player's feathers, from the oldest.
+fn own_lines(tab: BrowserTab, count: Int) -> List<Text> {
+  if tab.attribute("Fan", "aria-pressed") == "true" { tab.press("f") }
+  lines = fan_lines(tab, 5 + count)
+  tab.press("f")
+  lines[5..]
+}
+
+// The same, and they have to be the same again after a reload.
+fn lasting_lines(tab: BrowserTab, count: Int) -> List<Text> {
+  lines = own_lines(tab, count)
+  tab.reload()
+  expect own_lines(tab, count) == lines
+  lines
+}
+
+fn starred(words: Str) -> Text { words.replace("Rework Star", "Starred. Rework Unstar") }
+
+pub const late_jay = "Yours, for the Eurasian jay, at 97%. Rework Star"
+pub const starred_jay = "Yours, for the Eurasian jay, at 97%. Starred. Rework Unstar"
+
+fn keep_late_jay(tab: BrowserTab) {
+  tab.click("Fan")
+  click_often(tab, "Newer feather", 3)
+  expect line(tab) == "The bird's, for the Eurasian jay, at 100%. Rework"
+  click_each(tab, ["Rework", "Medium black bar, moment 25"])
+  click_often(tab, "Later", 5)
+  tab.click("Keep")
+}
+
+test "a star is given, lasts through a reload, and is taken off again" {
+  set_time_limit(8m)
+  tab = open_quietly()
+  keep_late_jay(tab)
+  choose_own(tab, 0)
+  expect line(tab) == late_jay
+  tab.click("Star")
+  expect line(tab) == starred_jay and tab.attribute("Fan", "aria-pressed") == "true"
+  tab.reload()
+  expect own_lines(tab, 1) == [starred_jay]
+  press_on_own(tab, 0, "Unstar")
+  expect line(tab) == late_jay
+  tab.reload()
+  expect own_lines(tab, 1) == [late_jay]
+}
+
+test "a feather that's reworked from a starred one has no star" {
+  set_time_limit(8m)
+  tab = open_quietly()
+  keep_late_jay(tab)
+  press_on_own(tab, 0, "Star")
+  click_each(tab, ["Rework", "Medium black bar, moment 30"])
+  click_often(tab, "Earlier", 5)
+  tab.click("Keep")
+  expect lasting_lines(tab, 2) == [starred_jay, "Yours, for the Eurasian jay, at 100%. Rework Star"]
+}
+
+test "two feathers with the same moves are starred separately" {
+  set_time_limit(8m)
+  tab = open_quietly()
+  for _ in 0..2 { keep_late_jay(tab) }
+  press_on_own(tab, 1, "Star")
+  expect lasting_lines(tab, 2) == [late_jay, starred_jay]
+}
+
+test "starring a feather leaves an open rework as it was" {
+  set_time_limit(8m)
+  tab = open_quietly()
+  keep_late_jay(tab)
+  tab.click("Fan")
+  click_often(tab, "Newer feather", 4)
+  click_each(tab, ["Rework", "Medium gold eye, moment 49", "Turn clockwise"])
+  expect score(tab) == "96% match"
+  press_on_own(tab, 0, "Star")
+  expect line(tab) == starred_jay
+  tab.click("Fan")
+  expect score(tab) == "96% match" and tab.is_visible("Great argus")
+  tab.click("Undo")
+  expect score(tab) == "100% match"
+}
+
+// ## Making room
+
+// The ways in which feathers have been saved, from the earliest.
+type Form = album | untargeted | targeted
+
+// The player's nth feather has one move, at moment n. If it has a target, it's an invented one.
+fn open_with_fifteen(form: Form) -> BrowserTab {
+  tab = open_quietly()
+  all = List.filled_by(15, moment => json.encode([script.feed(moment, :lean)]))
+  if form == :album {
+    tab.store(:local, "feathers", `{"feathers":[` + all.join(",") + "]}")
+  } else {
+    for number, moves in all {
+      target: Text = if form == :targeted { `,"target":` + "{20 + number}" } else { "" }
+      record = `{"number":` + "{number}" + `,"moves":` + moves + target + "}"
+      tab.store_file("feathers/{number}-0", record.bytes)
+    }
+  }
+
+  tab.reload()
+  tab
+}
+
+// Keeps the bird's jay with hunger from a moment that depends on `turn`. Returns its line.
+fn keep_hungry_jay(tab: BrowserTab, turn: Int) -> Text {
+  choose_own(tab, -3)
+  tab.click("Rework")
+  tab.type("Moment shown", "{20 + 15 * turn}")
+  tab.click("Hungry")
+  percent = score(tab).replace(" match", "")
+  tab.click("Keep")
+  "Yours, for the Eurasian jay, at {percent}. Rework Star"
+}
+
+// The first move of one of the player's feathers, which tells the older ones apart.
+fn first_move_of(tab: BrowserTab, index: Int) -> Text {
+  press_on_own(tab, index, "Rework")
+  tab.click("Next move")
+  line(tab)
+}
+
+test "the oldest without a star makes room, and unstarring removes nothing, however they were saved" {
+  set_time_limit(12m)
+  form = each(Form.targeted, Form.album)
+  tab = open_with_fifteen(form)
+  first = own_lines(tab, 15)
+  expect Set.of(first).size == (if form == :targeted { 15 } else { 1 })
+  (a, c) = (first[0], first[2])
+  for index in [0, 2] { press_on_own(tab, index, "Star") }
+  p = keep_hungry_jay(tab, 0)
+  expect own_lines(tab, 15) == [starred(a), starred(c)] + first[3..] + [p]
+  q = keep_hungry_jay(tab, 1)
+  expect lasting_lines(tab, 15) == [starred(a), starred(c)] + first[4..] + [p, q]
+
+  press_on_own(tab, 0, "Unstar")
+  expect lasting_lines(tab, 15) == [a, starred(c)] + first[4..] + [p, q]
+  expect [0, 1, 2].map(index => first_move_of(tab, index))
+    == [1, 3, 5].map(it => "Lean, moment {it}")
+
+  click_each(tab, ["Start over", "Fast", "Grow"])
+  expect test_tabs.becomes_true(20s, () => tab.is_visible("Try again"))
+  lines = lasting_lines(tab, 15)
+  expect lines[..14] == [starred(c)] + first[4..] + [p, q] and lines[14].starts_with("Yours, for")
+  expect [0, 1].map(index => first_move_of(tab, index)) == [3, 5].map(it => "Lean, moment {it}")
+}
+
+test "a starred feather from either older form outlasts sixteen new ones" {
+  set_time_limit(12m)
+  tab = open_with_fifteen(each(Form.album, Form.untargeted))
+  before = (tab.stored(:local, "feathers"), tab.stored_file("feathers/0-0")?.text())
+  press_on_own(tab, 0, "Star")
+  newer = List.filled_by(16, turn => {
+    words = keep_hungry_jay(tab, turn)
+    if turn is 0 | 15 { tab.reload() }
+    words
+  })
+
+  expect Set.of(newer).size == 16
+  expect own_lines(tab, 15) == ["Yours, from an older save. Starred. Rework Unstar"] + newer[2..]
+  expect first_move_of(tab, 0) == "Lean, moment 1"
+  expect (tab.stored(:local, "feathers"), tab.stored_file("feathers/0-0")?.text()) == before
+}
+
+test "with fourteen starred, Star is disabled and says why, and a new feather still joins" {
+  set_time_limit(8m)
+  tab = open_with_fifteen(:targeted)
+  first = own_lines(tab, 15)
+  choose_own(tab, 0)
+  for _ in 0..14 { click_each(tab, ["Newer feather", "Star"]) }
+  choose_own(tab, 0)
+  refused = "All 14 stars are in use. Rework"
+  expect line(tab) == first[0].replace("Rework", refused) and tab.is_disabled("Star")
+
+  newest = keep_hungry_jay(tab, 0)
+  expect lasting_lines(tab, 15) == first[1..].map(starred) + [newest.replace("Rework", refused)]
+  press_on_own(tab, 3, "Unstar")
+  press_on_own(tab, 14, "Star")
+  expect line(tab) == starred(newest)
+}
+
+// ## Two tabs, and failed saves
+
+test "a tab hears of another's star, and keeps that feather when it makes room" {
+  set_time_limit(8m)
+  (first, second) = (open_with_fifteen(:targeted), open_quietly())
+  before = own_lines(first, 15)
+  press_on_own(first, 0, "Star")
+  newest = keep_hungry_jay(second, 0)
+  expect lasting_lines(second, 15) == [starred(before[0])] + before[2..] + [newest]
+  press_on_own(second, 0, "Unstar")
+  expect line(first) == before[0]
+}
+
+test "a star saves a feather that another tab has dropped, whenever that tab's save lands" {
+  set_time_limit(8m)
+  (first, second) = (open_with_fifteen(:targeted), open_quietly())
+  before = own_lines(first, 15)
+  for name in ["Star", "Unstar"] { press_on_own(first, 0, name) }
+  second.set_storage_full(each(false, true))
+  p = keep_hungry_jay(second, 0)
+  second.set_storage_full(false)
+  press_on_own(first, 0, "Star")
+  q = keep_hungry_jay(second, 1)
+  first.reload()
+  expect own_lines(first, 15) == [starred(before[0])] + before[3..] + [p, q]
+}
+
+const save_failed = "Your changes couldn't be saved on this device."
+
+test "a star or a feather that can't be saved says so, and the next save of either makes it good" {
+  set_time_limit(8m)
+  tab = open_quietly()
+  keep_late_jay(tab)
+  is_star_first = each(true, false)
+  for is_full in [true, false] {
+    tab.set_storage_full(is_full)
+    if is_full == is_star_first {
+      press_on_own(tab, 0, "Star")
+      tab.click("Fan")
+    } else {
+      keep_late_jay(tab)
+    }
+
+    expect tab.is_visible(save_failed) == is_full
+  }
+
+  expect lasting_lines(tab, 2) == [starred_jay, late_jay]
+  expect not tab.browser_messages().has("Leave site?")
+}
