@@ -1,8 +1,11 @@
 // Starring feathers on the page, and finding them again on a later visit.
 import json
 import test_tabs { BrowserTab }
+import ./looking { run_for }
 import ./panels/reworking { click_often, fan_lines, line, open_quietly, score }
+import ./rules/pulse { Pigment }
 import ./rules/script
+import ./scene/train { wears_star }
 
 with test_tabs
 
@@ -52,6 +55,14 @@ fn keep_late_jay(tab: BrowserTab) {
   tab.click("Keep")
 }
 
+// Whether the sixth and last feather is drawn with a star, in the spread fan.
+pub fn is_jay_drawn_starred(tab: BrowserTab) -> Bool {
+  run_for(tab, 3s)
+  is_worn = wears_star(tab, 5, 6, spread: 1)
+  tab.set_gpu_drawing(false)
+  is_worn
+}
+
 test "a star is given, lasts through a reload, and is taken off again" {
   set_time_limit(8m)
   tab = open_quietly()
@@ -60,10 +71,11 @@ test "a star is given, lasts through a reload, and is taken off again" {
   expect line(tab) == late_jay
   tab.click("Star")
   expect line(tab) == starred_jay and tab.attribute("Fan", "aria-pressed") == "true"
+  expect is_jay_drawn_starred(tab)
   tab.reload()
   expect own_lines(tab, 1) == [starred_jay]
   press_on_own(tab, 0, "Unstar")
-  expect line(tab) == late_jay
+  expect line(tab) == late_jay and not is_jay_drawn_starred(tab)
   tab.reload()
   expect own_lines(tab, 1) == [late_jay]
 }
@@ -101,6 +113,24 @@ test "starring a feather leaves an open rework as it was" {
   expect score(tab) == "96% match" and tab.is_visible("Great argus")
   tab.click("Undo")
   expect score(tab) == "100% match"
+}
+
+test "a star shows on every pigment, spread or folded, and on no other feather" {
+  set_time_limit(8m)
+  tab = open_quietly()
+  washes = Pigment.all.map(pigment => json.encode([script.paint(0, :small, pigment, :wash)]))
+  tab.store(:local, "feathers", `{"feathers":[` + (washes + washes).join(",") + "]}")
+  tab.reload()
+  choose_own(tab, -1)
+  for _ in 0..7 { click_each(tab, ["Newer feather", "Star"]) }
+  for spread in [0, 1] {
+    tab.click("Fan")
+    run_for(tab, 1500ms)
+    expect [4, 5, 6, 7, 8, 9, 10, 11, 12, 15].filter(
+      index => wears_star(tab, index, 19, spread: F32(spread))
+    ) == [5, 6, 7, 8, 9, 10, 11]
+    tab.set_gpu_drawing(false)
+  }
 }
 
 // ## Making room

@@ -11,6 +11,7 @@ pub const blood = srgb(0xb23a48)
 pub const famine = srgb(0x6d6270)
 pub const marrow = srgb(0x4b1d2c)
 pub const amber = srgb(0xf3a64a)
+pub const gilt = srgb(0xffc928)
 pub const flesh = srgb(0xeba59b)
 pub const magenta = srgb(0xff1fc4)
 pub const bruise = srgb(0x5c0a4e)

@@ -8,6 +8,7 @@ import ./layout { Layout }
 import ./plume { Plume }
 import ./pose { Pose }
 import ./shade { Shade }
+import ./stars { Star }
 
 // The opacity of the feathers behind a chosen one.
 const faded: F32 = 0.28
@@ -19,7 +20,7 @@ const slack: F32 = 4
 data Slot { angle: F32, tier: F32 }
 Slot is vector
 
-type Leaf { serial: Int, vane: Plume, shadow: Shade, slot: Slot }
+type Leaf { serial: Int, vane: Plume, shadow: Shade, slot: Slot, is_starred: Bool = false }
 
 fn Leaf.new(keepsake: Keepsake, slot: Slot) -> Leaf {
   feather = follicle.replay(keepsake.attempt.moves).feather
@@ -40,6 +41,7 @@ pub fn Train.follow(edit self, finished: Fan, chosen: Int?, seconds: F32) {
     if index == @leaves.size { @leaves.push(Leaf(keepsake, goal)) }
     edit leaf = @leaves[index]
     leaf.slot = goal + (leaf.slot - goal) * exp(-1.5 * seconds)
+    leaf.is_starred = keepsake.attempt.is_starred
   }
 }
 
@@ -70,20 +72,27 @@ pub fn Train.landing(self, board: Layout, time: F32) -> Pose? {
 }
 
 // The newest feather is left out while it's still on its way. A chosen one stands in front, and the
-// rest fade.
+// rest fade. Only a chosen one covers another's star, which would otherwise seem to be its own.
 pub fn Train.draw(self, edit pass: RenderPass, board: Layout, time: F32, is_awaiting_one: Bool) {
   chosen = @leaves.find_where(leaf => leaf.serial == @chosen)
+  var worn = List<Star>()
   for index in back_to_front(@leaves.size, chosen) {
+    if is_awaiting_one and index == @leaves.size - 1 and index != chosen { continue }
     leaf = @leaves[index]
     held = leaf.slot.pose_in(board, time)
     if index == chosen {
+      stars.draw(edit pass, replace(edit worn, []))
       leaf.shadow.draw(edit pass, held)
       leaf.vane.draw(edit pass, Pose { ..held, scale: held.scale * 1.03 })
-    } else if not (is_awaiting_one and index == @leaves.size - 1) {
+    } else {
       if chosen is none { leaf.shadow.draw(edit pass, held) }
       leaf.vane.draw(edit pass, held, if chosen is none { pose.length } else { 0 }, faded)
     }
+
+    if leaf.is_starred { worn.push(Star.worn_by(held, board)) }
   }
+
+  stars.draw(edit pass, worn)
 }
 
 fn back_to_front(count: Int, chosen: Int?) -> List<Int> {
