@@ -364,7 +364,7 @@ test "the help opens and closes" {
   tab = test_tabs.open_tab("/")
   tab.click("How it works")
   expect tab.is_visible("A flat feather is made inside a tube")
-  expect tab.is_visible("Rework.") and tab.is_visible("Keys for reworking")
+  expect ["Rework.", "Star.", "Keys for starring and reworking"].all(words => tab.is_visible(words))
   tab.click("Close")
   expect not tab.is_visible("A flat feather is made inside a tube")
 }

@@ -36,9 +36,16 @@ pub view Help(on.close) {
       "touch the ring or choose a feeding. Keep adds the result to the fan as a new feather, and "
       "leaving any other way drops your changes."
     </p>
+    <p>
+      <b>"Star. "</b>
+      "The fan holds 15 of your feathers, and the oldest without a star makes room for a new one. To "
+      "hold on to a feather, spread the fan, choose it, and press Star or G. It wears a gold star, "
+      "and stays from visit to visit until you unstar it. Up to 14 can have a star, which leaves a "
+      "place for your newest."
+    </p>
     <details><summary>"Keys"</summary><shortcuts.Sheet commands={keys.commands}/></details>
     <details>
-      <summary>"Keys for reworking"</summary><shortcuts.Sheet commands={rework_keys.all}/>
+      <summary>"Keys for starring and reworking"</summary><shortcuts.Sheet commands={rework_keys.all}/>
     </details>
     <button class="primary" on.click={on.close()}>"Close"</button>
   </dialog.Dialog>

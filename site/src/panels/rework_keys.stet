@@ -1,11 +1,12 @@
-// The shortcuts for choosing a feather and reworking it. While they apply, they come before the
-// rest.
+// The shortcuts for choosing a feather, and starring or reworking it. While they apply, they come
+// before the rest.
 import widgets/shortcuts { Command }
 import ../play
 
 pub table Key | label: Str                        | keys: Str {
   older       | "Older feather in the spread fan" | "left"
   newer       | "Newer feather in the spread fan" | "right"
+  star        | "Star or unstar"                  | "g"
   open        | "Rework"                          | "o"
   moment_back | "Previous moment"                 | "up"
   moment_on   | "Next moment"                     | "down"
@@ -28,6 +29,7 @@ pub const all: List<Command<Key>> =
 
 pub live commands = all.filter(command => match command.id {
   :older | :newer => play.is_fan_spread
+  :star => play.can_toggle_star
   :open => play.offered is not none
   // A trace has these two arrows for itself.
   :moment_back | :moment_on => play.is_reworking and play.attention is not :tracing(_)
@@ -38,6 +40,7 @@ pub fn run(pressed: Key) {
   match pressed {
     :older => play.step_feather(:back)
     :newer => play.step_feather(:on)
+    :star => play.toggle_star()
     :open => play.open()
     :moment_back => play.step_moment(-1)
     :moment_on => play.step_moment(1)

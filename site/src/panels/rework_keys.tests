@@ -1,4 +1,5 @@
 import test_tabs { BrowserTab, role }
+import ../starring { is_jay_drawn_starred, late_jay, starred_jay }
 import ./reworking { fan_lines, line, open_quietly, score }
 
 with test_tabs
@@ -78,4 +79,29 @@ test "each key does what its button does, and the keys outlast a button that's d
   expect line(tab) == "Fed, moment 76"
   press(tab, "k o")
   expect tab.is_visible("8 moves") and tab.is_checked("Misses") and tab.is_disabled("Undo")
+}
+
+test "the late jay is kept, starred and unstarred, with the keyboard alone" {
+  set_time_limit(8m)
+  (tab, uses_shortcut) = (open_quietly(), each(false, true))
+  press(tab, "f right right right g")
+  expect line(tab) == "The bird's, for the Eurasian jay, at 100%. Rework"
+  press(tab, "o n n " + "shift+down ".repeat(5) + "k g f left")
+  for (name, before, after) in [
+    ("Star", late_jay, starred_jay),
+    ("Unstar", starred_jay, late_jay),
+  ] {
+    expect line(tab) == before
+    if uses_shortcut { press(tab, "g") } else { reach_and_press(tab, name) }
+    expect line(tab) == after and is_jay_drawn_starred(tab) == (name == "Star")
+    expect uses_shortcut or tab.is_focused(if name == "Star" { "Unstar" } else { "Star" })
+
+    // The keys outlast the button, which the bird's feathers don't have.
+    press(tab, "left right")
+    expect line(tab) == after
+    tab.reload()
+    press(tab, "f left")
+  }
+
+  expect line(tab) == late_jay
 }
