@@ -90,6 +90,9 @@ h1 { flex: 1; margin: 0; font-size: 1.45rem; font-style: italic; font-weight: 50
 .fan-line .link { position: relative; }
 .fan-line .link::after { content: ""; position: absolute; inset: -0.55rem -0.4rem; }
 .fan-line .narration { width: min(27em, 100cqw - 4.5rem); }
+.own-offers { display: grid; grid-template-columns: minmax(max-content, 1fr) auto 1fr; column-gap: 1.3em; align-items: baseline; justify-items: start; }
+.own-offers span { justify-self: end; }
+.own-offers button { margin: 0; line-height: inherit; }
 .caption .part { color: #f6d9c8; font-size: 0.82em; }
 .caption .part.shaft { color: var(--faded-ink); writing-mode: vertical-rl; }
 

@@ -98,17 +98,10 @@ view FanLine() {
       <p class="narration" role="status">
         "{@words} "
         if play.chosen_feather is some(chosen) {
-          if chosen.attempt.is_starred {
-            "Starred. "
-          } else if chosen.maker == :player and play.is_out_of_stars {
-            "All {fan.most_starred} stars are in use. "
-          }
-          <button class="link" on.click={play.open()}>"Rework"</button>
           if chosen.maker == :player {
-            " "
-            <button class="link" disabled={not play.can_toggle_star} on.click={play.toggle_star()}>
-              if chosen.attempt.is_starred { "Unstar" } else { "Star" }
-            </button>
+            <OwnOffers is_starred={chosen.attempt.is_starred}/>
+          } else {
+            <button class="link" on.click={play.open()}>"Rework"</button>
           }
         }
       </p>
@@ -117,6 +110,24 @@ view FanLine() {
       </IconButton>
     </div>
   </Caption>
+}
+
+// These have a row of their own, so that starring can't slide Rework under the pointer.
+view OwnOffers(is_starred: Bool) {
+  <span class="own-offers">
+    <span>
+      if is_starred {
+        "Starred. "
+      } else if play.is_out_of_stars {
+        "All {fan.most_starred} stars are in use. "
+      }
+    </span>
+    <button class="link" on.click={play.open()}>"Rework"</button>
+    " "
+    <button class="link" disabled={not play.can_toggle_star} on.click={play.toggle_star()}>
+      if is_starred { "Unstar" } else { "Star" }
+    </button>
+  </span>
 }
 
 // Centers its children on a point of the board.

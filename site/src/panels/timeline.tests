@@ -1,8 +1,11 @@
-// A rework on small screens.
+// Reworking and starring on small screens.
+import json
 import shading { Vec2, vec2 }
 import test_tabs { BoundingBox, BrowserTab, css, role, wait }
 import ../looking { board_in }
+import ../rules/target { Target }
 import ../scene/layout { Layout }
+import ../starring { is_jay_drawn_starred, late_jay, starred_jay }
 import ./reworking { click_often, fan_lines, line, open_quietly, score }
 
 with test_tabs
@@ -129,4 +132,83 @@ test "a rework is tidy on phones either way up, and on bigger screens" {
       expect not headings[0].overlaps(headings[1]) and not headings[1].overlaps(headings[2])
     }
   }
+}
+
+// Spreads the fan, and touches the feather that's this far from the ring's center.
+fn touch_in_fan(tab: BrowserTab, offset: Vec2) {
+  tap(tab, "Fan")
+  wait(1200ms)
+  board = board_in(tab).spread(1)
+  at = (board.face.center + offset - board.camera.top_left) / board.pixel
+  tab.finger_down(css("canvas"), F64(at.x), F64(at.y))
+  tab.finger_up()
+}
+
+test "the late jay is kept, starred and unstarred by touch, on a phone either way up" {
+  set_time_limit(8m)
+  (width, height) = each((360, 640), (844, 390), (640, 360))
+  tab = open_quietly(has_touch_screen: true)
+  tab.resize(width, height)
+  touch_in_fan(tab, vec2(0, -400))
+  expect line(tab) == "The bird's, for the Eurasian jay, at 100%. Rework"
+  tap(tab, "Rework")
+  wait(1200ms)
+  for name in ["Next move", "Next move", "Later", "Later", "Later", "Later", "Later", "Keep"] {
+    tap(tab, name)
+  }
+
+  newest = vec2(240, -265)
+  for (name, before, after) in [
+    ("Star", late_jay, starred_jay),
+    ("Unstar", starred_jay, late_jay),
+  ] {
+    touch_in_fan(tab, newest)
+    expect line(tab) == before
+    rework = tab.bounding_box(role(:button, "Rework"))
+    tap(tab, name)
+    expect line(tab) == after and is_jay_drawn_starred(tab) == (name == "Star")
+    expect tab.bounding_box(role(:button, "Rework")) == rework
+    expect_tidy(tab, width, height, spread: 1)
+    tab.reload()
+  }
+
+  touch_in_fan(tab, newest)
+  expect line(tab) == late_jay
+}
+
+test "the fan's longest lines are tidy on phones either way up, and on bigger screens" {
+  set_time_limit(8m)
+  tab = open_quietly(has_touch_screen: each(false, true))
+
+  // This target has the longest name.
+  moves = json.encode(Target.numbered(138).script)
+  for number in 0..15 {
+    record = `{"target":138,"number":` + "{number}" + `,"moves":` + moves + "}"
+    tab.store_file("feathers/{number}-0", record.bytes)
+  }
+
+  tab.reload()
+  for key in ("f left " + "left g ".repeat(14)).words() { tab.press(key) }
+  wait(1200ms)
+  for (steps, ending) in [(0, "Starred. Rework Unstar"), (14, "are in use. Rework Star")] {
+    for _ in 0..steps { tab.press("right") }
+    expect line(tab).contains("Green scalloped trogon, at 100%.") and line(tab).ends_with(ending)
+    for (short, long) in [
+      (360, 640), (375, 667), (390, 844), (430, 932), (768, 1024), (1080, 1920),
+    ] {
+      for (width, height) in [(short, long), (long, short), (short, long - 80)] {
+        tab.resize(width, height)
+        wait(200ms)
+        expect_tidy(tab, width, height, spread: 1)
+        expect not tab.overflows_horizontally(css(".narration"))
+      }
+    }
+  }
+
+  // A press on the disabled Star doesn't reach the picture, where it would fold the fan.
+  (row, star) = (tab.bounding_box(css(".own-offers")), tab.bounding_box(role(:button, "Star")))
+  tab.point_at(css(".own-offers"), star.x - row.x + 5.0, star.y - row.y + 5.0)
+  tab.pointer_down()
+  tab.pointer_up()
+  expect line(tab).ends_with("are in use. Rework Star")
 }
