@@ -24,6 +24,11 @@ pub live is_loading = (@entries.is_loading and not @entries.is_unavailable)
 pub live feathers = oldest_first(@old_feathers, @entries.all, @stars.all.values())
 
 fn oldest_first(oldest: [Saved], later: Map<Text, Entry>, marked: [Star]) -> List<Saved> {
+  // A starred feather is found, whatever has become of its own record.
+  claim every star in marked {
+    not star.is_starred or (any it in result { it.card.key == star.key and it.attempt.is_starred })
+  }
+
   var found = Map<Text, Saved>()
   for key, it in later {
     attempt = Attempt { moves: it.moves, target: it.target }
@@ -31,14 +36,27 @@ fn oldest_first(oldest: [Saved], later: Map<Text, Entry>, marked: [Star]) -> Lis
   }
 
   // If two tabs disagree, the star wins.
-  for star in marked.sorted_by(it => it.is_starred) { found[star.key] = star.saved() }
+  for done, star in marked {
+    invariant every it in marked[..done] { holds_star(found, it) }
+
+    if star.is_starred or found.get(star.key)?.attempt.is_starred != true {
+      found[star.key] = star.saved()
+    }
+  }
 
   // Nothing is ever removed from the old album, so its feathers just fill the room that's left.
   for it in reverse oldest {
+    invariant every star in marked { holds_star(found, star) }
+
     if found.size < fan.most_of_each and not found.has(it.card.key) { found[it.card.key] = it }
   }
 
   found.values().sorted_by(it => (it.card.number, it.card.key[..]))
+}
+
+spec fn holds_star(found: Map<Text, Saved>, star: Star) -> Bool {
+  not star.is_starred
+    or (found.get(star.key) is some(it) and it.card.key == star.key and it.attempt.is_starred)
 }
 
 pub fn keep(attempt: Attempt) -> Card {

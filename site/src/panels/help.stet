@@ -45,7 +45,8 @@ pub view Help(on.close) {
     </p>
     <details><summary>"Keys"</summary><shortcuts.Sheet commands={keys.commands}/></details>
     <details>
-      <summary>"Keys for starring and reworking"</summary><shortcuts.Sheet commands={rework_keys.all}/>
+      <summary>"Keys for starring and reworking"</summary>
+      <shortcuts.Sheet commands={rework_keys.all}/>
     </details>
     <button class="primary" on.click={on.close()}>"Close"</button>
   </dialog.Dialog>

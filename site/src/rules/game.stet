@@ -58,8 +58,14 @@ pub type Game {
   stroke: Stroke? = none,
   has_watcher_picked: Bool = false,
 }
-  // A feather joins the fan as it's finished, and nothing else changes the fan.
-  claim every method { joins_the_fan_once(old self, self) }
+  // A feather joins the fan as it's finished, and nothing else but a star changes the fan.
+  claim every method except [set_star] { joins_the_fan_once(old self, self) }
+  // A starred feather stays, with its star, until it's unstarred.
+  claim every method except [set_star] {
+    every was in old @fan.kept {
+      not was.attempt.is_starred or (any still in @fan.kept { identical(still, was) })
+    }
+  }
   // Only a rewind, a fresh start or a rework takes back any of a feather that's still growing.
   claim every method except [start_over, rewind, go_back_to, choose_target, choose_mode, open] {
     (old self).is_finished() or has_only_grown(old self, self)
@@ -68,7 +74,7 @@ pub type Game {
   claim if @rework is not none {
     @mode == :solo and @stroke is none and @follicle.feather.rows.is_empty()
   }
-  claim every pub method except [keep] {
+  claim every pub method except [keep, set_star] {
     if old @rework is not none { identical(@fan, old @fan) }
   }
   // The target stays as it is, unless another is chosen or comes with another feather.
@@ -107,7 +113,8 @@ spec fn has_only_grown(before: Game, after: Game) -> Bool {
 // The bird has grown a few feathers and begun another, so that there's something to see at once.
 // `earlier` has the player's feathers from other visits.
 pub fn Game.new(earlier: [Attempt] = []) -> Game {
-  claim result.fan.made_by(:player) == fan.newest_fifteen(earlier)
+  claim is_chosen_from(result.fan.made_by(:player), earlier)
+  claim has_their_serials(result.fan, earlier)
   claim keeps_to_the_script(result)
 
   var game = Game {}
@@ -116,10 +123,13 @@ pub fn Game.new(earlier: [Attempt] = []) -> Game {
   }
 
   for done, attempt in earlier {
-    invariant game.fan.made_by(:player) == fan.newest_fifteen(earlier[..done])
+    invariant is_chosen_from(game.fan.made_by(:player), earlier[..done])
+    invariant game.fan.joined() == serial_of_earlier(done)
+    invariant has_their_serials(game.fan, earlier)
 
-    game.fan.add(:player, Attempt { ..attempt, is_starred: false })
-    game.fan.set_star(serial_of_earlier(done), attempt.is_starred)
+    proof choosing_one_more(game.fan, earlier, done)
+    is_starred = attempt.is_starred and game.fan.has_spare_star()
+    game.fan.add(:player, Attempt { ..attempt, is_starred })
   }
 
   game.start_over()
@@ -128,9 +138,48 @@ pub fn Game.new(earlier: [Attempt] = []) -> Game {
 }
 
 // The serial that `Game.new` gives to one of the earlier feathers. The bird's five come first.
-pub fn serial_of_earlier(index: Int) -> Int { 5 + index }
+pub fn serial_of_earlier(index: Size) -> Int { 5 + index }
 
-pub fn Game.set_star(edit self, serial: Int, is_starred: Bool) { @fan.set_star(serial, is_starred) }
+// Whether `own` has all the starred feathers, and as many of the newest others as make fifteen.
+// Only tabs that don't hear of each other's stars can save more than fourteen.
+spec fn is_chosen_from(own: [Attempt], earlier: [Attempt]) -> Bool {
+  stars = fan.starred(earlier)
+  stars.size > 14
+    or (fan.starred(own) == stars
+      and fan.unstarred(own) == fan.newest(15 - stars.size, fan.unstarred(earlier)))
+}
+
+proof fn choosing_one_more(held: Fan, earlier: [Attempt], done: Int) {
+  spec own = held.made_by(:player)
+
+  require 0 <= done < earlier.size and is_chosen_from(own, earlier[..done])
+
+  claim is_chosen_from(fan.with_room(own) + [earlier[done]], earlier[..done + 1])
+  claim if fan.starred(earlier[..done + 1]).size <= 14 and earlier[done].is_starred {
+    held.has_spare_star()
+  }
+
+  prove earlier[..done + 1] == earlier[..done] + [earlier[done]]
+  prove fan.starred(own).size == held.kept.count(it => it.attempt.is_starred)
+  fan.what_stays(own)
+}
+
+// The page finds a feather's save by its serial. Serials rise, so the feathers are in order too.
+spec fn has_their_serials(held: Fan, earlier: [Attempt]) -> Bool {
+  every it in held.kept {
+    it.maker == :bird
+      or (earlier.get(it.serial - serial_of_earlier(0)) is some(saved)
+        and saved.moves == it.attempt.moves
+        and saved.target == it.attempt.target)
+  }
+}
+
+pub fn Game.set_star(edit self, serial: Int, is_starred: Bool) {
+  claim identical(self, Game { ..old self, fan: @fan })
+  claim fan.has_set_star(old @fan, @fan, serial, is_starred)
+
+  @fan.set_star(serial, is_starred)
+}
 
 pub fn Game.start_over(edit self) {
   claim keeps_to_the_script(self) and @rework is none
