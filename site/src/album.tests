@@ -1,5 +1,6 @@
 import test_tabs { BrowserTab, open_blank_tab, open_tab }
 import ./rules/birds { Bird }
+import ./rules/fan { Fan, Keepsake }
 import ./rules/script
 
 fn hungry_at(moment: Int) -> Text { `[{"moment":` + "{moment}" + `,"move":{"feed":"hungry"}}]` }
@@ -111,6 +112,58 @@ test "a starred feather of the old album is found once, even after an older page
 test "two feathers of the old album that have the same moves have different keys" {
   twins = Album { feathers: List.filled(2, Bird.jay.script()) }.saved()
   expect twins[0].card.key != twins[1].card.key
+}
+
+type Count = Int where 0 <= it <= 17
+type Step = finish | toggle(Count)
+
+fn lean_at(moment: Int) -> List<Cue> { [script.feed(moment % 5, :lean)] }
+
+fn fan_from(saved: [Saved]) -> Fan {
+  var made = Fan()
+  for it in saved { made.add(:player, it.attempt) }
+  made
+}
+
+// The two Maps stand for the records. Some of the feathers have the same moves.
+test "after any steps, a new visit would find the fan as it is, however the saves are mixed" (
+  in_album: Count,
+  in_records: Count,
+  steps: List<Step>,
+) {
+  oldest = Album { feathers: List.filled_by(in_album, lean_at) }.saved()
+  var later = Map.of(
+    List.filled_by(in_records, it => Entry { number: it, moves: lean_at(it) }),
+    it => (it.key(), it),
+  )
+  var marked = Map<Text, Star>(), number = Size(in_records)
+  var shown = fan_from(oldest_first(oldest, later, []))
+  for step in steps {
+    held = oldest_first(oldest, later, marked.values())
+    match step {
+      :finish => {
+        for gone in crowded_out(held) {
+          _ = later.swap_remove(gone.card.key)
+          _ = marked.swap_remove(gone.card.key)
+        }
+
+        entry = Entry { number, moves: lean_at(number), target: number }
+        later[entry.key()] = entry
+        number += 1
+        shown.add(:player, Attempt { moves: entry.moves, target: entry.target })
+      }
+      :toggle(index) => {
+        Keepsake { serial, attempt, .. } = shown.kept.get(index) else continue
+        shown.set_star(serial, not attempt.is_starred)
+        card = held[fan_from(held).kept[index].serial].card
+        Attempt { moves, target, is_starred } = shown.kept[index].attempt
+        marked[card.key] = Star { key: card.key, number: card.number, moves, target, is_starred }
+      }
+    }
+
+    expect fan_from(oldest_first(oldest, later, marked.values())).kept.map(it => it.attempt)
+      == shown.kept.map(it => it.attempt)
+  }
 }
 
 test "a record from before targets were saved still reads, and has none" {

@@ -282,3 +282,29 @@ test "a star or a feather that can't be saved says so, and the next save of eith
   expect lasting_lines(tab, 2) == [starred_jay, late_jay]
   expect not tab.browser_messages().has("Leave site?")
 }
+
+test "a fifteenth star, from a tab that hadn't heard of the fourteenth, stays saved until there's room" {
+  set_time_limit(8m)
+  (first, second) = (open_with_fifteen(:targeted), open_quietly())
+  before = own_lines(first, 15).map(starred)
+  choose_own(first, -1)
+  for _ in 0..13 { click_each(first, ["Newer feather", "Star"]) }
+  first.set_storage_full(true)
+  click_each(first, ["Newer feather", "Star"])
+  first.set_storage_full(false)
+  press_on_own(second, 14, "Star")
+  newest = keep_hungry_jay(first, 0).replace("Rework", "All 14 stars are in use. Rework")
+  expect lasting_lines(first, 15) == before[..14] + [newest]
+  press_on_own(first, 0, "Unstar")
+  first.reload()
+  expect own_lines(first, 15) == before[1..] + [newest]
+}
+
+test "a star that can't be read is left alone, and its feather is still there" {
+  set_time_limit(8m)
+  tab = open_with_fifteen(:targeted)
+  before = own_lines(tab, 15)
+  tab.store_file("stars/3-0", `{"key":"3-0","num`.bytes)
+  tab.reload()
+  expect own_lines(tab, 15) == before and tab.stored_file("stars/3-0") is not none
+}
