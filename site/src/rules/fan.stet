@@ -148,15 +148,6 @@ proof fn removing_the_oldest(kept: [Keepsake], oldest: Int) {
   prove attempts_of(kept, own)
     == attempts_of(before, own) + [kept[oldest].attempt] + attempts_of(after, own)
   prove every it in attempts_of(before, own) { it.is_starred }
-  passing_the_starred(attempts_of(before, own), kept[oldest].attempt, attempts_of(after, own))
-}
-
-proof fn passing_the_starred(before: [Attempt], gone: Attempt, after: [Attempt]) {
-  require not gone.is_starred and before.size + 1 + after.size >= 15
-  require every it in before { it.is_starred }
-  claim with_room(before + [gone] + after) == before + after
-
-  prove (before + [gone] + after).find_where(it => not it.is_starred) == before.size
 }
 
 // Making room keeps every starred feather, and the newest of the others.

@@ -159,7 +159,6 @@ proof fn choosing_one_more(held: Fan, earlier: [Attempt], done: Int) {
     held.has_spare_star()
   }
 
-  prove earlier[..done + 1] == earlier[..done] + [earlier[done]]
   prove fan.starred(own).size == held.kept.count(it => it.attempt.is_starred)
   fan.what_stays(own)
 }
