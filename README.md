@@ -13,6 +13,7 @@ A flat feather is made inside a tube. Here barbs bud on a ring of cells, travel 
 - **Point** at a speck on either flat feather to see the ring at the moment that made it. From the keyboard, T goes to each feather in turn and back to the ring, and the arrows move over it. Growth waits for a trace, which lets go after five seconds at rest.
 - **Use a phone,** either way up, from 360 by 640. Each heading is whole, above its own feather, and clear of the others and the arrows, and the page doesn't scroll. The feathers move apart and get a little shorter to make room, but the ring doesn't shrink for them. The headings can still overlap in a window that's both narrow and low, such as 568 by 320 or 600 by 500.
 - **Rework** any finished feather, move by move, as the next section says.
+- **Star** a feather of yours to hold on to it, as the section after that says.
 - **Spread the fan.** It holds up to 15 of your feathers, which are kept between visits, and the bird's last 15. Yours are those that you've starred, and the newest of the rest. The bird starts with five. Each is kept as its moves and its target, and regrown by today's rules. Touch a feather to choose it, or go round them with the arrows beside the line or the left and right keys. A touch anywhere else folds the fan. The dotted line from the ring to the tube shows only while the fan is fully folded.
 
 ## Reworking a feather
@@ -48,14 +49,16 @@ A flat feather is made inside a tube. Here barbs bud on a ring of cells, travel 
 | Unless you touch the ring or choose a feeding, a feather in Watch grows exactly its target, joins the fan as the bird's, and isn't saved as yours. | Short of a touch or a feeding, the game leaves Watch only with an empty feather and no moves. In Watch, whatever controls are used, the moves so far are just the target's. A feather that's finished there is exactly the target, and joins the fan as the bird's. | That it isn't saved, which tool the toolbox shows, and that the page's buttons and keys for tools do no more than pick. |
 | Only a true match scores 100. | The score is 100 if, and only if, the two feathers have the same outline, colors and fault bars over the moments that both have grown. | The scores below 100, and that the page shows the present score. |
 | A rewind leaves the earlier rows as they were. | It takes back the last 20 moments, or all if there are fewer, and every earlier row is the same. Outside Watch, just the moves of earlier moments remain. It does nothing to a finished feather. | That the guide carries on from there. |
-| Each finished feather joins the fan just once, and the fan keeps each maker's last 15. | Once the game has begun, the fan changes only as a feather is finished, or kept from a rework. It then gains that feather's moves and target, as the bird's in Watch and otherwise as yours, and those moves regrow the same feather. It drops only that maker's oldest, and only if there would be 16. It starts with your newest 15 saved feathers. | That the fan is drawn from those moves, which feather a touch chooses, and what the line says of it. |
+| Each finished feather joins the fan just once, and the fan keeps up to 15 of each maker's. | Once the game has begun, and apart from its stars, the fan changes only as a feather is finished, or kept from a rework. It then gains that feather's moves and target, with no star, as the bird's in Watch and otherwise as yours, and those moves regrow the same feather. It drops only that maker's oldest without a star, and only if there would be 16. Given saved feathers of which up to 14 are starred, it starts with those and the newest of the rest, up to 15 in all and in their order. | That the fan is drawn from those moves, which feather a touch chooses, and what the line says of it. |
+| A starred feather stays in your fan, on this visit and later ones, until you unstar it. | Nothing in the game but unstarring it takes a starred feather, or its star, out of the fan. Making room in the saves never picks a starred feather. Each star that's read back is among the saved feathers, starred, even if its feather's own record has gone. The row above says that the fan then starts with it. | That a star is saved at once with the right feather and read back, that an unstarred feather is still there after a reload, and that another tab hears of a star. |
+| Starring and unstarring change nothing but that one feather's star. | That feather's star is set as asked, and the rest of the fan and the game, including an open rework, are just as they were. A star is refused only for the bird's feathers, and when 14 have one. | That the button and the key ask for the chosen feather, and that Star is disabled only when 14 stars are saved. That the fan stays spread and the feather chosen, that the other saves are unchanged, and that the star is drawn on the right feather and shows on every pigment. |
 | A reworked feather is exactly the feather that a player would grow by making its moves by hand. | After any changes, a Solo player who makes its moves a moment at a time, with the clock stopped, grows exactly that feather, and it's the one that Keep puts in the fan. The ring has just the moves up to the moment shown. | That the picture and the score follow each change. |
 | A change does only what it says. | A feather whose moves are in order of time opens with just those moves. A shift moves every dab of the chosen move by one moment, a turn moves it by one place, and Remove deletes it. No other move changes. Moves at the same moment keep their order, and an added one comes last. Earlier and then Later changes nothing. Undo straight after a change brings back the moves, the moment and the choice. | Which dabs make one move, when each button is disabled, a longer run of Undos, and that each of the page's buttons, markers and keys reaches the rework as the right change. |
-| Reworking never alters a target or a feather in the fan, and only Keep adds one, once. | Opening a feather leaves the fan as it was, and sets the feather's own target, or else keeps the present one. During a rework nothing grows, the target changes only if you choose another target or feather, and the fan changes only by Keep. That adds one feather of yours and ends the rework, or does nothing at all if it's disabled. | Whether Keep is disabled, and that the kept feather is saved once. |
+| Reworking never alters a target or a feather in the fan, and only Keep adds one, once. | Opening a feather leaves the fan as it was, and sets the feather's own target, or else keeps the present one. During a rework nothing grows, the target changes only if you choose another target or feather, and the fan changes only by Keep, apart from its stars. That adds one feather of yours and ends the rework, or does nothing at all if it's disabled. | Whether Keep is disabled, and that the kept feather is saved once. |
 | With Misses on, a speck is marked if, and only if, it counts against the score. | The list of misses has just the specks at which the two feathers differ in outline, color or fault bar, however pale they are. It's empty if, and only if, the score is 100. | That the marks are drawn on those specks, and show on every pigment. |
-| Your feathers are kept between visits. | Making room for a feather picks all but 14 of the saved ones, and none with a higher number than one that stays. | That they're numbered as they're finished, that just those are removed, that each of yours is saved once and read back with its target, that the bird's aren't, and what the next section says of damaged saves, failed saves and two tabs' different feathers. |
+| Your feathers are kept between visits. | Making room for a feather picks all but 14 of the saved ones, or all those without a star if they're fewer, and none with a higher number than an unstarred one that stays. | That they're numbered as they're finished, that just those are removed, that each of yours is saved once and read back with its target, that the bird's aren't, and what the next section says of damaged saves, failed saves and two tabs' different feathers. |
 
-The proofs speak of calls that return. It's also proved that making any target, and regrowing any list of moves, ends without a panic. Elsewhere in rules/, the game, the fan and the score can panic only if a count overflows. Nothing is proved of the page's state, its shortcuts, the captions or the drawing. The headings are tested on 34 sizes of screen and a rework's controls on 30, with and without touch, but in just one font. The page's tests look at the picture on a software GPU, and it hasn't been tried on a real one.
+The proofs speak of calls that return. It's also proved that making any target, and regrowing any list of moves, ends without a panic. Elsewhere in rules/, the game, the fan and the score can panic only if a count overflows. Nothing is proved of the page's state, its shortcuts, the captions or the drawing. The headings are tested on 34 sizes of screen, a rework's controls on 30, and the line for your own feather on 18, with and without touch, but in just one font. The page's tests look at the picture on a software GPU, and it hasn't been tried on a real one.
 
     stet prove --thorough
     stet test --thorough --scripts
@@ -63,10 +66,12 @@ The proofs speak of calls that return. It's also proved that making any target, 
 ## When saving goes wrong
 
 - Each feather is saved as a record of its own. One that can't be read is left out of the fan and left in storage, and the others stay.
-- If a save fails, the page says so, and the next save includes that feather. Until then, the browser asks before the tab is closed.
+- If a save fails, the page says so, and the next save includes that feather or star. Until then, the browser asks before the tab is closed.
 - Two tabs keep each other's feathers, and each shows the other's after a reload. A record is named by its number and its moves, so if both save exactly the same moves before either hears of the other's, it's kept once.
+- A star is a record of its own, with a copy of its feather, so a tab that makes room without having heard of the star can't lose that feather. The copy stays after unstarring, until the feather's turn comes. If it can't be read, the feather has no star, and one that only the copy was keeping is left out.
+- A star shows at once in another tab that has the feather, and the 14 are counted over all tabs. Two tabs can still save a fifteenth, if both star at the same instant or one's save had failed. The fan then honors the stars of the oldest 14. The other stays saved but may be out of the fan, and is back once you unstar one and reload, in place of your oldest without a star.
 - A record that was saved without a target still loads, and is left as it is.
-- Earlier versions of the page kept all the feathers in one text. That's still read, and never written. An earlier version doesn't see the feathers that this one saves.
+- Earlier versions of the page kept all the feathers in one text. That's still read, and never written. Those versions don't see the feathers that this one saves, and no earlier version sees its stars.
 
 ## The code
 
