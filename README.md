@@ -38,27 +38,29 @@ A flat feather is made inside a tube. Here barbs bud on a ring of cells, travel 
 
 ## Its rules
 
+The proofs are about the game's rules, and about choosing which saved feathers to keep. Nothing is proved of the page around them: its controls, captions and drawing, its use of the browser's storage, and how it passes saved feathers and stars to the game. Below, a pulse is anything that's painted on the ring, and a mark is any pulse but a wash.
+
 | Rule | Proved | Only tested |
 |-|-|-|
-| Every speck comes from exactly one place and moment on the ring. | Specks pair off one to one with places and moments. Growing and making moves never change what has already grown. In the game, only a rewind, a fresh start, a new target or mode, or opening a rework takes back any of an unfinished feather. In a finished feather, every strand of every barb runs unbroken to the shaft. The speck that's found for a trace by key has grown, and is the one that was asked for if that's there. | That a speck is drawn where it belongs, that pointing at it finds it, that each key asks for the right speck and feather, and that a trace shows the ring that made it. |
-| A speck has the color that was painted at its place and moment. | It has the color of the latest mark to reach it, or else of the latest wash, or else white. Forgetting old pulses changes no color. No pulse shows before it's painted. A mark begins at once where it was painted, a round one stays within its radius, and a mirrored one is the same on both sides. In the end a mark is gone, and a wash is everywhere. Every pulse but an eye has just its tool's pigment. | The exact shape and size of each pulse, the colors of an eye, and how colors are drawn. |
-| Pigment used never exceeds pigment supplied. | The pigment in the feather and the store never comes to more than the first store and the rations fed so far, and the store is never negative. At each moment, the store loses just what the row used and gains the ration, up to its brim. A row's colored cells share a sixteenth of the store equally, rounded down and up to a full dose each, and white takes none. A feast never lets the store fall, and after any food it holds enough to tint every cell. | The size of each ration, and that the store is seen to empty. |
+| Every speck comes from exactly one place and moment on the ring. | Specks pair off one to one with places and moments. Growing and making moves never change what has already grown. In the game, only a rewind, a fresh start, a new target or mode, or opening a rework takes back any of an unfinished feather. In a finished feather, every strand of every barb runs unbroken to the shaft. A trace from the keyboard lands only on a speck that has grown, and on the one that was asked for if it has. | That a speck is drawn where it belongs, that pointing at it finds it, that each key asks for the right speck and feather, and that a trace shows the ring that made it. |
+| A speck has the color that was painted at its place and moment. | It has the color of the latest mark to reach it, or else of the latest wash, or else white. No pulse shows before it's painted. A mark begins at once where it was painted, a round one stays within its radius, and a mirrored one is the same on both sides. In the end a mark is gone, and a wash is everywhere. Every pulse but an eye has just its tool's pigment. | The exact shape and size of each pulse, the colors of an eye, and how colors are drawn. |
+| Pigment used never exceeds pigment supplied. | The pigment in the feather and the store never comes to more than the first store and the rations fed so far, and the store is never negative. At each moment, the store loses just what the ring used and gains the ration, up to its brim. The cells that are colored at a moment share a sixteenth of the store equally, rounded down and up to a full dose each, and white takes none. A feast never lets the store fall, and after any food it holds enough to tint every cell. | The size of each ration, and that the store is seen to empty. |
 | Hunger marks all the barbs that are forming at the time. | A speck is starved if, and only if, the last feeding chosen by its moment was Hungry. | That starved specks show as a pale bar. |
 | Less food never makes the vane wider, and Hungry narrows it exactly as Lean does. | Of any two birds, if one has had no more food than the other at every moment so far, its vane has no more cells on a side, whatever was painted. Hungry and Lean count as equal, below Fed and then Feast, so they give the same widths. | The widths themselves, and so that more food does widen the vane. That the vane is drawn as wide as it grew. |
-| Every target is made from moves that the player can also make. | Every number has a target, whose feather is what a new follicle grows from its list of moves. From any state of the game, a player who chooses Solo and any target, and makes its moves a moment at a time with the clock stopped, grows exactly that feather. | That the page's buttons, keys and pointer make those moves, and that a player has time to make them. That a guided player who does as they're asked grows the target too. |
+| Every target is made from moves that the player can also make. | Every target, real or invented, is grown from a list of ordinary moves. From any state of the game, a player who chooses Solo and any target, and makes its moves a moment at a time with the clock stopped, grows exactly that feather. | That the page's buttons, keys and pointer make those moves, and that a player has time to make them. That a guided player who does as they're asked grows the target too. |
 | Unless you touch the ring or choose a feeding, a feather in Watch grows exactly its target, joins the fan as the bird's, and isn't saved as yours. | Short of a touch or a feeding, the game leaves Watch only with an empty feather and no moves. In Watch, whatever controls are used, the moves so far are just the target's. A feather that's finished there is exactly the target, and joins the fan as the bird's. | That it isn't saved, which tool the toolbox shows, and that the page's buttons and keys for tools do no more than pick. |
 | Only a true match scores 100. | The score is 100 if, and only if, the two feathers have the same outline, colors and fault bars over the moments that both have grown. | The scores below 100, and that the page shows the present score. |
-| A rewind leaves the earlier rows as they were. | It takes back the last 20 moments, or all if there are fewer, and every earlier row is the same. Outside Watch, just the moves of earlier moments remain. It does nothing to a finished feather. | That the guide carries on from there. |
-| Each finished feather joins the fan just once, and the fan keeps up to 15 of each maker's. | Once the game has begun, and apart from its stars, the fan changes only as a feather is finished, or kept from a rework. It then gains that feather's moves and target, with no star, as the bird's in Watch and otherwise as yours, and those moves regrow the same feather. It drops only that maker's oldest without a star, and only if there would be 16. Given saved feathers of which up to 14 are starred, it starts with those and the newest of the rest, up to 15 in all and in their order. | That the fan is drawn from those moves, which feather a touch chooses, and what the line says of it. |
-| A starred feather stays in your fan, on this visit and later ones, until you unstar it. | Nothing in the game but unstarring it takes a starred feather, or its star, out of the fan. Making room in the saves never picks a starred feather. Each star that's read back is among the saved feathers, starred, even if its feather's own record has gone. The row above says that the fan then starts with it. | That a star is saved at once with the right feather and read back, that an unstarred feather is still there after a reload, and that another tab hears of a star. |
-| Starring and unstarring change nothing but that one feather's star. | That feather's star is set as asked, and the rest of the fan and the game, including an open rework, are just as they were. A star is refused only for the bird's feathers, and when 14 have one. | That the button and the key ask for the chosen feather, and that Star is disabled only when 14 stars are saved. That the fan stays spread and the feather chosen, that the other saves are unchanged, and that the star is drawn on the right feather and shows on every pigment. |
+| A rewind leaves the earlier growth as it was. | It takes back the last 20 moments, or all if there are fewer, and all that grew before them is the same. Outside Watch, just the moves of earlier moments remain. It does nothing to a finished feather. | That the guide carries on from there. |
+| Each finished feather joins the fan just once, and the fan keeps up to 15 of each maker's. | During a visit, apart from stars, the fan changes only when a feather is finished or kept from a rework. That feather joins with its moves and target and no star, as the bird's in Watch and otherwise as yours. Its moves regrow the same feather. If its maker would then have 16, their oldest without a star goes, and no other. If no more than 14 of the saved feathers are starred, a visit starts with all of those and the newest of the rest, in order, up to 15. | That the fan is drawn from those moves, which feather a touch chooses, and what the line says of it. |
+| A starred feather stays in your fan, on this visit and later ones, until you unstar it. | During a visit, nothing in the game but unstarring takes a starred feather, or its star, out of the fan. Making room in the saves never picks a starred feather. Each star that's read back counts as a starred feather among the saved ones, and the row above says that a visit starts with those. | That a star is saved at once and read back, that it comes back on the same feather, with the same moves and target, and that another tab hears of it. A damaged star or a fifteenth breaks this rule, as the next section says. |
+| Starring and unstarring change nothing but that one feather's star. | During a visit, that feather's star is set as asked, and the rest of the fan and the game, including an open rework, are just as they were. A star is refused only for the bird's feathers, and when 14 have one. | That the button and the key ask for the chosen feather, and that Star is disabled only when 14 stars are saved. That the fan stays spread and the feather chosen, that the other saves are unchanged, and that the star is drawn on the right feather and shows on every pigment. That an unstarred feather is still there after a reload, which can fail with two tabs, as the next section says. |
 | A reworked feather is exactly the feather that a player would grow by making its moves by hand. | After any changes, a Solo player who makes its moves a moment at a time, with the clock stopped, grows exactly that feather, and it's the one that Keep puts in the fan. The ring has just the moves up to the moment shown. | That the picture and the score follow each change. |
 | A change does only what it says. | A feather whose moves are in order of time opens with just those moves. A shift moves every dab of the chosen move by one moment, a turn moves it by one place, and Remove deletes it. No other move changes. Moves at the same moment keep their order, and an added one comes last. Earlier and then Later changes nothing. Undo straight after a change brings back the moves, the moment and the choice. | Which dabs make one move, when each button is disabled, a longer run of Undos, and that each of the page's buttons, markers and keys reaches the rework as the right change. |
 | Reworking never alters a target or a feather in the fan, and only Keep adds one, once. | Opening a feather leaves the fan as it was, and sets the feather's own target, or else keeps the present one. During a rework nothing grows, the target changes only if you choose another target or feather, and the fan changes only by Keep, apart from its stars. That adds one feather of yours and ends the rework, or does nothing at all if it's disabled. | Whether Keep is disabled, and that the kept feather is saved once. |
-| With Misses on, a speck is marked if, and only if, it counts against the score. | The list of misses has just the specks at which the two feathers differ in outline, color or fault bar, however pale they are. It's empty if, and only if, the score is 100. | That the marks are drawn on those specks, and show on every pigment. |
-| Your feathers are kept between visits. | Making room for a feather picks all but 14 of the saved ones, or all those without a star if they're fewer, and none with a higher number than an unstarred one that stays. | That they're numbered as they're finished, that just those are removed, that each of yours is saved once and read back with its target, that the bird's aren't, and what the next section says of damaged saves, failed saves and two tabs' different feathers. |
+| With Misses on, a speck is marked if, and only if, it counts against the score. | The list of misses has just the specks at which the two feathers differ in outline, color or fault bar, however pale they are. It's empty if, and only if, the score is 100. | That the hatching is drawn on those specks, and shows on every pigment. |
+| Your feathers are kept between visits. | Only the choice of which saved feathers make room for a new one: the oldest without a star, and no more than it takes to leave 14. | That the saves have the right ages, that just the chosen ones are removed, that each of yours is saved once and read back with its target, that the bird's aren't, and what the next section says of damaged saves, failed saves and two tabs' different feathers. |
 
-The proofs speak of calls that return. It's also proved that making any target, and regrowing any list of moves, ends without a panic. Elsewhere in rules/, the game, the fan and the score can panic only if a count overflows. Nothing is proved of the page's state, its shortcuts, the captions or the drawing. The headings are tested on 34 sizes of screen, a rework's controls on 30, and the line for your own feather on 18, with and without touch, but in just one font. The page's tests look at the picture on a software GPU, and it hasn't been tried on a real one.
+These proofs hold for any step that finishes without a crash. It's also proved that making any target, and regrowing any list of moves, always does. The game, the fan and the score can crash only if a count overflows. The headings are tested on 34 sizes of screen, a rework's controls on 30, and the line for your own feather on 18, with and without touch, but in just one font. The page's tests look at the picture on a software GPU, and it hasn't been tried on a real one.
 
     stet prove --thorough
     stet test --thorough --scripts
@@ -68,8 +70,9 @@ The proofs speak of calls that return. It's also proved that making any target, 
 - Each feather is saved as a record of its own. One that can't be read is left out of the fan and left in storage, and the others stay.
 - If a save fails, the page says so, and the next save includes that feather or star. Until then, the browser asks before the tab is closed.
 - Two tabs keep each other's feathers, and each shows the other's after a reload. A record is named by its number and its moves, so if both save exactly the same moves before either hears of the other's, it's kept once.
-- A star is a record of its own, with a copy of its feather, so a tab that makes room without having heard of the star can't lose that feather. The copy stays after unstarring, until the feather's turn comes. If it can't be read, the feather has no star, and one that only the copy was keeping is left out.
+- A star is a record of its own, with a copy of its feather, so a tab that makes room without having heard of the star can't lose that feather. The copy stays after unstarring, until the feather's turn comes. If it can't be read, the page gives no warning. The feather then has no star and can be dropped in its turn, and one that only the copy was keeping is left out.
 - A star shows at once in another tab that has the feather, and the 14 are counted over all tabs. Two tabs can still save a fifteenth, if both star at the same instant or one's save had failed. The fan then honors the stars of the oldest 14. The other stays saved but may be out of the fan, and is back once you unstar one and reload, in place of your oldest without a star.
+- A known bug: if you star a feather that another tab has already dropped to make room, and later unstar it, it can be gone after a reload. REVIEWS.md has the steps.
 - A record that was saved without a target still loads, and is left as it is.
 - Earlier versions of the page kept all the feathers in one text. That's still read, and never written. Those versions don't see the feathers that this one saves, and no earlier version sees its stars.
 
