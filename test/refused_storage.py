@@ -2,6 +2,7 @@
 """Tests the built page in a browser that refuses to read its storage, which a page test can't do."""
 import json
 import pathlib
+import random
 import sys
 
 sys.dont_write_bytecode = True
@@ -28,6 +29,11 @@ class Player:
         self.tab.visit(f"{PLAYER}; refuse({json.dumps(refusing)})")
         self.do("begin")
         self.do("refuse", [])
+
+    def store_old_album(self, letters):
+        feathers = [[{"moment": ord(it) - 1, "move": {"feed": "lean"}}] for it in letters]
+        self.do("localStorage.setItem", "feathers", json.dumps({"feathers": feathers}))
+        self.reload()
 
     def keep(self, letters):
         for letter in letters:
@@ -76,9 +82,62 @@ def a_star_tried_after_a_refused_read_displaces_no_other(player):
     assert "Saves couldn't be read." in line, line
 
 
-for test in [
-    a_feather_kept_after_a_refused_read_is_the_newest,
-    a_star_tried_after_a_refused_read_displaces_no_other,
-]:
+class Model:
+    """The player's feathers, as a visit that can read the saves should find them."""
+
+    def __init__(self, letters):
+        self.letters, self.stars = list(letters), set()
+
+    def keep(self, letter):
+        if len(self.letters) == 15:
+            self.letters.remove(next(it for it in self.letters if it not in self.stars))
+        self.letters.append(letter)
+
+    def toggle_star(self, letter):
+        if letter in self.stars or len(self.stars) < 14:
+            self.stars ^= {letter}
+
+    def feathers(self):
+        return "".join(it + "*" * (it in self.stars) for it in self.letters)
+
+
+def whatever_is_refused_only_the_oldest_without_a_star_leaves(player, seed):
+    draw = random.Random(seed)
+    letters = [chr(ord("A") + age) for age in range(200)]
+    in_album, saved = [(0, 15), (15, 15), (12, 15), (3, 10)][seed % 4]
+    player.store_old_album(letters[:in_album])
+    player.keep(letters[in_album:saved])
+    model, unused = Model(letters[:saved]), iter(letters[saved:])
+    for _ in range(10):
+        refused = draw.choice([[], [], [], EVERYTHING, EVERYTHING, ["feathers"], ["stars"]])
+        player.reload(refusing=refused)
+        notices = player.notices()
+        for _ in range(draw.randint(1, 4)):
+            shown = player.feathers().replace("*", "")
+            if not shown or draw.random() < 0.4:
+                letter = next(unused)
+                player.keep(letter)
+                model.keep(letter)
+            else:
+                # The oldest are the ones at risk.
+                letter = draw.choice(shown[:3] + shown[-1])
+                if letter in model.stars:
+                    continue
+                player.toggle_star(shown.index(letter))
+                if not refused:
+                    model.toggle_star(letter)
+
+        player.reload()
+        expect((seed, player.feathers()), (seed, model.feathers()))
+        expect((notices, player.notices()), ([UNREAD] if refused else [], []))
+
+
+def run(test, *arguments):
     with open_tab() as tab:
-        test(Player(tab))
+        test(Player(tab), *arguments)
+
+
+for seed in range(8):
+    run(whatever_is_refused_only_the_oldest_without_a_star_leaves, seed)
+run(a_feather_kept_after_a_refused_read_is_the_newest)
+run(a_star_tried_after_a_refused_read_displaces_no_other)
