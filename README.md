@@ -68,6 +68,8 @@ These proofs hold for any step that finishes without a crash. It's also proved t
 ## When saving goes wrong
 
 - Each feather is saved as a record of its own. One that can't be read is left out of the fan and left in storage, and the others stay.
+- If the browser refuses to read the saves, a notice says so, and that a reload may bring them back. You can still play. Until it reads them, Star and Unstar are disabled, and the line says why.
+- A feather that's finished meanwhile takes its age from the device's clock, which makes it newer than all those saved before it, and room is made in the usual way. The limit is that it can count as older if the clock has been set back since another feather was dated like that.
 - If a save fails, the page says so, and the next save includes that feather or star. Until then, the browser asks before the tab is closed.
 - Two tabs keep each other's feathers, and each shows the other's after a reload. A record is named by its number and its moves, so if both save exactly the same moves before either hears of the other's, it's kept once.
 - A star is a record of its own, with a copy of its feather, so a tab that makes room without having heard of the star can't lose that feather. The copy stays after unstarring, until the feather's turn comes. If it can't be read, the page gives no warning. The feather then has no star and can be dropped in its turn, and one that only the copy was keeping is left out.
@@ -84,11 +86,11 @@ It's all in site/src.
 - scene/ draws it, starting from scene.stet. There are no images. Every feather, rolled or flat, is drawn barb by barb by plume.stet, in a pose from pose.stet.
 - panels/ has the controls and captions, play.stet the page's state, album.stet the saving, and app.stet the loop over frames.
 
-The page uses Stet's look, icons, tooltips, dialog and shortcuts, and extra/undo for a rework. It leaves out these parts:
+The page uses Stet's look, icons, tooltips, dialog, shortcuts and toasts, and extra/undo for a rework. It leaves out these parts:
 
 - tabs, since the modes share one picture and have no panels
 - menus, since the pace has only three choices, and a menu would take the shortcuts' keys for itself
-- toasts, since a result has to stay under the ring until you move on
+- toasts for a feather's result, since that has to stay under the ring until you move on
 - extra/undo for Rewind, since that goes back by time and not by move, and regrows the feather from its moves
 - list_keys, since the keys for moves and feathers are shortcuts, which work wherever the focus is
 - extra/zoomable, since dragging the picture paints it

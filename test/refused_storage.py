@@ -113,19 +113,19 @@ def whatever_is_refused_only_the_oldest_without_a_star_leaves(player, seed):
         player.reload(refusing=refused)
         notices = player.notices()
         for _ in range(draw.randint(1, 4)):
-            shown = player.feathers().replace("*", "")
+            shown = player.do("countOwn") if refused else len(model.letters)
             if not shown or draw.random() < 0.4:
                 letter = next(unused)
                 player.keep(letter)
                 model.keep(letter)
             else:
                 # The oldest are the ones at risk.
-                letter = draw.choice(shown[:3] + shown[-1])
-                if letter in model.stars:
+                index = draw.choice([0, 1, 2, -1]) % shown
+                if not refused and model.letters[index] in model.stars:
                     continue
-                player.toggle_star(shown.index(letter))
+                player.toggle_star(index)
                 if not refused:
-                    model.toggle_star(letter)
+                    model.toggle_star(model.letters[index])
 
         player.reload()
         expect((seed, player.feathers()), (seed, model.feathers()))

@@ -21,6 +21,9 @@ pub data Saved { card: Card, attempt: Attempt }
 pub live is_loading = (@entries.is_loading and not @entries.is_unavailable)
   or (@stars.is_loading and not @stars.is_unavailable)
 
+// Whether the browser refused the latest read, so that there may be more feathers and stars.
+pub live is_unavailable = @entries.is_unavailable or @stars.is_unavailable
+
 pub live feathers = oldest_first(@old_feathers, @entries.all, @stars.all.values())
 
 fn oldest_first(oldest: [Saved], later: Map<Text, Entry>, marked: [Star]) -> List<Saved> {
@@ -61,7 +64,11 @@ spec fn holds_star(found: Map<Text, Saved>, star: Star) -> Bool {
 
 pub fn keep(attempt: Attempt) -> Card {
   before = @feathers
-  latest = Size.of(before.last()?.card.number else 0) else 0
+
+  // Only the clock can put this after feathers that can't be read. Their numbers have risen by one
+  // for each feather, or jumped to the time as this one does.
+  unseen = if @is_unavailable { Clock.now().ms() } else { 0 }
+  latest = Size.of(max(before.last()?.card.number else 0, unseen)) else 0
   entry = Entry {
     number: Size.of(latest + 1) else latest,
     moves: attempt.moves,

@@ -10,6 +10,7 @@ import ./panels/keys
 import ./panels/masthead
 import ./panels/rework_keys
 import ./panels/toolbox
+import ./panels/warnings
 import ./play
 import ./scene/scene { Scene }
 
@@ -84,5 +85,6 @@ view Plate() {
     </main>
     <toolbox.Toolbox/>
     <tooltips.Tooltips/>
+    <warnings.Warnings/>
   </div>
 }

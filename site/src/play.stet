@@ -225,8 +225,10 @@ fn trace_near(subject: Subject, origin: Origin) {
 // Another tab may have stars on feathers that this one doesn't show.
 pub live is_out_of_stars = album.starred.size >= fan.most_starred
 
+// Stars that can't be read can't be counted.
 pub live can_toggle_star = @chosen_feather is some(chosen)
   and chosen.maker == :player
+  and not album.is_unavailable
   and (chosen.attempt.is_starred or not @is_out_of_stars)
 
 pub fn toggle_star() {

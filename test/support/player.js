@@ -63,6 +63,13 @@ async function toggleStar(index) {
   return line()
 }
 
+async function countOwn() {
+  let count = 0
+  await choose(0)
+  for (; line().startsWith("Yours"); count++) await click("Newer feather")
+  return count
+}
+
 // The moment of each of the player's feathers and whether it has a star, from the oldest.
 async function feathers() {
   const found = []

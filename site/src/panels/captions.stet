@@ -1,6 +1,7 @@
 // The words that are laid over the picture.
 import icons { Icon }
 import shading { Vec2, vec2 }
+import ../album
 import ../play
 import ../rules/fan
 import ./masthead { IconButton }
@@ -116,9 +117,10 @@ view FanLine() {
 view OwnOffers(is_starred: Bool) {
   <span class="own-offers">
     <span>
-      if is_starred {
-        "Starred. "
-      } else if play.is_out_of_stars {
+      if is_starred { "Starred. " }
+      if album.is_unavailable {
+        "Saves couldn't be read. "
+      } else if not is_starred and play.is_out_of_stars {
         "All {fan.most_starred} stars are in use. "
       }
     </span>
