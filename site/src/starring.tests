@@ -260,6 +260,21 @@ test "a star saves a feather that another tab has dropped, whenever that tab's s
   expect own_lines(first, 15) == [starred(before[0])] + before[3..] + [p, q]
 }
 
+test "a feather that another tab had dropped stays after unstarring, until its turn comes" {
+  set_time_limit(12m)
+  (first, second) = (open_with_fifteen(:targeted), open_quietly())
+  before = own_lines(first, 15)
+  others = before[2..] + [keep_hungry_jay(second, 0)]
+  press_on_own(first, 0, "Star")
+  first.reload()
+  expect own_lines(first, 15) == [starred(before[0])] + others
+  press_on_own(first, 0, "Unstar")
+  first.reload()
+  expect own_lines(first, 15) == before[..1] + others
+  q = keep_hungry_jay(first, 1)
+  expect lasting_lines(first, 15) == others + [q]
+}
+
 const save_failed = "Your changes couldn't be saved on this device."
 
 test "a star or a feather that can't be saved says so, and the next save of either makes it good" {
