@@ -6,7 +6,7 @@ import random
 import sys
 
 sys.dont_write_bytecode = True
-from support.chromium import open_tab
+from support.chromium import Tab, open_browser
 
 PLAYER = (pathlib.Path(__file__).parent / "support/player.js").read_text()
 EVERYTHING = ["feathers", "stars"]
@@ -17,8 +17,8 @@ UNSAVED = "Your changes couldn't be saved on this device."
 class Player:
     """Feathers are named by letters, and a star is a * after its letter."""
 
-    def __init__(self, tab):
-        self.tab = tab
+    def __init__(self, browser):
+        self.tab = Tab(browser)
         self.reload()
 
     def do(self, step, *arguments):
@@ -39,6 +39,7 @@ class Player:
         for letter in letters:
             self.do("keep", ord(letter))
             self.do("finishSaving")
+            self.do("finishTransactions")
 
     def toggle_star(self, index):
         line = self.do("toggleStar", index)
@@ -82,59 +83,64 @@ def a_star_tried_after_a_refused_read_displaces_no_other(player):
     assert "Saves couldn't be read." in line, line
 
 
-class Model:
-    """The player's feathers, as a visit that can read the saves should find them."""
-
-    def __init__(self, letters):
-        self.letters, self.stars = list(letters), set()
-
-    def keep(self, letter):
-        if len(self.letters) == 15:
-            self.letters.remove(next(it for it in self.letters if it not in self.stars))
-        self.letters.append(letter)
-
-    def toggle_star(self, letter):
-        if letter in self.stars or len(self.stars) < 14:
-            self.stars ^= {letter}
-
-    def feathers(self):
-        return "".join(it + "*" * (it in self.stars) for it in self.letters)
+def joined(fan, letter, stars):
+    """The model: a fan is a list of letters, from the oldest, and a sixteenth pushes one out."""
+    fan = sorted({*fan, letter})
+    if len(fan) > 15:
+        fan.remove(next(it for it in fan if it not in stars))
+    return fan
 
 
 def whatever_is_refused_only_the_oldest_without_a_star_leaves(player, seed):
     draw = random.Random(seed)
     letters = [chr(ord("A") + age) for age in range(200)]
-    in_album, saved = [(0, 15), (15, 15), (12, 15), (3, 10)][seed % 4]
+    in_album, count = [(0, 15), (15, 15), (12, 15), (3, 12)][seed % 4]
     player.store_old_album(letters[:in_album])
-    player.keep(letters[in_album:saved])
-    model, unused = Model(letters[:saved]), iter(letters[saved:])
+    player.keep(letters[in_album:count])
+    saved, stars, unused = letters[:count], set(), iter(letters[count:])
+
+    # The other tab is seldom reloaded, so it goes on showing feathers that have left.
+    other = Player(player.tab.browser)
+    shown = {other: saved}
     for _ in range(10):
-        refused = draw.choice([[], [], [], EVERYTHING, EVERYTHING, ["feathers"], ["stars"]])
+        refused = draw.choice([[]] * 5 + [EVERYTHING, EVERYTHING, ["feathers"], ["stars"]])
         player.reload(refusing=refused)
-        notices = player.notices()
+        shown[player] = saved
+        expect(player.notices(), [UNREAD] if refused else [])
         for _ in range(draw.randint(1, 4)):
-            shown = player.do("countOwn") if refused else len(model.letters)
-            if not shown or draw.random() < 0.4:
+            who = player if refused else draw.choice([player, other])
+            if not refused:
+                who.do("catchUp")
+
+            # The oldest are the ones at risk.
+            count, index = who.do("countOwn"), draw.choice([0, 0, 0, 1, 1, 2, -1])
+            if count == 0 or draw.random() < (0.5 if refused else 0.25):
                 letter = next(unused)
-                player.keep(letter)
-                model.keep(letter)
+                who.keep(letter)
+                saved, shown[who] = joined(saved, letter, stars), joined(shown[who], letter, stars)
             else:
-                # The oldest are the ones at risk.
-                index = draw.choice([0, 1, 2, -1]) % shown
-                if not refused and model.letters[index] in model.stars:
-                    continue
-                player.toggle_star(index)
+                who.toggle_star(index % count)
                 if not refused:
-                    model.toggle_star(model.letters[index])
+                    stars ^= {shown[who][index]}
+                    saved = joined(saved, shown[who][index], stars)
+
+        # What's never saved changes nothing.
+        if unsaved := draw.choice([None, ("keep", ord(next(unused))), ("toggleStar", 0)]):
+            player.do("setFull", True)
+            player.do(*unsaved)
+            player.do("finishTransactions")
 
         player.reload()
-        expect((seed, player.feathers()), (seed, model.feathers()))
-        expect((notices, player.notices()), ([UNREAD] if refused else [], []))
+        wanted = "".join(it + "*" * (it in stars) for it in saved)
+        expect((seed, player.feathers(), player.notices()), (seed, wanted, []))
+        if draw.random() < 0.2:
+            other.reload()
+            shown[other] = saved
 
 
 def run(test, *arguments):
-    with open_tab() as tab:
-        test(Player(tab), *arguments)
+    with open_browser() as browser:
+        test(Player(browser), *arguments)
 
 
 for seed in range(8):

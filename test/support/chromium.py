@@ -1,4 +1,4 @@
-"""Serves the built site, and drives one tab of a real Chromium through its DevTools pipe."""
+"""Serves the built site, and drives a real Chromium through its DevTools pipe."""
 import contextlib
 import functools
 import http.server
@@ -14,40 +14,46 @@ class QuietHandler(http.server.SimpleHTTPRequestHandler):
         pass
 
 
-class Tab:
-    def __init__(self, browser, address):
-        self.browser, self.address = browser, address
-        self.last_id, self.unread, self.session, self.loads = 0, b"", {}, 0
-        target = self.call("Target.createTarget", url="about:blank")
-        self.session = self.call("Target.attachToTarget", flatten=True, **target)
-        self.call("Page.enable")
+class Browser:
+    def __init__(self, process, address):
+        self.process, self.address = process, address
+        self.last_id, self.unread, self.loads = 0, b"", 0
 
-    def send(self, method, **params):
+    def send(self, session, method, **params):
         self.last_id += 1
-        message = {"id": self.last_id, "method": method, "params": params, **self.session}
-        self.browser.stdin.write(json.dumps(message).encode() + b"\0")
-        self.browser.stdin.flush()
+        message = {"id": self.last_id, "sessionId": session, "method": method, "params": params}
+        text = json.dumps({key: value for key, value in message.items() if value is not None})
+        self.process.stdin.write(text.encode() + b"\0")
+        self.process.stdin.flush()
         return self.last_id
 
     def receive(self):
         while b"\0" not in self.unread:
-            more = self.browser.stdout.read1()
+            more = self.process.stdout.read1()
             assert more, "Chromium has ended."
             self.unread += more
         text, self.unread = self.unread.split(b"\0", 1)
         message = json.loads(text)
         if message.get("method") == "Page.javascriptDialogOpening":
-            self.send("Page.handleJavaScriptDialog", accept=True)
+            self.send(message["sessionId"], "Page.handleJavaScriptDialog", accept=True)
         if message.get("method") == "Page.loadEventFired":
             self.loads += 1
         return message
 
-    def call(self, method, **params):
-        sent = self.send(method, **params)
+    def call(self, session, method, **params):
+        sent = self.send(session, method, **params)
         while (reply := self.receive()).get("id") != sent:
             pass
         assert "result" in reply, reply
         return reply["result"]
+
+
+class Tab:
+    def __init__(self, browser):
+        target = browser.call(None, "Target.createTarget", url="about:blank", newWindow=True)
+        session = browser.call(None, "Target.attachToTarget", flatten=True, **target)["sessionId"]
+        self.browser, self.call = browser, functools.partial(browser.call, session)
+        self.call("Page.enable")
 
     def evaluate(self, code):
         reply = self.call("Runtime.evaluate", expression=code, awaitPromise=True, returnByValue=True)
@@ -56,16 +62,16 @@ class Tab:
 
     def visit(self, first_script):
         added = self.call("Page.addScriptToEvaluateOnNewDocument", source=first_script)
-        self.call("Page.navigate", url=self.address)
-        loads = self.loads
-        while self.loads == loads:
-            self.receive()
+        loads = self.browser.loads
+        self.call("Page.navigate", url=self.browser.address)
+        while self.browser.loads == loads:
+            self.browser.receive()
         self.call("Page.removeScriptToEvaluateOnNewDocument", **added)
 
 
 @contextlib.contextmanager
-def open_tab():
-    """A tab in a browser that has nothing stored."""
+def open_browser():
+    """A browser that has nothing stored."""
     handler = functools.partial(QuietHandler, directory=os.environ["SITE"])
     with (
         http.server.ThreadingHTTPServer(("127.0.0.1", 0), handler) as server,
@@ -78,8 +84,8 @@ def open_tab():
         # Chromium expects its pipe on descriptors 3 and 4, and ends when that's closed.
         shell = ["sh", "-c", 'exec "$@" 3<&0 4>&1 </dev/null >/dev/null 2>&1', "sh"]
         pipes = {"stdin": subprocess.PIPE, "stdout": subprocess.PIPE}
-        with subprocess.Popen([*shell, program, *flags], **pipes) as browser:
+        with subprocess.Popen([*shell, program, *flags], **pipes) as process:
             try:
-                yield Tab(browser, f"http://127.0.0.1:{server.server_port}/")
+                yield Browser(process, f"http://127.0.0.1:{server.server_port}/")
             finally:
                 server.shutdown()

@@ -14,6 +14,25 @@ IDBObjectStore.prototype.getAll = function (range) {
   return getAll.apply(this, arguments)
 }
 
+let isFull = false
+const setFull = value => { isFull = value }
+
+const { put } = IDBObjectStore.prototype
+IDBObjectStore.prototype.put = function () {
+  const request = put.apply(this, arguments)
+  if (isFull) request.addEventListener("success", () => this.transaction.abort())
+  return request
+}
+
+let transactions = 0
+const { transaction } = IDBDatabase.prototype
+IDBDatabase.prototype.transaction = function () {
+  const begun = transaction.apply(this, arguments)
+  transactions++
+  for (const end of ["complete", "abort"]) begun.addEventListener(end, () => transactions--)
+  return begun
+}
+
 const all = selector => [...document.querySelectorAll(selector)]
 const nameOf = element => element.ariaLabel ?? element.textContent.trim()
 const button = name => all("button").find(it => nameOf(it) == name)
@@ -35,6 +54,17 @@ const begin = () => until(() => button("Fan"))
 
 // The page has the browser ask before it's left, until everything is saved.
 const finishSaving = () => until(() => dispatchEvent(new Event("beforeunload", { cancelable: true })))
+
+// One transaction may lead to another, a few turns later.
+async function finishTransactions() {
+  for (let turn = 0; turn < 8; turn++) await until(() => transactions == 0)
+}
+
+// A page that has come Back reads everything again, so it needn't wait to hear of other tabs' saves.
+async function catchUp() {
+  dispatchEvent(new PageTransitionEvent("pageshow", { persisted: true }))
+  await finishTransactions()
+}
 
 const line = () => document.querySelector(".narration").textContent
 
