@@ -4,6 +4,7 @@ import json
 import pathlib
 import random
 import sys
+from concurrent.futures import ThreadPoolExecutor
 
 sys.dont_write_bytecode = True
 from support.chromium import Tab, open_browser
@@ -83,6 +84,21 @@ def a_star_tried_after_a_refused_read_displaces_no_other(player):
     assert "Saves couldn't be read." in line, line
 
 
+def no_feather_goes_early_because_the_stars_were_not_read(player):
+    player.keep("ABCDEFGHIJKLMNO")
+    for index in [0, 1]:
+        player.toggle_star(index)
+    player.reload(refusing=EVERYTHING)
+    player.keep("P")
+    player.reload()
+    for index in [0, 1]:
+        player.toggle_star(index)
+    player.reload(refusing=["stars"])
+    player.keep("Q")
+    player.reload()
+    expect(player.feathers(), "BDEFGHIJKLMNOPQ")
+
+
 def joined(fan, letter, stars):
     """The model: a fan is a list of letters, from the oldest, and a sixteenth pushes one out."""
     fan = sorted({*fan, letter})
@@ -143,7 +159,14 @@ def run(test, *arguments):
         test(Player(browser), *arguments)
 
 
-for seed in range(8):
-    run(whatever_is_refused_only_the_oldest_without_a_star_leaves, seed)
-run(a_feather_kept_after_a_refused_read_is_the_newest)
-run(a_star_tried_after_a_refused_read_displaces_no_other)
+with ThreadPoolExecutor(3) as pool:
+    runs = [
+        pool.submit(run, a_feather_kept_after_a_refused_read_is_the_newest),
+        pool.submit(run, a_star_tried_after_a_refused_read_displaces_no_other),
+        pool.submit(run, no_feather_goes_early_because_the_stars_were_not_read),
+    ]
+    for seed in range(8):
+        runs.append(pool.submit(run, whatever_is_refused_only_the_oldest_without_a_star_leaves, seed))
+
+for each in runs:
+    each.result()

@@ -32,8 +32,10 @@ fn oldest_first(oldest: [Saved], later: Map<Text, Entry>, marked: [Star]) -> Lis
     not star.is_starred or (any it in result { it.card.key == star.key and it.attempt.is_starred })
   }
 
+  gone = marked.flat_map(it => it.gone else [])
   var found = Map<Text, Saved>()
   for key, it in later {
+    if gone.has(key) { continue }
     attempt = Attempt { moves: it.moves, target: it.target }
     found[key] = Saved { card: Card { key, number: it.number }, attempt }
   }
@@ -47,11 +49,14 @@ fn oldest_first(oldest: [Saved], later: Map<Text, Entry>, marked: [Star]) -> Lis
     }
   }
 
-  // Nothing is ever removed from the old album, so its feathers just fill the room that's left.
+  // Nothing is ever removed from the old album. Unless a star says which of its feathers have gone,
+  // they just fill the room that's left.
+  is_told = marked.any(it => it.gone is not none)
   for it in reverse oldest {
     invariant every star in marked { holds_star(found, star) }
 
-    if found.size < fan.most_of_each and not found.has(it.card.key) { found[it.card.key] = it }
+    has_gone = if is_told { gone.has(it.card.key) } else { found.size >= fan.most_of_each }
+    if not has_gone and not found.has(it.card.key) { found[it.card.key] = it }
   }
 
   found.values().sorted_by(it => (it.card.number, it.card.key[..]))
@@ -75,14 +80,28 @@ pub fn keep(attempt: Attempt) -> Card {
     target: attempt.target,
   }
 
-  for gone in crowded_out(before) {
-    @entries.remove(gone.card.key)
-    @stars.remove(star_key(gone.card, false))
-  }
-
+  // Without the stars, records that have already gone would be counted. A later visit makes room.
+  may_overcount = @stars.is_unavailable and not @entries.is_unavailable
+  leaving: List<Saved> = if may_overcount { [] } else { crowded_out(before) }
+  for key in keys_gone_with(leaving) { @entries.remove(key) }
   @entries.set(entry.key(), entry)
+  remove_copies_once_saved(leaving)
   retry_failed_saves()
   Card { key: entry.key(), number: entry.number }
+}
+
+// Stars are stored apart from feathers, so a copy could otherwise go for one that's never saved.
+action remove_copies_once_saved(leaving: List<Saved>) {
+  overlap if running
+
+  await until @entries.is_saved
+  remove_copies(leaving)
+}
+
+// The keys in the records and the old album whose feathers are leaving, or have already gone.
+fn keys_gone_with(leaving: [Saved]) -> List<Text> {
+  staying = @feathers.map(it => it.card.key).filter(key => leaving.all(it => it.card.key != key))
+  (@entries.all.keys() + @old_feathers.map(it => it.card.key)).filter(key => not staying.has(key))
 }
 
 // Records try again only at their own next change, which may be to remove one that isn't there.
@@ -115,11 +134,32 @@ fn crowded_out(held: [Saved]) -> List<Saved> {
   oldest
 }
 
+// The feathers that a new visit would leave out of the fan, to make room for the newest. There are
+// some if a tab couldn't read the saves when it kept one, or has starred one that another dropped.
+fn left_out(held: [Saved]) -> List<Saved> {
+  claim every gone in result { not gone.attempt.is_starred }
+  claim if held.count(it => it.attempt.is_starred) <= 14 {
+    held.size - result.size == min(held.size, 15)
+  }
+
+  crowded_out(held[..max(held.size - 1, 0)])
+}
+
 // ## Stars
 
 // A star is saved with a copy of its feather, which outlasts a tab that makes room without having
 // heard of the star. The copy stays once it's unstarred, until the feather's turn comes to go.
-data Star { key: Text, number: Int, moves: List<Cue>, target: Size?, is_starred: Bool }
+// `gone` has the keys of the stored feathers that had left the fan by then, so that none comes back
+// in place of an older one that's unstarred. Earlier versions didn't save it.
+data Star {
+  key: Text,
+  number: Int,
+  moves: List<Cue>,
+  target: Size?,
+  is_starred: Bool,
+  gone: List<Text>? = none,
+}
+
 Star is Json
 
 live stars = storage.records<Star>("stars")
@@ -129,10 +169,17 @@ pub live starred: List<Text> = @stars.all.values().filter(it => it.is_starred).m
 
 pub fn set_star(card: Card, attempt: Attempt) {
   Attempt { moves, target, is_starred } = attempt
-  star = Star { key: card.key, number: card.number, moves, target, is_starred }
+  leaving = left_out(@feathers)
+  gone = keys_gone_with(leaving)
+  star = Star { key: card.key, number: card.number, moves, target, is_starred, gone }
+  remove_copies(leaving)
   @stars.remove(star_key(card, not is_starred))
   @stars.set(star_key(card, is_starred), star)
   retry_failed_saves()
+}
+
+fn remove_copies(leaving: [Saved]) {
+  for it in leaving { @stars.remove(star_key(it.card, false)) }
 }
 
 // An unstarred copy has a key of its own, so that a late removal of one can't take a newer star.

@@ -1,6 +1,7 @@
 import test_tabs { BrowserTab, open_blank_tab, open_tab }
 import ./rules/birds { Bird }
 import ./rules/fan { Fan, Keepsake }
+import ./rules/game { Game }
 import ./rules/script
 
 fn hungry_at(moment: Int) -> Text { `[{"moment":` + "{moment}" + `,"move":{"feed":"hungry"}}]` }
@@ -169,6 +170,25 @@ test "after any steps, a new visit would find the fan as it is, however the save
 test "a record from before targets were saved still reads, and has none" {
   expect json.decode<Entry>(`{"number":3,"moves":` + hungry_at(9) + "}")
     == Entry { number: 3, moves: [script.feed(9, :hungry)], target: none }
+}
+
+test "a star from before stars said what had gone still reads" {
+  text = `{"key":"3-0","number":3,"moves":[],"target":2,"is_starred":true}`
+  expect json.decode<Star>(text)
+    == Star { key: "3-0", number: 3, moves: [], target: 2, is_starred: true, gone: none }
+}
+
+test "the unstarred feathers that count as left out are those that a new visit leaves out" {
+  set_time_limit(2m)
+  (count, first) = (each(0, 1, 14, 15, 16), each(0, 1, 2))
+  held = List.filled_by(17, number => Saved {
+    card: Card { key: "{number}", number },
+    attempt: Attempt { moves: [], target: number, is_starred: first <= number < first + count },
+  })
+
+  shown = Game(earlier: held.map(it => it.attempt)).fan.kept[5..].map(it => it.attempt.target)
+  expect left_out(held)
+    == held.filter(it => not it.attempt.is_starred and not shown.has(it.attempt.target))
 }
 
 const save_failed = "Your changes couldn't be saved on this device."
