@@ -298,6 +298,29 @@ test "a star or a feather that can't be saved says so, and the next save of eith
   expect not tab.browser_messages().has("Leave site?")
 }
 
+test "each feather or star that can't be saved brings back the notice that was dismissed" {
+  set_time_limit(8m)
+  tab = open_quietly()
+  tab.set_storage_full(true)
+  var lines = List<Text>()
+  for turn in 0..4 {
+    if turn < 2 {
+      lines.push(keep_hungry_jay(tab, turn))
+    } else {
+      press_on_own(tab, turn - 2, "Star")
+    }
+
+    expect tab.is_visible(save_failed)
+    tab.click("Dismiss")
+    expect not tab.is_visible(save_failed)
+  }
+
+  tab.set_storage_full(false)
+  third = keep_hungry_jay(tab, 2)
+  expect not tab.is_visible(save_failed)
+  expect lasting_lines(tab, 3) == lines.map(starred) + [third]
+}
+
 test "a fifteenth star, from a tab that hadn't heard of the fourteenth, stays saved until there's room" {
   set_time_limit(8m)
   (first, second) = (open_with_fifteen(:targeted), open_quietly())
