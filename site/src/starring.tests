@@ -1,5 +1,6 @@
 // Starring feathers on the page, and finding them again on a later visit.
 import json
+import random
 import test_tabs { BrowserTab }
 import ./looking { run_for }
 import ./panels/reworking { click_often, fan_lines, line, open_quietly, score }
@@ -319,6 +320,31 @@ test "each feather or star that can't be saved brings back the notice that was d
   third = keep_hungry_jay(tab, 2)
   expect not tab.is_visible(save_failed)
   expect lasting_lines(tab, 3) == lines.map(starred) + [third]
+}
+
+test "whatever failed or was dismissed before, a change leaves one notice if it's unsaved, or none" {
+  set_time_limit(12m)
+  tab = open_with_fifteen(:targeted)
+  var draw = random.new(1)
+  for turn in 0..40 {
+    (is_full, is_feather) = (draw.below(3) > 0, draw.below(3) == 0)
+    may_show = is_full or tab.is_visible(save_failed)
+    tab.set_storage_full(is_full)
+    always(
+      () => may_show or not tab.is_visible(save_failed),
+      () => {
+        if is_feather {
+          _ = keep_hungry_jay(tab, turn % 20)
+        } else {
+          for key in ["f", "left", "g", "f"] { tab.press(key) }
+        }
+      },
+    )
+
+    expect tab.screen().lines().count(it => it.contains(save_failed))
+      == (if is_full { 1 } else { 0 })
+    if is_full and draw.below(3) > 0 { tab.click("Dismiss") }
+  }
 }
 
 test "a fifteenth star, from a tab that hadn't heard of the fourteenth, stays saved until there's room" {
