@@ -30,7 +30,7 @@ A flat feather is made inside a tube. Here barbs bud on a ring of cells, travel 
 
 ## Starring a feather
 
-- **Star** is beside Rework when you choose one of your own feathers in the spread fan. For a starred one, the line says so and has Unstar instead. The bird's feathers have neither. The fan stays spread, the feather stays chosen, and an open rework stays as it was. G does the same from the keyboard.
+- **Star** is beside Rework when you choose one of your own feathers in the spread fan. For a starred one, the line says so and has Unstar instead. The bird's feathers have neither. The fan stays spread, the feather stays chosen, and an open rework stays as it was. G does the same from the keyboard, and a held G repeats, turning the star on and off.
 - **A starred feather** keeps its place among the others, and wears a gold star near its tip, in the folded fan too. The star is hidden only with that tip, as behind a chosen feather or the ring.
 - **When the fan makes room** for a new feather of yours, your oldest without a star goes. Unstarring removes nothing, even after a reload. That feather just takes its turn by age again.
 - **Up to 14 can have a star,** since the fan holds 15 of yours and every finished feather has to join it. With 14 starred, the line says so, and Star is disabled until you unstar one.
@@ -70,7 +70,8 @@ These proofs hold for any step that finishes without a crash. It's also proved t
 - Each feather is saved as a record of its own. One that can't be read is left out of the fan and left in storage, and the others stay.
 - If the browser refuses to read the saves, a notice says so, and that a reload may bring them back. You can still play. Until it reads them, Star and Unstar are disabled, and the line says why.
 - A feather that's finished meanwhile takes its age from the device's clock, which makes it newer than all those saved before it, and room is made in the usual way. The limit is that it can count as older if the clock has been set back since another feather was dated like that.
-- If a save fails, the page says so, and the next save includes that feather or star. Until then, the browser asks before the tab is closed.
+- Each feather, star or unstarring that can't be saved brings a notice, even if you've dismissed the last, and the next save includes it. Until then, the browser asks before the tab is closed.
+- On a phone, a notice may cover controls until it's dismissed. It may let the page scroll too, though today's notices don't.
 - Two tabs keep each other's feathers, and each shows the other's after a reload. A record is named by its number and its moves, so if both save exactly the same moves before either hears of the other's, it's kept once.
 - A star is a record of its own, with a copy of its feather, so a tab that makes room without having heard of the star can't lose that feather. The copy stays after unstarring, until the feather's turn comes. If it can't be read, the page gives no warning. The feather then has no star and can be dropped in its turn, and one that only the copy was keeping is left out.
 - A star shows at once in another tab that has the feather, and the 14 are counted over all tabs. Two tabs can still save a fifteenth, if both star at the same instant or one's save had failed. The fan then honors the stars of the oldest 14. The other stays saved but may be out of the fan, and is back once you unstar one and reload, in place of your oldest without a star.

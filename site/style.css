@@ -100,9 +100,11 @@ dialog.help { width: min(36rem, 94vw); color: var(--ink); background: var(--crea
 .help h2 { outline: none; }
 .help p, .help details { margin-block: 0.7rem; }
 
+.toast .toast-dismiss { display: none; }
+
 /* Where there's room, a notice lies over the fan, clear of the controls. */
 @media (min-width: 901px) and (min-height: 451px) and (orientation: landscape) {
-  .toasts { --toasts-inset: 6.5rem auto auto 1rem; }
+  .toasts { --toasts-inset: 3.5rem auto auto 1rem; }
 }
 
 @media (max-width: 900px), (max-height: 450px) {

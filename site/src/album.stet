@@ -11,7 +11,7 @@ import ./rules/follicle { Cue }
 data Entry { number: Size, moves: List<Cue>, target: Size? = none }
 Entry is Json
 
-live entries = storage.records<Entry>("feathers")
+live entries = storage.records<Entry>("feathers", shows_notice: false)
 
 // Which saved feather this is, and how old. Those of the old album have negative numbers.
 pub data Card { key: Text, number: Int }
@@ -23,6 +23,9 @@ pub live is_loading = (@entries.is_loading and not @entries.is_unavailable)
 
 // Whether the browser refused the latest read, so that there may be more feathers and stars.
 pub live is_unavailable = @entries.is_unavailable or @stars.is_unavailable
+
+// This is false during each new try, so that every failure turns it true afresh.
+pub live has_failed = (@entries.has_failed or @stars.has_failed) and not retry_failed_saves.running
 
 pub live feathers = oldest_first(@old_feathers, @entries.all, @stars.all.values())
 
@@ -105,9 +108,15 @@ fn keys_gone_with(leaving: [Saved]) -> List<Text> {
 }
 
 // Records try again only at their own next change, which may be to remove one that isn't there.
-fn retry_failed_saves() {
+action retry_failed_saves() {
+  restart if running
+
   if @entries.has_failed { @entries.remove("nothing") }
   if @stars.has_failed { @stars.remove("nothing") }
+
+  // Records don't say when a try has ended, but Storage answers its calls in order.
+  await next_draw()
+  _ = await Storage.get_file("nothing")
 }
 
 // The checksum keeps apart two tabs' feathers that have the same number.
@@ -162,7 +171,7 @@ data Star {
 
 Star is Json
 
-live stars = storage.records<Star>("stars")
+live stars = storage.records<Star>("stars", shows_notice: false)
 
 // The keys of the starred feathers, including any that another tab has starred.
 pub live starred: List<Text> = @stars.all.values().filter(it => it.is_starred).map(it => it.key)
