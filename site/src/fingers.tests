@@ -1,0 +1,81 @@
+// Holding the brush on a touch screen, with other fingers on the picture.
+import shading { Vec2, vec2 }
+import test_tabs { BrowserTab, css, wait }
+import ./looking { board_in, on_canvas }
+import ./panels/reworking { line, open_quietly }
+
+with test_tabs
+
+type Spot = near_side | far_side | paper | target
+
+fn pixel_of(tab: BrowserTab, spot: Spot) -> (F64, F64) {
+  at: Vec2 = match spot {
+    :near_side => board_in(tab).face.point(22, 0.8)
+    :far_side => board_in(tab).face.point(66, 0.8)
+    :paper => vec2(760, 650)
+    :target => vec2(1378, 215)
+  }
+
+  on_canvas(tab, F64(at.x), F64(at.y))
+}
+
+fn put_down(tab: BrowserTab, finger: Int, spot: Spot) {
+  (x, y) = pixel_of(tab, spot)
+  tab.finger_down(css("canvas"), x, y, finger: finger)
+}
+
+fn open_with_brush() -> BrowserTab {
+  tab = open_quietly(has_touch_screen: true)
+  for name in ["Solo", "Brush"] { tab.tap(name) }
+  tab
+}
+
+// Finishes the feather, which has to have one move, and returns what a rework calls that.
+fn only_move(tab: BrowserTab) -> Text {
+  tab.tap("Fast")
+  expect test_tabs.becomes_true(20s, () => tab.is_visible("Try again"))
+  tab.tap("Rework")
+  expect tab.texts(css(".moves")) == ["1 move"]
+  tab.press("n")
+  line(tab)
+}
+
+const five_seconds = "Large blue brush, moments 1 to 45"
+
+test "one finger paints for as long as it's held" {
+  set_time_limit(8m)
+  tab = open_with_brush()
+  put_down(tab, 1, :near_side)
+  wait(5s)
+  tab.finger_up(finger: 1)
+  expect only_move(tab) == five_seconds
+}
+
+test "a second finger doesn't end a stroke, or move it, or hold up its growth" {
+  set_time_limit(8m)
+  (spot, rest) = each((Spot.paper, 0s), (Spot.far_side, 0s), (Spot.target, 2s))
+  tab = open_with_brush()
+  put_down(tab, 1, :near_side)
+  wait(1s)
+  put_down(tab, 2, spot)
+  wait(rest)
+  tab.finger_up(finger: 2)
+  wait(4s - rest)
+  tab.finger_up(finger: 1)
+  expect only_move(tab) == five_seconds
+}
+
+test "a thumb that was already on the paper makes no difference, whenever it lifts" {
+  set_time_limit(8m)
+  is_early = each(true, false)
+  tab = open_with_brush()
+  put_down(tab, 1, :paper)
+  put_down(tab, 2, :near_side)
+  wait(1s)
+  if is_early { tab.finger_up(finger: 1) }
+  wait(4s)
+  tab.finger_up(finger: 2)
+  wait(1s)
+  if not is_early { tab.finger_up(finger: 1) }
+  expect only_move(tab) == five_seconds
+}
