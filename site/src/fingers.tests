@@ -1,4 +1,5 @@
 // Holding the brush on a touch screen, with other fingers on the picture.
+import random
 import shading { Vec2, vec2 }
 import test_tabs { BrowserTab, css, wait }
 import ./looking { board_in, on_canvas }
@@ -77,5 +78,55 @@ test "a thumb that was already on the paper makes no difference, whenever it lif
   tab.finger_up(finger: 2)
   wait(1s)
   if not is_early { tab.finger_up(finger: 1) }
+  expect only_move(tab) == five_seconds
+}
+
+test "a brush that a finger or the key holds paints on, whatever three other fingers do" {
+  set_time_limit(12m)
+  (seed, is_key) = each((1, false), (2, false), (3, true))
+  tab = open_with_brush()
+  var draw = random.new(u64(seed)), is_down = [false; 3]
+  if is_key {
+    tab.press("right")
+    tab.key_down("x")
+  } else {
+    put_down(tab, 4, :near_side)
+  }
+
+  for _ in 0..50 {
+    (index, spot) = (draw.below(3), Spot.all[draw.below(4)])
+    if not is_down[index] {
+      put_down(tab, index + 1, spot)
+      is_down[index] = true
+    } else if draw.below(2) == 0 {
+      (x, y) = pixel_of(tab, spot)
+      tab.finger_move(css("canvas"), x, y, finger: index + 1)
+    } else {
+      tab.finger_up(finger: index + 1)
+      is_down[index] = false
+    }
+
+    wait(100ms)
+  }
+
+  // No finger that's still down takes the stroke over.
+  if is_key { tab.key_up("x") } else { tab.finger_up(finger: 4) }
+  wait(1s)
+  for index, is_left in is_down {
+    if is_left { tab.finger_up(finger: index + 1) }
+  }
+
+  expect only_move(tab) == five_seconds
+}
+
+test "a stroke that the browser interrupts ends, and other fingers work again" {
+  set_time_limit(8m)
+  tab = open_with_brush()
+  put_down(tab, 1, :near_side)
+  wait(5s)
+  tab.cancel_touch()
+  put_down(tab, 2, :target)
+  expect line(tab).starts_with("This speck")
+  tab.finger_up(finger: 2)
   expect only_move(tab) == five_seconds
 }
