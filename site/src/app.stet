@@ -71,11 +71,11 @@ view Plate() {
         role="img"
         aria-label="A ring of cells to paint, the feather that it's growing, a target, and a fan of finished feathers"
         on.mount={@screen = element}
-        on.pointerdown={if event.button == 0 { play.press(event) }}
-        on.pointermove={play.point(event)}
-        on.pointerup={play.release()}
-        on.pointercancel={play.leave()}
-        on.pointerleave={play.leave()}
+        on.pointerdown={if event.button == 0 { play.follow_pointer(event, :down) }}
+        on.pointermove={play.follow_pointer(event, :move)}
+        on.pointerup={play.follow_pointer(event, :up)}
+        on.pointercancel={play.follow_pointer(event, :away)}
+        on.pointerleave={play.follow_pointer(event, :away)}
       ></canvas>
       if @has_gpu == false {
         <p class="apology" role="alert">"This page needs a browser that has WebGPU."</p>

@@ -33,6 +33,11 @@ pub live attention: Attention = match @focus {
   else => :nothing
 }
 
+// A stroke belongs to the hand that began it, until it ends.
+type Hand = pointer(id: Int) | keyboard
+var latest_hand = Hand.keyboard
+live brush_hand: Hand? = if @game.is_brush_held() { @latest_hand } else { none }
+
 pub var time = 0.0
 var pointed_at = 0.0
 pub var shows_help = false
@@ -139,7 +144,27 @@ fn on_board(event: PointerEvent) -> Vec2 {
   @board.from_canvas(share)
 }
 
-pub fn point(event: PointerEvent) {
+pub type Motion = down | move | up | away
+
+// All that a pointer does on the picture comes through here.
+pub fn follow_pointer(event: PointerEvent, motion: Motion) {
+  is_ignored = match @brush_hand {
+    some(:pointer(id)) => event.id != id
+    // A mouse can still steer the brush that a key holds down.
+    some(:keyboard) => event.touch
+    none => false
+  }
+
+  if is_ignored { return }
+  match motion {
+    :down => press(event)
+    :move => point(event)
+    :up => @game.lift()
+    :away => leave()
+  }
+}
+
+fn point(event: PointerEvent) {
   if @is_fan_spread { return }
   at = on_board(event)
   @pointed_at = @time
@@ -155,7 +180,8 @@ pub fn point(event: PointerEvent) {
 }
 
 // In the spread fan, a press chooses a feather, or folds the fan if it's on none.
-pub fn press(event: PointerEvent) {
+fn press(event: PointerEvent) {
+  @latest_hand = :pointer(event.id)
   point(event)
   touch()
   if @is_fan_spread {
@@ -165,11 +191,18 @@ pub fn press(event: PointerEvent) {
   }
 }
 
-pub fn release() { @game.lift() }
-
-pub fn leave() {
-  release()
+fn leave() {
+  @game.lift()
   @focus = :nothing
+}
+
+pub fn press_key() {
+  if @brush_hand is none { @latest_hand = :keyboard }
+  touch()
+}
+
+pub fn release_key() {
+  if @brush_hand is some(:keyboard) { @game.lift() }
 }
 
 // Moves the aim round the ring, for someone who's using the keyboard. It starts at the shaft.
@@ -180,7 +213,7 @@ pub fn turn_aim(by: Int) {
   @game.drag(@attention.place())
 }
 
-pub fn touch() {
+fn touch() {
   match @attention {
     :aiming(place) => @game.touch(place)
     :tracing(found) => @game.revise(:go_to(found.speck.origin().moment))

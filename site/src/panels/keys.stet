@@ -44,12 +44,12 @@ pub fn release(event: KeyEvent) {
 fn hold(event: KeyEvent) {
   if event.repeat { return }
   @held = event.code
-  play.touch()
+  play.press_key()
 }
 
 fn let_go() {
   @held = none
-  play.release()
+  play.release_key()
 }
 
 pub fn run(pressed: Key, event: KeyEvent) {

@@ -394,6 +394,8 @@ pub fn Game.drag(edit self, place: Place?) {
 
 pub fn Game.lift(edit self) { @stroke = none }
 
+pub fn Game.is_brush_held(self) -> Bool { @stroke is not none }
+
 // A brush goes on painting for as long as it's held, but dabs each place only once in a moment.
 // Once it has met the guide's mark it paints only what's asked, since no hand can stop on time.
 fn Game.dab(edit self) {
