@@ -360,6 +360,47 @@ test "a guided stripe can be painted by holding the key down" {
   expect tab.is_visible("Touch the ring anywhere for a large white wash.")
 }
 
+test "the hawk starts at the second touch, even if the first was a long stroke" {
+  set_time_limit(8m)
+  tab = open_plate()
+  tab.set_gpu_drawing(false)
+  for _ in 0..5 { tab.click("Next target") }
+  for name in ["Solo", "Brush"] { tab.click(name) }
+  point_at_ring(tab, 20)
+  tab.pointer_down()
+  for place in 21..25 { point_at_ring(tab, place) }
+  tab.pointer_up()
+  expect not begins(tab)
+  tab.click("Wash")
+  touch_ring(tab, 60)
+  expect begins(tab)
+
+  for name in ["Start over", "Brush"] { tab.click(name) }
+  for is_second in [false, true] {
+    touch_ring(tab, 20)
+    expect begins(tab) == is_second
+  }
+}
+
+test "a ring that's paused as soon as it has started stays paused when it's painted" {
+  set_time_limit(8m)
+  tab = open_plate()
+  tab.set_gpu_drawing(false)
+  for name in ["Solo", "Slow"] { tab.click(name) }
+  if each(true, false) { touch_ring(tab, 20) } else { tab.click("Grow") }
+  tab.click("Pause")
+  expect tab.texts(css(".narration")) == ["Paused. You can still paint the ring."]
+  touch_ring(tab, 60)
+  expect not begins(tab)
+  tab.click("Grow")
+  expect begins(tab)
+}
+
+fn begins(tab: test_tabs.BrowserTab) -> Bool {
+  test_tabs.wait(1s)
+  tab.texts(css(".score")) != ["not yet begun"]
+}
+
 test "the help opens and closes" {
   tab = test_tabs.open_tab("/")
   tab.click("How it works")
