@@ -351,6 +351,57 @@ test "the hawk's two opening pulses can be painted a second apart" {
   expect game.follicle.history.map(cue => cue.moment) == [0, 0] and game.grown() == 3.0
 }
 
+type Opening = wash | brush(Place) | drag(Place?) | lift | feed | pause | start_over | rewind
+
+// A stroke that's held through a fresh start counts once it paints the new feather.
+test "a solo ring starts by itself just once, when it has had its touches or strokes" (
+  is_hawk: Bool,
+  openings: List<Opening>,
+) {
+  set_time_limit(5m)
+  var game = Game()
+  game.choose_mode(:solo)
+  game.choose_target(Int(if is_hawk { Bird.hawk } else { Bird.peacock }))
+  var pulses = 0, is_stroke_counted = false, has_started = false, is_paused = true
+  for opening in openings {
+    moves = game.follicle.history.size
+    match opening {
+      :wash => {
+        game.pick_up(Tool { ..game.tool, shape: :wash })
+        game.touch(0)
+        pulses += 1
+      }
+      :brush(place) => {
+        game.pick_up(Tool { ..game.tool, shape: :brush })
+        game.touch(place)
+        (pulses, is_stroke_counted) = (pulses + 1, true)
+      }
+      :drag(place) => {
+        game.drag(place)
+        if game.follicle.history.size > moves and not is_stroke_counted {
+          (pulses, is_stroke_counted) = (pulses + 1, true)
+        }
+      }
+      :lift => game.lift()
+      :feed => game.feed(:lean)
+      :pause => {
+        game.toggle_pause()
+        (has_started, is_paused) = (true, not is_paused)
+      }
+      :start_over | :rewind => {
+        if opening is :rewind { game.rewind() } else { game.start_over() }
+        (pulses, is_stroke_counted, has_started, is_paused) = (0, false, false, true)
+      }
+    }
+
+    if not has_started and pulses >= (if is_hawk { 2 } else { 1 }) {
+      (has_started, is_paused) = (true, false)
+    }
+
+    expect game.is_paused == is_paused
+  }
+}
+
 test "a pigment that's picked at the last moment leaves the feather to the bird" {
   var game = Game()
   for _ in 72..329 { game.inch() }
