@@ -6,7 +6,7 @@ A flat feather is made inside a tube. Here barbs bud on a ring of cells, travel 
 
 - **Paint** washes, bars, chevrons, spots, eyes and brush strokes on the ring. A faint forecast shows what a touch would do. A stroke belongs to the finger, mouse or key that began it, and while it's held, other fingers on the picture do nothing. A mouse can still steer a brush that X holds.
 - **Feed** the bird to widen the vane and refill its pigment, or let it go hungry for a fault bar. Hungry narrows the vane just as Lean does, but supplies no pigment.
-- **Match** a target. There are eleven after real birds, and then no end of invented ones. You can watch the bird do it, be guided move by move, or go solo, and you can pause, step and rewind. A brush that's held on the guide's mark paints only what the guide asks for, until it's lifted. In Solo, the ring waits for as many pulses as the target begins with, which is two for the hawk and otherwise one. The score compares outline, colors and fault bars, including the color in a fault bar. It doesn't count paleness, so a paler feather can score 100.
+- **Match** a target. There are eleven after real birds, and then no end of invented ones. You can watch the bird do it, be guided move by move, or go solo, and you can pause, step and rewind. A brush that's held on the guide's mark paints only what the guide asks for, until it's lifted. In Solo, the ring waits for as many pulses as the target begins with, which is two for the hawk and otherwise one. A stroke counts as one, however many places it covers. Once the ring has started, by pulses or by Grow, painting never undoes a Pause. The score compares outline, colors and fault bars, including the color in a fault bar. It doesn't count paleness, so a paler feather can score 100.
 - **Take over** from the bird by touching the ring, which paints with the tool that's shown, or by choosing a feeding. The feather then stays yours, even if you rewind past that move. Picking a pulse, size, mirror or pigment in Watch doesn't take over, and the bird goes on with its own tools. The toolbox follows the bird's tool until your first pick. It then shows your choice, even after a rewind, until Start over, another target, or a return to Watch from another mode.
 - **Finish a feather** to keep it. An unfinished one isn't kept: a reload, Start over, or another target or mode drops it without asking.
 - **Set the pace** with the Slow, Steady and Fast buttons, by pointer or by Tab and Enter. A shortcut never changes the pace, and choosing a pace never stops a shortcut from working.

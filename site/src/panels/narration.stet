@@ -19,7 +19,7 @@ pub fn of(game: Game) -> Text {
 
   if game.mode == :watch { return "{game.target.note} Touch the ring to take over." }
   if game.awaited_move() is some(move) { return instruction(move) }
-  if game.is_blank() and game.is_paused {
+  if game.is_blank() and game.awaits_pulses() {
     return "Touch the ring to begin. A wash makes a good start."
   }
 

@@ -34,13 +34,19 @@ pub table Mode | label: Str | note: Str {
 }
 
 // A brush that's being held down: where it is, and what it has dabbed in the present moment.
-// `is_guided` says that it has met the guide's mark.
-type Stroke { place: Place?, dabbed: Set<Place> = Set(), is_guided: Bool = false }
+// `is_guided` says that it has met the guide's mark, and `has_painted` that it has painted since
+// the latest rewind or fresh start.
+type Stroke {
+  place: Place?,
+  dabbed: Set<Place> = Set(),
+  is_guided: Bool = false,
+  has_painted: Bool = true,
+}
 
 // `progress` is how much of the present moment has passed, and `cues_done` how many of the target's
 // moves have been made. `edition` changes whenever the follicle's forecast may have. `tool` follows
 // the bird's until the player picks one in Watch, which `has_watcher_picked` records. During a
-// `rework`, the follicle stands empty.
+// `rework`, the follicle stands empty. `pulses_to_start` is how many more will start a new feather.
 pub type Game {
   pub readonly number: Size = 0,
   pub readonly target: Target = Target.numbered(0),
@@ -55,6 +61,7 @@ pub type Game {
   pub readonly seconds_finished: F64 = 0.0,
   pub readonly edition: Int = 0,
   cues_done: Size = 0,
+  pulses_to_start: Int = 0,
   stroke: Stroke? = none,
   has_watcher_picked: Bool = false,
 }
@@ -225,13 +232,19 @@ fn Game.go_back_to(edit self, moment: Tick) {
   proof earlier_moves_come_first(@target.script, min(@cues_done, @target.script.size), moment)
   @cues_done = @target.script.count(cue => cue.moment < moment)
   (@progress, @seconds_finished, @is_paused) = (0.0, 0.0, @mode == :solo)
+  @pulses_to_start = if @mode == :watch { 0 } else { opening_pulses(@target.script) }
+  if edit @stroke is some(held) { held.has_painted = false }
   @edition += 1
   @take_cues()
 }
 
 pub fn Game.choose_pace(edit self, chosen: Pace) { @pace = chosen }
 
-pub fn Game.toggle_pause(edit self) { @is_paused = not @is_paused }
+// Once a solo player has pressed Grow, the ring has started, and no pulse undoes their next Pause.
+pub fn Game.toggle_pause(edit self) {
+  @is_paused = not @is_paused
+  if @mode == :solo { @pulses_to_start = 0 }
+}
 
 // Grows a single moment, and stops there.
 pub fn Game.inch(edit self) {
@@ -256,6 +269,8 @@ pub fn Game.choose_mode(edit self, chosen: Mode) {
 pub fn Game.is_blank(self) -> Bool {
   @follicle.now() == 0 and @follicle.history.all(cue => cue.move is :feed(_))
 }
+
+pub fn Game.awaits_pulses(self) -> Bool { @follicle.now() == 0 and @pulses_to_start > 0 }
 
 pub fn Game.is_finished(self) -> Bool { @follicle.feather.is_finished() }
 
@@ -370,17 +385,23 @@ pub fn Game.feed(edit self, chosen: Feeding) {
   @play(:feed(chosen))
 }
 
-// A new feather starts to grow once it has as many pulses as the target begins with.
 pub fn Game.touch(edit self, place: Place) {
   if @rework is not none { return @revise(:add(:paint(@tool, place))) }
   @take_over()
-  pulses = opening_pulses(@follicle.history) + 1
-  if @follicle.now() == 0 and pulses == opening_pulses(@target.script) { @is_paused = false }
+  @count_pulse()
   if @tool.shape == :brush {
     @stroke = Stroke { place, dabbed: Set.of([place]), is_guided: @is_asked_for(place) }
   }
 
   @play(@pulse_at(place))
+}
+
+// A new feather starts to grow once it has as many pulses as the target begins with. A stroke
+// counts as one.
+fn Game.count_pulse(edit self) {
+  if not @awaits_pulses() { return }
+  @pulses_to_start -= 1
+  if @pulses_to_start == 0 { @is_paused = false }
 }
 
 fn opening_pulses(moves: [Cue]) -> Int {
@@ -405,6 +426,7 @@ fn Game.dab(edit self) {
     held.dabbed.add(place)
     if @tool.shape != :brush or (held.is_guided and not is_asked) { return }
     held.is_guided = is_asked
+    if not replace(edit held.has_painted, true) { @count_pulse() }
     @play(@pulse_at(place))
   }
 }
