@@ -53,12 +53,14 @@ The proofs are about the game's rules, and about choosing which saved feathers t
 | A rewind leaves the earlier growth as it was. | It takes back the last 20 moments, or all if there are fewer, and all that grew before them is the same. Outside Watch, just the moves of earlier moments remain. It does nothing to a finished feather. | That the guide carries on from there. |
 | Each finished feather joins the fan just once, and the fan keeps up to 15 of each maker's. | During a visit, apart from stars, the fan changes only when a feather is finished or kept from a rework. That feather joins with its moves and target and no star, as the bird's in Watch and otherwise as yours. Its moves regrow the same feather. If its maker would then have 16, their oldest without a star goes, and no other. If no more than 14 of the saved feathers are starred, a visit starts with all of those and the newest of the rest, in order, up to 15. | That the fan is drawn from those moves, which feather a touch chooses, and what the line says of it. |
 | A starred feather stays in your fan, on this visit and later ones, until you unstar it. | During a visit, nothing in the game but unstarring takes a starred feather, or its star, out of the fan. Making room in the saves never picks a starred feather. Each star that's read back counts as a starred feather among the saved ones, and the row above says that a visit starts with those. | That a star is saved at once and read back, that it comes back on the same feather, with the same moves and target, and that another tab hears of it. A damaged star or a fifteenth breaks this rule, as the next section says. |
-| Starring and unstarring change nothing but that one feather's star. | During a visit, that feather's star is set as asked, and the rest of the fan and the game, including an open rework, are just as they were. A star is refused only for the bird's feathers, and when 14 have one. | That the button and the key ask for the chosen feather, and that Star is disabled only when 14 stars are saved. That the fan stays spread and the feather chosen, that the other saves are unchanged, and that the star is drawn on the right feather and shows on every pigment. That an unstarred feather is still there after a reload, and that none has come back in its place. |
+| Starring and unstarring change nothing but that one feather's star. | During a visit, that feather's star is set as asked, and the rest of the fan and the game, including an open rework, are just as they were. A star is refused only for the bird's feathers, and when 14 have one. | That the button and the key ask for the chosen feather, and that Star is disabled only when 14 stars are saved or the saves can't be read. That the fan stays spread and the feather chosen, that the other saves are unchanged, and that the star is drawn on the right feather and shows on every pigment. That an unstarred feather is still there after a reload, and that none has come back in its place. |
 | A reworked feather is exactly the feather that a player would grow by making its moves by hand. | After any changes, a Solo player who makes its moves a moment at a time, with the clock stopped, grows exactly that feather, and it's the one that Keep puts in the fan. The ring has just the moves up to the moment shown. | That the picture and the score follow each change. |
 | A change does only what it says. | A feather whose moves are in order of time opens with just those moves. A shift moves every dab of the chosen move by one moment, a turn moves it by one place, and Remove deletes it. No other move changes. Moves at the same moment keep their order, and an added one comes last. Earlier and then Later changes nothing. Undo straight after a change brings back the moves, the moment and the choice. | Which dabs make one move, when each button is disabled, a longer run of Undos, and that each of the page's buttons, markers and keys reaches the rework as the right change. |
 | Reworking never alters a target or a feather in the fan, and only Keep adds one, once. | Opening a feather leaves the fan as it was, and sets the feather's own target, or else keeps the present one. During a rework nothing grows, the target changes only if you choose another target or feather, and the fan changes only by Keep, apart from its stars. That adds one feather of yours and ends the rework, or does nothing at all if it's disabled. | Whether Keep is disabled, and that the kept feather is saved once. |
 | With Misses on, a speck is marked if, and only if, it counts against the score. | The list of misses has just the specks at which the two feathers differ in outline, color or fault bar, however pale they are. It's empty if, and only if, the score is 100. | That the hatching is drawn on those specks, and shows on every pigment. |
-| Your feathers are kept between visits. | Only the choice of which saved feathers make room for a new one: the oldest without a star, and no more than it takes to leave 14. | That the saves have the right ages, that just the chosen ones are removed, that each of yours is saved once and read back with its target, that the bird's aren't, and what the next section says of damaged saves, failed saves and two tabs' different feathers. |
+| Your feathers are kept between visits. One leaves only to make room for a newer one, as the oldest without a star. | Only the choice of which saved feathers make room for a new one: the oldest without a star, and no more than it takes to leave 14. Those that are given up when a star changes have no star, and with up to 14 stars, just enough go to leave 15. | That the saves have the right ages, that just the chosen ones are removed, that each of yours is saved once and read back with its target, that the bird's aren't, and what the next section says of damaged saves, refused reads, failed saves and two tabs' different feathers. |
+| Whenever the browser refuses to read the saves, or to save a feather or a star, the page says so. | Nothing. | All of it, with drawn runs of changes and refusals. |
+| A brush paints for as long as it's held on the ring, whatever other fingers do on the picture. | Nothing. | All of it, with three other fingers that move at random. When the ring starts in Solo is only tested too. |
 
 These proofs hold for any step that finishes without a crash. It's also proved that making any target, and regrowing any list of moves, always does. The game, the fan and the score can crash only if a count overflows. The headings are tested on 34 sizes of screen, a rework's controls on 30, and the line for your own feather on 18, with and without touch, but in just one font. The page's tests look at the picture on a software GPU, and it hasn't been tried on a real one.
 
@@ -77,11 +79,11 @@ These proofs hold for any step that finishes without a crash. It's also proved t
 - A star shows at once in another tab that has the feather, and the 14 are counted over all tabs. Two tabs can still save a fifteenth, if both star at the same instant or one's save had failed. The fan then honors the stars of the oldest 14. The other stays saved but may be out of the fan, and is back once you unstar one and reload, in place of your oldest without a star.
 - If you star a feather that another tab has already dropped, it's back, and your oldest without a star goes in its place. Unstarring doesn't undo that. A star's record lists the stored feathers that had gone by then, and one of those comes back only if it's starred in a tab that still shows it.
 - A record that was saved without a target still loads, and is left as it is.
-- Earlier versions of the page kept all the feathers in one text. That's still read, and never written. Those versions don't see the feathers that this one saves, or its stars. If an earlier version unstarred one of that text's feathers, and no star has changed since, it can outlast a newer one when room is made for a feather that was finished without reading the saves.
+- Earlier versions of the page kept all the feathers in one text. That's still read, and never written. If the browser refused only that text, the page would take it to be empty, with no notice. Those versions don't see the feathers that this one saves, or its stars. If an earlier version unstarred one of that text's feathers, and no star has changed since, it can outlast a newer one when room is made for a feather that was finished without reading the saves.
 
 ## The code
 
-It's all in site/src.
+It's all in site/src. test/ has a script that drives the built page in Chromium, since a page test can't have the browser refuse a read. It needs Python.
 
 - rules/ has the world, with no drawing in it. Read ring.stet, row.stet and follicle.stet first. game.stet adds time, modes and the fan. draft.stet has the moves of a feather that's being reworked, and rework.stet grows it from them. Three files are there for the proofs: laws.stet says what a list of moves has to grow, hands.stet plays a target or a reworked feather by hand, and watching.stet shows that the bird keeps to it.
 - scene/ draws it, starting from scene.stet. There are no images. Every feather, rolled or flat, is drawn barb by barb by plume.stet, in a pose from pose.stet.

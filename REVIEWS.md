@@ -1,5 +1,7 @@
 # Reviews
 
+The bugs in both reviews of 2027-01-08 have since been fixed, and the owner has settled their questions. README.md says what holds today.
+
 ## 2027-01-08, of 2ec4c41
 
 Three bugs. The first loses a feather, but needs the browser to refuse a read. The other two are small. The code is the same as in the review below, whose bug and questions are still open.
