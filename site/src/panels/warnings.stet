@@ -25,7 +25,8 @@ pub view Warnings() {
   <toasts.ToastList/>
 }
 
-// Only a toast with a button of its own goes when its caller is stopped, so this one stands in for ×.
+// Only a toast with a button of its own goes when its caller is stopped. So these have one, and
+// style.css hides the usual ×.
 fn warn(words: Str) {
   _ = await toasts.show_with_button(words, "Dismiss", kind: :error, duration: 0s)
 }
