@@ -3,6 +3,7 @@ import ./rules/birds { Bird }
 import ./rules/fan { Fan, Keepsake }
 import ./rules/game { Game }
 import ./rules/script
+import ./support/playing { click_often, press }
 
 fn hungry_at(moment: Int) -> Text { `[{"moment":` + "{moment}" + `,"move":{"feed":"hungry"}}]` }
 
@@ -61,7 +62,7 @@ fn store_record(tab: BrowserTab, number: Size, text: Str) {
 test "a feather is saved once, and the bird's aren't saved" with test_tabs {
   set_time_limit(2m)
   tab = open_tab("/")
-  for _ in 72..330 { tab.click("One moment") }
+  click_often(tab, "One moment", 330 - 72)
   expect tab.is_disabled("One moment")
 
   // It's too late to take over a feather that's finished.
@@ -69,7 +70,7 @@ test "a feather is saved once, and the bird's aren't saved" with test_tabs {
   expect saved_in(tab).is_empty()
 
   finish_hungry_at(tab, 50)
-  for key in [".", "r", "s", "p", "."] { tab.press(key) }
+  press(tab, ". r s p .")
   tab.reload()
   expect saved_in(tab) == [hungry_at(50)]
 }
@@ -272,8 +273,8 @@ test "eight scribbled feathers leave room for a ninth" with test_tabs {
   tab = open_with(album_of(List.filled(8, json.encode(scribble))))
   tab.click("Solo")
   tab.press("right")
-  for _ in 0..60 { tab.press("x") }
-  for _ in 0..330 { tab.press(".") }
+  press(tab, "x", times: 60)
+  press(tab, ".", times: 330)
   expect tab.is_disabled("One moment") and not tab.is_visible(save_failed)
 }
 

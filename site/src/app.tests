@@ -1,7 +1,10 @@
 import test_tabs { css }
-import ./looking {
-  brightness_at, is_dotted_at, open_plate, point_at, point_at_ring, run_for, seen_at, seen_on_ring,
-  touch_ring,
+import ./support/looking {
+  brightness_at, is_dotted_at, point_at, point_at_ring, run_for, seen_at, seen_on_ring, touch_ring,
+}
+import ./support/playing {
+  click_each, click_often, is_pressed, line, open_plate, open_quietly, press, score,
+  wait_until_finished,
 }
 
 with test_tabs
@@ -50,7 +53,7 @@ test "a finished feather unrolls from its tube and joins the fan" {
 test "a pulse on the left of the ring becomes a spot on the left of the feather" {
   set_time_limit(8m)
   tab = open_plate()
-  for name in ["Spot", "Red", "Both sides"] { tab.click(name) }
+  click_each(tab, ["Spot", "Red", "Both sides"])
   touch_ring(tab, 22)
   run_for(tab, 1s)
   expect seen_on_ring(tab, 22, 0.912) == :pigment(:red)
@@ -101,9 +104,8 @@ test "a browser that has no GPU is told so" {
 
 test "a player can grow a target exactly, with only the page's controls" {
   set_time_limit(8m)
-  tab = open_plate()
-  tab.set_gpu_drawing(false)
-  for name in ["Solo", "Next target", "Wash", "Small", "Gold"] { tab.click(name) }
+  tab = open_quietly()
+  click_each(tab, ["Solo", "Next target", "Wash", "Small", "Gold"])
   expect tab.texts(css(".caption p")) == [
     "as it grows",
     "not yet begun",
@@ -114,33 +116,32 @@ test "a player can grow a target exactly, with only the page's controls" {
     "Touch the ring to begin. A wash makes a good start.",
   ]
   touch_ring(tab, 10)
-  for _ in 0..48 { tab.click("One moment") }
+  click_often(tab, "One moment", 48)
   tab.click("Black")
   touch_ring(tab, 60)
-  for _ in 48..110 { tab.click("One moment") }
-  for name in ["Large", "Rust"] { tab.click(name) }
+  click_often(tab, "One moment", 110 - 48)
+  click_each(tab, ["Large", "Rust"])
   touch_ring(tab, 30)
   tab.click("Fast")
   tab.click("Grow")
   test_tabs.wait(10s)
-  expect tab.texts(css(".score")) == ["100% match"]
+  expect score(tab) == "100% match"
 
   tab.click("Try again")
   tab.click("Grow")
   test_tabs.wait(15s)
-  expect tab.texts(css(".score")) == ["0% match"]
+  expect score(tab) == "0% match"
   tab.click("Next feather")
   expect tab.is_visible("Eurasian jay")
 }
 
 test "once a feather has joined the fan, the captions no longer speak of its tube" {
   set_time_limit(8m)
-  tab = open_plate()
-  tab.set_gpu_drawing(false)
+  tab = open_quietly()
   tab.click("Solo")
   tab.click("Fast")
   tab.click("Grow")
-  expect test_tabs.becomes_true(20s, () => tab.is_visible("Try again"))
+  wait_until_finished(tab)
   test_tabs.wait(4s)
   expect tab.is_visible("In its tube") and tab.has_text(css(".narration"), "The tube splits")
 
@@ -156,8 +157,7 @@ test "once a feather has joined the fan, the captions no longer speak of its tub
 
 test "at every frame, the tube's heading shows unless the feather is said to be in the fan" {
   set_time_limit(8m)
-  tab = open_plate()
-  tab.set_gpu_drawing(false)
+  tab = open_quietly()
   tab.click("Fast")
   joined = "The feather has joined the fan."
   always(
@@ -187,8 +187,7 @@ test "pointing at a speck turns the ring to the moment that made it" {
   tab = open_plate()
   point_at(tab, 1095.0, 110.0)
   run_for(tab, 300ms)
-  expect tab.texts(css(".narration"))
-    == ["This speck of barb 8 was made by cell 8 on the right, at moment 17."]
+  expect line(tab) == "This speck of barb 8 was made by cell 8 on the right, at moment 17."
   expect [42, 61, 70].all(place => seen_on_ring(tab, place, 0.912) == :pigment(:green))
 
   // The thread crosses the paper between the tube and the feather.
@@ -199,32 +198,28 @@ test "pointing at a speck turns the ring to the moment that made it" {
 
 test "the keys can trace a speck on either feather, and then go back to aiming" {
   set_time_limit(8m)
-  tab = open_plate()
-  tab.set_gpu_drawing(false)
+  tab = open_quietly()
   tab.click("Solo")
-  for _ in 0..10 { tab.press(".") }
-  for key in ["t", "up", "left", "left", "down", "down"] { tab.press(key) }
-  expect tab.texts(css(".narration"))
-    == ["This speck of barb 4 was made by cell 2 on the left, at moment 10."]
+  press(tab, ".", times: 10)
+  press(tab, "t up left left down down")
+  expect line(tab) == "This speck of barb 4 was made by cell 2 on the left, at moment 10."
 
   // The target goes on below the ten moments that have grown.
-  for key in ["t", "down", "down", "right", "right"] { tab.press(key) }
-  expect tab.texts(css(".narration"))
-    == ["This speck of barb 4 was made by cell 1 on the right, at moment 12."]
+  press(tab, "t down down right right")
+  expect line(tab) == "This speck of barb 4 was made by cell 1 on the right, at moment 12."
   run_for(tab, 200ms)
   expect seen_on_ring(tab, 42, 0.912) == :pigment(:green)
 
   // The tool in hand is the peacock's eye, which begins with its gold rim.
-  for key in ["t", "x"] { tab.press(key) }
-  expect tab.texts(css(".narration")) == ["Paused. You can still paint the ring."]
+  press(tab, "t x")
+  expect line(tab) == "Paused. You can still paint the ring."
   run_for(tab, 200ms)
   expect seen_on_ring(tab, 42, 0.912) == :pigment(:gold)
 }
 
 test "a speck that's been rewound is no longer traced" {
   set_time_limit(8m)
-  tab = open_plate()
-  tab.set_gpu_drawing(false)
+  tab = open_quietly()
   point_at(tab, 1095.0, 215.0)
   expect tab.has_text(css(".narration"), "This speck")
   tab.press("r")
@@ -234,8 +229,7 @@ test "a speck that's been rewound is no longer traced" {
 test "whatever changes under a resting pointer, the trace is of what's there now" {
   set_time_limit(8m)
   (control, x) = each(("Next target", 1378.0), ("Start over", 1095.0), ("Guided", 1095.0))
-  tab = open_plate()
-  tab.set_gpu_drawing(false)
+  tab = open_quietly()
   point_at(tab, x, 215.0)
   expect tab.has_text(css(".narration"), "This speck")
   tab.press_in(control, "enter")
@@ -251,7 +245,7 @@ test "whatever changes under a resting pointer, the trace is of what's there now
 test "aiming at the ring shows faintly what a touch would paint" {
   set_time_limit(8m)
   tab = open_plate()
-  for name in ["Pause", "Black", "Wash", "Small"] { tab.click(name) }
+  click_each(tab, ["Pause", "Black", "Wash", "Small"])
   before = brightness_at(tab, 1100.0, 420.0)
   point_at_ring(tab, 20)
   run_for(tab, 300ms)
@@ -261,7 +255,7 @@ test "aiming at the ring shows faintly what a touch would paint" {
 test "the player's feather is still in the fan after a reload, and after the GPU is lost" {
   set_time_limit(8m)
   tab = open_plate()
-  for name in ["Solo", "Wash", "Small", "Black"] { tab.click(name) }
+  click_each(tab, ["Solo", "Wash", "Small", "Black"])
   tab.click("Fast")
   touch_ring(tab, 10)
   run_for(tab, 14s)
@@ -314,11 +308,10 @@ test "the dotted line goes while the fan is spread, and is back once it folds" {
 
   // At `clear_of_fan`, the way from the ring to the hidden tube crosses bare paper.
   (width, height, clear_of_fan) = each((1100, 620, 0.7), (390, 760, 0.3))
-  tab = open_plate()
-  tab.set_gpu_drawing(false)
+  tab = open_quietly()
   tab.resize(width, height)
   tab.click("Solo")
-  for _ in 0..20 { tab.click("One moment") }
+  click_often(tab, "One moment", 20)
   tab.click("Fan")
   run_for(tab, 1500ms)
   expect not is_dotted_at(tab, F32(clear_of_fan), spread: 1, grown: 20)
@@ -330,19 +323,18 @@ test "the dotted line goes while the fan is spread, and is back once it folds" {
 test "the keys choose a pulse, aim it and paint it" {
   set_time_limit(8m)
   tab = open_plate()
-  for key in ["p", "q", "e", "e", "e", "e", "right", "right", "x", "a"] { tab.press(key) }
-  expect ["Brush", "Red", "Fed"].all(name => tab.attribute(name, "aria-pressed") == "true")
+  press(tab, "p q e e e e right right x a")
+  expect ["Brush", "Red", "Fed"].all(name => is_pressed(tab, name))
   run_for(tab, 300ms)
   expect seen_on_ring(tab, 52, 0.912) == :pigment(:red)
 }
 
 test "a guided stripe can be painted by holding the key down" {
   set_time_limit(8m)
-  tab = open_plate()
-  tab.set_gpu_drawing(false)
+  tab = open_quietly()
   tab.click("Fast")
   tab.click("Guided")
-  for _ in 0..7 { tab.click("Next target") }
+  click_often(tab, "Next target", 7)
   tab.press("right")
   for _ in 0..2 {
     tab.press("x")
@@ -356,16 +348,15 @@ test "a guided stripe can be painted by holding the key down" {
     test_tabs.wait(100ms)
   }
 
-  expect tab.texts(css(".score")) == ["100% match"]
+  expect score(tab) == "100% match"
   expect tab.is_visible("Touch the ring anywhere for a large white wash.")
 }
 
 test "the hawk starts at the second touch, even if the first was a long stroke" {
   set_time_limit(8m)
-  tab = open_plate()
-  tab.set_gpu_drawing(false)
-  for _ in 0..5 { tab.click("Next target") }
-  for name in ["Solo", "Brush"] { tab.click(name) }
+  tab = open_quietly()
+  click_often(tab, "Next target", 5)
+  click_each(tab, ["Solo", "Brush"])
   point_at_ring(tab, 20)
   tab.pointer_down()
   for place in 21..25 { point_at_ring(tab, place) }
@@ -375,7 +366,7 @@ test "the hawk starts at the second touch, even if the first was a long stroke" 
   touch_ring(tab, 60)
   expect begins(tab)
 
-  for name in ["Start over", "Brush"] { tab.click(name) }
+  click_each(tab, ["Start over", "Brush"])
   for is_second in [false, true] {
     touch_ring(tab, 20)
     expect begins(tab) == is_second
@@ -384,12 +375,11 @@ test "the hawk starts at the second touch, even if the first was a long stroke" 
 
 test "a ring that's paused as soon as it has started stays paused when it's painted" {
   set_time_limit(8m)
-  tab = open_plate()
-  tab.set_gpu_drawing(false)
-  for name in ["Solo", "Slow"] { tab.click(name) }
+  tab = open_quietly()
+  click_each(tab, ["Solo", "Slow"])
   if each(true, false) { touch_ring(tab, 20) } else { tab.click("Grow") }
   tab.click("Pause")
-  expect tab.texts(css(".narration")) == ["Paused. You can still paint the ring."]
+  expect line(tab) == "Paused. You can still paint the ring."
   touch_ring(tab, 60)
   expect not begins(tab)
   tab.click("Grow")
@@ -398,7 +388,7 @@ test "a ring that's paused as soon as it has started stays paused when it's pain
 
 fn begins(tab: test_tabs.BrowserTab) -> Bool {
   test_tabs.wait(1s)
-  tab.texts(css(".score")) != ["not yet begun"]
+  score(tab) != "not yet begun"
 }
 
 test "the help opens and closes" {

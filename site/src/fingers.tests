@@ -2,8 +2,8 @@
 import random
 import shading { Vec2, vec2 }
 import test_tabs { BrowserTab, css, wait }
-import ./looking { board_in, on_canvas }
-import ./panels/reworking { line, open_quietly }
+import ./support/looking { board_in, on_canvas }
+import ./support/playing { line, open_quietly, wait_until_finished }
 
 with test_tabs
 
@@ -34,7 +34,7 @@ fn open_with_brush() -> BrowserTab {
 // Finishes the feather, which has to have one move, and returns what a rework calls that.
 fn only_move(tab: BrowserTab) -> Text {
   tab.tap("Fast")
-  expect test_tabs.becomes_true(20s, () => tab.is_visible("Try again"))
+  wait_until_finished(tab)
   tab.tap("Rework")
   expect tab.texts(css(".moves")) == ["1 move"]
   tab.press("n")

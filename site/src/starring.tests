@@ -2,23 +2,21 @@
 import json
 import random
 import test_tabs { BrowserTab }
-import ./looking { run_for }
-import ./panels/reworking { click_often, fan_lines, line, open_quietly, score }
+import ./panels/reworking { fan_lines }
 import ./rules/pulse { Pigment }
 import ./rules/script
-import ./scene/train { wears_star }
+import ./support/looking { run_for, wears_star }
+import ./support/playing {
+  click_each, click_often, go_to, is_pressed, line, open_quietly, press, score, wait_until_finished,
+}
 
 with test_tabs
 
-fn click_each(tab: BrowserTab, names: [Str]) {
-  for name in names { tab.click(name) }
-}
-
 // Spreads the fan and chooses one of the player's feathers, counting from 0 for the oldest.
 fn choose_own(tab: BrowserTab, index: Int) {
-  if tab.attribute("Fan", "aria-pressed") == "true" { tab.press("f") }
+  if is_pressed(tab, "Fan") { tab.press("f") }
   tab.press("f")
-  for _ in 0..6 + index { tab.press("right") }
+  press(tab, "right", times: 6 + index)
 }
 
 fn press_on_own(tab: BrowserTab, index: Int, name: Str) {
@@ -28,7 +26,7 @@ fn press_on_own(tab: BrowserTab, index: Int, name: Str) {
 
 // What the line says of each of the player's feathers, from the oldest.
 fn own_lines(tab: BrowserTab, count: Int) -> List<Text> {
-  if tab.attribute("Fan", "aria-pressed") == "true" { tab.press("f") }
+  if is_pressed(tab, "Fan") { tab.press("f") }
   lines = fan_lines(tab, 5 + count)
   tab.press("f")
   lines[5..]
@@ -71,7 +69,7 @@ test "a star is given, lasts through a reload, and is taken off again" {
   choose_own(tab, 0)
   expect line(tab) == late_jay
   tab.click("Star")
-  expect line(tab) == starred_jay and tab.attribute("Fan", "aria-pressed") == "true"
+  expect line(tab) == starred_jay and is_pressed(tab, "Fan")
   expect is_jay_drawn_starred(tab)
   tab.reload()
   expect own_lines(tab, 1) == [starred_jay]
@@ -161,7 +159,7 @@ fn open_with_fifteen(form: Form) -> BrowserTab {
 fn keep_hungry_jay(tab: BrowserTab, turn: Int) -> Text {
   choose_own(tab, -3)
   tab.click("Rework")
-  tab.type("Moment shown", "{20 + 15 * turn}")
+  go_to(tab, 20 + 15 * turn)
   tab.click("Hungry")
   percent = score(tab).replace(" match", "")
   tab.click("Keep")
@@ -194,7 +192,7 @@ test "the oldest without a star makes room, and unstarring removes nothing, howe
     == [1, 3, 5].map(it => "Lean, moment {it}")
 
   click_each(tab, ["Start over", "Fast", "Grow"])
-  expect test_tabs.becomes_true(20s, () => tab.is_visible("Try again"))
+  wait_until_finished(tab)
   lines = lasting_lines(tab, 15)
   expect lines[..14] == [starred(c)] + first[4..] + [p, q] and lines[14].starts_with("Yours, for")
   expect [0, 1].map(index => first_move_of(tab, index)) == [3, 5].map(it => "Lean, moment {it}")
@@ -333,11 +331,7 @@ test "whatever failed or was dismissed before, a change leaves one notice if it'
     always(
       () => may_show or not tab.is_visible(save_failed),
       () => {
-        if is_feather {
-          _ = keep_hungry_jay(tab, turn % 20)
-        } else {
-          for key in ["f", "left", "g", "f"] { tab.press(key) }
-        }
+        if is_feather { _ = keep_hungry_jay(tab, turn % 20) } else { press(tab, "f left g f") }
       },
     )
 

@@ -2,24 +2,23 @@
 import json
 import test_tabs { BrowserTab, css }
 import ./album
-import ./looking { open_plate, run_for, seen_at, touch_ring }
 import ./rules/birds { Bird }
 import ./rules/follicle { Cue }
 import ./rules/pulse { Tool }
+import ./support/looking { run_for, seen_at, touch_ring }
+import ./support/playing {
+  choice_in, click_each, click_often, is_pressed, open_plate, open_quietly, press, score,
+}
 
 with test_tabs
-
-fn mode_shown(tab: BrowserTab) -> List<Text> {
-  tab.texts(css(`[aria-label="Mode"] [aria-pressed="true"]`))
-}
 
 test "a watcher who picks Red at the last moment doesn't have the bird's feather saved" {
   set_time_limit(2m)
   tab = test_tabs.open_tab("/")
   tab.click("Pause")
-  for _ in 72..329 { tab.click("One moment") }
-  for name in ["Red", "One moment"] { tab.click(name) }
-  expect tab.is_disabled("One moment") and mode_shown(tab) == ["Watch"]
+  click_often(tab, "One moment", 329 - 72)
+  click_each(tab, ["Red", "One moment"])
+  expect tab.is_disabled("One moment") and choice_in(tab, "Mode") == "Watch"
   expect album.records_in(tab, [json.encode(Bird.peacock.script())]).is_empty()
 }
 
@@ -37,40 +36,37 @@ test "after a pick, the bird's feather is the sixth in the fan until a reload" {
 
 // The jay, paused after ten moments.
 fn watch_the_jay() -> BrowserTab {
-  tab = open_plate()
-  tab.set_gpu_drawing(false)
-  for _ in 0..2 { tab.click("Next target") }
-  for _ in 0..10 { tab.press(".") }
+  tab = open_quietly()
+  click_often(tab, "Next target", 2)
+  press(tab, ".", times: 10)
   tab
 }
 
-fn shows_tool(tab: BrowserTab, names: [Str]) -> Bool {
-  names.all(name => tab.attribute(name, "aria-pressed") == "true")
-}
+fn shows_tool(tab: BrowserTab, names: [Str]) -> Bool { names.all(name => is_pressed(tab, name)) }
 
 test "the toolbox keeps a watcher's picks while the bird finishes, and then follows it again" {
   set_time_limit(8m)
   tab = watch_the_jay()
   tab.set_frame_rate(4)
-  for name in ["Spot", "Red", "Grow"] { tab.click(name) }
+  click_each(tab, ["Spot", "Red", "Grow"])
   for _ in 0..34 {
     test_tabs.wait(1s)
     expect shows_tool(tab, ["Spot", "Small", "Red"])
   }
 
-  expect tab.is_disabled("One moment") and tab.texts(css(".score")) == ["100% match"]
+  expect tab.is_disabled("One moment") and score(tab) == "100% match"
   expect test_tabs.becomes_true(7s, () => tab.is_visible("Spotted woodpecker"))
-  expect shows_tool(tab, ["Wash", "Small", "Black"]) and mode_shown(tab) == ["Watch"]
+  expect shows_tool(tab, ["Wash", "Small", "Black"]) and choice_in(tab, "Mode") == "Watch"
 }
 
 test "a watcher's touch paints with what they picked, and the feather is saved as theirs" {
   set_time_limit(8m)
   tab = watch_the_jay()
   tab.set_frame_rate(4)
-  for name in ["Spot", "Red"] { tab.click(name) }
-  for _ in 10..40 { tab.press(".") }
+  click_each(tab, ["Spot", "Red"])
+  press(tab, ".", times: 40 - 10)
   touch_ring(tab, 22)
-  expect mode_shown(tab) == ["Solo"]
+  expect choice_in(tab, "Mode") == "Solo"
   tab.click("Grow")
   test_tabs.wait(32s)
 
@@ -84,9 +80,9 @@ test "a watcher's touch paints with what they picked, and the feather is saved a
 test "the keys for tools leave the feather to the bird, and a key for feeding takes over" {
   set_time_limit(8m)
   tab = watch_the_jay()
-  for key in ["q", "w", "e", "m"] { tab.press(key) }
-  expect mode_shown(tab) == ["Watch"] and shows_tool(tab, ["Bar", "Medium", "White"])
+  press(tab, "q w e m")
+  expect choice_in(tab, "Mode") == "Watch" and shows_tool(tab, ["Bar", "Medium", "White"])
   expect tab.attribute("Both sides", "aria-pressed") == "false"
   tab.press("a")
-  expect mode_shown(tab) == ["Solo"] and tab.attribute("Lean", "aria-pressed") == "true"
+  expect choice_in(tab, "Mode") == "Solo" and is_pressed(tab, "Lean")
 }

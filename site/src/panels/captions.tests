@@ -1,15 +1,15 @@
 import test_tabs { BrowserTab, css, role }
-import ../looking { board_in, on_canvas, open_plate, run_for, seen_at }
 import ../rules/birds { Bird }
 import ../rules/wild
+import ../support/looking { board_in, on_canvas, run_for, seen_at }
+import ../support/playing { click_often, open_quietly }
 
 with test_tabs
 
 // A target in Watch, paused once it has a score. A touch screen has bigger buttons.
 fn watching(number: Int, has_touch_screen: Bool) -> BrowserTab {
-  tab = open_plate(has_touch_screen: has_touch_screen)
-  tab.set_gpu_drawing(false)
-  for _ in 0..number { tab.click("Next target") }
+  tab = open_quietly(has_touch_screen: has_touch_screen)
+  click_often(tab, "Next target", number)
   test_tabs.wait(5s)
   tab.press("p")
   tab

@@ -1,12 +1,9 @@
 import test_tabs { BrowserTab, role }
 import ../starring { is_jay_drawn_starred, late_jay, starred_jay }
-import ./reworking { fan_lines, line, open_quietly, score }
+import ./reworking { fan_lines }
+import ../support/playing { line, open_quietly, press, score }
 
 with test_tabs
-
-fn press(tab: BrowserTab, keys: Str) {
-  for key in keys.words() { tab.press(key) }
-}
 
 fn tab_to(tab: BrowserTab, name: Str) {
   for _ in 0..60 {
@@ -19,7 +16,7 @@ fn tab_to(tab: BrowserTab, name: Str) {
 
 fn reach_and_press(tab: BrowserTab, name: Str, times: Int = 1) {
   tab_to(tab, name)
-  for _ in 0..times { tab.press("enter") }
+  press(tab, "enter", times: times)
 }
 
 test "the jay is given a hungry spell and kept, with the keyboard alone" {
@@ -29,10 +26,10 @@ test "the jay is given a hungry spell and kept, with the keyboard alone" {
   reach_and_press(tab, "Newer feather", times: 3)
   reach_and_press(tab, "Rework")
   expect tab.is_focused("Moment shown")
-  press(tab, "pagedown ".repeat(10))
+  press(tab, "pagedown", times: 10)
   reach_and_press(tab, "Hungry")
   expect line(tab) == "Hungry, moment 101" and score(tab) == "34% match"
-  press(tab, "down ".repeat(5))
+  press(tab, "down", times: 5)
   reach_and_press(tab, "Fed")
   expect line(tab) == "Fed, moment 106" and score(tab) == "93% match"
   press(tab, "z")

@@ -1,30 +1,18 @@
 import json
 import test_tabs { BrowserTab, css }
 import ../album
-import ../looking {
-  brightness_at, is_hatched, open_plate, point_at, run_for, seen_at, seen_on_ring, touch_ring,
-}
 import ../rules/birds { Bird }
 import ../rules/follicle { Cue }
 import ../rules/pulse { Pigment }
 import ../rules/script
+import ../support/looking {
+  brightness_at, is_hatched, point_at, run_for, seen_at, seen_on_ring, touch_ring,
+}
+import ../support/playing {
+  click_each, click_often, go_to, is_pressed, line, open_quietly, press, score, wait_until_finished,
+}
 
 with test_tabs
-
-// A page that draws only when it's asked to.
-pub fn open_quietly(has_touch_screen: Bool = false) -> BrowserTab {
-  tab = open_plate(has_touch_screen: has_touch_screen)
-  tab.set_gpu_drawing(false)
-  tab
-}
-
-pub fn score(tab: BrowserTab) -> Text { tab.texts(css(".score")).join("") }
-
-pub fn line(tab: BrowserTab) -> Text { tab.texts(css(".narration")).join("") }
-
-pub fn click_often(tab: BrowserTab, name: Str, times: Int) {
-  for _ in 0..times { tab.click(name) }
-}
 
 // What the line says of each feather in the fan, from the oldest. This leaves the fan spread.
 pub fn fan_lines(tab: BrowserTab, count: Int) -> List<Text> {
@@ -49,23 +37,23 @@ fn jay_with_bar_at(moment: ring.Tick) -> List<Cue> {
 // Makes these moves in Solo, all at the shaft, and lets the feather finish.
 fn grow(tab: BrowserTab, moves: [Cue]) {
   var now = 0
-  for key in ["right", "left"] { tab.press(key) }
+  press(tab, "right left")
   for cue in moves {
     :paint(tool, _) = cue.move else panic("These moves are all pulses.")
-    for _ in now..cue.moment { tab.press(".") }
+    press(tab, ".", times: cue.moment - now)
     now = cue.moment
-    for name in [tool.shape.label, tool.breadth.label, tool.pigment.label] { tab.click(name) }
-    for key in ["right", "left", "x"] { tab.press(key) }
+    click_each(tab, [tool.shape.label, tool.breadth.label, tool.pigment.label])
+    press(tab, "right left x")
   }
 
-  for name in ["Fast", "Grow"] { tab.click(name) }
-  expect test_tabs.becomes_true(20s, () => tab.is_visible("Try again"))
+  click_each(tab, ["Fast", "Grow"])
+  wait_until_finished(tab)
 }
 
 test "the jay's late bar is mended, and both feathers are saved" {
   set_time_limit(8m)
   tab = open_quietly()
-  for name in ["Solo", "Next target", "Next target"] { tab.click(name) }
+  click_each(tab, ["Solo", "Next target", "Next target"])
   grow(tab, jay_with_bar_at(29))
   expect score(tab) == "97% match"
 
@@ -110,7 +98,7 @@ fn rework_after_watching(bird: Bird) -> BrowserTab {
   click_often(tab, "Next target", Int(bird))
   tab.click("Fast")
   expect test_tabs.becomes_true(20s, () => tab.is_disabled("One moment"))
-  for name in ["Fan", "Older feather", "Rework"] { tab.click(name) }
+  click_each(tab, ["Fan", "Older feather", "Rework"])
 
   // A tooltip under the resting pointer would have the same name as its button.
   tab.hover(css("h1"))
@@ -145,8 +133,6 @@ test "the flicker's stripe is one move, which shifts as far as the tip" {
   expect score(tab) == "93% match" and line(tab) == "Large black brush, moments 1 to 110"
 }
 
-fn go_to(tab: BrowserTab, moment: Int) { tab.type("Moment shown", "{moment}") }
-
 test "the marks show on every pigment and on missing vane, until Misses is switched off" {
   set_time_limit(8m)
   tab = rework_after_watching(:waxwing)
@@ -161,11 +147,11 @@ test "the marks show on every pigment and on missing vane, until Misses is switc
     (:blue, 92),
     (:white, 102),
   ]
-  for name in ["Bar", "Small"] { tab.click(name) }
+  click_each(tab, ["Bar", "Small"])
   for (pigment, moment) in bars {
     go_to(tab, moment)
     tab.click(pigment.label)
-    for key in ["right", "x"] { tab.press(key) }
+    press(tab, "right x")
   }
 
   go_to(tab, 150)
@@ -198,7 +184,7 @@ test "the jay stands out in the fan, and opens in Solo against its own target" {
   tab.set_gpu_drawing(false)
 
   tab.click("Rework")
-  expect ["Solo", "Fan"].map(name => tab.attribute(name, "aria-pressed") == "true") == [true, false]
+  expect ["Solo", "Fan"].map(name => is_pressed(tab, name)) == [true, false]
   tab.click("Next move")
   expect tab.is_visible("Eurasian jay") and line(tab) == "Small blue wash, moment 1"
   expect tab.is_disabled("Keep") and tab.is_disabled("Earlier")
@@ -219,7 +205,7 @@ test "a hungry motmot is marked until it's fed, and Start over keeps nothing" {
   set_time_limit(8m)
   tab = rework_after_watching(:motmot)
   go_to(tab, 65)
-  expect tab.attribute("Lean", "aria-pressed") == "true"
+  expect is_pressed(tab, "Lean")
   tab.click("Hungry")
   expect score(tab) == "77% match" and line(tab) == "Hungry, moment 65"
   run_for(tab, 500ms)
@@ -236,9 +222,7 @@ test "a hungry motmot is marked until it's fed, and Start over keeps nothing" {
 test "a touch adds a move at the moment shown, and a speck that's pressed goes to its moment" {
   set_time_limit(8m)
   tab = open_quietly()
-  for name in ["Fan", "Older feather", "Older feather", "Rework", "Brush", "Small", "Red"] {
-    tab.click(name)
-  }
+  click_each(tab, ["Fan", "Older feather", "Older feather", "Rework", "Brush", "Small", "Red"])
 
   test_tabs.wait(1200ms)
   point_at(tab, 1095.0, 300.0)
@@ -278,10 +262,10 @@ test "the oldest of fifteen older feathers opens against the present target, and
   unnamed: Text = "Yours, from an older save. Rework Star"
   expect fan_lines(tab, 20)[5..] == List.filled(15, unnamed)
   click_often(tab, "Newer feather", 5)
-  for name in ["Rework", "Spot", "Black", "Next move"] { tab.click(name) }
+  click_each(tab, ["Rework", "Spot", "Black", "Next move"])
   expect tab.is_visible("Cedar waxwing") and line(tab) == "Lean, moment 1"
   go_to(tab, 60)
-  for key in ["right", "x"] { tab.press(key) }
+  press(tab, "right x")
   percent = score(tab).replace(" match", "")
   tab.click("Keep")
 
@@ -289,6 +273,6 @@ test "the oldest of fifteen older feathers opens against the present target, and
   expect fan_lines(tab, 20)[5..]
     == List.filled(14, unnamed) + ["Yours, for the Cedar waxwing, at {percent}. Rework Star"]
   click_often(tab, "Newer feather", 5)
-  for name in ["Rework", "Next move"] { tab.click(name) }
+  click_each(tab, ["Rework", "Next move"])
   expect line(tab) == "Lean, moment 2"
 }

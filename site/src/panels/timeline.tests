@@ -2,11 +2,12 @@
 import json
 import shading { Vec2, vec2 }
 import test_tabs { BoundingBox, BrowserTab, css, role, wait }
-import ../looking { board_in }
 import ../rules/target { Target }
 import ../scene/layout { Layout }
 import ../starring { is_jay_drawn_starred, late_jay, starred_jay }
-import ./reworking { click_often, fan_lines, line, open_quietly, score }
+import ./reworking { fan_lines }
+import ../support/looking { board_in }
+import ../support/playing { click_each, click_often, go_to, line, open_quietly, press, score }
 
 with test_tabs
 
@@ -118,9 +119,9 @@ test "a rework is tidy on phones either way up, and on bigger screens" {
   tab = open_quietly(has_touch_screen: each(false, true))
 
   // The guineafowl has the most moves. These have the first moment and the last.
-  for name in ["Fan", "Newer feather", "Rework"] { tab.click(name) }
+  click_each(tab, ["Fan", "Newer feather", "Rework"])
   wait(1200ms)
-  tab.type("Moment shown", "330")
+  go_to(tab, 330)
   click_often(tab, "Lean", 3)
   phones = [(360, 640), (375, 667), (360, 740), (375, 812), (390, 844), (412, 915), (430, 932)]
   for (short, long) in phones[..] + [(600, 800), (768, 1024), (1080, 1920)] {
@@ -188,10 +189,10 @@ test "the fan's longest lines are tidy on phones either way up, and on bigger sc
   }
 
   tab.reload()
-  for key in ("f left " + "left g ".repeat(14)).words() { tab.press(key) }
+  press(tab, "f left " + "left g ".repeat(14))
   wait(1200ms)
   for (steps, ending) in [(0, "Starred. Rework Unstar"), (14, "are in use. Rework Star")] {
-    for _ in 0..steps { tab.press("right") }
+    press(tab, "right", times: steps)
     expect line(tab).contains("Green scalloped trogon, at 100%.") and line(tab).ends_with(ending)
     for (short, long) in [
       (360, 640), (375, 667), (390, 844), (430, 932), (768, 1024), (1080, 1920),

@@ -4,6 +4,7 @@ import ../album
 import ../rules/follicle { Cue }
 import ../rules/game { Game }
 import ../rules/script
+import ../support/playing { click_each, press }
 
 // The proof that a player can make any move stops at the game, so this goes on to the controls.
 test "each control makes the move that it names, at any place on the ring" with test_tabs {
@@ -19,16 +20,16 @@ test "each control makes the move that it names, at any place on the ring" with 
       is_mirrored = not is_mirrored
     }
 
-    for name in [shape.label, breadth.label, pigment.label, feeding.label] { tab.click(name) }
+    click_each(tab, [shape.label, breadth.label, pigment.label, feeding.label])
 
     // The aim starts at the shaft, and goes once round the ring.
-    for key in ["right", "x", "."] { tab.press(key) }
+    press(tab, "right x .")
     held = Tool { shape, breadth, pigment, is_mirrored }
     expected.push(Cue { moment, move: :feed(feeding) })
     expected.push(Cue { moment, move: :paint(held, (49 + moment) % 96) })
   }
 
-  for _ in 96..330 { tab.press(".") }
+  press(tab, ".", times: 330 - 96)
   expect album.records_in(tab, [json.encode(expected)]).size == 1
 }
 
@@ -46,7 +47,7 @@ test "with every pulse, a held key paints just what a held pointer would" with t
     by_pointer.touch(place)
     for _ in 0..3 {
       tab.key_repeat("x")
-      for key in [".", "right"] { tab.press(key) }
+      press(tab, ". right")
       place += 1
       by_pointer.inch()
       by_pointer.drag(place)
@@ -56,19 +57,19 @@ test "with every pulse, a held key paints just what a held pointer would" with t
     by_pointer.lift()
   }
 
-  for _ in 0..330 { tab.press(".") }
+  press(tab, ".", times: 330)
   expect album.records_in(tab, [json.encode(by_pointer.follicle.history)]).size == 1
 }
 
 test "a key that's still down when the player leaves the window paints no more" with test_tabs {
   set_time_limit(2m)
   tab = open_tab("/")
-  for name in ["Solo", "Brush", "Small", "Red"] { tab.click(name) }
+  click_each(tab, ["Solo", "Brush", "Small", "Red"])
   tab.press("right")
   tab.key_down("x")
   tab.hide()
   tab.show()
-  for _ in 0..330 { tab.press(".") }
+  press(tab, ".", times: 330)
   expect album.records_in(tab, [json.encode([script.paint(0, :small, :red, :brush, out: 1)])]).size
     == 1
 }

@@ -17,7 +17,7 @@ const faded: F32 = 0.28
 const slack: F32 = 4
 
 // `angle` is clockwise from straight up. `tier` is 0 for the longest feathers, at the back.
-data Slot { angle: F32, tier: F32 }
+pub data Slot { angle: F32, tier: F32 }
 Slot is vector
 
 type Leaf { serial: Int, vane: Plume, shadow: Shade, slot: Slot, is_starred: Bool = false }
@@ -46,13 +46,13 @@ pub fn Train.follow(edit self, finished: Fan, chosen: Int?, seconds: F32) {
 }
 
 // The fan widens with each feather, and once it's crowded they take turns in two or three tiers.
-fn slot_for(index: Int, count: Int) -> Slot {
+pub fn slot_for(index: Int, count: Int) -> Slot {
   spread = 3.4 * (1 - exp(-F32(count) * 0.13))
   tiers = min(count / 11 + 1, 3)
   Slot { angle: ((F32(index) + 0.5) / F32(count) - 0.5) * spread, tier: F32(index % tiers) }
 }
 
-fn Slot.pose_in(self, board: Layout, time: F32) -> Pose {
+pub fn Slot.pose_in(self, board: Layout, time: F32) -> Pose {
   angle = @angle + sin(time * 0.7 - @angle * 2.5) * 0.014
   (radius, outward) = (board.face.radius, vec2(sin(angle), -cos(angle)))
   reach = mix(1 / (outward / board.fan_size).length(), radius, @tier * 0.25)

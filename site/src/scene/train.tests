@@ -1,5 +1,3 @@
-import test_tabs { BrowserTab, css }
-import ../looking
 import ../rules/birds { Bird }
 import ../rules/fan { Attempt }
 
@@ -39,18 +37,4 @@ test "where feathers overlap, the one in front is found, and a chosen one is in 
   (finished, board) = (fan_of(List.filled(10, Bird.jay)), Layout(vec2(1440, 750)).spread(1))
   expect found_on(finished, 4, vec2(30, 180), board) == 5
   expect found_on(finished, 4, vec2(30, 180), board, chosen: 4) == 4
-}
-
-// Whether a star's gold is drawn near the tip of this feather, wherever it has swayed to. `spread`
-// is how far the fan has spread.
-pub fn wears_star(tab: BrowserTab, index: Int, count: Int, spread: F32) -> Bool {
-  board = looking.board_in(tab).spread(spread)
-  slot = slot_for(index, count)
-  [0, 1, 2, 3, 4].any(phase => {
-    time = (slot.angle * 2.5 + F32(phase - 2) * 0.6) / 0.7
-    at = slot.pose_in(board, time).place(vec2(0, 22))
-    (left, top) = looking.on_canvas(tab, F64(at.x), F64(at.y))
-    color = tab.color_at(css("canvas"), left, top)
-    color.r > 250 and 196 < color.g < 206 and 35 < color.b < 45
-  })
 }

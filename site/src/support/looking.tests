@@ -1,22 +1,11 @@
 // Helpers for the tests that look at the picture.
 import shading { vec2 }
-import test_tabs { BrowserTab, TestColor, css, open_blank_tab, wait }
-import ./rules/pulse { Pigment }
-import ./rules/ring { Origin, Place }
-import ./scene/layout { Layout }
-import ./scene/tube
-
-// The window is small, since that's quicker to draw.
-pub fn open_plate(has_touch_screen: Bool = false) -> BrowserTab {
-  tab = open_blank_tab()
-  tab.add_gpu()
-  if has_touch_screen { tab.add_touch_screen() }
-  tab.resize(1100, 620)
-  tab.set_frame_rate(10)
-  tab.visit("/")
-  wait(250ms)
-  tab
-}
+import test_tabs { BrowserTab, TestColor, css, wait }
+import ../rules/pulse { Pigment }
+import ../rules/ring { Origin, Place }
+import ../scene/layout { Layout }
+import ../scene/train
+import ../scene/tube
 
 // Lets time pass, and draws only the end of it.
 pub fn run_for(tab: BrowserTab, time: Duration) {
@@ -109,4 +98,17 @@ pub fn is_hatched(tab: BrowserTab, place: Place, moment: Int) -> Bool {
   List
     .filled_by(9, step => tab.color_at(css("canvas"), left + F64(step - 4), top))
     .any(color => color.r > 200 and color.b > 150 and color.r - color.g > 80)
+}
+
+// Whether a star's gold is drawn near the tip of this feather, wherever it has swayed to. `spread`
+// is how far the fan has spread.
+pub fn wears_star(tab: BrowserTab, index: Int, count: Int, spread: F32) -> Bool {
+  board = board_in(tab).spread(spread)
+  slot = train.slot_for(index, count)
+  [0, 1, 2, 3, 4].any(phase => {
+    time = (slot.angle * 2.5 + F32(phase - 2) * 0.6) / 0.7
+    at = slot.pose_in(board, time).place(vec2(0, 22))
+    color = color_at(tab, F64(at.x), F64(at.y))
+    color.r > 250 and 196 < color.g < 206 and 35 < color.b < 45
+  })
 }
