@@ -1,50 +1,12 @@
-import test_tabs { BrowserTab, open_blank_tab, open_tab }
+import test_tabs { BrowserTab, open_tab }
 import ./rules/birds { Bird }
 import ./rules/fan { Fan, Keepsake }
 import ./rules/game { Game }
 import ./rules/script
 import ./support/playing { click_often, press }
-
-fn hungry_at(moment: Int) -> Text { `[{"moment":` + "{moment}" + `,"move":{"feed":"hungry"}}]` }
-
-fn album_of(saved_feathers: [Text]) -> Text { `{"feathers":[` + saved_feathers.join(",") + "]}" }
-
-fn open_with(text: Str) -> BrowserTab {
-  tab = open_blank_tab()
-  tab.store(:local, "feathers", text)
-  tab.visit("/")
-  tab
-}
-
-// Grows all but the last moment of the feather that `hungry_at` describes. That needs no GPU.
-fn nearly_finish(tab: BrowserTab, moment: Int) {
-  tab.click("Solo")
-  tab.click("Start over")
-  for now in 0..329 {
-    if now == moment { tab.click("Hungry") }
-    tab.press(".")
-  }
-}
-
-fn finish_hungry_at(tab: BrowserTab, moment: Int) {
-  nearly_finish(tab, moment)
-  tab.click("One moment")
-}
-
-// Records can't be listed, so this looks for each of the candidates under the first few numbers.
-// Each that's found has to be for this target.
-pub fn records_in(tab: BrowserTab, candidates: [Text], target: Size? = 0) -> List<Text> {
-  var found = List<Text>()
-  for number in 0..=20 {
-    for text in candidates {
-      entry = Entry { number, moves: json.decode<List<Cue>>(text), target }
-      file = tab.stored_file("feathers/{entry.key()}") else continue
-      expect file.text() == json.encode(entry)
-      found.push(text)
-    }
-  }
-
-  found
+import ./support/storing {
+  album_of, finish_hungry_at, hungry_at, nearly_finish, open_with_album, record_of, records_in,
+  save_failed, store_record,
 }
 
 // The feathers that the browser holds, from the oldest to the newest.
@@ -52,11 +14,6 @@ fn saved_in(tab: BrowserTab) -> List<Text> {
   album = read_album(tab.stored(:local, "feathers") else "") else Album {}
   candidates = [50, 60, 70, 80].map(hungry_at) + [json.encode(Bird.peacock.script())]
   album.feathers.map(moves => json.encode(moves)) + records_in(tab, candidates)
-}
-
-fn store_record(tab: BrowserTab, number: Size, text: Str) {
-  entry = Entry { number, moves: json.decode<List<Cue>>(text), target: 0 }
-  tab.store_file("feathers/{entry.key()}", json.encode(entry).bytes)
 }
 
 test "a feather is saved once, and the bird's aren't saved" with test_tabs {
@@ -168,8 +125,15 @@ test "after any steps, a new visit would find the fan as it is, however the save
   }
 }
 
+test "moves are spelled as they always have been" {
+  wash = `{"paint":[{"shape":"wash","breadth":"small","pigment":"black","is_mirrored":true},49]}`
+  text = `[{"moment":0,"move":` + wash + `},{"moment":60,"move":{"feed":"hungry"}}]`
+  moves: List<Cue> = [script.paint(0, :small, :black, :wash, out: 1), script.feed(60, :hungry)]
+  expect json.encode(moves) == text and read_album(album_of([text])) == Album { feathers: [moves] }
+}
+
 test "a record from before targets were saved still reads, and has none" {
-  expect json.decode<Entry>(`{"number":3,"moves":` + hungry_at(9) + "}")
+  expect json.decode<Entry>(record_of(3, hungry_at(9), none))
     == Entry { number: 3, moves: [script.feed(9, :hungry)], target: none }
 }
 
@@ -192,11 +156,9 @@ test "the unstarred feathers that count as left out are those that a new visit l
     == held.filter(it => not it.attempt.is_starred and not shown.has(it.attempt.target))
 }
 
-const save_failed = "Your changes couldn't be saved on this device."
-
 test "a save that fails says so, loses nothing, and is made good by the next" with test_tabs {
   set_time_limit(2m)
-  tab = open_with(album_of([hungry_at(9)]))
+  tab = open_with_album(album_of([hungry_at(9)]))
   tab.set_storage_full(true)
   finish_hungry_at(tab, 50)
   expect tab.is_visible(save_failed)
@@ -219,7 +181,7 @@ test "the browser asks before an unsaved feather is left behind, and not otherwi
 
 test "two tabs that finish together keep each other's feathers" with test_tabs {
   set_time_limit(2m)
-  (first, second) = (open_with(album_of([hungry_at(9)])), open_tab("/"))
+  (first, second) = (open_with_album(album_of([hungry_at(9)])), open_tab("/"))
   nearly_finish(first, 50)
   nearly_finish(second, 60)
   for tab in [second, first] { tab.click("One moment") }
@@ -228,7 +190,7 @@ test "two tabs that finish together keep each other's feathers" with test_tabs {
 
 test "a save by a tab that still has the older page isn't overwritten" with test_tabs {
   set_time_limit(2m)
-  tab = open_with(album_of([hungry_at(9)]))
+  tab = open_with_album(album_of([hungry_at(9)]))
   tab.store(:local, "feathers", album_of([9, 60].map(hungry_at)), is_heard: false)
   finish_hungry_at(tab, 50)
   expect saved_in(tab) == [9, 60, 50].map(hungry_at)
@@ -236,7 +198,7 @@ test "a save by a tab that still has the older page isn't overwritten" with test
 
 test "a tab whose save failed catches up, even once another has saved" with test_tabs {
   set_time_limit(8m)
-  (first, second) = (open_with(album_of([hungry_at(9)])), open_tab("/"))
+  (first, second) = (open_with_album(album_of([hungry_at(9)])), open_tab("/"))
   first.set_storage_full(true)
   finish_hungry_at(first, 50)
   first.set_storage_full(false)
@@ -270,7 +232,7 @@ const scribble: List<Cue> =
 
 test "eight scribbled feathers leave room for a ninth" with test_tabs {
   set_time_limit(8m)
-  tab = open_with(album_of(List.filled(8, json.encode(scribble))))
+  tab = open_with_album(album_of(List.filled(8, json.encode(scribble))))
   tab.click("Solo")
   tab.press("right")
   press(tab, "x", times: 60)
@@ -281,7 +243,7 @@ test "eight scribbled feathers leave room for a ninth" with test_tabs {
 test "one unreadable feather doesn't cost the player the others" with test_tabs {
   set_time_limit(2m)
   damaged = album_of([hungry_at(999), hungry_at(9)])
-  tab = open_with(damaged)
+  tab = open_with_album(damaged)
   expect tab.stored(:local, "feathers") == damaged
   finish_hungry_at(tab, 50)
   expect saved_in(tab) == [9, 50].map(hungry_at)
@@ -290,7 +252,7 @@ test "one unreadable feather doesn't cost the player the others" with test_tabs 
 
 test "a record that can't be read is left alone, and so are the others" with test_tabs {
   set_time_limit(2m)
-  (tab, damaged) = (open_tab("/"), `{"number":1,"moves":` + hungry_at(999) + "}")
+  (tab, damaged) = (open_tab("/"), record_of(1, hungry_at(999), none))
   tab.store_file("feathers/1-0", damaged.bytes)
   store_record(tab, 2, hungry_at(60))
   tab.reload()
@@ -302,7 +264,7 @@ test "a record that can't be read is left alone, and so are the others" with tes
 test "a save that isn't an album at all is left alone, and new feathers are saved" with test_tabs {
   set_time_limit(2m)
   damaged = each(`{"feathers":[[{"mom`, `{"feathers":7}`)
-  tab = open_with(damaged)
+  tab = open_with_album(damaged)
   finish_hungry_at(tab, 50)
   expect saved_in(tab) == [hungry_at(50)]
   expect tab.stored(:local, "feathers") == damaged

@@ -2,65 +2,19 @@
 import json
 import random
 import test_tabs { BrowserTab }
-import ./panels/reworking { fan_lines }
 import ./rules/pulse { Pigment }
 import ./rules/script
+import ./support/choosing {
+  choose_own, is_jay_drawn_starred, keep_hungry_jay, keep_late_jay, lasting_lines, late_jay,
+  own_lines, press_on_own, starred, starred_jay,
+}
 import ./support/looking { run_for, wears_star }
 import ./support/playing {
-  click_each, click_often, go_to, is_pressed, line, open_quietly, press, score, wait_until_finished,
+  click_each, click_often, is_pressed, line, open_quietly, press, score, wait_until_finished,
 }
+import ./support/storing { Form, open_with_fifteen, save_failed, store_album }
 
 with test_tabs
-
-// Spreads the fan and chooses one of the player's feathers, counting from 0 for the oldest.
-fn choose_own(tab: BrowserTab, index: Int) {
-  if is_pressed(tab, "Fan") { tab.press("f") }
-  tab.press("f")
-  press(tab, "right", times: 6 + index)
-}
-
-fn press_on_own(tab: BrowserTab, index: Int, name: Str) {
-  choose_own(tab, index)
-  tab.click(name)
-}
-
-// What the line says of each of the player's feathers, from the oldest.
-fn own_lines(tab: BrowserTab, count: Int) -> List<Text> {
-  if is_pressed(tab, "Fan") { tab.press("f") }
-  lines = fan_lines(tab, 5 + count)
-  tab.press("f")
-  lines[5..]
-}
-
-// The same, and they have to be the same again after a reload.
-fn lasting_lines(tab: BrowserTab, count: Int) -> List<Text> {
-  lines = own_lines(tab, count)
-  tab.reload()
-  expect own_lines(tab, count) == lines
-  lines
-}
-
-fn starred(words: Str) -> Text { words.replace("Rework Star", "Starred. Rework Unstar") }
-
-pub const late_jay = "Yours, for the Eurasian jay, at 97%. Rework Star"
-pub const starred_jay = "Yours, for the Eurasian jay, at 97%. Starred. Rework Unstar"
-
-fn keep_late_jay(tab: BrowserTab) {
-  tab.click("Fan")
-  click_often(tab, "Newer feather", 3)
-  expect line(tab) == "The bird's, for the Eurasian jay, at 100%. Rework"
-  click_each(tab, ["Rework", "Medium black bar, moment 25"])
-  click_often(tab, "Later", 5)
-  tab.click("Keep")
-}
-
-// Whether the sixth and last feather is drawn with a star, in the spread fan.
-pub fn is_jay_drawn_starred(tab: BrowserTab) -> Bool {
-  run_for(tab, 3s)
-  is_worn = wears_star(tab, 5, 6, spread: 1)
-  tab.set_gpu_drawing(false)
-  is_worn
-}
 
 test "a star is given, lasts through a reload, and is taken off again" {
   set_time_limit(8m)
@@ -118,7 +72,7 @@ test "a star shows on every pigment, spread or folded, and on no other feather" 
   set_time_limit(8m)
   tab = open_quietly()
   washes = Pigment.all.map(pigment => json.encode([script.paint(0, :small, pigment, :wash)]))
-  tab.store(:local, "feathers", `{"feathers":[` + (washes + washes).join(",") + "]}")
+  store_album(tab, washes + washes)
   tab.reload()
   choose_own(tab, -1)
   for _ in 0..7 { click_each(tab, ["Newer feather", "Star"]) }
@@ -133,38 +87,6 @@ test "a star shows on every pigment, spread or folded, and on no other feather" 
 }
 
 // ## Making room
-
-// The ways in which feathers have been saved, from the earliest.
-type Form = album | untargeted | targeted
-
-// The player's nth feather has one move, at moment n. If it has a target, it's an invented one.
-fn open_with_fifteen(form: Form) -> BrowserTab {
-  tab = open_quietly()
-  all = List.filled_by(15, moment => json.encode([script.feed(moment, :lean)]))
-  if form == :album {
-    tab.store(:local, "feathers", `{"feathers":[` + all.join(",") + "]}")
-  } else {
-    for number, moves in all {
-      target: Text = if form == :targeted { `,"target":` + "{20 + number}" } else { "" }
-      record = `{"number":` + "{number}" + `,"moves":` + moves + target + "}"
-      tab.store_file("feathers/{number}-0", record.bytes)
-    }
-  }
-
-  tab.reload()
-  tab
-}
-
-// Keeps the bird's jay with hunger from a moment that depends on `turn`. Returns its line.
-fn keep_hungry_jay(tab: BrowserTab, turn: Int) -> Text {
-  choose_own(tab, -3)
-  tab.click("Rework")
-  go_to(tab, 20 + 15 * turn)
-  tab.click("Hungry")
-  percent = score(tab).replace(" match", "")
-  tab.click("Keep")
-  "Yours, for the Eurasian jay, at {percent}. Rework Star"
-}
 
 // The first move of one of the player's feathers, which tells the older ones apart.
 fn first_move_of(tab: BrowserTab, index: Int) -> Text {
@@ -273,8 +195,6 @@ test "a feather that another tab had dropped stays after unstarring, until its t
   q = keep_hungry_jay(first, 1)
   expect lasting_lines(first, 15) == others + [q]
 }
-
-const save_failed = "Your changes couldn't be saved on this device."
 
 test "a star or a feather that can't be saved says so, and the next save of either makes it good" {
   set_time_limit(8m)

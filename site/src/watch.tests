@@ -1,7 +1,6 @@
 // What a watcher's hands do to the bird's feather, and what the toolbox shows meanwhile.
 import json
 import test_tabs { BrowserTab, css }
-import ./album
 import ./rules/birds { Bird }
 import ./rules/follicle { Cue }
 import ./rules/pulse { Tool }
@@ -9,6 +8,7 @@ import ./support/looking { run_for, seen_at, touch_ring }
 import ./support/playing {
   choice_in, click_each, click_often, is_pressed, open_plate, open_quietly, press, score,
 }
+import ./support/storing { records_in }
 
 with test_tabs
 
@@ -19,7 +19,7 @@ test "a watcher who picks Red at the last moment doesn't have the bird's feather
   click_often(tab, "One moment", 329 - 72)
   click_each(tab, ["Red", "One moment"])
   expect tab.is_disabled("One moment") and choice_in(tab, "Mode") == "Watch"
-  expect album.records_in(tab, [json.encode(Bird.peacock.script())]).is_empty()
+  expect records_in(tab, [json.encode(Bird.peacock.script())]).is_empty()
 }
 
 test "after a pick, the bird's feather is the sixth in the fan until a reload" {
@@ -73,8 +73,7 @@ test "a watcher's touch paints with what they picked, and the feather is saved a
   // The bird has made its wash, one black bar and one white.
   by_bird = Bird.jay.script().filter(cue => cue.moment < 40)
   spot = Cue { moment: 40, move: :paint(Tool { shape: :spot, breadth: :small, pigment: :red }, 22) }
-  expect by_bird.size == 3
-    and album.records_in(tab, [json.encode(by_bird + [spot])], target: 2).size == 1
+  expect by_bird.size == 3 and records_in(tab, [json.encode(by_bird + [spot])], target: 2).size == 1
 }
 
 test "the keys for tools leave the feather to the bird, and a key for feeding takes over" {

@@ -1,6 +1,5 @@
 import test_tabs { BrowserTab, role }
-import ../starring { is_jay_drawn_starred, late_jay, starred_jay }
-import ./reworking { fan_lines }
+import ../support/choosing { fan_lines, is_jay_drawn_starred, late_jay, starred_jay }
 import ../support/playing { line, open_quietly, press, score }
 
 with test_tabs

@@ -1,31 +1,18 @@
 import json
 import test_tabs { BrowserTab, css }
-import ../album
 import ../rules/birds { Bird }
 import ../rules/follicle { Cue }
 import ../rules/pulse { Pigment }
-import ../rules/script
+import ../support/choosing { fan_lines }
 import ../support/looking {
   brightness_at, is_hatched, point_at, run_for, seen_at, seen_on_ring, touch_ring,
 }
 import ../support/playing {
   click_each, click_often, go_to, is_pressed, line, open_quietly, press, score, wait_until_finished,
 }
+import ../support/storing { Form, open_with_fifteen, records_in }
 
 with test_tabs
-
-// What the line says of each feather in the fan, from the oldest. This leaves the fan spread.
-pub fn fan_lines(tab: BrowserTab, count: Int) -> List<Text> {
-  tab.press("f")
-  lines = List.filled_by(count + 1, _ => {
-    tab.click("Newer feather")
-    line(tab)
-  })
-
-  // It has come round to the oldest again.
-  expect lines[count] == lines[0] and lines[0].contains("Guineafowl")
-  lines[..count]
-}
 
 // The jay, but with its first black bar at this moment of the code's.
 fn jay_with_bar_at(moment: ring.Tick) -> List<Cue> {
@@ -82,12 +69,12 @@ test "the jay's late bar is mended, and both feathers are saved" {
   tab.set_gpu_drawing(false)
 
   both = [29, 24].map(moment => json.encode(jay_with_bar_at(moment)))
-  expect album.records_in(tab, both, target: 2) == both[..1]
+  expect records_in(tab, both, target: 2) == both[..1]
   tab.click("Keep")
   expect score(tab) == "100% match" and tab.has_text(css(".narration"), "the feather unrolls")
   expect not tab.is_visible("Keep") and tab.is_visible("Rework")
   tab.reload()
-  expect album.records_in(tab, both, target: 2) == both
+  expect records_in(tab, both, target: 2) == both
   expect fan_lines(tab, 7)[5..]
     == [97, 100].map(percent => "Yours, for the Eurasian jay, at {percent}%. Rework Star")
 }
@@ -244,20 +231,7 @@ test "a touch adds a move at the moment shown, and a speck that's pressed goes t
 
 test "the oldest of fifteen older feathers opens against the present target, and makes room" {
   set_time_limit(8m)
-  older = List.filled_by(15, moment => json.encode([script.feed(moment, :lean)]))
-  tab = open_quietly()
-  if each(false, true) {
-    tab.store(:local, "feathers", `{"feathers":[` + older.join(",") + "]}")
-  } else {
-    for number, moves in older {
-      tab.store_file(
-        "feathers/{number}-0",
-        (`{"number":` + "{number}" + `,"moves":` + moves + "}").bytes,
-      )
-    }
-  }
-
-  tab.reload()
+  tab = open_with_fifteen(each(Form.untargeted, Form.album))
   tab.click("Next target")
   unnamed: Text = "Yours, from an older save. Rework Star"
   expect fan_lines(tab, 20)[5..] == List.filled(15, unnamed)

@@ -4,10 +4,10 @@ import shading { Vec2, vec2 }
 import test_tabs { BoundingBox, BrowserTab, css, role, wait }
 import ../rules/target { Target }
 import ../scene/layout { Layout }
-import ../starring { is_jay_drawn_starred, late_jay, starred_jay }
-import ./reworking { fan_lines }
+import ../support/choosing { fan_lines, is_jay_drawn_starred, late_jay, starred_jay }
 import ../support/looking { board_in }
 import ../support/playing { click_each, click_often, go_to, line, open_quietly, press, score }
+import ../support/storing { store_record }
 
 with test_tabs
 
@@ -64,6 +64,16 @@ fn expect_tidy(tab: BrowserTab, width: Int, height: Int, spread: F32 = 0) {
 
 fn tap(tab: BrowserTab, name: Str) { tab.tap(role(:button, name)) }
 
+// Spreads the fan, and touches the feather that's this far from the ring's center.
+fn touch_in_fan(tab: BrowserTab, offset: Vec2) {
+  tap(tab, "Fan")
+  wait(1200ms)
+  board = board_in(tab).spread(1)
+  at = (board.face.center + offset - board.camera.top_left) / board.pixel
+  tab.finger_down(css("canvas"), F64(at.x), F64(at.y))
+  tab.finger_up()
+}
+
 // Drags the slider to about the right place, and then steps the rest of the way.
 fn slide_to(tab: BrowserTab, moment: Int) {
   slider = tab.bounding_box("Moment shown")
@@ -83,12 +93,7 @@ test "the jay is given a hungry spell and kept by touch, on a phone either way u
   (width, height) = each((360, 640), (844, 390), (640, 360))
   tab = open_quietly(has_touch_screen: true)
   tab.resize(width, height)
-  tap(tab, "Fan")
-  wait(1200ms)
-  board = board_in(tab).spread(1)
-  jay = (board.face.center - vec2(0, 400) - board.camera.top_left) / board.pixel
-  tab.finger_down(css("canvas"), F64(jay.x), F64(jay.y))
-  tab.finger_up()
+  touch_in_fan(tab, vec2(0, -400))
   expect line(tab) == "The bird's, for the Eurasian jay, at 100%. Rework"
   expect_tidy(tab, width, height, spread: 1)
 
@@ -135,16 +140,6 @@ test "a rework is tidy on phones either way up, and on bigger screens" {
   }
 }
 
-// Spreads the fan, and touches the feather that's this far from the ring's center.
-fn touch_in_fan(tab: BrowserTab, offset: Vec2) {
-  tap(tab, "Fan")
-  wait(1200ms)
-  board = board_in(tab).spread(1)
-  at = (board.face.center + offset - board.camera.top_left) / board.pixel
-  tab.finger_down(css("canvas"), F64(at.x), F64(at.y))
-  tab.finger_up()
-}
-
 test "the late jay is kept, starred and unstarred by touch, on a phone either way up" {
   set_time_limit(8m)
   (width, height) = each((360, 640), (844, 390), (640, 360))
@@ -183,11 +178,7 @@ test "the fan's longest lines are tidy on phones either way up, and on bigger sc
 
   // This target has the longest name.
   moves = json.encode(Target.numbered(138).script)
-  for number in 0..15 {
-    record = `{"target":138,"number":` + "{number}" + `,"moves":` + moves + "}"
-    tab.store_file("feathers/{number}-0", record.bytes)
-  }
-
+  for number in 0..15 { store_record(tab, number, moves, target: 138) }
   tab.reload()
   press(tab, "f left " + "left g ".repeat(14))
   wait(1200ms)

@@ -1,10 +1,10 @@
 import json
 import test_tabs { open_tab }
-import ../album
 import ../rules/follicle { Cue }
 import ../rules/game { Game }
 import ../rules/script
 import ../support/playing { click_each, press }
+import ../support/storing { records_in }
 
 // The proof that a player can make any move stops at the game, so this goes on to the controls.
 test "each control makes the move that it names, at any place on the ring" with test_tabs {
@@ -30,7 +30,7 @@ test "each control makes the move that it names, at any place on the ring" with 
   }
 
   press(tab, ".", times: 330 - 96)
-  expect album.records_in(tab, [json.encode(expected)]).size == 1
+  expect records_in(tab, [json.encode(expected)]).size == 1
 }
 
 test "with every pulse, a held key paints just what a held pointer would" with test_tabs {
@@ -58,7 +58,7 @@ test "with every pulse, a held key paints just what a held pointer would" with t
   }
 
   press(tab, ".", times: 330)
-  expect album.records_in(tab, [json.encode(by_pointer.follicle.history)]).size == 1
+  expect records_in(tab, [json.encode(by_pointer.follicle.history)]).size == 1
 }
 
 test "a key that's still down when the player leaves the window paints no more" with test_tabs {
@@ -70,6 +70,5 @@ test "a key that's still down when the player leaves the window paints no more" 
   tab.hide()
   tab.show()
   press(tab, ".", times: 330)
-  expect album.records_in(tab, [json.encode([script.paint(0, :small, :red, :brush, out: 1)])]).size
-    == 1
+  expect records_in(tab, [json.encode([script.paint(0, :small, :red, :brush, out: 1)])]).size == 1
 }
