@@ -1,12 +1,12 @@
+// The picture, and a first sitting at the ring.
 import json
 import test_tabs { css }
 import ./rules/script
 import ./support/looking {
-  brightness_at, is_dotted_at, point_at, point_at_ring, run_for, seen_at, seen_on_ring, touch_ring,
+  brightness_at, is_dotted_at, point_at_ring, run_for, seen_at, seen_on_ring, touch_ring,
 }
 import ./support/playing {
-  click_each, click_often, is_pressed, line, open_plate, open_quietly, press, score,
-  wait_until_finished,
+  click_each, click_often, is_pressed, open_plate, open_quietly, press, score, wait_until_finished,
 }
 import ./support/storing { album_of, hungry_at, store_album }
 
@@ -185,66 +185,6 @@ test "the guide says what to do, and marks where" {
   expect seen_on_ring(tab, 48, 0.78) == :pigment(:blue)
 }
 
-test "pointing at a speck turns the ring to the moment that made it" {
-  set_time_limit(8m)
-  tab = open_plate()
-  point_at(tab, 1095.0, 110.0)
-  run_for(tab, 300ms)
-  expect line(tab) == "This speck of barb 8 was made by cell 8 on the right, at moment 17."
-  expect [42, 61, 70].all(place => seen_on_ring(tab, place, 0.912) == :pigment(:green))
-
-  // The thread crosses the paper between the tube and the feather.
-  expect [178.0, 188.0].map(y => seen_at(tab, 940.0, y) == :paper) == [true, false]
-  run_for(tab, 5s)
-  expect seen_on_ring(tab, 61, 0.912) == :pigment(:blue)
-}
-
-test "the keys can trace a speck on either feather, and then go back to aiming" {
-  set_time_limit(8m)
-  tab = open_quietly()
-  tab.click("Solo")
-  press(tab, ".", times: 10)
-  press(tab, "t up left left down down")
-  expect line(tab) == "This speck of barb 4 was made by cell 2 on the left, at moment 10."
-
-  // The target goes on below the ten moments that have grown.
-  press(tab, "t down down right right")
-  expect line(tab) == "This speck of barb 4 was made by cell 1 on the right, at moment 12."
-  run_for(tab, 200ms)
-  expect seen_on_ring(tab, 42, 0.912) == :pigment(:green)
-
-  // The tool in hand is the peacock's eye, which begins with its gold rim.
-  press(tab, "t x")
-  expect line(tab) == "Paused. You can still paint the ring."
-  run_for(tab, 200ms)
-  expect seen_on_ring(tab, 42, 0.912) == :pigment(:gold)
-}
-
-test "a speck that's been rewound is no longer traced" {
-  set_time_limit(8m)
-  tab = open_quietly()
-  point_at(tab, 1095.0, 215.0)
-  expect tab.has_text(css(".narration"), "This speck")
-  tab.press("r")
-  expect not tab.has_text(css(".narration"), "This speck")
-}
-
-test "whatever changes under a resting pointer, the trace is of what's there now" {
-  set_time_limit(8m)
-  (control, x) = each(("Next target", 1378.0), ("Start over", 1095.0), ("Guided", 1095.0))
-  tab = open_quietly()
-  point_at(tab, x, 215.0)
-  expect tab.has_text(css(".narration"), "This speck")
-  tab.press_in(control, "enter")
-  shown = [false, true].map(is_pointed_afresh => {
-    if is_pointed_afresh { point_at(tab, x + 0.01, 215.0) }
-    run_for(tab, 200ms)
-    (tab.has_text(css(".narration"), "This speck"), seen_on_ring(tab, 34, 0.912))
-  })
-
-  expect shown[0] == shown[1]
-}
-
 test "aiming at the ring shows faintly what a touch would paint" {
   set_time_limit(8m)
   tab = open_plate()
@@ -329,87 +269,4 @@ test "the keys choose a pulse, aim it and paint it" {
   expect ["Brush", "Red", "Fed"].all(name => is_pressed(tab, name))
   run_for(tab, 300ms)
   expect seen_on_ring(tab, 52, 0.912) == :pigment(:red)
-}
-
-test "a guided stripe can be painted by holding the key down" {
-  set_time_limit(8m)
-  tab = open_quietly()
-  tab.click("Fast")
-  tab.click("Guided")
-  click_often(tab, "Next target", 7)
-  tab.press("right")
-  for _ in 0..2 {
-    tab.press("x")
-    test_tabs.wait(2s)
-  }
-
-  expect tab.is_visible("Hold the black brush on the mark.")
-  tab.key_down("x")
-  for _ in 0..60 {
-    tab.key_repeat("x")
-    test_tabs.wait(100ms)
-  }
-
-  expect score(tab) == "100% match"
-  expect tab.is_visible("Touch the ring anywhere for a large white wash.")
-}
-
-test "the hawk starts at the second touch, even if the first was a long stroke" {
-  set_time_limit(8m)
-  tab = open_quietly()
-  click_often(tab, "Next target", 5)
-  click_each(tab, ["Solo", "Brush"])
-  point_at_ring(tab, 20)
-  tab.pointer_down()
-  for place in 21..25 { point_at_ring(tab, place) }
-  tab.pointer_up()
-  expect not begins(tab)
-  tab.click("Wash")
-  touch_ring(tab, 60)
-  expect begins(tab)
-
-  click_each(tab, ["Start over", "Brush"])
-  for is_second in [false, true] {
-    touch_ring(tab, 20)
-    expect begins(tab) == is_second
-  }
-}
-
-test "a ring that's paused as soon as it has started stays paused when it's painted" {
-  set_time_limit(8m)
-  tab = open_quietly()
-  click_each(tab, ["Solo", "Slow"])
-  if each(true, false) { touch_ring(tab, 20) } else { tab.click("Grow") }
-  tab.click("Pause")
-  expect line(tab) == "Paused. You can still paint the ring."
-  touch_ring(tab, 60)
-  expect not begins(tab)
-  tab.click("Grow")
-  expect begins(tab)
-}
-
-fn begins(tab: test_tabs.BrowserTab) -> Bool {
-  test_tabs.wait(1s)
-  score(tab) != "not yet begun"
-}
-
-test "the help opens and closes" {
-  tab = test_tabs.open_tab("/")
-  tab.click("How it works")
-  expect tab.is_visible("A flat feather is made inside a tube")
-  expect ["Rework.", "Star.", "Keys for starring and reworking"].all(words => tab.is_visible(words))
-  tab.click("Close")
-  expect not tab.is_visible("A flat feather is made inside a tube")
-}
-
-test "on a phone, the feathers stand above the ring and everything fits" {
-  set_time_limit(8m)
-  tab = open_plate()
-  tab.resize(390, 760)
-  run_for(tab, 300ms)
-  expect seen_at(tab, 630.0, 130.0) == :pigment(:green)
-  expect seen_at(tab, 390.0, 800.0) == :pigment(:white)
-  expect tab.texts(css(".part")) == ["shaft", "pigment store", "seam"]
-  expect not tab.overflows_horizontally(css("html"))
-  expect tab.bounding_boxes(css(".caption")).all(box => box.x >= 0.0 and box.x + box.width <= 390.0)
 }

@@ -1,13 +1,15 @@
-// Reworking and starring on small screens.
+// The page on small screens. panels/captions.tests has the headings there.
 import json
 import shading { Vec2, vec2 }
 import test_tabs { BoundingBox, BrowserTab, css, role, wait }
-import ../rules/target { Target }
-import ../scene/layout { Layout }
-import ../support/choosing { fan_lines, is_jay_drawn_starred, late_jay, starred_jay }
-import ../support/looking { board_in }
-import ../support/playing { click_each, click_often, go_to, line, open_quietly, press, score }
-import ../support/storing { store_record }
+import ./rules/target { Target }
+import ./scene/layout { Layout }
+import ./support/choosing { fan_lines, is_jay_drawn_starred, late_jay, starred_jay }
+import ./support/looking { board_in, run_for, seen_at }
+import ./support/playing {
+  click_each, click_often, go_to, line, open_plate, open_quietly, press, score,
+}
+import ./support/storing { store_record }
 
 with test_tabs
 
@@ -86,6 +88,18 @@ fn slide_to(tab: BrowserTab, moment: Int) {
   for _ in 0..short.abs() {
     tap(tab, if short > 0 { "Next moment" } else { "Previous moment" })
   }
+}
+
+test "on a phone, the feathers stand above the ring and everything fits" {
+  set_time_limit(8m)
+  tab = open_plate()
+  tab.resize(390, 760)
+  run_for(tab, 300ms)
+  expect seen_at(tab, 630.0, 130.0) == :pigment(:green)
+  expect seen_at(tab, 390.0, 800.0) == :pigment(:white)
+  expect tab.texts(css(".part")) == ["shaft", "pigment store", "seam"]
+  expect not tab.overflows_horizontally(css("html"))
+  expect tab.bounding_boxes(css(".caption")).all(box => box.x >= 0.0 and box.x + box.width <= 390.0)
 }
 
 test "the jay is given a hungry spell and kept by touch, on a phone either way up" {

@@ -1,21 +1,23 @@
+// Reworking feathers on the page.
 import json
 import test_tabs { BrowserTab, css }
-import ../rules/birds { Bird }
-import ../rules/follicle { Cue }
-import ../rules/pulse { Pigment }
-import ../support/choosing { fan_lines }
-import ../support/looking {
+import ./rules/birds { Bird }
+import ./rules/follicle { Cue }
+import ./rules/pulse { Pigment }
+import ./rules/ring { Tick }
+import ./support/choosing { fan_lines }
+import ./support/looking {
   brightness_at, is_hatched, point_at, run_for, seen_at, seen_on_ring, touch_ring,
 }
-import ../support/playing {
+import ./support/playing {
   click_each, click_often, go_to, is_pressed, line, open_quietly, press, score, wait_until_finished,
 }
-import ../support/storing { Form, open_with_fifteen, records_in }
+import ./support/storing { Form, open_with_fifteen, records_in }
 
 with test_tabs
 
 // The jay, but with its first black bar at this moment of the code's.
-fn jay_with_bar_at(moment: ring.Tick) -> List<Cue> {
+fn jay_with_bar_at(moment: Tick) -> List<Cue> {
   Bird.jay.script()
     .map(cue => if cue.moment == 24 { Cue { ..cue, moment } } else { cue })
     .sorted_by(cue => cue.moment)

@@ -1,11 +1,20 @@
-// Holding the brush on a touch screen, with other fingers on the picture.
+// Holding the brush with a finger or a key, whatever else happens meanwhile.
+import json
 import random
 import shading { Vec2, vec2 }
-import test_tabs { BrowserTab, css, wait }
+import test_tabs { BrowserTab, css, open_tab, wait }
+import ./rules/game { Game }
+import ./rules/pulse { Shape, Tool }
+import ./rules/script
 import ./support/looking { board_in, on_canvas }
-import ./support/playing { line, open_quietly, wait_until_finished }
+import ./support/playing {
+  click_each, click_often, line, open_quietly, press, score, wait_until_finished,
+}
+import ./support/storing { records_in }
 
 with test_tabs
+
+// ## Fingers
 
 type Spot = near_side | far_side | paper | target
 
@@ -129,4 +138,69 @@ test "a stroke that the browser interrupts ends, and other fingers work again" {
   expect line(tab).starts_with("This speck")
   tab.finger_up(finger: 2)
   expect only_move(tab) == five_seconds
+}
+
+// ## The key
+
+test "with every pulse, a held key paints just what a held pointer would" {
+  set_time_limit(2m)
+  tab = open_tab("/")
+  tab.click("Solo")
+  tab.press("right")
+  var by_pointer = Game(), place = 49
+  by_pointer.choose_mode(:solo)
+  for shape in Shape.all {
+    tab.click(shape.label)
+    by_pointer.pick_up(Tool { ..by_pointer.tool, shape })
+    tab.key_down("x")
+    by_pointer.touch(place)
+    for _ in 0..3 {
+      tab.key_repeat("x")
+      press(tab, ". right")
+      place += 1
+      by_pointer.inch()
+      by_pointer.drag(place)
+    }
+
+    tab.key_up("x")
+    by_pointer.lift()
+  }
+
+  press(tab, ".", times: 330)
+  expect records_in(tab, [json.encode(by_pointer.follicle.history)]).size == 1
+}
+
+test "a key that's still down when the player leaves the window paints no more" {
+  set_time_limit(2m)
+  tab = open_tab("/")
+  click_each(tab, ["Solo", "Brush", "Small", "Red"])
+  tab.press("right")
+  tab.key_down("x")
+  tab.hide()
+  tab.show()
+  press(tab, ".", times: 330)
+  expect records_in(tab, [json.encode([script.paint(0, :small, :red, :brush, out: 1)])]).size == 1
+}
+
+test "a guided stripe can be painted by holding the key down" {
+  set_time_limit(8m)
+  tab = open_quietly()
+  tab.click("Fast")
+  tab.click("Guided")
+  click_often(tab, "Next target", 7)
+  tab.press("right")
+  for _ in 0..2 {
+    tab.press("x")
+    wait(2s)
+  }
+
+  expect tab.is_visible("Hold the black brush on the mark.")
+  tab.key_down("x")
+  for _ in 0..60 {
+    tab.key_repeat("x")
+    wait(100ms)
+  }
+
+  expect score(tab) == "100% match"
+  expect tab.is_visible("Touch the ring anywhere for a large white wash.")
 }
