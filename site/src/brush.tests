@@ -6,9 +6,9 @@ import test_tabs { BrowserTab, css, open_tab, wait }
 import ./rules/game { Game }
 import ./rules/pulse { Shape, Tool }
 import ./rules/script
-import ./support/looking { board_in, on_canvas }
+import ./support/looking { board_in, on_canvas, point_at, point_at_ring }
 import ./support/playing {
-  click_each, click_often, line, open_quietly, press, score, wait_until_finished,
+  click_each, click_often, finished_moves, line, open_quietly, press, score, wait_until_finished,
 }
 import ./support/storing { records_in }
 
@@ -203,4 +203,20 @@ test "a guided stripe can be painted by holding the key down" {
 
   expect score(tab) == "100% match"
   expect tab.is_visible("Touch the ring anywhere for a large white wash.")
+}
+
+test "the mouse steers a brush that the key holds, off the ring and back again" {
+  set_time_limit(8m)
+  tab = open_quietly()
+  click_each(tab, ["Solo", "Brush", "Small", "Red"])
+  point_at_ring(tab, 22)
+  tab.key_down("x")
+  wait(2s)
+  point_at(tab, 760.0, 650.0)
+  wait(1s)
+  point_at_ring(tab, 66)
+  wait(2s)
+  tab.key_up("x")
+  expect finished_moves(tab)
+    == ["Small red brush, moments 1 to 18", "Small red brush, moments 27 to 45"]
 }

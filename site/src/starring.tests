@@ -217,6 +217,19 @@ test "a star or a feather that can't be saved says so, and the next save of eith
   expect not tab.browser_messages().has("Leave site?")
 }
 
+test "a star that can't be saved shows only in its own tab, and is gone after a reload" {
+  set_time_limit(8m)
+  first = open_quietly()
+  keep_late_jay(first)
+  second = open_quietly()
+  first.set_storage_full(true)
+  press_on_own(first, 0, "Star")
+  expect line(first) == starred_jay and first.is_visible(save_failed)
+  expect own_lines(second, 1) == [late_jay] and not second.is_visible(save_failed)
+  first.reload()
+  expect first.browser_messages().has("Leave site?") and own_lines(first, 1) == [late_jay]
+}
+
 test "each feather or star that can't be saved brings back the notice that was dismissed" {
   set_time_limit(8m)
   tab = open_quietly()

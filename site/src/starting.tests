@@ -43,3 +43,18 @@ test "a ring that's paused as soon as it has started stays paused when it's pain
   tab.click("Grow")
   expect begins(tab)
 }
+
+test "a hawk that's rewound to its tip waits for two pulses again" {
+  set_time_limit(8m)
+  tab = open_quietly()
+  click_often(tab, "Next target", 5)
+  click_each(tab, ["Solo", "Wash"])
+  for place in [20, 60] { touch_ring(tab, place) }
+  expect begins(tab)
+  tab.click("Rewind")
+  expect not begins(tab) and line(tab) == "Touch the ring to begin. A wash makes a good start."
+  touch_ring(tab, 20)
+  expect not begins(tab) and line(tab) == "Paused. You can still paint the ring."
+  touch_ring(tab, 60)
+  expect begins(tab)
+}

@@ -85,3 +85,11 @@ test "the keys for tools leave the feather to the bird, and a key for feeding ta
   tab.press("a")
   expect choice_in(tab, "Mode") == "Solo" and is_pressed(tab, "Lean")
 }
+
+test "S doesn't take over from a bird that's at Feast, but the Feast button does" {
+  tab = test_tabs.open_tab("/")
+  tab.press("s")
+  expect choice_in(tab, "Feeding") == "Feast" and choice_in(tab, "Mode") == "Watch"
+  tab.click("Feast")
+  expect choice_in(tab, "Mode") == "Solo"
+}

@@ -1,6 +1,6 @@
 import test_tabs { BrowserTab, role }
 import ../support/choosing { fan_lines, is_jay_drawn_starred, late_jay, starred_jay }
-import ../support/playing { line, open_quietly, press, score }
+import ../support/playing { go_to, line, open_quietly, press, score }
 
 with test_tabs
 
@@ -100,4 +100,16 @@ test "the late jay is kept, starred and unstarred, with the keyboard alone" {
   }
 
   expect line(tab) == late_jay
+}
+
+test "Page Down stops at the last moment, where each A adds a feeding until there's none less" {
+  set_time_limit(8m)
+  tab = open_quietly()
+  press(tab, "f right right right o")
+  go_to(tab, 325)
+  press(tab, "pagedown")
+  expect tab.value("Moment shown") == "330" and tab.is_disabled("Next moment")
+  press(tab, "a a a")
+  expect tab.is_visible("15 moves") and line(tab) == "Hungry, moment 330"
+  expect score(tab) == "100% match" and tab.is_disabled("Later") and tab.is_enabled("Keep")
 }

@@ -43,6 +43,17 @@ pub fn wait_until_finished(tab: BrowserTab) {
   expect test_tabs.becomes_true(20s, () => tab.is_visible("Try again"))
 }
 
+// Lets a player's feather finish, reworks it, and returns what the line calls each of its moves.
+pub fn finished_moves(tab: BrowserTab) -> List<Text> {
+  tab.click("Fast")
+  wait_until_finished(tab)
+  tab.click("Rework")
+  List.filled_by(tab.count(css(".marker")), _ => {
+    tab.press("n")
+    line(tab)
+  })
+}
+
 pub fn is_pressed(tab: BrowserTab, name: Str) -> Bool {
   tab.attribute(name, "aria-pressed") == "true"
 }
