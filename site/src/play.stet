@@ -1,8 +1,9 @@
 // The page's state, and all the ways in which a person can change it.
 import shading { Vec2, vec2 }
-import ./album { Card }
+import ./album/album
+import ./album/forms { Saved }
 import ./rules/draft { Way }
-import ./rules/fan { Attempt, Keepsake }
+import ./rules/fan { Keepsake }
 import ./rules/feeding { Feeding }
 import ./rules/game { Game, Mode, Pace }
 import ./rules/likeness { Percent, likeness }
@@ -61,14 +62,14 @@ pub live board = Layout(@canvas_size, is_reworking: @is_reworking).spread(F32(@s
 // Scoring reads every speck, so it's done for each moment and not for each frame.
 pub var score: Percent = 100
 
-// Where each of the player's feathers is saved, by its serial.
-var cards = Map<Int, Card>()
+// How each of the player's feathers is saved, by its serial.
+var saves = Map<Int, Saved>()
 
 task begin {
   run while not album.is_loading and not @has_begun
 
-  for index, it in album.feathers { @cards[game.serial_of_earlier(index)] = it.card }
-  (@game, @has_begun) = (Game(earlier: album.feathers.map(it => it.attempt)), true)
+  for index, it in album.roll.feathers { @saves[game.serial_of_earlier(index)] = it }
+  (@game, @has_begun) = (Game(earlier: album.roll.feathers.map(it => it.attempt)), true)
 }
 
 task keep_score {
@@ -81,7 +82,7 @@ task keep_finished_feather {
   run while @game.is_finished()
 
   if @game.fan.kept.last() is some(newest) and newest.maker == :player {
-    @cards[newest.serial] = album.keep(newest.attempt)
+    @saves[newest.serial] = album.keep(newest.attempt)
   }
 }
 
@@ -266,8 +267,8 @@ pub live can_toggle_star = @chosen_feather is some(chosen)
 
 pub fn toggle_star() {
   if @can_toggle_star and @chosen_feather is some(chosen) {
-    card = @cards.get(chosen.serial) else panic("A feather is saved as soon as it's finished.")
-    album.set_star(card, Attempt { ..chosen.attempt, is_starred: not chosen.attempt.is_starred })
+    saved = @saves.get(chosen.serial) else panic("A feather is saved as soon as it's finished.")
+    album.set_star(saved, not chosen.attempt.is_starred)
   }
 }
 
@@ -276,8 +277,8 @@ task follow_stars {
   restart on album.starred
 
   for is_starred in [false, true] {
-    for serial, card in @cards {
-      if album.starred.has(card.key) == is_starred { @game.set_star(serial, is_starred) }
+    for serial, saved in @saves {
+      if album.starred.has(saved.key) == is_starred { @game.set_star(serial, is_starred) }
     }
   }
 }

@@ -1,7 +1,7 @@
 // The words that are laid over the picture.
 import icons { Icon }
 import shading { Vec2, vec2 }
-import ../album
+import ../album/album
 import ../play
 import ../rules/fan
 import ./masthead { IconButton }

@@ -1,6 +1,6 @@
 // Tells the player when the browser refuses to read their saves, or to save.
 import widgets/toasts
-import ../album
+import ../album/album
 
 pub view Warnings() {
   task warn_of_failed_save {

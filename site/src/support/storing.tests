@@ -4,6 +4,8 @@
 import crc
 import json
 import test_tabs { BrowserTab, open_blank_tab }
+import ../album/forms
+import ../rules/birds { Bird }
 import ../rules/script
 import ./playing { open_quietly }
 
@@ -69,6 +71,13 @@ pub fn records_in(tab: BrowserTab, candidates: [Text], target: Int = 0) -> List<
   }
 
   found
+}
+
+// The feathers that the browser holds, from the oldest to the newest.
+pub fn saved_in(tab: BrowserTab) -> List<Text> {
+  album = forms.read_old_album(tab.stored(:local, "feathers") else "") else forms.OldAlbum {}
+  candidates = [50, 60, 70, 80].map(hungry_at) + [json.encode(Bird.peacock.script())]
+  album.feathers.map(moves => json.encode(moves)) + records_in(tab, candidates)
 }
 
 // ## A full fan
