@@ -69,7 +69,7 @@ task begin {
   run while not album.is_loading and not @has_begun
 
   for index, it in album.roll.feathers { @saves[game.serial_of_earlier(index)] = it }
-  (@game, @has_begun) = (Game(earlier: album.roll.feathers.map(it => it.attempt)), true)
+  (@game, @has_begun) = (Game(earlier: album.roll.feathers.map(it => it.attempt.value)), true)
 }
 
 task keep_score {

@@ -27,7 +27,7 @@ pub fn keep(attempt: Attempt) -> Saved {
   @records.set(key, record)
   remove_copies(departure.leaving, waits_for_records: true)
   follow_save()
-  Saved { key, number: record.number, attempt }
+  Saved { key, number: record.number, attempt: Frozen.of(attempt) }
 }
 
 pub fn set_star(feather: Saved, is_starred: Bool) {

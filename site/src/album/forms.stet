@@ -5,7 +5,8 @@ import ../rules/fan { Attempt }
 import ../rules/follicle { Cue }
 
 // A feather in any of the forms. `key` says which one it is, and the oldest has the least `number`.
-pub data Saved { key: Text, number: Int, attempt: Attempt }
+// Its moves may run to thousands, so they're shared between the lists that it's in.
+pub data Saved { key: Text, number: Int, attempt: Frozen<Attempt> }
 
 // All that the browser holds. A feather may be there in more than one form, and may have left the
 // fan already. `gone` has the keys that the stars say have left, or is none if no star says.
@@ -49,7 +50,7 @@ pub FeatherRecord is Json
 pub fn FeatherRecord.key(self) -> Text { "{@number}-{checksum(@moves)}" }
 
 fn FeatherRecord.saved_as(self, key: Str) -> Saved {
-  Saved { key, number: @number, attempt: Attempt { moves: @moves, target: @target } }
+  Saved { key, number: @number, attempt: Frozen.of(Attempt { moves: @moves, target: @target }) }
 }
 
 // ## A star's record
@@ -78,7 +79,7 @@ pub fn StarRecord.new(feather: Saved, is_starred: Bool, gone: List<Text>?) -> St
 
 fn StarRecord.feather(self) -> Saved {
   attempt = Attempt { moves: @moves, target: @target, is_starred: @is_starred }
-  Saved { key: @key, number: @number, attempt }
+  Saved { key: @key, number: @number, attempt: Frozen.of(attempt) }
 }
 
 pub fn starred_keys(stars: [StarRecord]) -> List<Text> {
@@ -103,7 +104,11 @@ pub fn OldAlbum.saved(self) -> List<Saved> {
   List.filled_by(@feathers.size, index => {
     moves = @feathers[index]
     key = "album-{checksum(moves)}-{@feathers[..index].count(it => it == moves)}"
-    Saved { key, number: index - @feathers.size, attempt: Attempt { moves, target: none } }
+    Saved {
+      key,
+      number: index - @feathers.size,
+      attempt: Frozen.of(Attempt { moves, target: none }),
+    }
   })
 }
 

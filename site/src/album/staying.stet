@@ -37,8 +37,7 @@ pub fn Roll.new(stored: Stored) -> Roll {
     if not is_listed_as_gone(stored, it) and not found.has(it.key) { found[it.key] = it }
   }
 
-  var feathers = found.values()
-  feathers.sort_by(it => (it.number, it.key[..]))
+  feathers = found.values().sorted_by(it => (it.number, it.key[..]))
   Roll { feathers, keys: stored.records.map(it => it.key) + stored.old_album.map(it => it.key) }
 }
 

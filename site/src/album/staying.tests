@@ -4,7 +4,9 @@ import ../rules/game { Game }
 import ../rules/script
 import ./forms { FeatherRecord, OldAlbum, StarRecord }
 
-fn attempts_in(stored: Stored) -> List<Attempt> { Roll(stored).feathers.map(it => it.attempt) }
+fn attempts_in(stored: Stored) -> List<Attempt> {
+  Roll(stored).feathers.map(it => it.attempt.value)
+}
 
 test "an older page's feathers come first, and then the rest by their numbers" {
   all: List<List<Cue>> = List.filled_by(4, moment => [script.feed(moment, :lean)])
@@ -85,10 +87,14 @@ test "the unstarred feathers that count as left out are those that a new visit l
   held = List.filled_by(17, number => Saved {
     key: "{number}",
     number,
-    attempt: Attempt { moves: [], target: number, is_starred: first <= number < first + count },
+    attempt: Frozen.of(Attempt {
+      moves: [],
+      target: number,
+      is_starred: first <= number < first + count,
+    }),
   })
 
-  shown = Game(earlier: held.map(it => it.attempt)).fan.kept[5..].map(it => it.attempt.target)
+  shown = Game(earlier: held.map(it => it.attempt.value)).fan.kept[5..].map(it => it.attempt.target)
   expect left_out(held)
     == held.filter(it => not it.attempt.is_starred and not shown.has(it.attempt.target))
 }
