@@ -1,14 +1,11 @@
 // The picture, and a first sitting at the ring.
-import json
 import test_tabs { css }
-import ./rules/script
 import ./support/looking {
   brightness_at, is_dotted_at, point_at_ring, run_for, seen_at, seen_on_ring, touch_ring,
 }
 import ./support/playing {
   click_each, click_often, is_pressed, open_plate, open_quietly, press, score, wait_until_finished,
 }
-import ./support/storing { album_of, hungry_at, store_album }
 
 with test_tabs
 
@@ -207,29 +204,6 @@ test "the player's feather is still in the fan after a reload, and after the GPU
   expect seen_at(tab, 712.0, 275.0) == :pigment(:black)
   tab.lose_gpu(missing_for: 1s)
   run_for(tab, 5s)
-  expect seen_at(tab, 712.0, 275.0) == :pigment(:black)
-}
-
-const black_wash = script.paint(0, :small, :black, :wash, out: 1)
-
-test "a feather that was saved with a hungry spell is still in the fan" {
-  set_time_limit(8m)
-  tab = open_plate()
-  expect seen_at(tab, 712.0, 275.0) == :paper
-  saved = album_of([json.encode([black_wash, script.feed(60, :hungry)])])
-  tab.store(:local, "feathers", saved)
-  tab.reload()
-  run_for(tab, 300ms)
-  expect seen_at(tab, 712.0, 275.0) == :pigment(:black)
-  expect tab.stored(:local, "feathers") == saved
-}
-
-test "a feather that was saved beside a damaged one is still in the fan" {
-  set_time_limit(8m)
-  tab = open_plate()
-  store_album(tab, [hungry_at(999), json.encode([black_wash])])
-  tab.reload()
-  run_for(tab, 300ms)
   expect seen_at(tab, 712.0, 275.0) == :pigment(:black)
 }
 

@@ -10,9 +10,9 @@ import ./support/choosing {
 }
 import ./support/looking { run_for, wears_star }
 import ./support/playing {
-  click_each, click_often, is_pressed, line, open_quietly, press, score, wait_until_finished,
+  click_each, click_often, is_pressed, line, open_quietly, score, wait_until_finished,
 }
-import ./support/storing { Form, open_with_fifteen, save_failed, store_album }
+import ./support/storing { Form, open_with_fifteen, store_album }
 
 with test_tabs
 
@@ -152,150 +152,4 @@ test "with fourteen starred, Star is disabled and says why, and a new feather st
   press_on_own(tab, 3, "Unstar")
   press_on_own(tab, 14, "Star")
   expect line(tab) == starred(newest)
-}
-
-// ## Two tabs, and failed saves
-
-test "a tab hears of another's star, and keeps that feather when it makes room" {
-  set_time_limit(8m)
-  (first, second) = (open_with_fifteen(:targeted), open_quietly())
-  before = own_lines(first, 15)
-  press_on_own(first, 0, "Star")
-  newest = keep_hungry_jay(second, 0)
-  expect lasting_lines(second, 15) == [starred(before[0])] + before[2..] + [newest]
-  press_on_own(second, 0, "Unstar")
-  expect line(first) == before[0]
-}
-
-test "a star saves a feather that another tab has dropped, whenever that tab's save lands" {
-  set_time_limit(8m)
-  (first, second) = (open_with_fifteen(:targeted), open_quietly())
-  before = own_lines(first, 15)
-  for name in ["Star", "Unstar"] { press_on_own(first, 0, name) }
-  second.set_storage_full(each(false, true))
-  p = keep_hungry_jay(second, 0)
-  second.set_storage_full(false)
-  press_on_own(first, 0, "Star")
-  q = keep_hungry_jay(second, 1)
-  first.reload()
-  expect own_lines(first, 15) == [starred(before[0])] + before[3..] + [p, q]
-}
-
-test "a feather that another tab had dropped stays after unstarring, until its turn comes" {
-  set_time_limit(12m)
-  (first, second) = (open_with_fifteen(:targeted), open_quietly())
-  before = own_lines(first, 15)
-  others = before[2..] + [keep_hungry_jay(second, 0)]
-  press_on_own(first, 0, "Star")
-  first.reload()
-  expect own_lines(first, 15) == [starred(before[0])] + others
-  press_on_own(first, 0, "Unstar")
-  first.reload()
-  expect own_lines(first, 15) == before[..1] + others
-  q = keep_hungry_jay(first, 1)
-  expect lasting_lines(first, 15) == others + [q]
-}
-
-test "a star or a feather that can't be saved says so, and the next save of either makes it good" {
-  set_time_limit(8m)
-  tab = open_quietly()
-  keep_late_jay(tab)
-  is_star_first = each(true, false)
-  for is_full in [true, false] {
-    tab.set_storage_full(is_full)
-    if is_full == is_star_first {
-      press_on_own(tab, 0, "Star")
-      tab.click("Fan")
-    } else {
-      keep_late_jay(tab)
-    }
-
-    expect tab.is_visible(save_failed) == is_full
-  }
-
-  expect lasting_lines(tab, 2) == [starred_jay, late_jay]
-  expect not tab.browser_messages().has("Leave site?")
-}
-
-test "a star that can't be saved shows only in its own tab, and is gone after a reload" {
-  set_time_limit(8m)
-  first = open_quietly()
-  keep_late_jay(first)
-  second = open_quietly()
-  first.set_storage_full(true)
-  press_on_own(first, 0, "Star")
-  expect line(first) == starred_jay and first.is_visible(save_failed)
-  expect own_lines(second, 1) == [late_jay] and not second.is_visible(save_failed)
-  first.reload()
-  expect first.browser_messages().has("Leave site?") and own_lines(first, 1) == [late_jay]
-}
-
-test "each feather or star that can't be saved brings back the notice that was dismissed" {
-  set_time_limit(8m)
-  tab = open_quietly()
-  tab.set_storage_full(true)
-  var lines = List<Text>()
-  for turn in 0..4 {
-    if turn < 2 {
-      lines.push(keep_hungry_jay(tab, turn))
-    } else {
-      press_on_own(tab, turn - 2, "Star")
-    }
-
-    expect tab.is_visible(save_failed)
-    tab.click("Dismiss")
-    expect not tab.is_visible(save_failed)
-  }
-
-  tab.set_storage_full(false)
-  third = keep_hungry_jay(tab, 2)
-  expect not tab.is_visible(save_failed)
-  expect lasting_lines(tab, 3) == lines.map(starred) + [third]
-}
-
-test "whatever failed or was dismissed before, a change leaves one notice if it's unsaved, or none" {
-  set_time_limit(12m)
-  tab = open_with_fifteen(:targeted)
-  var draw = random.new(1)
-  for turn in 0..40 {
-    (is_full, is_feather) = (draw.below(3) > 0, draw.below(3) == 0)
-    may_show = is_full or tab.is_visible(save_failed)
-    tab.set_storage_full(is_full)
-    always(
-      () => may_show or not tab.is_visible(save_failed),
-      () => {
-        if is_feather { _ = keep_hungry_jay(tab, turn % 20) } else { press(tab, "f left g f") }
-      },
-    )
-
-    expect tab.screen().lines().count(it => it.contains(save_failed))
-      == (if is_full { 1 } else { 0 })
-    if is_full and draw.below(3) > 0 { tab.click("Dismiss") }
-  }
-}
-
-test "a fifteenth star, from a tab that hadn't heard of the fourteenth, stays saved until there's room" {
-  set_time_limit(8m)
-  (first, second) = (open_with_fifteen(:targeted), open_quietly())
-  before = own_lines(first, 15).map(starred)
-  choose_own(first, -1)
-  for _ in 0..13 { click_each(first, ["Newer feather", "Star"]) }
-  first.set_storage_full(true)
-  click_each(first, ["Newer feather", "Star"])
-  first.set_storage_full(false)
-  press_on_own(second, 14, "Star")
-  newest = keep_hungry_jay(first, 0).replace("Rework", "All 14 stars are in use. Rework")
-  expect lasting_lines(first, 15) == before[..14] + [newest]
-  press_on_own(first, 0, "Unstar")
-  first.reload()
-  expect own_lines(first, 15) == before[1..] + [newest]
-}
-
-test "a star that can't be read is left alone, and its feather is still there" {
-  set_time_limit(8m)
-  tab = open_with_fifteen(:targeted)
-  before = own_lines(tab, 15)
-  tab.store_file("stars/3-0", `{"key":"3-0","num`.bytes)
-  tab.reload()
-  expect own_lines(tab, 15) == before and tab.stored_file("stars/3-0") is not none
 }

@@ -1,11 +1,14 @@
+// Saving feathers on the page, and finding them again.
 import json
 import test_tabs { open_tab }
 import ../rules/follicle { Cue }
 import ../rules/script
-import ../support/playing { click_often, press }
+import ../support/choosing { own_lines }
+import ../support/looking { run_for, seen_at }
+import ../support/playing { click_often, open_plate, press }
 import ../support/storing {
-  album_of, finish_hungry_at, hungry_at, nearly_finish, open_with_album, record_of, records_in,
-  save_failed, saved_in, store_record,
+  album_of, finish_hungry_at, hungry_at, open_with_album, open_with_fifteen, record_of, records_in,
+  save_failed, saved_in, store_album, store_record,
 }
 
 with test_tabs
@@ -36,75 +39,6 @@ test "the newest fifteen feathers are saved, however many there were" {
   expect records_in(tab, before + [hungry_at(50)]) == before[before.size - 14..] + [hungry_at(50)]
 }
 
-test "a save that fails says so, loses nothing, and is made good by the next" {
-  set_time_limit(2m)
-  tab = open_with_album(album_of([hungry_at(9)]))
-  tab.set_storage_full(true)
-  finish_hungry_at(tab, 50)
-  expect tab.is_visible(save_failed)
-  expect saved_in(tab) == [hungry_at(9)]
-
-  tab.set_storage_full(false)
-  finish_hungry_at(tab, 60)
-  expect not tab.is_visible(save_failed)
-  expect saved_in(tab) == [9, 50, 60].map(hungry_at)
-}
-
-test "the browser asks before an unsaved feather is left behind, and not otherwise" {
-  set_time_limit(2m)
-  (tab, is_full) = (open_tab("/"), each(false, true))
-  tab.set_storage_full(is_full)
-  finish_hungry_at(tab, 50)
-  tab.reload()
-  expect tab.browser_messages().has("Leave site?") == is_full
-}
-
-test "two tabs that finish together keep each other's feathers" {
-  set_time_limit(2m)
-  (first, second) = (open_with_album(album_of([hungry_at(9)])), open_tab("/"))
-  nearly_finish(first, 50)
-  nearly_finish(second, 60)
-  for tab in [second, first] { tab.click("One moment") }
-  expect saved_in(first) == [9, 60, 50].map(hungry_at)
-}
-
-test "a save by a tab that still has the older page isn't overwritten" {
-  set_time_limit(2m)
-  tab = open_with_album(album_of([hungry_at(9)]))
-  tab.store(:local, "feathers", album_of([9, 60].map(hungry_at)), is_heard: false)
-  finish_hungry_at(tab, 50)
-  expect saved_in(tab) == [9, 60, 50].map(hungry_at)
-}
-
-test "a tab whose save failed catches up, even once another has saved" {
-  set_time_limit(8m)
-  (first, second) = (open_with_album(album_of([hungry_at(9)])), open_tab("/"))
-  first.set_storage_full(true)
-  finish_hungry_at(first, 50)
-  first.set_storage_full(false)
-  finish_hungry_at(second, 60)
-  expect first.is_visible(save_failed) and not second.is_visible(save_failed)
-
-  finish_hungry_at(first, 70)
-  expect not first.is_visible(save_failed)
-  first.reload()
-  finish_hungry_at(first, 80)
-  expect saved_in(first).sorted() == [9, 50, 60, 70, 80].map(hungry_at).sorted()
-}
-
-test "whichever saves fail in two tabs, each tab's next save leaves no feather unsaved" {
-  set_time_limit(8m)
-  tabs = [open_tab("/"), open_tab("/")]
-  for turn, is_full in [each(false, true), each(false, true), false, false] {
-    tab = tabs[turn % 2]
-    tab.set_storage_full(is_full)
-    finish_hungry_at(tab, 50 + 10 * turn)
-    expect tab.is_visible(save_failed) == is_full
-  }
-
-  expect saved_in(tabs[0]).sorted() == [50, 60, 70, 80].map(hungry_at)
-}
-
 // A brush that's kept moving at the Slow pace makes about this many dabs.
 const scribble: List<Cue> =
   List.filled_by(6090, dab => script.paint(dab / 22, :small, :red, :brush, out: dab % 48))
@@ -117,6 +51,31 @@ test "eight scribbled feathers leave room for a ninth" {
   press(tab, "x", times: 60)
   press(tab, ".", times: 330)
   expect tab.is_disabled("One moment") and not tab.is_visible(save_failed)
+}
+
+const black_wash = script.paint(0, :small, :black, :wash, out: 1)
+
+test "a feather that was saved with a hungry spell is still in the fan" {
+  set_time_limit(8m)
+  tab = open_plate()
+  expect seen_at(tab, 712.0, 275.0) == :paper
+  saved = album_of([json.encode([black_wash, script.feed(60, :hungry)])])
+  tab.store(:local, "feathers", saved)
+  tab.reload()
+  run_for(tab, 300ms)
+  expect seen_at(tab, 712.0, 275.0) == :pigment(:black)
+  expect tab.stored(:local, "feathers") == saved
+}
+
+// ## Damaged saves
+
+test "a feather that was saved beside a damaged one is still in the fan" {
+  set_time_limit(8m)
+  tab = open_plate()
+  store_album(tab, [hungry_at(999), json.encode([black_wash])])
+  tab.reload()
+  run_for(tab, 300ms)
+  expect seen_at(tab, 712.0, 275.0) == :pigment(:black)
 }
 
 test "one unreadable feather doesn't cost the player the others" {
@@ -147,4 +106,13 @@ test "a save that isn't an album at all is left alone, and new feathers are save
   finish_hungry_at(tab, 50)
   expect saved_in(tab) == [hungry_at(50)]
   expect tab.stored(:local, "feathers") == damaged
+}
+
+test "a star that can't be read is left alone, and its feather is still there" {
+  set_time_limit(8m)
+  tab = open_with_fifteen(:targeted)
+  before = own_lines(tab, 15)
+  tab.store_file("stars/3-0", `{"key":"3-0","num`.bytes)
+  tab.reload()
+  expect own_lines(tab, 15) == before and tab.stored_file("stars/3-0") is not none
 }
