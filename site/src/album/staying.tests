@@ -40,13 +40,14 @@ fn fan_from(saved: [Saved]) -> Fan {
   made
 }
 
-// The two Maps stand for the records, and some of the feathers have the same moves. The stars are
-// saved as an earlier version saved them, without saying which feathers have gone.
+// The two Maps stand for the records, and some of the feathers have the same moves. Each run is
+// saved both as today's page does it, and as an earlier one did, whose stars had no `gone`.
 test "after any steps, a new visit would find the fan as it is, however the saves are mixed" (
   in_album: Count,
   in_records: Count,
   steps: List<Step>,
 ) {
+  is_today = each(true, false)
   oldest = OldAlbum { feathers: List.filled_by(in_album, lean_at) }.saved()
   var records = Map.of(
     List.filled_by(in_records, it => FeatherRecord { number: it, moves: lean_at(it) }),
@@ -58,11 +59,9 @@ test "after any steps, a new visit would find the fan as it is, however the save
     roll = Roll(Stored(oldest, records, stars.values()))
     match step {
       :finish => {
-        for key in roll.before_new_feather(true).leaving {
-          _ = records.swap_remove(key)
-          _ = stars.swap_remove(key)
-        }
-
+        Departure { leaving, gone } = roll.before_new_feather(true)
+        records.retain((key, _) => not (if is_today { gone } else { leaving }).has(key))
+        stars.retain((key, _) => not leaving.has(key))
         record = FeatherRecord { number, moves: lean_at(number), target: number }
         records[record.key()] = record
         number += 1
@@ -72,7 +71,10 @@ test "after any steps, a new visit would find the fan as it is, however the save
         Keepsake { serial, attempt, .. } = shown.kept.get(index) else continue
         shown.set_star(serial, not attempt.is_starred)
         feather = roll.feathers[fan_from(roll.feathers).kept[index].serial]
-        stars[feather.key] = StarRecord(feather, shown.kept[index].attempt.is_starred, none)
+        Departure { leaving, gone } = roll.before_star()
+        if is_today { stars.retain((key, _) => not leaving.has(key)) }
+        is_starred = shown.kept[index].attempt.is_starred
+        stars[feather.key] = StarRecord(feather, is_starred, if is_today { gone } else { none })
       }
     }
 
