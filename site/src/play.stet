@@ -5,8 +5,9 @@ import ./album/forms { Saved }
 import ./rules/draft { Way }
 import ./rules/fan { Keepsake }
 import ./rules/feeding { Feeding }
-import ./rules/game { Game, Mode, Pace }
+import ./rules/game { Game, Pace }
 import ./rules/likeness { Percent, likeness }
+import ./rules/mode { Mode }
 import ./rules/pulse { Tool }
 import ./rules/rework { Request }
 import ./rules/ring { Origin, Place }

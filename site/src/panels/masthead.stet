@@ -1,7 +1,8 @@
 // The bar along the top of the page.
 import icons { Icon }
 import ../play
-import ../rules/game { Mode, Pace }
+import ../rules/game { Pace }
+import ../rules/mode { Mode }
 import ./help
 import ./reworking
 
@@ -55,10 +56,10 @@ view Transport() {
 
 view Growth() {
   <IconButton
-    name={if play.game.is_paused { "Grow" } else { "Pause" }}
+    name={if play.game.pause.is_on { "Grow" } else { "Pause" }}
     on.click={play.toggle_pause()}
   >
-    <Icon name={if play.game.is_paused { icons.play } else { icons.pause }}/>
+    <Icon name={if play.game.pause.is_on { icons.play } else { icons.pause }}/>
   </IconButton>
   <IconButton name="One moment" disabled={play.game.is_finished()} on.click={play.inch()}>
     <Icon name={icons.step_forward}/>

@@ -23,7 +23,7 @@ pub fn of(game: Game) -> Text {
     return "Touch the ring to begin. A wash makes a good start."
   }
 
-  if game.is_paused { return "Paused. You can still paint the ring." }
+  if game.pause.is_on { return "Paused. You can still paint the ring." }
   if game.follicle.feeding == :hungry { return "Hunger is marking every barb on the ring." }
   if is_running_low(game) { return "Pigment is running low, so the colors are paler." }
   game.target.note

@@ -1,4 +1,4 @@
-import ../rules/game { Mode }
+import ../rules/mode { Mode }
 
 test "the narration warns of hunger, and then of the shortage that it leaves" {
   var game = Game()

@@ -5,9 +5,12 @@ import ./birds { Bird }
 import ./fan { Attempt, Fan, Maker }
 import ./feeding { Feeding }
 import ./follicle { Cue, Follicle, Move }
+import ./mode { Mode }
+import ./pause { Pause }
 import ./pulse { Tool }
 import ./rework { Request, Rework }
 import ./ring { Place, Tick }
+import ./stroke { Stroke }
 import ./target { Target }
 
 part hands
@@ -27,26 +30,10 @@ const forgiveness = 5
 // How long it takes a finished feather to unroll and leave.
 pub const farewell_seconds = 5.0
 
-pub table Mode | label: Str | note: Str {
-  watch        | "Watch"    | "The bird makes every move"
-  guided       | "Guided"   | "The ring waits while you make each move"
-  solo         | "Solo"     | "You make every move"
-}
-
-// A brush that's being held down: where it is, and what it has dabbed in the present moment.
-// `is_guided` says that it has met the guide's mark, and `has_painted` that it has painted since
-// the latest rewind or fresh start.
-type Stroke {
-  place: Place?,
-  dabbed: Set<Place> = Set(),
-  is_guided: Bool = false,
-  has_painted: Bool = true,
-}
-
 // `progress` is how much of the present moment has passed, and `cues_done` how many of the target's
 // moves have been made. `edition` changes whenever the follicle's forecast may have. `tool` follows
 // the bird's until the player picks one in Watch, which `has_watcher_picked` records. During a
-// `rework`, the follicle stands empty. `pulses_to_start` is how many more will start a new feather.
+// `rework`, the follicle stands empty.
 pub type Game {
   pub readonly number: Size = 0,
   pub readonly target: Target = Target.numbered(0),
@@ -56,12 +43,11 @@ pub type Game {
   pub readonly mode: Mode = :watch,
   pub readonly tool: Tool = Tool { shape: :bar, breadth: :medium, pigment: :black },
   pub readonly pace: Pace = :steady,
-  pub readonly is_paused: Bool = false,
+  pub readonly pause: Pause = Pause(:watch, []),
   pub readonly progress: F64 = 0.0,
   pub readonly seconds_finished: F64 = 0.0,
   pub readonly edition: Int = 0,
   cues_done: Size = 0,
-  pulses_to_start: Int = 0,
   stroke: Stroke? = none,
   has_watcher_picked: Bool = false,
 }
@@ -212,7 +198,7 @@ pub fn Game.rewind(edit self) {
   if @follicle.now() is some(moment) { @go_back_to(max(moment - rewind_moments, 0)) }
 }
 
-// Takes back all the moves from this moment on. A player who's alone gets time to think.
+// Takes back all the moves from this moment on.
 fn Game.go_back_to(edit self, moment: Tick) {
   spec before = old @follicle
 
@@ -231,24 +217,19 @@ fn Game.go_back_to(edit self, moment: Tick) {
   )
   proof earlier_moves_come_first(@target.script, min(@cues_done, @target.script.size), moment)
   @cues_done = @target.script.count(cue => cue.moment < moment)
-  (@progress, @seconds_finished, @is_paused) = (0.0, 0.0, @mode == :solo)
-  @pulses_to_start = if @mode == :watch { 0 } else { opening_pulses(@target.script) }
-  if edit @stroke is some(held) { held.has_painted = false }
+  (@progress, @seconds_finished, @pause) = (0.0, 0.0, Pause(@mode, @target.script))
   @edition += 1
   @take_cues()
 }
 
 pub fn Game.choose_pace(edit self, chosen: Pace) { @pace = chosen }
 
-// Once a solo player has pressed Grow, the ring has started, and no pulse undoes their next Pause.
-pub fn Game.toggle_pause(edit self) {
-  @is_paused = not @is_paused
-  if @mode == :solo { @pulses_to_start = 0 }
-}
+pub fn Game.toggle_pause(edit self) { @pause.toggle(@mode) }
 
 // Grows a single moment, and stops there.
 pub fn Game.inch(edit self) {
-  (@is_paused, @progress) = (true, 0.0)
+  @pause.turn_on()
+  @progress = 0.0
   @step()
 }
 
@@ -270,7 +251,7 @@ pub fn Game.is_blank(self) -> Bool {
   @follicle.now() == 0 and @follicle.history.all(cue => cue.move is :feed(_))
 }
 
-pub fn Game.awaits_pulses(self) -> Bool { @follicle.now() == 0 and @pulses_to_start > 0 }
+pub fn Game.awaits_pulses(self) -> Bool { @pause.awaits_pulses(@follicle.now()) }
 
 pub fn Game.is_finished(self) -> Bool { @follicle.feather.is_finished() }
 
@@ -288,14 +269,14 @@ pub fn Game.grown(self) -> F64 { F64(@at_ring().feather.rows.size) + @progress }
 pub fn Game.pass_time(edit self, seconds: F64) {
   if @is_finished() {
     @seconds_finished += seconds
-    if @mode == :watch and not @is_paused and @seconds_finished > farewell_seconds + 1.0 {
+    if @mode == :watch and not @pause.is_on and @seconds_finished > farewell_seconds + 1.0 {
       @choose_target(Size.of(@number + 1) else panic("Nobody watches 2^56 feathers."))
     }
 
     return
   }
 
-  if @is_paused or @rework is not none { return }
+  if @pause.is_on or @rework is not none { return }
   @progress += seconds * @rate()
   while @progress >= 1.0 and @awaited_move() is none {
     @progress -= 1.0
@@ -326,7 +307,7 @@ pub fn Game.step(edit self) {
   if @is_finished() or @awaited_move() is not none or @rework is not none { return }
   @follicle.grow()
   @take_cues()
-  if edit @stroke is some(held) { held.dabbed = Set() }
+  if edit @stroke is some(held) { held.begin_moment() }
   @dab()
   if @is_finished() {
     attempt = Attempt { moves: @follicle.history, target: @number }
@@ -388,28 +369,14 @@ pub fn Game.feed(edit self, chosen: Feeding) {
 pub fn Game.touch(edit self, place: Place) {
   if @rework is not none { return @revise(:add(:paint(@tool, place))) }
   @take_over()
-  @count_pulse()
-  if @tool.shape == :brush {
-    @stroke = Stroke { place, dabbed: Set.of([place]), is_guided: @is_asked_for(place) }
-  }
-
-  @play(@pulse_at(place))
-}
-
-// A new feather starts to grow once it has as many pulses as the target begins with. A stroke
-// counts as one.
-fn Game.count_pulse(edit self) {
-  if not @awaits_pulses() { return }
-  @pulses_to_start -= 1
-  if @pulses_to_start == 0 { @is_paused = false }
-}
-
-fn opening_pulses(moves: [Cue]) -> Int {
-  moves.count(cue => cue.moment == 0 and cue.move is :paint(_, _))
+  if @tool.shape != :brush { return @paint(place) }
+  @stroke = Stroke(place)
+  @pause.begin_stroke()
+  @dab()
 }
 
 pub fn Game.drag(edit self, place: Place?) {
-  if edit @stroke is some(held) { held.place = place }
+  if edit @stroke is some(held) { held.move_to(place) }
   @dab()
 }
 
@@ -417,21 +384,17 @@ pub fn Game.lift(edit self) { @stroke = none }
 
 pub fn Game.is_brush_held(self) -> Bool { @stroke is not none }
 
-// A brush goes on painting for as long as it's held, but dabs each place only once in a moment.
-// Once it has met the guide's mark it paints only what's asked, since no hand can stop on time.
+// A brush goes on painting for as long as it's held.
 fn Game.dab(edit self) {
   place = @stroke?.place else return
-  is_asked = @is_asked_for(place)
-  if edit @stroke is some(held) and not held.dabbed.has(place) {
-    held.dabbed.add(place)
-    if @tool.shape != :brush or (held.is_guided and not is_asked) { return }
-    held.is_guided = is_asked
-    if not replace(edit held.has_painted, true) { @count_pulse() }
-    @play(@pulse_at(place))
-  }
+  is_asked = @awaited_move() == @pulse_at(place)
+  if edit @stroke is some(held) and held.take_turn(@tool, is_asked) { @paint(place) }
 }
 
-fn Game.is_asked_for(self, place: Place) -> Bool { @awaited_move() == @pulse_at(place) }
+fn Game.paint(edit self, place: Place) {
+  @pause.count_pulse(@tool, @follicle.now())
+  @play(@pulse_at(place))
+}
 
 // The move that a touch on this place would make.
 pub fn Game.pulse_at(self, place: Place) -> Move {

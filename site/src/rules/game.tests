@@ -113,7 +113,7 @@ test "every target but the hawk starts to grow at a solo player's first touch" (
   game.choose_mode(:solo)
   game.choose_target(number)
   game.touch(10)
-  expect game.is_paused == (number == Int(Bird.hawk))
+  expect game.pause.is_on == (number == Int(Bird.hawk))
 }
 
 test "a rewind takes back a mistake, and the pigment that it cost" {
@@ -123,7 +123,7 @@ test "a rewind takes back a mistake, and the pigment that it cost" {
   game.feed(:hungry)
   for _ in 0..20 { game.step() }
   game.rewind()
-  expect game.follicle == before and game.is_paused
+  expect game.follicle == before and game.pause.is_on
 }
 
 fn guided(number: Size) -> Game {
@@ -187,7 +187,7 @@ fn copy_by_hand(number: Size) -> Game {
     }
 
     play_for(edit game, 2)
-    if not game.is_paused { game.toggle_pause() }
+    if not game.pause.is_on { game.toggle_pause() }
   }
 
   finish(edit game)
@@ -398,7 +398,7 @@ test "a solo ring starts by itself just once, when it has had its touches or str
       (has_started, is_paused) = (true, false)
     }
 
-    expect game.is_paused == is_paused
+    expect game.pause.is_on == is_paused
   }
 }
 
