@@ -2,29 +2,6 @@
 // runs this.
 part of game
 
-// Whatever move a target is made of, a solo player's hands can do just the same to the follicle.
-pub proof fn a_player_can_make_any_move(game: Game, move: Move) {
-  require game.mode == :solo and game.rework is none
-  claim identical(by_hand(game, move), by_script(game.follicle, move))
-}
-
-fn by_hand(take game: Game, move: Move) -> Follicle {
-  match move {
-    :feed(chosen) => game.feed(chosen)
-    :paint(tool, place) => {
-      game.pick_up(tool)
-      game.touch(place)
-    }
-  }
-
-  game.follicle
-}
-
-fn by_script(take grower: Follicle, move: Move) -> Follicle {
-  grower.make(move)
-  grower
-}
-
 // From any state of the game, a solo player who makes a target's moves grows just its feather.
 pub fn grow_by_hand(take game: Game, number: Size) -> Game {
   claim result.mode == :solo and identical(result.target, Target.numbered(number))
@@ -97,12 +74,18 @@ fn wait_for(edit game: Game, moment: Int) {
   }
 }
 
+// Whatever the move, a solo player's hands do just the same to the follicle as a script does. The
+// proofs above start a new feather, and compare only what it grows into. The first claim here covers
+// the whole follicle at any point in Solo, even with a brush held or the feather finished.
 fn make_by_hand(edit game: Game, move: Move) {
-  proved require is_copying(game, game.target) and not game.is_finished()
-  claim is_copying(game, old game.target)
-    and identical(game.follicle.feather, old game.follicle.feather)
-  claim game.follicle.history
-    == old game.follicle.history + [Cue { moment: game.follicle.feather.rows.size, move }]
+  proved require game.mode == :solo and game.rework is none
+  claim identical(game.follicle, by_script(old game.follicle, move))
+  claim if old game.stroke is none { is_copying(game, old game.target) }
+  claim identical(game.follicle.feather, old game.follicle.feather)
+  claim if not game.is_finished() {
+    game.follicle.history
+      == old game.follicle.history + [Cue { moment: game.follicle.feather.rows.size, move }]
+  }
 
   match move {
     :feed(chosen) => game.feed(chosen)
@@ -112,4 +95,9 @@ fn make_by_hand(edit game: Game, move: Move) {
       game.lift()
     }
   }
+}
+
+fn by_script(take grower: Follicle, move: Move) -> Follicle {
+  grower.make(move)
+  grower
 }

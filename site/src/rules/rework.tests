@@ -1,4 +1,4 @@
-// The ticket numbers moments from 1, and the code from 0.
+// The page numbers moments from 1, and the code from 0.
 import ./birds { Bird }
 import ./likeness { likeness, misses }
 import ./pulse { Pigment, Tool }

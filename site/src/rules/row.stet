@@ -35,7 +35,6 @@ pub fn Row.new(wanted: [Pigment], reach: Reach, feeding: Feeding, allowance: Siz
   require wanted.size == place_count
   spec colored = colored_count(wanted, reach)
   claim result.is_made_from(wanted, reach, feeding, allowance)
-  claim result.reach == reach and result.feeding == feeding
   claim result.pigment_used() == colored * fair_share(allowance, colored)
   claim result.pigment_used() <= allowance
 
