@@ -4,7 +4,7 @@ import shading { Vec2, vec2 }
 import ../album/album
 import ../play
 import ../rules/fan
-import ./masthead { IconButton }
+import ./buttons { NamedButton }
 import ./narration
 import ./timeline
 
@@ -39,19 +39,20 @@ view Headings() {
   </Caption>
   <Caption at={vec2(board.target_x, heading_y)}>
     <div class="cluster">
-      <IconButton
+      <NamedButton
+        class="ghost icon"
         name="Previous target"
         disabled={play.game.number == 0}
         on.click={play.turn_target(-1)}
       >
         <Icon name={icons.chevron_left}/>
-      </IconButton>
+      </NamedButton>
       <div class="target">
         <h2>"Target {play.game.number + 1}"</h2><p>{play.game.target.name}</p>
       </div>
-      <IconButton name="Next target" on.click={play.turn_target(1)}>
+      <NamedButton class="ghost icon" name="Next target" on.click={play.turn_target(1)}>
         <Icon name={icons.chevron_right}/>
-      </IconButton>
+      </NamedButton>
     </div>
   </Caption>
 }
@@ -93,9 +94,9 @@ view FanLine() {
 
   <Caption at={play.board.below_ring()}>
     <div class="cluster fan-line">
-      <IconButton name="Older feather" on.click={play.step_feather(:back)}>
+      <NamedButton class="ghost icon" name="Older feather" on.click={play.step_feather(:back)}>
         <Icon name={icons.chevron_left}/>
-      </IconButton>
+      </NamedButton>
       <p class="narration" role="status">
         "{@words} "
         if play.chosen_feather is some(chosen) {
@@ -106,9 +107,9 @@ view FanLine() {
           }
         }
       </p>
-      <IconButton name="Newer feather" on.click={play.step_feather(:on)}>
+      <NamedButton class="ghost icon" name="Newer feather" on.click={play.step_feather(:on)}>
         <Icon name={icons.chevron_right}/>
-      </IconButton>
+      </NamedButton>
     </div>
   </Caption>
 }

@@ -3,8 +3,9 @@ import icons { Icon }
 import ../play
 import ../rules/game { Pace }
 import ../rules/mode { Mode }
+import ./buttons { NamedButton }
 import ./help
-import ./reworking
+import ./rework_controls
 
 pub view Masthead() {
   <header>
@@ -21,7 +22,7 @@ pub view Masthead() {
       }
     </div>
     <Transport/>
-    if play.game.rework is some(open) { <reworking.FeatherControls open={open}/> }
+    if play.game.rework is some(open) { <rework_controls.FeatherControls open={open}/> }
     <div class="segmented">
       <button
         aria-pressed={play.is_fan_spread}
@@ -31,39 +32,46 @@ pub view Masthead() {
         "Fan"
       </button>
     </div>
-    <IconButton name="How it works" on.click={play.show_help(true)}>
+    <NamedButton class="ghost icon" name="How it works" on.click={play.show_help(true)}>
       <Icon name={icons.info}/>
-    </IconButton>
+    </NamedButton>
   </header>
   if play.shows_help { <help.Help on.close={play.show_help(false)}/> }
 }
 
 view Transport() {
   <div class="cluster" role="group" aria-label="Time">
-    <IconButton name="Start over" on.click={play.start_over()}>
+    <NamedButton class="ghost icon" name="Start over" on.click={play.start_over()}>
       <Icon name={icons.rotate_ccw}/>
-    </IconButton>
-    <IconButton
+    </NamedButton>
+    <NamedButton
+      class="ghost icon"
       name="Rewind"
       disabled={play.game.unrolled().feather.is_finished()}
       on.click={play.rewind()}
     >
       <Icon name={icons.rewind}/>
-    </IconButton>
+    </NamedButton>
     if not play.is_reworking { <Growth/> }
   </div>
 }
 
 view Growth() {
-  <IconButton
+  <NamedButton
+    class="ghost icon"
     name={if play.game.pause.is_on { "Grow" } else { "Pause" }}
     on.click={play.toggle_pause()}
   >
     <Icon name={if play.game.pause.is_on { icons.play } else { icons.pause }}/>
-  </IconButton>
-  <IconButton name="One moment" disabled={play.game.is_finished()} on.click={play.inch()}>
+  </NamedButton>
+  <NamedButton
+    class="ghost icon"
+    name="One moment"
+    disabled={play.game.is_finished()}
+    on.click={play.inch()}
+  >
     <Icon name={icons.step_forward}/>
-  </IconButton>
+  </NamedButton>
   <div class="segmented pace" role="group" aria-label="Pace">
     for pace in Pace.all {
       <button aria-pressed={play.game.pace == pace} on.click={play.choose_pace(pace)}>
@@ -71,8 +79,4 @@ view Growth() {
       </button>
     }
   </div>
-}
-
-pub view IconButton(name: Str, children: view(), ...button) {
-  <button class="ghost icon" aria-label={name} data-tip={name} ...>children()</button>
 }

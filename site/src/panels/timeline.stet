@@ -4,8 +4,8 @@ import ../play
 import ../rules/rework { Rework }
 import ../rules/ring { moment_count }
 import ../scene/markers { Marker }
+import ./buttons { Glyph }
 import ./narration
-import ./toolbox
 
 pub view Timeline(open: Rework) {
   board = play.board
@@ -48,7 +48,7 @@ view MarkerButton(marker: Marker, is_chosen: Bool) {
     match marker.gesture.move {
       :feed(feeding) => <span class="meal meal-{feeding.name}"></span>
       :paint(tool, _) => <span class="swatch-{tool.pigment.name}">
-        <toolbox.Glyph shape={tool.shape}/>
+        <Glyph shape={tool.shape}/>
       </span>
     }
   </button>

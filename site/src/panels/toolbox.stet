@@ -2,55 +2,60 @@
 import ../play
 import ../rules/feeding { Feeding }
 import ../rules/pulse { Breadth, Pigment, Shape, Tool }
-import ./reworking
+import ./buttons { Glyph, Group, NamedButton }
+import ./rework_controls
 
 live tool = play.game.tool
 
 pub view Toolbox() {
   <footer>
-    if play.game.rework is some(open) { <reworking.MoveControls open={open}/> }
+    if play.game.rework is some(open) { <rework_controls.MoveControls open={open}/> }
     <Group name="Pulse">
       for shape in Shape.all {
-        <Choice
+        <NamedButton
+          class="icon"
           name={shape.label}
-          is_chosen={@tool.shape == shape}
-          on.choose={play.pick_up(Tool { ..@tool, shape })}
+          aria-pressed={@tool.shape == shape}
+          on.click={play.pick_up(Tool { ..@tool, shape })}
         >
           <Glyph shape={shape}/>
-        </Choice>
+        </NamedButton>
       }
     </Group>
     <Group name="Size">
       for breadth in Breadth.all {
-        <Choice
+        <NamedButton
+          class="icon"
           name={breadth.label}
-          is_chosen={@tool.breadth == breadth}
-          on.choose={play.pick_up(Tool { ..@tool, breadth })}
+          aria-pressed={@tool.breadth == breadth}
+          on.click={play.pick_up(Tool { ..@tool, breadth })}
         >
           <svg viewBox="0 0 24 24" aria-hidden="true">
             <circle cx="12" cy="12" r={3 + 3 * Int(breadth)}/>
           </svg>
-        </Choice>
+        </NamedButton>
       }
     </Group>
     <Group name="Mirror">
-      <Choice
+      <NamedButton
+        class="icon"
         name="Both sides"
-        is_chosen={@tool.is_mirrored}
-        on.choose={play.pick_up(Tool { ..@tool, is_mirrored: not @tool.is_mirrored })}
+        aria-pressed={@tool.is_mirrored}
+        on.click={play.pick_up(Tool { ..@tool, is_mirrored: not @tool.is_mirrored })}
       >
         <svg viewBox="0 0 24 24" aria-hidden="true"><path d="M10 4v16H2zM14 4v16h8z"/></svg>
-      </Choice>
+      </NamedButton>
     </Group>
     <Group name="Pigment">
       for pigment in Pigment.all {
-        <Choice
+        <NamedButton
+          class="icon"
           name={pigment.label}
-          is_chosen={@tool.pigment == pigment}
-          on.choose={play.pick_up(Tool { ..@tool, pigment })}
+          aria-pressed={@tool.pigment == pigment}
+          on.click={play.pick_up(Tool { ..@tool, pigment })}
         >
           <span class="swatch swatch-{pigment.name}"></span>
-        </Choice>
+        </NamedButton>
       }
     </Group>
     <Group name="Feeding">
@@ -65,36 +70,4 @@ pub view Toolbox() {
       }
     </Group>
   </footer>
-}
-
-pub view Group(name: Str, children: view()) {
-  <div class="group" role="group" aria-label={name}>
-    <small aria-hidden="true">{name}</small>
-    <div class="segmented">children()</div>
-  </div>
-}
-
-view Choice(name: Str, is_chosen: Bool, on.choose, children: view()) {
-  <button
-    class="icon"
-    aria-label={name}
-    data-tip={name}
-    aria-pressed={is_chosen}
-    on.click={on.choose()}
-  >
-    children()
-  </button>
-}
-
-pub view Glyph(shape: Shape) {
-  <svg viewBox="0 0 24 24" aria-hidden="true"><path fill-rule="evenodd" d={outline(shape)}/></svg>
-}
-
-table outline(shape: Shape) -> Literal {
-  :wash    => "M4 4h16v10l-3 5-2-4-3 6-3-6-2 4-3-5z"
-  :bar     => "M3 9h18v6H3z"
-  :chevron => "M12 5l9 8v6l-9-8-9 8v-6z"
-  :spot    => "M12 5a7 7 0 100 14 7 7 0 000-14z"
-  :eye     => "M12 2a10 10 0 100 20 10 10 0 000-20zm0 2.5a7.5 7.5 0 100 15 7.5 7.5 0 000-15zm0 4.5a4 4 0 100 8 4 4 0 000-8z"
-  :brush   => "M17 2C4 6 6 11 10 14c2 2 0 5-4 8 13-3 12-8 8-11-2-2-1-6 3-9z"
 }

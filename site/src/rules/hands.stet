@@ -75,8 +75,8 @@ fn wait_for(edit game: Game, moment: Int) {
 }
 
 // Whatever the move, a solo player's hands do just the same to the follicle as a script does. The
-// proofs above start a new feather, and compare only what it grows into. The first claim here covers
-// the whole follicle at any point in Solo, even with a brush held or the feather finished.
+// proofs above start a new feather, and compare only what it grows into. The first claim here
+// covers the whole follicle at any point in Solo, even with a brush held or the feather finished.
 fn make_by_hand(edit game: Game, move: Move) {
   proved require game.mode == :solo and game.rework is none
   claim identical(game.follicle, by_script(old game.follicle, move))

@@ -4,7 +4,7 @@ import ../play
 import ../rules/draft { Change }
 import ../rules/rework { Rework }
 import ../rules/ring
-import ./toolbox { Group }
+import ./buttons { Group, NamedButton }
 
 pub view FeatherControls(open: Rework) {
   <div class="feather-controls" role="group" aria-label="Reworked feather">
@@ -29,33 +29,33 @@ pub view MoveControls(open: Rework) {
 
   <div class="move-controls">
     <Group name="Moment">
-      <Control name="Previous moment" is_allowed={moment > 1} on.press={play.step_moment(-1)}>
+      <NamedButton name="Previous moment" disabled={moment == 1} on.click={play.step_moment(-1)}>
         <Icon name={icons.minus}/>
-      </Control>
+      </NamedButton>
       <span class="moment">{moment}</span>
-      <Control
+      <NamedButton
         name="Next moment"
-        is_allowed={moment < ring.moment_count}
-        on.press={play.step_moment(1)}
+        disabled={moment == ring.moment_count}
+        on.click={play.step_moment(1)}
       >
         <Icon name={icons.plus}/>
-      </Control>
+      </NamedButton>
     </Group>
     <Group name="Choose">
-      <Control
+      <NamedButton
         name="Previous move"
-        is_allowed={open.neighbor(:back) is not none}
-        on.press={play.step_move(:back)}
+        disabled={open.neighbor(:back) is none}
+        on.click={play.step_move(:back)}
       >
         <Icon name={icons.skip_back}/><span class="roomy">"Previous move"</span>
-      </Control>
-      <Control
+      </NamedButton>
+      <NamedButton
         name="Next move"
-        is_allowed={open.neighbor(:on) is not none}
-        on.press={play.step_move(:on)}
+        disabled={open.neighbor(:on) is none}
+        on.click={play.step_move(:on)}
       >
         <span class="roomy">"Next move"</span><Icon name={icons.skip_forward}/>
-      </Control>
+      </NamedButton>
     </Group>
     <Group name="Shift">
       <ChangeControl open={open} name="Earlier" change={:shift(:back)}>"Earlier"</ChangeControl>
@@ -78,17 +78,11 @@ pub view MoveControls(open: Rework) {
 }
 
 view ChangeControl(open: Rework, name: Str, change: Change, children: view()) {
-  <Control
+  <NamedButton
     name={name}
-    is_allowed={open.allows(:change(change))}
-    on.press={play.revise(:change(change))}
+    disabled={not open.allows(:change(change))}
+    on.click={play.revise(:change(change))}
   >
     children()
-  </Control>
-}
-
-view Control(name: Str, is_allowed: Bool, on.press, children: view()) {
-  <button aria-label={name} data-tip={name} disabled={not is_allowed} on.click={on.press()}>
-    children()
-  </button>
+  </NamedButton>
 }
