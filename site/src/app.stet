@@ -8,7 +8,6 @@ import widgets/tooltips
 import ./panels/captions
 import ./panels/keys
 import ./panels/masthead
-import ./panels/rework_keys
 import ./panels/toolbox
 import ./panels/warnings
 import ./play
@@ -58,10 +57,7 @@ view Plate() {
   <div
     class="plate light"
     class.reworking={play.is_reworking}
-    on.keydown={
-      if @listener.press(event, rework_keys.commands) is some(key) { return rework_keys.run(key) }
-      if @listener.press(event, keys.commands) is some(key) { keys.run(key, event) }
-    }
+    on.keydown={if @listener.press(event, keys.commands) is some(key) { keys.run(key, event) }}
     on.keyup={keys.release(event)}
   >
     <masthead.Masthead/>

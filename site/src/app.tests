@@ -4,7 +4,7 @@ import ./support/looking {
   brightness_at, is_dotted_at, point_at_ring, run_for, seen_at, seen_on_ring, touch_ring,
 }
 import ./support/playing {
-  click_each, click_often, is_pressed, open_plate, open_quietly, press, score, wait_until_finished,
+  click_each, click_often, open_plate, open_quietly, score, wait_until_finished,
 }
 
 with test_tabs
@@ -234,13 +234,4 @@ test "the dotted line goes while the fan is spread, and is back once it folds" {
   tab.click("Fan")
   run_for(tab, 1500ms)
   expect is_dotted_at(tab, 0.12, spread: 0, grown: 20)
-}
-
-test "the keys choose a pulse, aim it and paint it" {
-  set_time_limit(8m)
-  tab = open_plate()
-  press(tab, "p q e e e e right right x a")
-  expect ["Brush", "Red", "Fed"].all(name => is_pressed(tab, name))
-  run_for(tab, 300ms)
-  expect seen_on_ring(tab, 52, 0.912) == :pigment(:red)
 }

@@ -2,7 +2,6 @@
 import widgets/dialog
 import widgets/shortcuts
 import ./keys
-import ./rework_keys
 
 pub view Help(on.close) {
   <dialog.Dialog class="help" aria-label="How it works" on.close={on.close()}>
@@ -43,10 +42,12 @@ pub view Help(on.close) {
       "and stays from visit to visit until you unstar it. Up to 14 can have a star, which leaves a "
       "place for your newest."
     </p>
-    <details><summary>"Keys"</summary><shortcuts.Sheet commands={keys.commands}/></details>
+    <details>
+      <summary>"Keys"</summary><shortcuts.Sheet commands={keys.commands_for(:growing)}/>
+    </details>
     <details>
       <summary>"Keys for starring and reworking"</summary>
-      <shortcuts.Sheet commands={rework_keys.all}/>
+      <shortcuts.Sheet commands={keys.commands_for(:finished)}/>
     </details>
     <button class="primary" on.click={on.close()}>"Close"</button>
   </dialog.Dialog>

@@ -39,11 +39,11 @@ test "no control keeps a shortcut for itself, wherever Tab puts the focus" {
   }
 }
 
-// Presses the shortcuts in an order in which each has something to show, and notes what the page
-// shows after each, apart from which pace is on.
+// Presses the shortcuts for a growing feather, in an order in which each has something to show, and
+// notes what the page shows after each, apart from which pace is on.
 fn after_each_shortcut(tab: BrowserTab) -> List<Text> {
   order = ". t up left down right t t r q w e m right x a s p f".words().list()
-  expect Key.all.all(it => order.has(it.keys))
+  expect Key.all.all(it => it.topic == :finished or order.has(it.keys))
   pace = choice_in(tab, "Pace")
   order.map(key => {
     tab.press(key)

@@ -1,7 +1,7 @@
 import json
 import test_tabs { open_tab }
 import ../rules/follicle { Cue }
-import ../support/playing { click_each, is_pressed, press }
+import ../support/playing { click_each, press }
 import ../support/storing { records_in }
 
 // The proof that a player can make any move stops at the game, so this goes on to the controls.
@@ -29,11 +29,4 @@ test "each control makes the move that it names, at any place on the ring" with 
 
   press(tab, ".", times: 330 - 96)
   expect records_in(tab, [json.encode(expected)]).size == 1
-}
-
-test "Q, W and E go round from the last choice to the first" with test_tabs {
-  tab = open_tab("/")
-  click_each(tab, ["Brush", "Large", "White"])
-  press(tab, "q w e")
-  expect ["Wash", "Small", "Black"].all(name => is_pressed(tab, name))
 }

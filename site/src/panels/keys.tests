@@ -1,6 +1,9 @@
 import test_tabs { BrowserTab, role }
 import ../support/choosing { fan_lines, is_jay_drawn_starred, late_jay, starred_jay }
-import ../support/playing { go_to, line, open_quietly, press, score }
+import ../support/looking { run_for, seen_on_ring }
+import ../support/playing {
+  click_each, go_to, is_pressed, line, open_plate, open_quietly, press, score,
+}
 
 with test_tabs
 
@@ -112,4 +115,20 @@ test "Page Down stops at the last moment, where each A adds a feeding until ther
   press(tab, "a a a")
   expect tab.is_visible("15 moves") and line(tab) == "Hungry, moment 330"
   expect score(tab) == "100% match" and tab.is_disabled("Later") and tab.is_enabled("Keep")
+}
+
+test "Q, W and E go round from the last choice to the first" {
+  tab = test_tabs.open_tab("/")
+  click_each(tab, ["Brush", "Large", "White"])
+  press(tab, "q w e")
+  expect ["Wash", "Small", "Black"].all(name => is_pressed(tab, name))
+}
+
+test "the keys choose a pulse, aim it and paint it" {
+  set_time_limit(8m)
+  tab = open_plate()
+  press(tab, "p q e e e e right right x a")
+  expect ["Brush", "Red", "Fed"].all(name => is_pressed(tab, name))
+  run_for(tab, 300ms)
+  expect seen_on_ring(tab, 52, 0.912) == :pigment(:red)
 }
