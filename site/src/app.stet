@@ -10,7 +10,14 @@ import ./panels/keys
 import ./panels/masthead
 import ./panels/toolbox
 import ./panels/warnings
-import ./play
+import ./play/clock
+import ./play/hands
+import ./play/keeping
+import ./play/picture
+import ./play/pointing
+import ./play/reworking
+import ./play/sitting
+import ./play/spread
 import ./scene/scene { Scene }
 
 var screen: HTMLCanvasElement? = none
@@ -32,23 +39,29 @@ task find_gpu {
 task animate {
   run while @has_gpu == true and @screen is some(canvas)
 
-  var shown = Scene(play.game), last_frame = await Window.next_frame()
+  var shown = Scene(sitting.game), last_frame = await Window.next_frame()
   loop {
     now = await Window.next_frame()
 
     // A hidden tab gets no frames, so the gap is limited.
     seconds = min((now - last_frame) / 1000.0, 0.25)
     last_frame = now
-    play.pass_time(seconds)
+    clock.pass_time(seconds)
     graphics.resize_to_display(canvas)
-    play.resize(vec2(F32(max(canvas.client_width, 1)), F32(max(canvas.client_height, 1))))
-    shown.follow(play.game, play.attention, play.shows_misses, play.chosen_feather?.serial, seconds)
-    shown.draw(canvas, play.game, play.attention, play.board, F32(play.time))
+    picture.resize(vec2(F32(max(canvas.client_width, 1)), F32(max(canvas.client_height, 1))))
+    shown.follow(
+      sitting.game,
+      pointing.attention,
+      reworking.shows_misses,
+      spread.chosen_feather?.serial,
+      seconds,
+    )
+    shown.draw(canvas, sitting.game, pointing.attention, picture.board, F32(picture.time))
   }
 }
 
 view Page() {
-  if play.has_begun { <Plate/> }
+  if keeping.has_begun { <Plate/> }
 }
 
 view Plate() {
@@ -56,22 +69,22 @@ view Plate() {
 
   <div
     class="plate light"
-    class.reworking={play.is_reworking}
+    class.reworking={sitting.is_reworking}
     on.keydown={if @listener.press(event, keys.commands) is some(key) { keys.run(key, event) }}
-    on.keyup={keys.release(event)}
+    on.keyup={hands.follow_key_up(event)}
   >
     <masthead.Masthead/>
     <main>
       <canvas
-        class.pointing={play.attention is not :nothing}
+        class.pointing={pointing.attention is not :nothing}
         role="img"
         aria-label="A ring of cells to paint, the feather that it's growing, a target, and a fan of finished feathers"
         on.mount={@screen = element}
-        on.pointerdown={if event.button == 0 { play.follow_pointer(event, :down) }}
-        on.pointermove={play.follow_pointer(event, :move)}
-        on.pointerup={play.follow_pointer(event, :up)}
-        on.pointercancel={play.follow_pointer(event, :away)}
-        on.pointerleave={play.follow_pointer(event, :away)}
+        on.pointerdown={if event.button == 0 { hands.follow_pointer(event, :down) }}
+        on.pointermove={hands.follow_pointer(event, :move)}
+        on.pointerup={hands.follow_pointer(event, :up)}
+        on.pointercancel={hands.follow_pointer(event, :away)}
+        on.pointerleave={hands.follow_pointer(event, :away)}
       ></canvas>
       if @has_gpu == false {
         <p class="apology" role="alert">"This page needs a browser that has WebGPU."</p>

@@ -2,39 +2,44 @@
 import icons { Icon }
 import shading { Vec2, vec2 }
 import ../album/album
-import ../play
+import ../play/keeping
+import ../play/picture
+import ../play/pointing
+import ../play/reworking
+import ../play/sitting
+import ../play/spread
 import ../rules/fan
 import ./buttons { NamedButton }
 import ./narration
 import ./timeline
 
 pub view Captions() {
-  if play.is_fan_spread {
+  if spread.is_open {
     <FanLine/>
   } else {
     <Headings/>
     <RingLabels/>
-    if play.game.rework is some(open) { <timeline.Timeline open={open}/> }
+    if sitting.game.rework is some(open) { <timeline.Timeline open={open}/> }
     <Narration/>
   }
 }
 
 view Headings() {
-  board = play.board
+  board = picture.board
   heading_y = board.top * 0.45
 
-  if play.game.rework is some(open) {
+  if sitting.game.rework is some(open) {
     <Caption at={vec2(board.tube_x, heading_y)}>
       <h2>"Rework"</h2>
       <p class="moves">{open.sheet.draft.gestures().size.with_noun("move", "moves")}</p>
     </Caption>
-  } else if not play.game.has_reached_fan() {
+  } else if not sitting.game.has_reached_fan() {
     <Caption at={vec2(board.tube_x, heading_y)}><h2>"In its tube"</h2><p>"as it grows"</p></Caption>
   }
   <Caption at={vec2(board.feather_x, heading_y)}>
     <h2>"Unrolled"</h2>
     <p class="score">
-      if play.game.unrolled().now() == 0 { "not yet begun" } else { "{play.score}% match" }
+      if sitting.game.unrolled().now() == 0 { "not yet begun" } else { "{sitting.score}% match" }
     </p>
   </Caption>
   <Caption at={vec2(board.target_x, heading_y)}>
@@ -42,15 +47,15 @@ view Headings() {
       <NamedButton
         class="ghost icon"
         name="Previous target"
-        disabled={play.game.number == 0}
-        on.click={play.turn_target(-1)}
+        disabled={sitting.game.number == 0}
+        on.click={sitting.turn_target(-1)}
       >
         <Icon name={icons.chevron_left}/>
       </NamedButton>
       <div class="target">
-        <h2>"Target {play.game.number + 1}"</h2><p>{play.game.target.name}</p>
+        <h2>"Target {sitting.game.number + 1}"</h2><p>{sitting.game.target.name}</p>
       </div>
-      <NamedButton class="ghost icon" name="Next target" on.click={play.turn_target(1)}>
+      <NamedButton class="ghost icon" name="Next target" on.click={sitting.turn_target(1)}>
         <Icon name={icons.chevron_right}/>
       </NamedButton>
     </div>
@@ -58,7 +63,7 @@ view Headings() {
 }
 
 view RingLabels() {
-  (center, down) = (play.board.face.center, vec2(0, play.board.face.radius))
+  (center, down) = (picture.board.face.center, vec2(0, picture.board.face.radius))
 
   <Caption at={center - down * 0.72}><p class="part shaft">"shaft"</p></Caption>
   <Caption at={center - down * 0.37}><p class="part">"pigment store"</p></Caption>
@@ -66,19 +71,19 @@ view RingLabels() {
 }
 
 view Narration() {
-  <Caption at={play.board.below_ring()}>
+  <Caption at={picture.board.below_ring()}>
     <p class="narration" role="status">
-      if play.attention is :tracing(found) {
+      if pointing.attention is :tracing(found) {
         {narration.of_speck(found.speck)}
       } else {
-        {narration.of(play.game)}
+        {narration.of(sitting.game)}
       }
-      if play.game.is_finished() and play.game.mode != :watch {
+      if sitting.game.is_finished() and sitting.game.mode != :watch {
         <wbr/>
         <span class="offers">
-          <button class="link" on.click={play.start_over()}>"Try again"</button>
-          <button class="link" on.click={play.open()}>"Rework"</button>
-          <button class="link" on.click={play.turn_target(1)}>"Next feather"</button>
+          <button class="link" on.click={sitting.start_over()}>"Try again"</button>
+          <button class="link" on.click={reworking.open()}>"Rework"</button>
+          <button class="link" on.click={sitting.turn_target(1)}>"Next feather"</button>
         </span>
       }
     </p>
@@ -86,28 +91,28 @@ view Narration() {
 }
 
 view FanLine() {
-  live words: Text = if play.chosen_feather is some(chosen) {
+  live words: Text = if spread.chosen_feather is some(chosen) {
     narration.of_feather(chosen)
   } else {
     "Choose a feather to rework it."
   }
 
-  <Caption at={play.board.below_ring()}>
+  <Caption at={picture.board.below_ring()}>
     <div class="cluster fan-line">
-      <NamedButton class="ghost icon" name="Older feather" on.click={play.step_feather(:back)}>
+      <NamedButton class="ghost icon" name="Older feather" on.click={spread.step(:back)}>
         <Icon name={icons.chevron_left}/>
       </NamedButton>
       <p class="narration" role="status">
         "{@words} "
-        if play.chosen_feather is some(chosen) {
+        if spread.chosen_feather is some(chosen) {
           if chosen.maker == :player {
             <OwnOffers is_starred={chosen.attempt.is_starred}/>
           } else {
-            <button class="link" on.click={play.open()}>"Rework"</button>
+            <button class="link" on.click={reworking.open()}>"Rework"</button>
           }
         }
       </p>
-      <NamedButton class="ghost icon" name="Newer feather" on.click={play.step_feather(:on)}>
+      <NamedButton class="ghost icon" name="Newer feather" on.click={spread.step(:on)}>
         <Icon name={icons.chevron_right}/>
       </NamedButton>
     </div>
@@ -121,13 +126,13 @@ view OwnOffers(is_starred: Bool) {
       if is_starred { "Starred. " }
       if album.is_unavailable {
         "Saves couldn't be read. "
-      } else if not is_starred and play.is_out_of_stars {
+      } else if not is_starred and keeping.is_out_of_stars {
         "All {fan.most_starred} stars are in use. "
       }
     </span>
-    <button class="link" on.click={play.open()}>"Rework"</button>
+    <button class="link" on.click={reworking.open()}>"Rework"</button>
     " "
-    <button class="link" disabled={not play.can_toggle_star} on.click={play.toggle_star()}>
+    <button class="link" disabled={not keeping.can_toggle_star} on.click={keeping.toggle_star()}>
       if is_starred { "Unstar" } else { "Star" }
     </button>
   </span>
@@ -135,7 +140,7 @@ view OwnOffers(is_starred: Bool) {
 
 // Centers its children on a point of the board.
 view Caption(at: Vec2, children: view()) {
-  percent = play.board.to_canvas(at) * 100
+  percent = picture.board.to_canvas(at) * 100
 
   <div class="caption" style.left="{percent.x}%" style.top="{percent.y}%">children()</div>
 }

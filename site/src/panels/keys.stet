@@ -1,6 +1,12 @@
 // The keyboard's shortcuts. With one hand on these, the other can stay on the ring.
 import widgets/shortcuts { Command }
-import ../play
+import ../play/controls
+import ../play/hands
+import ../play/keeping
+import ../play/pointing
+import ../play/reworking
+import ../play/sitting
+import ../play/spread
 import ../rules/feeding { Feeding }
 import ../rules/pulse { Breadth, Pigment, Shape, Tool }
 
@@ -52,82 +58,58 @@ pub fn commands_for(topic: Topic) -> List<Command<Key>> { all.filter(it => it.id
 
 // The shortcuts that apply now.
 pub live commands = all.filter(command => match command.id {
-  :older | :newer => play.is_fan_spread
-  :star => play.can_toggle_star
-  :open => play.offered is not none
+  :older | :newer => spread.is_open
+  :star => keeping.can_toggle_star
+  :open => reworking.offered is not none
   // A trace has these two arrows for itself.
-  :moment_back | :moment_on => play.is_reworking and play.attention is not :tracing(_)
-  else => command.id.topic == :growing or play.is_reworking
+  :moment_back | :moment_on => sitting.is_reworking and pointing.attention is not :tracing(_)
+  else => command.id.topic == :growing or sitting.is_reworking
 })
 
-// The code of the key that's painting, which is held down as a pointer would be.
-var held: Text? = none
-
-// A key that's let go in another window is never reported.
-task let_go_on_blur {
-  run while @held is not none
-
-  await Window.wait_for(["blur"])
-  let_go()
-}
-
-pub fn release(event: KeyEvent) {
-  if @held == event.code { let_go() }
-}
-
-fn hold(event: KeyEvent) {
-  if event.repeat { return }
-  @held = event.code
-  play.press_key()
-}
-
-fn let_go() {
-  @held = none
-  play.release_key()
-}
-
 pub fn run(pressed: Key, event: KeyEvent) {
-  tool = play.game.tool
+  tool = sitting.game.tool
   match pressed {
-    :older => play.step_feather(:back)
-    :newer => play.step_feather(:on)
-    :star => play.toggle_star()
-    :open => play.open()
-    :moment_back => play.step_moment(-1)
-    :moment_on => play.step_moment(1)
-    :leap_back => play.step_moment(-10)
-    :leap_on => play.step_moment(10)
-    :previous => play.step_move(:back)
-    :next => play.step_move(:on)
-    :earlier => play.revise(:change(:shift(:back)))
-    :later => play.revise(:change(:shift(:on)))
-    :turn_back => play.revise(:change(:turn(:back)))
-    :turn_on => play.revise(:change(:turn(:on)))
-    :remove => play.revise(:change(:remove))
-    :undo => play.revise(:undo)
-    :misses => play.toggle_misses()
-    :keep => play.keep()
-    :shape => play.pick_up(Tool { ..tool, shape: after(Shape.all, Int(tool.shape)) })
-    :breadth => play.pick_up(Tool { ..tool, breadth: after(Breadth.all, Int(tool.breadth)) })
-    :pigment => play.pick_up(Tool { ..tool, pigment: after(Pigment.all, Int(tool.pigment)) })
-    :mirror => play.pick_up(Tool { ..tool, is_mirrored: not tool.is_mirrored })
+    :older => spread.step(:back)
+    :newer => spread.step(:on)
+    :star => keeping.toggle_star()
+    :open => reworking.open()
+    :moment_back => reworking.step_moment(-1)
+    :moment_on => reworking.step_moment(1)
+    :leap_back => reworking.step_moment(-10)
+    :leap_on => reworking.step_moment(10)
+    :previous => reworking.step_move(:back)
+    :next => reworking.step_move(:on)
+    :earlier => reworking.revise(:change(:shift(:back)))
+    :later => reworking.revise(:change(:shift(:on)))
+    :turn_back => reworking.revise(:change(:turn(:back)))
+    :turn_on => reworking.revise(:change(:turn(:on)))
+    :remove => reworking.revise(:change(:remove))
+    :undo => reworking.revise(:undo)
+    :misses => reworking.toggle_misses()
+    :keep => reworking.keep()
+    :shape => sitting.pick_up(Tool { ..tool, shape: after(Shape.all, Int(tool.shape)) })
+    :breadth => sitting.pick_up(Tool { ..tool, breadth: after(Breadth.all, Int(tool.breadth)) })
+    :pigment => sitting.pick_up(Tool { ..tool, pigment: after(Pigment.all, Int(tool.pigment)) })
+    :mirror => sitting.pick_up(Tool { ..tool, is_mirrored: not tool.is_mirrored })
     :less => shift_feeding(-1)
     :more => shift_feeding(1)
-    :aim_back => play.turn_aim(-1)
-    :aim_on => play.turn_aim(1)
-    :paint => hold(event)
-    :trace => play.trace_next()
-    :trace_up => play.move_trace(down: -1)
-    :trace_down => play.move_trace(down: 1)
-    :pause => play.toggle_pause()
-    :inch => play.inch()
-    :rewind => play.rewind()
-    :fan => play.toggle_fan()
+    :aim_back => hands.move_sideways(-1)
+    :aim_on => hands.move_sideways(1)
+    :paint => hands.put_paint_key_down(event)
+    :trace => pointing.trace_next()
+    :trace_up => pointing.move_trace(down: -1)
+    :trace_down => pointing.move_trace(down: 1)
+    :pause => sitting.toggle_pause()
+    :inch => sitting.inch()
+    :rewind => sitting.rewind()
+    :fan => controls.toggle_fan()
   }
 }
 
 fn after<T: Copy>(choices: [T], index: Int) -> T { choices[(index + 1) % choices.size] }
 
 fn shift_feeding(by: Int) {
-  if Feeding.all.get(Int(play.game.at_ring().feeding) + by) is some(chosen) { play.feed(chosen) }
+  if Feeding.all.get(Int(sitting.game.at_ring().feeding) + by) is some(chosen) {
+    controls.feed(chosen)
+  }
 }

@@ -1,6 +1,6 @@
 // The controls that the two bars gain during a rework.
 import icons { Icon }
-import ../play
+import ../play/reworking
 import ../rules/draft { Change }
 import ../rules/rework { Rework }
 import ../rules/ring
@@ -12,15 +12,17 @@ pub view FeatherControls(open: Rework) {
       <input
         type="checkbox"
         role="switch"
-        checked={play.shows_misses}
-        on.change={play.toggle_misses()}
+        checked={reworking.shows_misses}
+        on.change={reworking.toggle_misses()}
       />
       "Misses"
     </label>
     <div class="segmented">
-      <button disabled={not open.allows(:undo)} on.click={play.revise(:undo)}>"Undo"</button>
+      <button disabled={not open.allows(:undo)} on.click={reworking.revise(:undo)}>"Undo"</button>
     </div>
-    <button class="primary" disabled={not open.is_changed()} on.click={play.keep()}>"Keep"</button>
+    <button class="primary" disabled={not open.is_changed()} on.click={reworking.keep()}>
+      "Keep"
+    </button>
   </div>
 }
 
@@ -29,14 +31,18 @@ pub view MoveControls(open: Rework) {
 
   <div class="move-controls">
     <Group name="Moment">
-      <NamedButton name="Previous moment" disabled={moment == 1} on.click={play.step_moment(-1)}>
+      <NamedButton
+        name="Previous moment"
+        disabled={moment == 1}
+        on.click={reworking.step_moment(-1)}
+      >
         <Icon name={icons.minus}/>
       </NamedButton>
       <span class="moment">{moment}</span>
       <NamedButton
         name="Next moment"
         disabled={moment == ring.moment_count}
-        on.click={play.step_moment(1)}
+        on.click={reworking.step_moment(1)}
       >
         <Icon name={icons.plus}/>
       </NamedButton>
@@ -45,14 +51,14 @@ pub view MoveControls(open: Rework) {
       <NamedButton
         name="Previous move"
         disabled={open.neighbor(:back) is none}
-        on.click={play.step_move(:back)}
+        on.click={reworking.step_move(:back)}
       >
         <Icon name={icons.skip_back}/><span class="roomy">"Previous move"</span>
       </NamedButton>
       <NamedButton
         name="Next move"
         disabled={open.neighbor(:on) is none}
-        on.click={play.step_move(:on)}
+        on.click={reworking.step_move(:on)}
       >
         <span class="roomy">"Next move"</span><Icon name={icons.skip_forward}/>
       </NamedButton>
@@ -81,7 +87,7 @@ view ChangeControl(open: Rework, name: Str, change: Change, children: view()) {
   <NamedButton
     name={name}
     disabled={not open.allows(:change(change))}
-    on.click={play.revise(:change(change))}
+    on.click={reworking.revise(:change(change))}
   >
     children()
   </NamedButton>

@@ -1,6 +1,7 @@
 // Beside a feather that's being reworked: a slider for the moment, and a marker for each move.
 import shading { vec2 }
-import ../play
+import ../play/picture
+import ../play/reworking
 import ../rules/rework { Rework }
 import ../rules/ring { moment_count }
 import ../scene/markers { Marker }
@@ -8,7 +9,7 @@ import ./buttons { Glyph }
 import ./narration
 
 pub view Timeline(open: Rework) {
-  board = play.board
+  board = picture.board
   top = board.to_canvas(vec2(board.slider_x(), board.level(0))) * 100
 
   <div class="timeline" style.font-size="{markers.width(board) / board.pixel}px">
@@ -19,7 +20,7 @@ pub view Timeline(open: Rework) {
       max={moment_count}
       autofocus
       value={Int(open.sheet.moment) + 1}
-      on.input={play.revise(:go_to(value - 1))}
+      on.input={reworking.revise(:go_to(value - 1))}
       style.left="{top.x}%"
       style.top="{top.y}%"
       style.height="{(board.level(moment_count - 1) - board.level(0)) / board.pixel}px"
@@ -32,7 +33,7 @@ pub view Timeline(open: Rework) {
 
 // There may be hundreds, so Tab passes them by. The keyboard has Previous move and Next move.
 view MarkerButton(marker: Marker, is_chosen: Bool) {
-  (top, name) = (play.board.to_canvas(marker.at) * 100, narration.of_move(marker.gesture))
+  (top, name) = (picture.board.to_canvas(marker.at) * 100, narration.of_move(marker.gesture))
 
   <button
     class="plain marker"
@@ -40,10 +41,10 @@ view MarkerButton(marker: Marker, is_chosen: Bool) {
     aria-label={name}
     data-tip={name}
     aria-pressed={is_chosen}
-    on.click={play.revise(:choose(marker.gesture.id))}
+    on.click={reworking.revise(:choose(marker.gesture.id))}
     style.left="{top.x}%"
     style.top="{top.y}%"
-    style.height="{marker.length / play.board.pixel}px"
+    style.height="{marker.length / picture.board.pixel}px"
   >
     match marker.gesture.move {
       :feed(feeding) => <span class="meal meal-{feeding.name}"></span>

@@ -1,22 +1,23 @@
 // The controls for painting and feeding. There's a button for every case of each part of a move.
-import ../play
+import ../play/controls
+import ../play/sitting
 import ../rules/feeding { Feeding }
 import ../rules/pulse { Breadth, Pigment, Shape, Tool }
 import ./buttons { Glyph, Group, NamedButton }
 import ./rework_controls
 
-live tool = play.game.tool
+live tool = sitting.game.tool
 
 pub view Toolbox() {
   <footer>
-    if play.game.rework is some(open) { <rework_controls.MoveControls open={open}/> }
+    if sitting.game.rework is some(open) { <rework_controls.MoveControls open={open}/> }
     <Group name="Pulse">
       for shape in Shape.all {
         <NamedButton
           class="icon"
           name={shape.label}
           aria-pressed={@tool.shape == shape}
-          on.click={play.pick_up(Tool { ..@tool, shape })}
+          on.click={sitting.pick_up(Tool { ..@tool, shape })}
         >
           <Glyph shape={shape}/>
         </NamedButton>
@@ -28,7 +29,7 @@ pub view Toolbox() {
           class="icon"
           name={breadth.label}
           aria-pressed={@tool.breadth == breadth}
-          on.click={play.pick_up(Tool { ..@tool, breadth })}
+          on.click={sitting.pick_up(Tool { ..@tool, breadth })}
         >
           <svg viewBox="0 0 24 24" aria-hidden="true">
             <circle cx="12" cy="12" r={3 + 3 * Int(breadth)}/>
@@ -41,7 +42,7 @@ pub view Toolbox() {
         class="icon"
         name="Both sides"
         aria-pressed={@tool.is_mirrored}
-        on.click={play.pick_up(Tool { ..@tool, is_mirrored: not @tool.is_mirrored })}
+        on.click={sitting.pick_up(Tool { ..@tool, is_mirrored: not @tool.is_mirrored })}
       >
         <svg viewBox="0 0 24 24" aria-hidden="true"><path d="M10 4v16H2zM14 4v16h8z"/></svg>
       </NamedButton>
@@ -52,7 +53,7 @@ pub view Toolbox() {
           class="icon"
           name={pigment.label}
           aria-pressed={@tool.pigment == pigment}
-          on.click={play.pick_up(Tool { ..@tool, pigment })}
+          on.click={sitting.pick_up(Tool { ..@tool, pigment })}
         >
           <span class="swatch swatch-{pigment.name}"></span>
         </NamedButton>
@@ -61,9 +62,9 @@ pub view Toolbox() {
     <Group name="Feeding">
       for feeding in Feeding.all {
         <button
-          aria-pressed={play.game.at_ring().feeding == feeding}
-          class.awaited={play.game.awaited_move() == some(:feed(feeding))}
-          on.click={play.feed(feeding)}
+          aria-pressed={sitting.game.at_ring().feeding == feeding}
+          class.awaited={sitting.game.awaited_move() == some(:feed(feeding))}
+          on.click={controls.feed(feeding)}
         >
           {feeding.label}
         </button>

@@ -1,18 +1,18 @@
 // Reworking feathers on the page.
 import json
 import test_tabs { BrowserTab, css }
-import ./rules/birds { Bird }
-import ./rules/follicle { Cue }
-import ./rules/pulse { Pigment }
-import ./rules/ring { Tick }
-import ./support/choosing { fan_lines }
-import ./support/looking {
+import ../rules/birds { Bird }
+import ../rules/follicle { Cue }
+import ../rules/pulse { Pigment }
+import ../rules/ring { Tick }
+import ../support/choosing { fan_lines }
+import ../support/looking {
   brightness_at, is_hatched, point_at, run_for, seen_at, seen_on_ring, touch_ring,
 }
-import ./support/playing {
+import ../support/playing {
   click_each, click_often, go_to, is_pressed, line, open_quietly, press, score, wait_until_finished,
 }
-import ./support/storing { Form, open_with_fifteen, records_in }
+import ../support/storing { Form, open_with_fifteen, records_in }
 
 with test_tabs
 

@@ -1,7 +1,7 @@
 // Tracing a speck back to the ring, by pointer and by key.
 import test_tabs { css }
-import ./support/looking { point_at, run_for, seen_at, seen_on_ring }
-import ./support/playing { line, open_plate, open_quietly, press }
+import ../support/looking { point_at, run_for, seen_at, seen_on_ring }
+import ../support/playing { line, open_plate, open_quietly, press }
 
 with test_tabs
 

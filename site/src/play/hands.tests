@@ -3,14 +3,14 @@ import json
 import random
 import shading { Vec2, vec2 }
 import test_tabs { BrowserTab, css, open_tab, wait }
-import ./rules/game { Game }
-import ./rules/pulse { Shape, Tool }
-import ./rules/script
-import ./support/looking { board_in, on_canvas, point_at, point_at_ring }
-import ./support/playing {
+import ../rules/game { Game }
+import ../rules/pulse { Shape, Tool }
+import ../rules/script
+import ../support/looking { board_in, on_canvas, point_at, point_at_ring }
+import ../support/playing {
   click_each, click_often, finished_moves, line, open_quietly, press, score, wait_until_finished,
 }
-import ./support/storing { records_in }
+import ../support/storing { records_in }
 
 with test_tabs
 

@@ -1,8 +1,8 @@
 // Whether the feather waits while the help is open or the fan is spread.
 import test_tabs { wait }
-import ./support/choosing { fan_lines }
-import ./support/looking { touch_ring }
-import ./support/playing { click_each, finished_moves, open_quietly }
+import ../support/choosing { fan_lines }
+import ../support/looking { touch_ring }
+import ../support/playing { click_each, finished_moves, open_quietly }
 
 with test_tabs
 
