@@ -4,7 +4,7 @@ import ./support/looking {
   brightness_at, is_dotted_at, point_at_ring, run_for, seen_at, seen_on_ring, touch_ring,
 }
 import ./support/playing {
-  click_each, click_often, open_plate, open_quietly, score, wait_until_finished,
+  click_each, click_often, line, open_plate, open_quietly, score, wait_until_finished,
 }
 
 with test_tabs
@@ -180,6 +180,29 @@ test "the guide says what to do, and marks where" {
   run_for(tab, 5s)
   expect tab.is_visible("Touch the mark for a large blue eye.")
   expect seen_on_ring(tab, 48, 0.78) == :pigment(:blue)
+}
+
+test "the first feather is matched just as README.md says" {
+  set_time_limit(8m)
+  tab = open_quietly()
+  tab.set_frame_rate(4)
+  expect tab.is_visible("Target 1") and tab.is_visible("Indian peafowl")
+  tab.click("Guided")
+  steps: List<(Str, Str?)> = [
+    ("Now change the feeding to Feast.", "Feast"),
+    ("Touch the ring anywhere for a small green wash.", none),
+    ("Touch the mark for a large blue eye.", none),
+    ("Now change the feeding to Fed.", "Fed"),
+    ("Now change the feeding to Lean.", "Lean"),
+    ("Touch the ring anywhere for a large gold wash.", none),
+  ]
+  for (words, button) in steps {
+    expect test_tabs.becomes_true(10s, () => line(tab) == words)
+    if button is some(name) { tab.click(name) } else { touch_ring(tab, 48) }
+  }
+
+  wait_until_finished(tab)
+  expect score(tab) == "100% match" and tab.is_visible("Next feather")
 }
 
 test "aiming at the ring shows faintly what a touch would paint" {

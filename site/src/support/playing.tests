@@ -38,7 +38,7 @@ pub fn press(tab: BrowserTab, keys: Str, times: Int = 1) {
 // Moves a rework's slider. Moments are numbered from 1, as on the page.
 pub fn go_to(tab: BrowserTab, moment: Int) { tab.type("Moment shown", "{moment}") }
 
-// Waits for the end of a player's feather that's growing at the Fast pace.
+// Waits for a player's feather to finish. That's long enough for a whole one at the Fast pace.
 pub fn wait_until_finished(tab: BrowserTab) {
   expect test_tabs.becomes_true(20s, () => tab.is_visible("Try again"))
 }
