@@ -8,7 +8,7 @@ import ../rules/pulse { Shape, Tool }
 import ../rules/script
 import ../support/looking { board_in, on_canvas, point_at, point_at_ring }
 import ../support/playing {
-  click_each, click_often, finished_moves, line, open_quietly, press, score, wait_until_finished,
+  click_each, click_often, finished_moves, line, open_quietly, press, score,
 }
 import ../support/storing { records_in }
 
@@ -40,16 +40,6 @@ fn open_with_brush() -> BrowserTab {
   tab
 }
 
-// Finishes the feather, which has to have one move, and returns what a rework calls that.
-fn only_move(tab: BrowserTab) -> Text {
-  tab.tap("Fast")
-  wait_until_finished(tab)
-  tab.tap("Rework")
-  expect tab.texts(css(".moves")) == ["1 move"]
-  tab.press("n")
-  line(tab)
-}
-
 const five_seconds = "Large blue brush, moments 1 to 45"
 
 test "one finger paints for as long as it's held" {
@@ -58,7 +48,7 @@ test "one finger paints for as long as it's held" {
   put_down(tab, 1, :near_side)
   wait(5s)
   tab.finger_up(finger: 1)
-  expect only_move(tab) == five_seconds
+  expect finished_moves(tab) == [five_seconds]
 }
 
 test "a second finger doesn't end a stroke, or move it, or hold up its growth" {
@@ -72,7 +62,7 @@ test "a second finger doesn't end a stroke, or move it, or hold up its growth" {
   tab.finger_up(finger: 2)
   wait(4s - rest)
   tab.finger_up(finger: 1)
-  expect only_move(tab) == five_seconds
+  expect finished_moves(tab) == [five_seconds]
 }
 
 test "a thumb that was already on the paper makes no difference, whenever it lifts" {
@@ -87,7 +77,7 @@ test "a thumb that was already on the paper makes no difference, whenever it lif
   tab.finger_up(finger: 2)
   wait(1s)
   if not is_early { tab.finger_up(finger: 1) }
-  expect only_move(tab) == five_seconds
+  expect finished_moves(tab) == [five_seconds]
 }
 
 test "a brush that a finger or the key holds paints on, whatever three other fingers do" {
@@ -125,7 +115,7 @@ test "a brush that a finger or the key holds paints on, whatever three other fin
     if is_left { tab.finger_up(finger: index + 1) }
   }
 
-  expect only_move(tab) == five_seconds
+  expect finished_moves(tab) == [five_seconds]
 }
 
 test "a stroke that the browser interrupts ends, and other fingers work again" {
@@ -137,7 +127,7 @@ test "a stroke that the browser interrupts ends, and other fingers work again" {
   put_down(tab, 2, :target)
   expect line(tab).starts_with("This speck")
   tab.finger_up(finger: 2)
-  expect only_move(tab) == five_seconds
+  expect finished_moves(tab) == [five_seconds]
 }
 
 // ## The key

@@ -48,7 +48,9 @@ pub fn finished_moves(tab: BrowserTab) -> List<Text> {
   tab.click("Fast")
   wait_until_finished(tab)
   tab.click("Rework")
-  List.filled_by(tab.count(css(".marker")), _ => {
+  count = tab.count(css(".marker"))
+  expect only_text(tab, ".moves") == count.with_noun("move", "moves")
+  List.filled_by(count, _ => {
     tab.press("n")
     line(tab)
   })
