@@ -17,7 +17,7 @@ The page opens in Watch, where the bird is growing Target 1, the Indian peafowl,
 
 1. It says "Now change the feeding to Feast." Press **Feast**.
 2. It says "Touch the ring anywhere for a small green wash." Click the ring, and the tip begins to grow.
-3. It says "Touch the mark for a large blue eye." Click the blue mark at the top of the ring.
+3. It says "Touch the mark for a large blue eye." Click a blue dot at the top of the ring.
 4. It says "Now change the feeding to Fed." Press **Fed**.
 5. It says "Now change the feeding to Lean." Press **Lean**, and the vane narrows to a stem.
 6. It says "Touch the ring anywhere for a large gold wash." Click the ring.

@@ -3,7 +3,7 @@
 import storage
 import ../rules/fan { Attempt }
 import ./forms { FeatherRecord, OldAlbum, Saved, StarRecord, Stored, star_key }
-import ./staying { Roll }
+import ./staying { Roster }
 
 part failures
 
@@ -14,7 +14,7 @@ live old_album = storage.slot("feathers", OldAlbum {}, from_text: forms.read_old
 // Their keys are slow to work out, so that isn't done again for each change to a record.
 live old_feathers = @old_album.value.saved()
 
-pub live roll = Roll(Stored(@old_feathers, @records.all, @stars.all.values()))
+pub live roster = Roster(Stored(@old_feathers, @records.all, @stars.all.values()))
 
 // The keys of the starred feathers, including any that another tab has starred.
 pub live starred = forms.starred_keys(@stars.all.values())
@@ -22,7 +22,7 @@ pub live starred = forms.starred_keys(@stars.all.values())
 pub fn keep(attempt: Attempt) -> Saved {
   record = FeatherRecord { number: next_number(), moves: attempt.moves, target: attempt.target }
   key = record.key()
-  departure = @roll.before_new_feather(@can_count_feathers)
+  departure = @roster.before_new_feather(@can_count_feathers)
   for it in departure.gone { @records.remove(it) }
   @records.set(key, record)
   remove_copies(departure.leaving, waits_for_records: true)
@@ -31,7 +31,7 @@ pub fn keep(attempt: Attempt) -> Saved {
 }
 
 pub fn set_star(feather: Saved, is_starred: Bool) {
-  departure = @roll.before_star()
+  departure = @roster.before_star()
   remove_copies(departure.leaving, waits_for_records: false)
   @stars.remove(star_key(feather.key, not is_starred))
   @stars.set(star_key(feather.key, is_starred), StarRecord(feather, is_starred, departure.gone))

@@ -14,7 +14,7 @@ pub live is_unavailable = @records.is_unavailable or @stars.is_unavailable
 // one for each feather, or jumped to the time as this one does.
 fn next_number() -> Size {
   unseen = if @is_unavailable { Clock.now().ms() } else { 0 }
-  latest = Size.of(max(@roll.feathers.last()?.number else 0, unseen)) else 0
+  latest = Size.of(max(@roster.feathers.last()?.number else 0, unseen)) else 0
   Size.of(latest + 1) else latest
 }
 

@@ -7,9 +7,9 @@ import ./forms { Saved, Stored }
 // `feathers` has those that haven't gone, each just once, from the oldest. There may be more than
 // the fan holds, and the game then chooses among them. `keys` has all those in the records and the
 // old album, gone or not.
-pub type Roll { pub readonly feathers: List<Saved>, keys: List<Text> }
+pub type Roster { pub readonly feathers: List<Saved>, keys: List<Text> }
 
-pub fn Roll.new(stored: Stored) -> Roll {
+pub fn Roster.new(stored: Stored) -> Roster {
   // A starred feather is found, whatever has become of its own record.
   claim every star in stored.copies {
     not star.attempt.is_starred
@@ -38,7 +38,7 @@ pub fn Roll.new(stored: Stored) -> Roll {
   }
 
   feathers = found.values().sorted_by(it => (it.number, it.key[..]))
-  Roll { feathers, keys: stored.records.map(it => it.key) + stored.old_album.map(it => it.key) }
+  Roster { feathers, keys: stored.records.map(it => it.key) + stored.old_album.map(it => it.key) }
 }
 
 fn is_listed_as_gone(stored: Stored, feather: Saved) -> Bool {
@@ -57,14 +57,14 @@ spec fn holds_star(found: Map<Text, Saved>, star: Saved) -> Bool {
 pub data Departure { leaving: List<Text>, gone: List<Text> }
 
 // A new feather needs room, but none is made unless the others can be counted.
-pub fn Roll.before_new_feather(self, can_count: Bool) -> Departure {
+pub fn Roster.before_new_feather(self, can_count: Bool) -> Departure {
   @departure_of(if can_count { crowded_out(@feathers) } else { [] })
 }
 
 // A change of star needs no room, but mustn't bring back a feather that's already out of the fan.
-pub fn Roll.before_star(self) -> Departure { @departure_of(left_out(@feathers)) }
+pub fn Roster.before_star(self) -> Departure { @departure_of(left_out(@feathers)) }
 
-fn Roll.departure_of(self, feathers: List<Saved>) -> Departure {
+fn Roster.departure_of(self, feathers: List<Saved>) -> Departure {
   leaving = feathers.map(it => it.key)
   staying = @feathers.map(it => it.key).filter(key => not leaving.has(key))
   Departure { leaving, gone: @keys.filter(key => not staying.has(key)) }

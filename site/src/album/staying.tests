@@ -5,7 +5,7 @@ import ../rules/script
 import ./forms { FeatherRecord, OldAlbum, StarRecord }
 
 fn attempts_in(stored: Stored) -> List<Attempt> {
-  Roll(stored).feathers.map(it => it.attempt.value)
+  Roster(stored).feathers.map(it => it.attempt.value)
 }
 
 test "an older page's feathers come first, and then the rest by their numbers" {
@@ -54,12 +54,12 @@ test "after any steps, a new visit would find the fan as it is, however the save
     it => (it.key(), it),
   )
   var stars = Map<Text, StarRecord>(), number = Size(in_records)
-  var shown = fan_from(Roll(Stored(oldest, records, [])).feathers)
+  var shown = fan_from(Roster(Stored(oldest, records, [])).feathers)
   for step in steps {
-    roll = Roll(Stored(oldest, records, stars.values()))
+    roster = Roster(Stored(oldest, records, stars.values()))
     match step {
       :finish => {
-        Departure { leaving, gone } = roll.before_new_feather(true)
+        Departure { leaving, gone } = roster.before_new_feather(true)
         records.retain((key, _) => not (if is_today { gone } else { leaving }).has(key))
         stars.retain((key, _) => not leaving.has(key))
         record = FeatherRecord { number, moves: lean_at(number), target: number }
@@ -70,15 +70,15 @@ test "after any steps, a new visit would find the fan as it is, however the save
       :toggle(index) => {
         Keepsake { serial, attempt, .. } = shown.kept.get(index) else continue
         shown.set_star(serial, not attempt.is_starred)
-        feather = roll.feathers[fan_from(roll.feathers).kept[index].serial]
-        Departure { leaving, gone } = roll.before_star()
+        feather = roster.feathers[fan_from(roster.feathers).kept[index].serial]
+        Departure { leaving, gone } = roster.before_star()
         if is_today { stars.retain((key, _) => not leaving.has(key)) }
         is_starred = shown.kept[index].attempt.is_starred
         stars[feather.key] = StarRecord(feather, is_starred, if is_today { gone } else { none })
       }
     }
 
-    visit = fan_from(Roll(Stored(oldest, records, stars.values())).feathers)
+    visit = fan_from(Roster(Stored(oldest, records, stars.values())).feathers)
     expect visit.kept.map(it => it.attempt) == shown.kept.map(it => it.attempt)
   }
 }

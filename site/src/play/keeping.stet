@@ -16,8 +16,8 @@ pub var has_begun = false
 task begin_with_saved_feathers {
   run while not album.is_loading and not @has_begun
 
-  for index, it in album.roll.feathers { @saves[game.serial_of_earlier(index)] = it }
-  sitting.begin(album.roll.feathers.map(it => it.attempt.value))
+  for index, it in album.roster.feathers { @saves[game.serial_of_earlier(index)] = it }
+  sitting.begin(album.roster.feathers.map(it => it.attempt.value))
   @has_begun = true
 }
 
